@@ -1,0 +1,41 @@
+// What the head mechanic says about a type of wheel.
+import json { Json }
+
+pub type Mm = Decimal(3)
+pub type Tolerance = Mm where 0 < it <= 100
+pub type Newtons = Int where 0 <= it <= 10_000
+pub type Name = Text where 1 <= it.char_count() <= 100 and not it.is_blank()
+
+pub type SpokeCount = Int
+  where 8 <= it <= 144 and it % 2 == 0, "must be an even number from 8 to 144"
+
+// Both ends are allowed.
+pub data Limits is Json { min: Newtons, max: Newtons }
+  where 0 < min < max, "must have a min above 0, and a max above that"
+
+pub type MmPerTurn = Mm where 0 < it <= 5
+pub type NewtonsPerTurn = Int where 1 <= it <= 10_000
+
+// What tightening a spoke by a quarter turn is expected to do at that spoke, before anything has
+// been learned about the wheel. The defaults suit an aluminum rim with steel spokes.
+pub data QuarterTurn is Json {
+  sideways_mm: MmPerTurn = 0.12,
+  roundness_mm: MmPerTurn = 0.03,
+  tension_n: NewtonsPerTurn = 50,
+}
+
+pub data WheelType is Json {
+  name: Name,
+  spokes: SpokeCount,
+  sideways_tolerance_mm: Tolerance,
+  roundness_tolerance_mm: Tolerance,
+  left_tension_n: Limits,
+  right_tension_n: Limits,
+  quarter_turn: QuarterTurn = QuarterTurn {},
+}
+
+// Returns false if a quarter turn could step right over one side's limits. A spoke might then have
+// no safe turn, and a good rim would be condemned.
+pub fn WheelType.has_room_to_turn(self) -> Bool {
+  [@left_tension_n, @right_tension_n].all(side => side.max - side.min >= @quarter_turn.tension_n)
+}

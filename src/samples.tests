@@ -1,4 +1,5 @@
 // Values that several files' tests use.
+import ./readings { Reading }
 import ./wheel { Limits, WheelType }
 
 pub const front = WheelType {
@@ -8,4 +9,26 @@ pub const front = WheelType {
   roundness_tolerance_mm: 0.5,
   left_tension_n: Limits { min: 800, max: 1200 },
   right_tension_n: Limits { min: 800, max: 1200 },
+}
+
+pub const rear = WheelType {
+  name: "Rear",
+  spokes: 36,
+  sideways_tolerance_mm: 0.5,
+  roundness_tolerance_mm: 0.6,
+  left_tension_n: Limits { min: 600, max: 950 },
+  right_tension_n: Limits { min: 1000, max: 1400 },
+}
+
+// A full set from a straight wheel, with each tension in the middle of its limits.
+pub fn perfect(wheel_type: WheelType) -> List<Reading> {
+  List.filled_by(wheel_type.spokes, i => {
+    limits = wheel_type.limits(i + 1)
+    Reading {
+      spoke: i + 1,
+      sideways_mm: 0,
+      roundness_mm: 0,
+      tension_n: (limits.min + limits.max) / 2,
+    }
+  })
 }

@@ -9,9 +9,19 @@ pub type Name = Text where 1 <= it.char_count() <= 100 and not it.is_blank()
 pub type SpokeCount = Int
   where 8 <= it <= 144 and it % 2 == 0, "must be an even number from 8 to 144"
 
+pub type Spoke = Int where 1 <= it <= 144
+pub type Side = left | right
+
+// Spokes alternate between the hub's two flanges, and the mechanic counts from one on the right.
+pub fn side_of(spoke: Spoke) -> Side {
+  if spoke % 2 == 1 { :right } else { :left }
+}
+
 // Both ends are allowed.
 pub data Limits is Json { min: Newtons, max: Newtons }
   where 0 < min < max, "must have a min above 0, and a max above that"
+
+pub fn Limits.allow(self, tension: Int) -> Bool { @min <= tension <= @max }
 
 pub type MmPerTurn = Mm where 0 < it <= 5
 pub type NewtonsPerTurn = Int where 1 <= it <= 10_000
@@ -32,6 +42,13 @@ pub data WheelType is Json {
   left_tension_n: Limits,
   right_tension_n: Limits,
   quarter_turn: QuarterTurn = QuarterTurn {},
+}
+
+pub fn WheelType.limits(self, spoke: Spoke) -> Limits {
+  match side_of(spoke) {
+    :left => @left_tension_n
+    :right => @right_tension_n
+  }
 }
 
 // Returns false if a quarter turn could step right over one side's limits. A spoke might then have

@@ -1,0 +1,36 @@
+// Counting around a wheel. Spokes are numbered from 1, and the last is next to the first.
+import ./wheel { Spoke, SpokeCount }
+
+// Returns the spoke that is `steps` after this one, or before it if `steps` is negative.
+pub fn step(spoke: Spoke, steps: Int, count: SpokeCount) -> Spoke {
+  require spoke <= count and -count <= steps <= count
+  claim 1 <= result <= count
+  claim result == spoke + steps
+    or result == spoke + steps - count
+    or result == spoke + steps + count
+
+  (spoke - 1 + steps).floor_mod(count) + 1
+}
+
+// Returns how many steps apart two spokes are, the short way around.
+pub fn distance(a: Spoke, b: Spoke, count: SpokeCount) -> Size {
+  require a <= count and b <= count
+  claim (result == 0) == (a == b)
+  claim (result == 1)
+    == (a + 1 == b or b + 1 == a or (a == count and b == 1) or (a == 1 and b == count))
+
+  apart = (a - b).abs()
+  min(apart, count - apart)
+}
+
+// How many spokes to each side a turn is taken to move the rim: an eighth of the way around.
+pub fn reach(count: SpokeCount) -> Size { count.ceil_div(8) }
+
+// Returns the spokes from `first` to `last` and all within reach of them, in order around the rim.
+pub fn arc_around(first: Spoke, last: Spoke, count: SpokeCount) -> List<Spoke> {
+  require first <= count and last <= count
+
+  size = min((last - first).floor_mod(count) + 1 + 2 * reach(count), count)
+  start = step(first, -reach(count), count)
+  List.filled_by(size, i => step(start, i, count))
+}

@@ -1,0 +1,123 @@
+// What has been learned about how one wheel responds to a quarter turn.
+//
+// The effects of turns are taken to add up, and to depend only on the turned spoke's side and on
+// the distance from it. The sides are learned apart, since a rear wheel's differ.
+import json { Json }
+import ./belief { Belief }
+import ./readings { Reading }
+import ./ring
+import ./wheel { side_of, NewtonsPerTurn, Side, Spoke, SpokeCount, WheelType }
+
+// Positive tightens the spoke, and negative loosens it.
+pub type QuarterTurns = Int where -4 <= it <= 4
+
+pub data Turn is Json { spoke: Spoke, quarter_turns: QuarterTurns }
+
+// Each Belief has the left side's unknowns and then the right's. For the rim's movement, in mm,
+// there's one for each distance within reach. For tension, in newtons, there's just one.
+pub data Estimate { sideways: Belief, roundness: Belief, tension: Belief }
+
+// The standard deviations of the difference between two readings of the same spot.
+const gauge_noise_mm = 0.04
+const meter_noise_n = 40.0
+
+// How wrong a first guess may be, as a share of it: for the whole wheel, for one side, and in the
+// shape of the bend.
+const wheel_doubt = 0.6
+const side_doubt = 0.3
+const shape_doubt = 0.25
+
+// The first guess is a bump that's `peak` at the spoke, and fades out just past `reach`.
+fn first_belief(left_peak: F64, right_peak: F64, reach: Size) -> Belief {
+  width = F64(reach + 1)
+  var unknowns = List<(Side, F64, F64)>()
+  for (side, peak) in [(Side.left, left_peak), (Side.right, right_peak)] {
+    for distance in 0..=reach { unknowns.push((side, peak, F64(distance) / width)) }
+  }
+
+  covariance = unknowns.map(((side, peak, at)) => {
+    unknowns.map(((other_side, other_peak, other_at)) => {
+      scale = wheel_doubt.powi(2) + if side == other_side { side_doubt.powi(2) } else { 0.0 }
+      shape = shape_doubt.powi(2) * (-4.0 * (at - other_at).powi(2)).exp()
+      peak * other_peak * (scale * bump(at) * bump(other_at) + shape)
+    })
+  })
+
+  Belief { means: unknowns.map(((_, peak, at)) => peak * bump(at)), covariance }
+}
+
+fn bump(at: F64) -> F64 { (1.0 - at * at).powi(2) }
+
+// Tightening a spoke pulls the rim toward its own flange, and in toward the hub.
+pub fn Estimate.new(wheel_type: WheelType) -> Estimate {
+  guess = wheel_type.quarter_turn
+  reach = ring.reach(wheel_type.spokes)
+  Estimate {
+    sideways: first_belief(-F64(guess.sideways_mm), F64(guess.sideways_mm), reach),
+    roundness: first_belief(-F64(guess.roundness_mm), -F64(guess.roundness_mm), reach),
+    tension: first_belief(F64(guess.tension_n), F64(guess.tension_n), 0),
+  }
+}
+
+fn position(side: Side, distance: Size, reach: Size) -> Int { Int(side) * (reach + 1) + distance }
+
+pub data Movement { sideways_mm: F64, roundness_mm: F64 }
+
+// Returns how far tightening a spoke by a quarter turn moves the rim, `distance` spokes away.
+pub fn Estimate.movement(self, side: Side, distance: Size, count: SpokeCount) -> Movement {
+  reach = ring.reach(count)
+  if distance > reach { return Movement { sideways_mm: 0.0, roundness_mm: 0.0 } }
+  at = position(side, distance, reach)
+  Movement { sideways_mm: @sideways.means[at], roundness_mm: @roundness.means[at] }
+}
+
+// Too low an estimate of a turn's tension would make unsafe turns look safe, so nothing less than a
+// quarter of the type's guess is believed.
+fn least_tension_per_turn(wheel_type: WheelType) -> NewtonsPerTurn {
+  wheel_type.quarter_turn.tension_n.ceil_div(4)
+}
+
+pub fn Estimate.tension_per_turn(self, side: Side, wheel_type: WheelType) -> NewtonsPerTurn {
+  mean = @tension.means[position(side, 0, 0)]
+  mean.round().to_int_clamped(least_tension_per_turn(wheel_type), 10_000)
+}
+
+// Corrects the estimate from one spoke's readings before and after some turns.
+pub fn Estimate.learn(
+  edit self,
+  turns: [Turn],
+  before: Reading,
+  after: Reading,
+  wheel_type: WheelType,
+) {
+  reach = ring.reach(wheel_type.spokes)
+  weights = turns_by_position(turns, after.spoke, reach, wheel_type.spokes)
+  @sideways.observe(weights, F64(after.sideways_mm - before.sideways_mm), gauge_noise_mm)
+  @roundness.observe(weights, F64(after.roundness_mm - before.roundness_mm), gauge_noise_mm)
+
+  turn = turns.first_where(made => made.spoke == after.spoke) else return
+  if is_typical(turn, before, after, wheel_type) {
+    own_turns = turns_by_position(turns, after.spoke, 0, wheel_type.spokes)
+    @tension.observe(own_turns, F64(after.tension_n - before.tension_n), meter_noise_n)
+  }
+}
+
+// Returns false for a spoke that was slack, or that hardly answered its turn, as when its nipple is
+// stripped. Neither says what a turn does to the other spokes.
+fn is_typical(turn: Turn, before: Reading, after: Reading, wheel_type: WheelType) -> Bool {
+  is_taut = 2 * min(before.tension_n, after.tension_n) >= wheel_type.limits(turn.spoke).min
+  answer = (after.tension_n - before.tension_n) * turn.quarter_turns.sign()
+  is_taut and answer >= least_tension_per_turn(wheel_type) * turn.quarter_turns.abs()
+}
+
+// Adds up the quarter turns that were made on each side, at each distance from this spoke.
+fn turns_by_position(turns: [Turn], spoke: Spoke, reach: Size, count: SpokeCount) -> List<F64> {
+  var totals = List.filled(2 * (reach + 1), 0.0)
+  for turn in turns {
+    distance = ring.distance(turn.spoke, spoke, count)
+    if distance > reach { continue }
+    totals[position(side_of(turn.spoke), distance, reach)] += F64(turn.quarter_turns)
+  }
+
+  totals
+}

@@ -1,0 +1,47 @@
+import ./samples { front, perfect }
+import ./wheel { Mm }
+
+fn is_near(value: F64, expected: F64) -> Bool { (value - expected).abs() < 0.01 }
+
+test "at first, a spoke is expected to pull the rim to its own side and in" {
+  estimate = Estimate(front)
+  expect estimate.movement(:right, 0, 32) == Movement { sideways_mm: 0.12, roundness_mm: -0.03 }
+  expect estimate.movement(:left, 0, 32) == Movement { sideways_mm: -0.12, roundness_mm: -0.03 }
+  expect 0.0 < estimate.movement(:right, 4, 32).sideways_mm < 0.02
+  expect estimate.movement(:right, 5, 32).sideways_mm == 0.0
+  expect estimate.tension_per_turn(:left, front) == 50
+}
+
+test "the size and the shape of a bend are learned, across the last spoke and the first" {
+  var estimate = Estimate(front)
+  bend: [Mm; 5] = [0.8, 0.76, 0.64, 0.48, 0.32]
+  for _ in 0..3 {
+    for spoke in [29, 30, 31, 32, 1, 2, 3, 4, 5] {
+      before = perfect(front)[spoke - 1]
+      after = Reading {
+        ..before,
+        sideways_mm: bend[ring.distance(1, spoke, 32)],
+        tension_n: if spoke == 1 { 1320 } else { 1000 },
+      }
+
+      estimate.learn([Turn { spoke: 1, quarter_turns: 4 }], before, after, front)
+    }
+  }
+
+  expect is_near(estimate.movement(:right, 0, 32).sideways_mm, 0.2)
+  expect is_near(estimate.movement(:right, 4, 32).sideways_mm, 0.08)
+  expect is_near(estimate.movement(:right, 0, 32).roundness_mm, 0.0)
+  expect 78 <= estimate.tension_per_turn(:right, front) <= 80
+}
+
+test "a slack spoke or a stripped nipple doesn't teach that turns add little tension" {
+  (from, to) = each((0, 100), (700, 710))
+  var estimate = Estimate(front)
+  before = Reading { ..perfect(front)[0], tension_n: from }
+  after = Reading { ..before, tension_n: to }
+  for _ in 0..9 {
+    estimate.learn([Turn { spoke: 1, quarter_turns: 4 }], before, after, front)
+  }
+
+  expect estimate.tension_per_turn(:right, front) == 50
+}

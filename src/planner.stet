@@ -1,0 +1,163 @@
+// Chooses the next few turns. It tries each run of neighboring spokes, so that the mechanic has
+// just one arc to measure afterward.
+import arrays
+import json { Json }
+import ./estimate { Estimate, Movement, QuarterTurns, Turn }
+import ./readings { is_full_set, Reading }
+import ./ring
+import ./score { tension_cost, Target }
+import ./wheel { side_of, Limits, Newtons, NewtonsPerTurn, Spoke, WheelType }
+
+const run_size = 4
+
+pub data Adjustment is Json { spoke: Spoke, quarter_turns: QuarterTurns, predicted_tension_n: Int }
+
+pub fn Adjustment.turn(self) -> Turn { Turn { spoke: @spoke, quarter_turns: @quarter_turns } }
+
+// `gain` is how much the adjustments are predicted to lower the wheel's cost, and may be negative.
+pub data Plan { adjustments: List<Adjustment>, arc: List<Spoke>, gain: F64 }
+
+// One spoke that may be turned.
+data Candidate { spoke: Spoke, tension: Newtons, limits: Limits, per_turn: NewtonsPerTurn }
+
+fn Candidate.tension_after(self, turns: QuarterTurns) -> Int { @tension + turns * @per_turn }
+
+// Tightening never ends above the maximum, and loosening never below the minimum. So a spoke that's
+// already outside its limits can only be turned toward them.
+fn Candidate.is_safe(self, turns: QuarterTurns) -> Bool {
+  if turns > 0 { return @tension_after(turns) <= @limits.max }
+  turns == 0 or @tension_after(turns) >= @limits.min
+}
+
+// One place in the arc: where the rim is, and how each of the run's spokes moves it.
+data Spot { sideways_mm: F64, roundness_mm: F64, movements: List<Movement> }
+
+type Run { candidates: [Candidate; run_size], arc: List<Spoke>, spots: List<Spot> }
+type Turns = [QuarterTurns; run_size]
+
+fn Run.new(first: Spoke, readings: [Reading], wheel_type: WheelType, estimate: Estimate) -> Run {
+  count = wheel_type.spokes
+  candidates = arrays.map([0, 1, 2, 3], steps => {
+    spoke = ring.step(first, steps, count)
+    Candidate {
+      spoke,
+      tension: readings[spoke - 1].tension_n,
+      limits: wheel_type.limits(spoke),
+      per_turn: estimate.tension_per_turn(side_of(spoke), wheel_type),
+    }
+  })
+
+  arc = ring.arc_around(first, candidates[run_size - 1].spoke, count)
+  spots = arc.map(spoke => Spot {
+    sideways_mm: F64(readings[spoke - 1].sideways_mm),
+    roundness_mm: F64(readings[spoke - 1].roundness_mm),
+    movements: candidates.map(turned => {
+      estimate.movement(side_of(turned.spoke), ring.distance(turned.spoke, spoke, count), count)
+    }),
+  })
+
+  Run { candidates, arc, spots }
+}
+
+// Each quarter turn costs a little, so that nobody is asked for turns that hardly matter.
+const effort_cost = 0.1
+
+// Returns the predicted cost of the run's part of the wheel, after these turns.
+fn Run.cost(self, turns: Turns, target: Target) -> F64 {
+  var total = 0.0
+  for i, candidate in @candidates {
+    total += tension_cost(candidate.tension_after(turns[i]), candidate.limits)
+    total += effort_cost * F64(turns[i].abs())
+  }
+
+  for spot in @spots {
+    var sideways_mm = spot.sideways_mm, roundness_mm = spot.roundness_mm
+    for i, movement in spot.movements {
+      sideways_mm += F64(turns[i]) * movement.sideways_mm
+      roundness_mm += F64(turns[i]) * movement.roundness_mm
+    }
+
+    total += target.cost(sideways_mm, roundness_mm)
+  }
+
+  total
+}
+
+fn Run.is_safe(self, turns: Turns) -> Bool {
+  every i in 0..run_size { @candidates[i].is_safe(turns[i]) }
+}
+
+// Every way to change each of a run's turns by at most one quarter.
+const nudges: List<Turns> =
+  List.filled_by(81, n => { [n % 3 - 1, n / 3 % 3 - 1, n / 9 % 3 - 1, n / 27 - 1] })
+
+fn nudged(turns: Turns, nudge: Turns, most: QuarterTurns) -> Turns? {
+  var result = turns
+  for i in 0..run_size {
+    sum = turns[i] + nudge[i]
+    if sum.abs() > most { return none }
+    result[i] = sum
+  }
+
+  result
+}
+
+// Climbs from no turns to the cheapest safe ones that it can find. Its first step is taken even if
+// it costs more, so this returns none only if no spoke of the run can safely be turned.
+fn Run.best_turns(self, target: Target, most: QuarterTurns) -> Turns? {
+  var best: Turns? = none, least_cost = F64.infinity()
+  loop {
+    start = best else [0; run_size]
+    for nudge in nudges {
+      turns = nudged(start, nudge, most) else continue
+      if turns == [0; run_size] or not @is_safe(turns) { continue }
+      cost = @cost(turns, target)
+      if cost < least_cost {
+        best = turns
+        least_cost = cost
+      }
+    }
+
+    if (best else [0; run_size]) == start { return best }
+  }
+}
+
+fn Run.adjustments(self, turns: Turns) -> List<Adjustment> {
+  var adjustments = List<Adjustment>()
+  for i, candidate in @candidates {
+    if turns[i] == 0 { continue }
+    adjustments.push(Adjustment {
+      spoke: candidate.spoke,
+      quarter_turns: turns[i],
+      predicted_tension_n: candidate.tension_after(turns[i]),
+    })
+  }
+
+  adjustments
+}
+
+// Returns the best safe turns that it finds, of at most `most` quarters each, or none if no spoke
+// can safely be turned.
+pub fn plan(
+  readings: [Reading],
+  wheel_type: WheelType,
+  estimate: Estimate,
+  most: QuarterTurns,
+) -> Plan? {
+  require is_full_set(readings, wheel_type.spokes)
+
+  target = Target(readings, wheel_type)
+  var best: Plan? = none
+  for first in 1..=wheel_type.spokes {
+    run = Run(first, readings, wheel_type, estimate)
+    turns = run.best_turns(target, most) else continue
+    gain = run.cost([0; run_size], target) - run.cost(turns, target)
+    if best is some(earlier) and earlier.gain >= gain { continue }
+    adjustments = run.adjustments(turns)
+    last = adjustments[adjustments.size - 1]
+    arc = ring.arc_around(adjustments[0].spoke, last.spoke, wheel_type.spokes)
+    best = Plan { adjustments, arc, gain }
+  }
+
+  best
+}

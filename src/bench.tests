@@ -1,0 +1,83 @@
+// A simulated wheel on a truing stand. It's a ring on springs, which is deliberately not the
+// service's model: a turn moves the whole rim and changes other spokes' tensions, no two spokes
+// respond quite alike, and the gauges are noisy.
+import math { tau }
+import random
+import ./planner { Adjustment }
+import ./readings { Reading }
+import ./wheel { Mm, WheelType }
+
+// How much of a spoke's pull goes into each wave around the rim, from none to nine crests.
+const sideways_waves = [0.5, 1.0, 1.5, 0.9, 0.35, 0.15, 0.07, 0.04, 0.02, 0.01]
+const roundness_waves = [0.5, 1.0, 1.0, 0.95, 0.85, 0.7, 0.5, 0.35, 0.25, 0.15]
+
+fn shape(waves: [F64], angle: F64) -> F64 {
+  var total = 0.0
+  for crests, share in waves { total += share * (F64(crests) * angle).cos() }
+  total / waves.sum()
+}
+
+pub data Point { sideways_mm: F64, roundness_mm: F64, tension_n: F64, pull: F64 }
+pub type Bench { pub points: List<Point>, rng: random.Rng }
+
+// A wheel that was straight until each spoke was turned at random, by about `disorder` quarters.
+// Its spokes pull `pull` times as hard as the default guess.
+pub fn Bench.new(wheel_type: WheelType, seed: Int, pull: F64, disorder: F64) -> Bench {
+  var rng = random.new(seed)
+  points = List.filled_by(wheel_type.spokes, i => {
+    limits = wheel_type.limits(i + 1)
+    Point {
+      sideways_mm: 3.0 + 0.02 * rng.normal(),
+      roundness_mm: -2.0 + 0.02 * rng.normal(),
+      tension_n: F64(limits.min + limits.max) / 2.0,
+      pull: pull * (0.9 + 0.2 * rng.float()),
+    }
+  })
+
+  var bench = Bench { points, rng }
+  for spoke in 1..=wheel_type.spokes {
+    quarters = disorder * bench.rng.normal()
+    bench.turn(spoke, quarters)
+  }
+
+  bench
+}
+
+pub fn Bench.turn(edit self, spoke: Int, quarters: F64) {
+  count = @points.size
+  amount = quarters * @points[spoke - 1].pull
+  sideways_mm = if spoke % 2 == 1 { 0.1 } else { -0.14 }
+  for at in 0..count {
+    angle = tau * F64(at + 1 - spoke) / F64(count)
+    @points[at].sideways_mm += amount * sideways_mm * shape(sideways_waves, angle)
+    @points[at].roundness_mm -= amount * 0.03 * shape(roundness_waves, angle)
+  }
+
+  for (steps, newtons) in [(-2, -7.0), (-1, 3.0), (0, 50.0), (1, 3.0), (2, -7.0)] {
+    @points[(spoke - 1 + steps).floor_mod(count)].tension_n += amount * newtons
+  }
+}
+
+pub fn Bench.adjust(edit self, adjustments: [Adjustment]) {
+  for adjustment in adjustments { @turn(adjustment.spoke, F64(adjustment.quarter_turns)) }
+}
+
+fn to_mm(mm: F64) -> Mm {
+  Mm.from_float(mm, :half_even) else panic("it's off the gauge")
+}
+
+pub fn Bench.measure(edit self, spokes: [Int]) -> List<Reading> {
+  spokes.map(spoke => {
+    point = @points[spoke - 1]
+    Reading {
+      spoke,
+      sideways_mm: to_mm(point.sideways_mm + 0.015 * @rng.normal()),
+      roundness_mm: to_mm(point.roundness_mm + 0.015 * @rng.normal()),
+      tension_n: (point.tension_n + 15.0 * @rng.normal()).to_int_clamped(0, 10_000),
+    }
+  })
+}
+
+pub fn Bench.measure_all(edit self) -> List<Reading> {
+  @measure(List.filled_by(@points.size, i => i + 1))
+}

@@ -1,0 +1,130 @@
+// The course of straightening one wheel: each set of readings is answered with adjustments, a
+// request for a full set, or a result.
+import json { Json }
+import ./estimate { Estimate }
+import ./planner { Adjustment, Plan }
+import ./readings { is_full_set, meets_standard, Reading }
+import ./score
+import ./wheel { Spoke, SpokeCount, WheelType }
+
+// What the mechanic is to do next: make these adjustments, if any, and then measure these spokes.
+pub data Task is Json { adjustments: List<Adjustment>, measure: List<Spoke> }
+
+pub type Reason = no_safe_turn_helps | turns_stopped_helping
+pub type Verdict = passed | replace_rim(Reason)
+pub type Answer = next(Task) | finished(Verdict)
+
+pub type Refusal = no_such_spoke(Spoke) | measured_twice(Spoke) | not_measured(Spoke)
+
+pub data Truing {
+  task: Task,
+  latest: List<Reading> = [],  // each spoke's newest reading, or nothing before the first set
+  estimate: Estimate,
+  rounds: Size = 0,  // how many tasks with adjustments have been done
+  last_full_round: Size = 0,
+  best: Milestone? = none,
+}
+
+// The last full set that was clearly better than those before it.
+pub data Milestone { round: Size, cost: F64 }
+
+// A turn moves the rim a little outside its arc too, so older readings slowly go out of date.
+const rounds_between_full_sets = 5
+
+// The first rounds rest on a guess. So they turn less, and are tried even if the guess says that
+// they won't help, rather than condemn a rim from which nothing has been learned.
+const trial_rounds = 2
+
+const least_useful_gain = 0.5
+
+// A wheel is given up once its cost hasn't fallen to this share of the best for this many rounds.
+const clear_progress = 0.95
+const patience = 10
+
+fn measure_all(count: SpokeCount) -> Task {
+  Task { adjustments: [], measure: List.filled_by(count, i => i + 1) }
+}
+
+pub fn Truing.new(wheel_type: WheelType) -> Truing {
+  Truing { task: measure_all(wheel_type.spokes), estimate: Estimate(wheel_type) }
+}
+
+// Readings may cover more spokes than the task asked for, but not fewer.
+fn Task.check(self, sent: [Reading], count: SpokeCount) {
+  var measured = Set<Spoke>()
+  for reading in sent {
+    if reading.spoke > count { fail Refusal.no_such_spoke(reading.spoke) }
+    if measured.has(reading.spoke) { fail Refusal.measured_twice(reading.spoke) }
+    measured.add(reading.spoke)
+  }
+
+  for spoke in @measure {
+    if not measured.has(spoke) { fail Refusal.not_measured(spoke) }
+  }
+}
+
+// Takes the readings that were made after the current task's adjustments, in any order. Returns the
+// verdict if that ends the work, and otherwise sets the next task.
+pub fn Truing.submit(edit self, sent: [Reading], wheel_type: WheelType) -> Verdict? {
+  @task.check(sent, wheel_type.spokes)
+  @learn(sent, wheel_type)
+
+  in_order = sent.sorted_by(reading => reading.spoke)
+  answer = if is_full_set(in_order, wheel_type.spokes) {
+    @latest = in_order
+    @note_progress(wheel_type)
+    @after_full_set(wheel_type)
+  } else {
+    for reading in sent { @latest[reading.spoke - 1] = reading }
+    Answer.next(@after_arc(wheel_type))
+  }
+
+  match answer {
+    :finished(verdict) => return verdict
+    :next(task) => @task = task
+  }
+
+  none
+}
+
+fn Truing.learn(edit self, sent: [Reading], wheel_type: WheelType) {
+  if @task.adjustments.is_empty() { return }
+  turns = @task.adjustments.map(adjustment => adjustment.turn())
+  for after in sent {
+    @estimate.learn(turns, @latest[after.spoke - 1], after, wheel_type)
+  }
+
+  @rounds += 1
+}
+
+fn Truing.note_progress(edit self, wheel_type: WheelType) {
+  @last_full_round = @rounds
+  cost = score.total_cost(@latest, wheel_type)
+  if @best is some(best) and cost >= best.cost * clear_progress { return }
+  @best = Milestone { round: @rounds, cost }
+}
+
+// Only a full set can end the work, either way.
+fn Truing.after_full_set(self, wheel_type: WheelType) -> Answer {
+  if meets_standard(@latest, wheel_type) { return :finished(:passed) }
+  if @best is some(best) and @rounds - best.round >= patience {
+    return :finished(:replace_rim(:turns_stopped_helping))
+  }
+
+  plan = @useful_plan(wheel_type) else return :finished(:replace_rim(:no_safe_turn_helps))
+  :next(Task { adjustments: plan.adjustments, measure: plan.arc })
+}
+
+fn Truing.after_arc(self, wheel_type: WheelType) -> Task {
+  full_set = measure_all(wheel_type.spokes)
+  if meets_standard(@latest, wheel_type) { return full_set }
+  if @rounds - @last_full_round >= rounds_between_full_sets { return full_set }
+  plan = @useful_plan(wheel_type) else return full_set
+  Task { adjustments: plan.adjustments, measure: plan.arc }
+}
+
+fn Truing.useful_plan(self, wheel_type: WheelType) -> Plan? {
+  is_trial = @rounds < trial_rounds
+  plan = try planner.plan(@latest, wheel_type, @estimate, most: if is_trial { 2 } else { 4 })
+  if is_trial or plan.gain >= least_useful_gain { plan } else { none }
+}

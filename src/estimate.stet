@@ -6,7 +6,7 @@ import json { Json }
 import ./belief { Belief }
 import ./readings { Reading }
 import ./ring
-import ./wheel { side_of, NewtonsPerTurn, Side, Spoke, SpokeCount, WheelType }
+import ./wheel { side_of, Mm, NewtonsPerTurn, Side, Spoke, SpokeCount, WheelType }
 
 // Positive tightens the spoke, and negative loosens it.
 pub type QuarterTurns = Int where -4 <= it <= 4
@@ -120,4 +120,27 @@ fn turns_by_position(turns: [Turn], spoke: Spoke, reach: Size, count: SpokeCount
   }
 
   totals
+}
+
+// An estimate, as people are shown it. Each list starts at the turned spoke, and goes on to the
+// spokes that are 1, 2 and more away from it.
+pub data Summary is Json { left_spoke: Effect, right_spoke: Effect }
+pub data Effect { sideways_mm: List<Mm>, roundness_mm: List<Mm>, tension_n: NewtonsPerTurn }
+
+pub fn Estimate.summary(self, wheel_type: WheelType) -> Summary {
+  Summary { left_spoke: @effect(:left, wheel_type), right_spoke: @effect(:right, wheel_type) }
+}
+
+fn Estimate.effect(self, side: Side, wheel_type: WheelType) -> Effect {
+  count = wheel_type.spokes
+  movements = List.filled_by(ring.reach(count) + 1, distance => @movement(side, distance, count))
+  Effect {
+    sideways_mm: movements.map(movement => rounded(movement.sideways_mm)),
+    roundness_mm: movements.map(movement => rounded(movement.roundness_mm)),
+    tension_n: @tension_per_turn(side, wheel_type),
+  }
+}
+
+fn rounded(mm: F64) -> Mm {
+  Mm.from_float(mm, :half_even) else panic("each reading moves an estimate only so far")
 }

@@ -1,5 +1,4 @@
 import ./samples { front, perfect }
-import ./wheel { Mm }
 
 fn is_near(value: F64, expected: F64) -> Bool { (value - expected).abs() < 0.01 }
 
@@ -10,6 +9,7 @@ test "at first, a spoke is expected to pull the rim to its own side and in" {
   expect 0.0 < estimate.movement(:right, 4, 32).sideways_mm < 0.02
   expect estimate.movement(:right, 5, 32).sideways_mm == 0.0
   expect estimate.tension_per_turn(:left, front) == 50
+  expect estimate.summary(front).left_spoke.sideways_mm == [-0.12, -0.111, -0.085, -0.049, -0.016]
 }
 
 test "the size and the shape of a bend are learned, across the last spoke and the first" {

@@ -1,4 +1,5 @@
 // Values that several files' tests use.
+import ./job { Stamp }
 import ./readings { Reading }
 import ./wheel { Limits, WheelType }
 
@@ -31,4 +32,13 @@ pub fn perfect(wheel_type: WheelType) -> List<Reading> {
       tension_n: (limits.min + limits.max) / 2,
     }
   })
+}
+
+pub const stamp = Stamp { mechanic_id: "1", mechanic_name: "ann", at: Moment.epoch() }
+
+// A full set from a front wheel whose only fault is that spoke 1 is a little slack.
+pub fn one_slack_spoke() -> List<Reading> {
+  var readings = perfect(front)
+  readings[0].tension_n = 790
+  readings
 }

@@ -1,13 +1,35 @@
 // The stored data, and the rules that it follows. Rows are kept in memory, and each change is
 // synced to a log on disk before its response is sent. Everyone in the workshop may see all of it.
+import unicode
 import server/saved_state { Tx }
 import server/store
+import ./job { Job, Step }
+import ./readings { is_full_set, meets_standard }
 import ./wheel { WheelType }
 
 // Other mechanics have role 0.
 pub const head_mechanic = 1
 
-pub type State { pub wheel_types: store.Table<Text, WheelType> = store.Table() }
+// "w-12" and "W-12" are the same wheel.
+pub fn wheel_key(wheel: Str) -> Text { unicode.name_key(wheel) }
+
+pub data JobIndexes { wheel: store.Index<Text>, open_wheel: store.Index<Text> }
+
+pub JobIndexes is store.Indexes<Text, Job> {
+  fn add_keys(edit self, _id: Text, job: Job) {
+    @wheel.add(wheel_key(job.wheel))
+
+    // With two open jobs, one could pass the wheel while the other went on adjusting it.
+    if job.stage is :open(_) { @open_wheel.add_unique(wheel_key(job.wheel)) }
+  }
+}
+
+pub type State {
+  pub wheel_types: store.Table<Text, WheelType> = store.Table(),
+  pub jobs: store.Table<Text, Job, store.InMemory, JobIndexes> = store.Table(),
+  pub steps: store.Table<(Text, Int), Step> = store.Table(),  // by job and step number
+}
+
 pub State is store.Tables
 
 pub const database = saved_state.Database<State>.new()
@@ -17,9 +39,36 @@ pub State is saved_state.Stored {
 
   // This runs after every change, whichever route made it. If a rule is broken, nothing is saved.
   fn rules(before: State, after: State, edit tx: Tx) {
-    State { wheel_types } = after  // A new table won't compile until it's listed here.
+    // A new table won't compile until it's listed here.
+    State { wheel_types, jobs, steps } = after
 
     by_head = wheel_types.all_changes(before.wheel_types, (_, _, _) => tx.role >= head_mechanic)
     tx.guard_rule("only the head mechanic changes wheel types", by_head)
+
+    only_open = jobs.all_old_rows(before.jobs, job => job.stage is :open(_))
+    tx.guard_rule("a job that has ended never changes", only_open)
+
+    steps_are_fixed = steps.all_old_rows(before.steps, _ => false)
+    tx.guard_rule("a step is never changed or removed", steps_are_fixed)
+
+    are_counted = jobs.all_changes(before.jobs, (id, _, _) => after.has_each_step(id))
+      and steps.all_changes(before.steps, ((id, _), _, _) => after.has_each_step(id))
+    tx.guard_rule("a job has a row for each step that it has done", are_counted)
+
+    are_backed = jobs.all_changes(before.jobs, (id, _, _) => after.backs_report(id))
+    tx.guard_rule("a report follows from a full set in the job's last step", are_backed)
   }
+}
+
+fn State.has_each_step(self, id: Str) -> Bool {
+  @steps.count_under(id) == (@jobs.get(id)?.steps_done else 0)
+}
+
+fn State.backs_report(self, id: Str) -> Bool {
+  job = @jobs.get(id) else return true
+  :finished(report) = job.stage else return true
+  last = @steps.get((id, job.steps_done)) else return false
+  report.readings == last.readings.sorted_by(reading => reading.spoke)
+    and is_full_set(report.readings, job.wheel_type.spokes)
+    and (report.verdict is :passed) == meets_standard(report.readings, job.wheel_type)
 }

@@ -1,0 +1,59 @@
+// One wheel's visit to the workshop, as it's stored.
+import json { Json }
+import ./estimate { Summary }
+import ./readings { Reading }
+import ./truing { Task, Truing, Verdict }
+import ./wheel { Name, WheelType }
+
+// Who did something, and when. It has the name too, since records outlast accounts.
+pub data Stamp is Json { mechanic_id: Text, mechanic_name: Text, at: Moment }
+
+// A pass record, or a recommendation to replace the rim, with the full set that it rests on.
+pub data Report { verdict: Verdict, readings: List<Reading>, estimate: Summary, by: Stamp }
+
+pub type Stage = open(Truing) | finished(Report) | canceled(Stamp)
+
+pub data Job {
+  wheel: Name,
+  wheel_type_id: Text,
+  wheel_type: WheelType,  // as it was at the start, so that a report says what it was judged by
+  started: Stamp,
+  steps_done: Size = 0,
+  stage: Stage,
+}
+
+// A task, and the readings that were sent once it was done.
+pub data Step { task: Task, readings: List<Reading>, by: Stamp }
+
+pub type Conflict = has_ended | wrong_step(Int)
+
+pub fn Job.new(wheel: Name, wheel_type_id: Str, wheel_type: WheelType, started: Stamp) -> Job {
+  Job { wheel, wheel_type_id, wheel_type, started, stage: :open(Truing(wheel_type)) }
+}
+
+pub fn Job.next_step(self) -> Int { @steps_done + 1 }
+
+// Readings name the step that they answer. Without that, a set that was sent twice, or by a second
+// mechanic, would count as taken after adjustments that nobody had made yet.
+pub fn Job.submit(edit self, step: Int, sent: [Reading], by: Stamp) -> Step {
+  :open(current) = @stage else fail Conflict.has_ended
+  if step != @next_step() { fail Conflict.wrong_step(@next_step()) }
+
+  done = Step { task: current.task, readings: sent, by }
+  var truing = copy current
+  @stage = match truing.submit(sent, @wheel_type) {
+    none => :open(truing)
+    some(verdict) => {
+      estimate = truing.estimate.summary(@wheel_type)
+      :finished(Report { verdict, readings: truing.latest, estimate, by })
+    }
+  }
+
+  @steps_done += 1
+  done
+}
+
+pub fn Job.cancel(edit self, by: Stamp) {
+  if @stage is not :open(_) { fail Conflict.has_ended }
+  @stage = :canceled(by)
+}

@@ -12,12 +12,14 @@ import server/http
 import server/members
 import server/saved_state
 import ./accounts
+import ./job_routes
 import ./state { database, head_mechanic }
 import ./wheel_types
 
 fn add_routes(edit router: http.Router<Text>) {
   accounts.add_routes(edit router)
   wheel_types.add_routes(edit router)
+  job_routes.add_routes(edit router)
   router.health("/healthz", () => true)
 }
 

@@ -1,7 +1,10 @@
 // These tests run the real server on a simulated network, disk and clock.
 import json
-import server/scenarios { TestClient, anonymous, as_user }
-import ./samples { front }
+import server/scenarios { Reply, TestClient, anonymous, as_user }
+import ./bench { Bench }
+import ./planner { Adjustment }
+import ./readings { Reading }
+import ./samples { front, one_slack_spoke, perfect }
 
 fn with_server(scenario: fn()) {
   scenarios.run(main, settings: ["HEAD_NAME=head", "HEAD_PASSWORD=head password"], scenario)
@@ -89,5 +92,115 @@ test "every mechanic reads wheel types, and only the head mechanic changes them"
     expect head.put("/wheel-types/{id}", renamed.replace("800", "1199")).status() == 400
     expect head.put("/wheel-types/{id}", renamed).status() == 200
     expect ann.get("/wheel-types").text_at("items.0.name") == "Cargo"
+  })
+}
+
+fn add_front(head: TestClient) -> Text {
+  head.post("/wheel-types", json.encode(front)).text_at("id")
+}
+
+fn start_job(client: TestClient, wheel: Str, wheel_type_id: Str) -> Reply {
+  client.post(
+    "/jobs",
+    json.object().put("wheel", wheel).put("wheel_type_id", wheel_type_id).finish(),
+  )
+}
+
+// Returns the id of a new job on a front wheel.
+fn new_job(head: TestClient) -> Text { start_job(head, "W1", add_front(head)).text_at("id") }
+
+fn submit(client: TestClient, id: Str, step: Int, sent: List<Reading>) -> Reply {
+  client.post("/jobs/{id}/readings", json.object().put("step", step).put("readings", sent).finish())
+}
+
+// Does what each reply says, and returns the last one.
+fn follow_job(client: TestClient, id: Str, take bench: Bench) -> Reply {
+  var reply = client.get("/jobs/{id}")
+  while reply.text_at("status") == "open" {
+    bench.adjust(json.decode<List<Adjustment>>(reply.json_at("next.adjustments")))
+    sent = bench.measure(json.decode<List<Int>>(reply.json_at("next.measure")))
+    reply = submit(client, id, reply.int_at("next.step"), sent)
+  }
+
+  reply
+}
+
+test "a mechanic straightens a wheel, and its pass record outlasts their account" with scenarios {
+  with_server(() => {
+    head = log_in("head")
+    id = new_job(head)
+    done = follow_job(hire(head, "ann"), id, Bench(front, seed: 1, pull: 1.5, disorder: 2.0))
+    expect done.text_at("status") == "passed" and done.text_at("ended.mechanic_name") == "ann"
+    expect done.int_at("result.readings.size") == 32
+    expect done.int_at("result.findings.spokes_outside_limits.size") == 0
+
+    steps = head.get("/jobs/{id}/steps")
+    expect steps.int_at("items.1.adjustments.size") > 0
+      and steps.int_at("items.1.readings.size") < 32
+    last = steps.int_at("items.size") - 1
+    expect steps.json_at("items.{last}.readings") == done.json_at("result.readings")
+
+    expect head.delete("/mechanics/{done.text_at("ended.mechanic_id")}").status() == 204
+    expect head.get("/jobs/{id}").body == done.body
+    expect submit(head, id, last + 2, perfect(front)).text_at("error") == "job_ended"
+    expect head.post("/jobs/{id}/cancel", "").text_at("error") == "job_ended"
+  })
+}
+
+test "a kinked rim ends with a recommendation to replace it" with scenarios {
+  with_server(() => {
+    head = log_in("head")
+    var bench = Bench(front, seed: 1, pull: 1.0, disorder: 1.0)
+    bench.points[9].sideways_mm += 5.0
+    done = follow_job(head, new_job(head), bench)
+    expect done.text_at("status") == "replace_rim"
+    expect done.text_at("result.reason") == "turns_stopped_helping"
+  })
+}
+
+test "readings that are refused change nothing" with scenarios {
+  with_server(() => {
+    head = log_in("head")
+    (id, all) = (new_job(head), perfect(front))
+    before = head.get("/jobs/{id}").body
+    expect submit(head, "missing", 1, all).status() == 404
+    expect submit(head, id, 2, all).text_at("error") == "wrong_step"
+    expect submit(head, id, 1, all[..31]).text_at("message") == "spoke 32 needs a reading"
+    expect submit(head, id, 1, all + all).text_at("error") == "measured_twice"
+    expect submit(head, id, 1, [Reading { ..all[0], spoke: 33 }]).text_at("error")
+      == "no_such_spoke"
+    expect head.get("/jobs/{id}").body == before
+    expect head.get("/jobs/{id}/steps").int_at("items.size") == 0
+  })
+}
+
+test "a wheel has one open job at a time, and its jobs are listed newest first" with scenarios {
+  with_server(() => {
+    head = log_in("head")
+    type_id = add_front(head)
+    expect start_job(head, "W1", "missing").text_at("error") == "no_such_wheel_type"
+    first = start_job(head, "W1", type_id).text_at("id")
+    expect start_job(head, " w1", type_id).text_at("error") == "wheel_in_use"
+    expect head.post("/jobs/{first}/cancel", "").text_at("status") == "canceled"
+    second = start_job(head, "W1", type_id).text_at("id")
+    expect start_job(head, "W2", type_id).status() == 201
+
+    expect head.get("/jobs").text_at("items.0.wheel") == "W2"
+    page = head.get("/jobs?wheel=w1&limit=1")
+    expect page.text_at("items.0.id") == second
+    expect head.get("/jobs?wheel=w1&from={page.text_at("next")}").text_at("items.0.id") == first
+  })
+}
+
+test "a job keeps the limits that it started with" with scenarios {
+  with_server(() => {
+    head = log_in("head")
+    type_id = add_front(head)
+    earlier = start_job(head, "W1", type_id).text_at("id")
+    expect head.put("/wheel-types/{type_id}", json.encode(front).replace("800", "700")).status()
+      == 200
+    later = start_job(head, "W2", type_id).text_at("id")
+    expect submit(head, earlier, 1, one_slack_spoke()).text_at("status") == "open"
+    expect submit(head, later, 1, one_slack_spoke()).text_at("status") == "passed"
   })
 }

@@ -1,0 +1,85 @@
+// How jobs are shown to clients.
+import json { Json }
+import ./estimate { Summary }
+import ./job { Job, Report, Stamp, Step }
+import ./planner { Adjustment }
+import ./readings { findings, Findings, Reading }
+import ./truing { Reason }
+import ./wheel { Spoke, WheelType }
+
+type Status = open | passed | replace_rim | canceled
+
+fn status(job: Job) -> Status {
+  match job.stage {
+    :open(_) => :open
+    :finished(Report { verdict: :passed, .. }) => :passed
+    :finished(Report { verdict: :replace_rim(_), .. }) => :replace_rim
+    :canceled(_) => :canceled
+  }
+}
+
+pub data JobLine is Json { id: Text, wheel: Text, status: Status, started: Stamp }
+
+pub fn line(id: Str, job: Job) -> JobLine {
+  JobLine { id, wheel: job.wheel, status: status(job), started: job.started }
+}
+
+data Next { step: Int, adjustments: List<Adjustment>, measure: List<Spoke> }
+
+// A pass record, or with a reason, a recommendation to replace the rim.
+data ResultView { reason: Reason?, findings: Findings, readings: List<Reading> }
+
+pub data JobView is Json {
+  id: Text,
+  wheel: Text,
+  status: Status,
+  next: Next? = none,
+  result: ResultView? = none,
+  estimate: Summary? = none,
+  started: Stamp,
+  ended: Stamp? = none,
+  wheel_type_id: Text,
+  wheel_type: WheelType,
+}
+
+pub fn whole(id: Str, job: Job) -> JobView {
+  Job { wheel, wheel_type_id, wheel_type, started, .. } = job
+  var view = JobView { id, wheel, status: status(job), started, wheel_type_id, wheel_type }
+  match job.stage {
+    :open(truing) => {
+      task = truing.task
+      view.next = Next {
+        step: job.next_step(),
+        adjustments: task.adjustments,
+        measure: task.measure,
+      }
+
+      view.estimate = truing.estimate.summary(wheel_type)
+    }
+    :finished(Report { verdict, readings, estimate, by }) => {
+      reason = if verdict is :replace_rim(why) { some(why) } else { none }
+      view.result = ResultView { reason, findings: findings(readings, wheel_type), readings }
+      view.estimate = estimate
+      view.ended = by
+    }
+    :canceled(by) => view.ended = by
+  }
+
+  view
+}
+
+pub data StepView is Json {
+  step: Int,
+  adjustments: List<Adjustment>,
+  readings: List<Reading>,
+  by: Stamp,
+}
+
+pub fn step(number: Int, done: Step) -> StepView {
+  StepView {
+    step: number,
+    adjustments: done.task.adjustments,
+    readings: done.readings,
+    by: done.by,
+  }
+}

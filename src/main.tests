@@ -1,10 +1,14 @@
 // These tests run the real server on a simulated network, disk and clock.
 import json
-import server/scenarios { Reply, TestClient, anonymous, as_user }
+import tasks
+import server/access_test { Customer }
+import server/request_search
+import server/scenarios { Reply, TestClient, anonymous, as_user, power_loss, start }
 import ./bench { Bench }
 import ./planner { Adjustment }
 import ./readings { Reading }
 import ./samples { front, one_slack_spoke, perfect }
+import ./wheel { WheelType }
 
 fn with_server(scenario: fn()) {
   scenarios.run(main, settings: ["HEAD_NAME=head", "HEAD_PASSWORD=head password"], scenario)
@@ -203,4 +207,98 @@ test "a job keeps the limits that it started with" with scenarios {
     expect submit(head, earlier, 1, one_slack_spoke()).text_at("status") == "open"
     expect submit(head, later, 1, one_slack_spoke()).text_at("status") == "passed"
   })
+}
+
+test "when two mechanics answer the same step, only one set counts" with scenarios {
+  with_server(() => {
+    head = log_in("head")
+    (id, clients) = (new_job(head), [head, hire(head, "ann")])
+    statuses = simulate(only: [], () => {
+      tasks.map_index(2, i => submit(clients[i], id, 1, one_slack_spoke()).status())
+    })
+
+    expect statuses.has(200) and statuses.has(409)
+    expect head.get("/jobs/{id}").int_at("next.step") == 2
+  })
+}
+
+test "when two mechanics start on the same wheel, only one gets a job" with scenarios {
+  with_server(() => {
+    head = log_in("head")
+    (type_id, clients) = (add_front(head), [head, hire(head, "ann")])
+    statuses = simulate(only: [], () => {
+      tasks.map_index(2, i => start_job(clients[i], "W1", type_id).status())
+    })
+
+    expect statuses.has(201) and statuses.has(409)
+  })
+}
+
+test "what has been learned outlasts a power cut" with scenarios {
+  with_server(() => {
+    head = log_in("head")
+    id = new_job(head)
+    first = submit(head, id, 1, one_slack_spoke())
+    second = submit(head, id, 2, one_slack_spoke())
+    expect second.json_at("estimate") != first.json_at("estimate")
+    power_loss()
+    start([])
+    expect head.get("/jobs/{id}").body == second.body
+  })
+}
+
+// This runs many times, with a crash, a power loss or a failing disk at each write in turn.
+test "whatever fails, accepted readings are kept and a retry doesn't count twice" with scenarios {
+  with_server(() => {
+    head = log_in("head")
+    id = new_job(head)
+    reply = simulate(() => submit(head, id, 1, one_slack_spoke()))
+    if reply.end is :status(200) { expect head.get("/jobs/{id}").body == reply.body }
+
+    was_saved = head.get("/jobs/{id}").int_at("next.step") == 2
+    expect submit(head, id, 1, one_slack_spoke()).status() == if was_saved { 409 } else { 200 }
+    expect head.get("/jobs/{id}").int_at("next.step") == 2
+    expect head.get("/jobs/{id}/steps").int_at("items.size") == 1
+  })
+}
+
+// The next two tests find each route by themselves. They start from these requests, which leave a
+// job at each stage.
+fn set_up_workshop(name: Str) -> Customer {
+  head = log_in("head")
+  mechanic = hire(head, name)
+  gone_id = add_mechanic(head, "{name}-gone")
+  password = "{name}-gone password"
+  change = json.object().put("old_password", password).put("new_password", "{password} 2").finish()
+  gone = as_user("{name}-gone").with_login(log_in("{name}-gone").post("/password", change))
+  _ = head.delete("/mechanics/{gone_id}")
+
+  small = WheelType { ..front, name, spokes: 8 }
+  type_id = head.post("/wheel-types", json.encode(small)).text_at("id")
+  _ = head.put("/wheel-types/{type_id}", json.encode(small))
+  ids = List.filled_by(4, i => start_job(mechanic, "{name} {i}", type_id).text_at("id"))
+  _ = submit(mechanic, ids[0], 1, perfect(small))
+  _ = submit(mechanic, ids[1], 1, one_slack_spoke()[..8])
+  _ = mechanic.post("/jobs/{ids[2]}/cancel", "")
+
+  Customer {
+    people: [head, mechanic],
+    refused: [
+      (mechanic, "POST PUT DELETE /wheel-types/*"),
+      (mechanic, "/mechanics/*"),
+      (gone, "/* except /login /healthz"),
+    ],
+  }
+}
+
+test "strangers and former mechanics get nothing, and mechanics keep to their role" with scenarios {
+  set_time_limit(5m)
+  access_test.run(with_server, set_up_workshop, [:shared("/*")])
+}
+
+// This sends thousands of generated requests, and fails if one breaks a rule in state.stet, causes
+// a panic or gets a 500.
+test "no sequence of requests breaks a rule" (seed: request_search.Seed) with scenarios {
+  set_time_limit(5m)
+  request_search.run(with_server, seed, set_up_workshop)
 }

@@ -1,8 +1,9 @@
 // One wheel's visit to the workshop, as it's stored.
 import json { Json }
 import ./estimate { Summary }
+import ./planner { are_safe }
 import ./readings { Reading }
-import ./truing { Task, Truing, Verdict }
+import ./truing { follows_from, Task, Truing, Verdict }
 import ./wheel { Name, WheelType }
 
 // Who did something, and when. It has the name too, since records outlast accounts.
@@ -36,6 +37,21 @@ pub fn Job.next_step(self) -> Int { @steps_done + 1 }
 // Readings name the step that they answer. Without that, a set that was sent twice, or by a second
 // mechanic, would count as taken after adjustments that nobody had made yet.
 pub fn Job.submit(edit self, step: Int, sent: [Reading], by: Stamp) -> Step {
+  claim if succeeds {
+    (old @stage) is :open(_) and step == old @steps_done + 1 and @steps_done == step
+  }
+
+  claim if succeeds and @stage is :finished(report) {
+    follows_from(report.verdict, sent, report.readings, @wheel_type)
+  }
+
+  claim if succeeds and @stage is :open(next) {
+    are_safe(next.task.adjustments, next.latest, @wheel_type, next.estimate)
+  }
+
+  claim @wheel_type == old @wheel_type
+  claim if fails { identical(self, old self) }
+
   :open(current) = @stage else fail Conflict.has_ended
   if step != @next_step() { fail Conflict.wrong_step(@next_step()) }
 

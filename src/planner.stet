@@ -6,7 +6,7 @@ import ./estimate { Estimate, Movement, QuarterTurns, Turn }
 import ./readings { is_full_set, Reading }
 import ./ring
 import ./score { tension_cost, Target }
-import ./wheel { side_of, Limits, Newtons, NewtonsPerTurn, Spoke, WheelType }
+import ./wheel { side_of, Limits, Newtons, NewtonsPerTurn, Side, Spoke, WheelType }
 
 const run_size = 4
 
@@ -105,6 +105,8 @@ fn nudged(turns: Turns, nudge: Turns, most: QuarterTurns) -> Turns? {
 // Climbs from no turns to the cheapest safe ones that it can find. Its first step is taken even if
 // it costs more, so this returns none only if no spoke of the run can safely be turned.
 fn Run.best_turns(self, target: Target, most: QuarterTurns) -> Turns? {
+  claim if result is some(turns) { @is_safe(turns) }
+
   var best: Turns? = none, least_cost = F64.infinity()
   loop {
     start = best else [0; run_size]
@@ -136,6 +138,42 @@ fn Run.adjustments(self, turns: Turns) -> List<Adjustment> {
   adjustments
 }
 
+// What a mechanic is promised about any adjustments: there are just a few, each is for a different
+// spoke, and each is harmless.
+pub spec fn are_safe(
+  adjustments: [Adjustment],
+  readings: [Reading],
+  wheel_type: WheelType,
+  estimate: Estimate,
+) -> Bool {
+  adjustments.size <= 4
+    and every i in 0..adjustments.size {
+      every j in 0..i { adjustments[i].spoke != adjustments[j].spoke }
+    }
+    and every adjustment in adjustments { is_harmless(adjustment, readings, wheel_type, estimate) }
+}
+
+// A spoke that's within its limits is predicted to stay within them. One that isn't moves toward
+// them, and not out the other side.
+spec fn is_harmless(
+  adjustment: Adjustment,
+  readings: [Reading],
+  wheel_type: WheelType,
+  estimate: Estimate,
+) -> Bool {
+  Adjustment { spoke, quarter_turns, predicted_tension_n } = adjustment
+  reading = readings.get(spoke - 1) else return false
+  side: Side = if spoke % 2 == 1 { :right } else { :left }
+  limits = if side is :right { wheel_type.right_tension_n } else { wheel_type.left_tension_n }
+  reading.spoke == spoke
+    and quarter_turns != 0
+    and predicted_tension_n
+      == reading.tension_n + quarter_turns * estimate.tension_per_turn(side, wheel_type)
+    and min(limits.min, reading.tension_n)
+      <= predicted_tension_n
+      <= max(limits.max, reading.tension_n)
+}
+
 // Returns the best safe turns that it finds, of at most `most` quarters each, or none if no spoke
 // can safely be turned.
 pub fn plan(
@@ -145,6 +183,7 @@ pub fn plan(
   most: QuarterTurns,
 ) -> Plan? {
   require is_full_set(readings, wheel_type.spokes)
+  claim if result is some(found) { are_safe(found.adjustments, readings, wheel_type, estimate) }
 
   target = Target(readings, wheel_type)
   var best: Plan? = none

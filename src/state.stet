@@ -46,10 +46,12 @@ pub State is saved_state.Stored {
     tx.guard_rule("only the head mechanic changes wheel types", by_head)
 
     only_open = jobs.all_old_rows(before.jobs, job => job.stage is :open(_))
-    tx.guard_rule("a job that has ended never changes", only_open)
+    kept_only_open = tx.keeps_rule("a job that has ended never changes", only_open)
+    proved require kept_only_open
 
     steps_are_fixed = steps.all_old_rows(before.steps, _ => false)
-    tx.guard_rule("a step is never changed or removed", steps_are_fixed)
+    kept_steps_are_fixed = tx.keeps_rule("a step is never changed or removed", steps_are_fixed)
+    proved require kept_steps_are_fixed
 
     are_counted = jobs.all_changes(before.jobs, (id, _, _) => after.has_each_step(id))
       and steps.all_changes(before.steps, ((id, _), _, _) => after.has_each_step(id))

@@ -2,8 +2,8 @@
 // request for a full set, or a result.
 import json { Json }
 import ./estimate { Estimate }
-import ./planner { Adjustment, Plan }
-import ./readings { is_full_set, meets_standard, Reading }
+import ./planner { are_safe, Adjustment, Plan }
+import ./readings { is_full_set, is_up_to_standard, meets_standard, Reading }
 import ./score
 import ./wheel { Spoke, SpokeCount, WheelType }
 
@@ -63,9 +63,36 @@ fn Task.check(self, sent: [Reading], count: SpokeCount) {
   }
 }
 
+// A verdict rests on readings that were sent together and cover every spoke, and it's a pass just
+// when they're up to standard. They're the ones that are recorded.
+pub spec fn follows_from(
+  verdict: Verdict,
+  sent: [Reading],
+  recorded: [Reading],
+  wheel_type: WheelType,
+) -> Bool {
+  is_permutation(recorded, sent)
+    and recorded.size == wheel_type.spokes
+    and every i in 0..recorded.size { recorded[i].spoke == i + 1 }
+    and (verdict is :passed) == is_up_to_standard(sent, wheel_type)
+}
+
 // Takes the readings that were made after the current task's adjustments, in any order. Returns the
 // verdict if that ends the work, and otherwise sets the next task.
 pub fn Truing.submit(edit self, sent: [Reading], wheel_type: WheelType) -> Verdict? {
+  claim if succeeds and result is some(verdict) { follows_from(verdict, sent, @latest, wheel_type) }
+  claim if succeeds and result is none {
+    are_safe(@task.adjustments, @latest, wheel_type, @estimate)
+  }
+
+  claim if succeeds
+      and is_full_set(sent, wheel_type.spokes)
+      and is_up_to_standard(sent, wheel_type) {
+    result is some(:passed)
+  }
+
+  claim if fails { identical(self, old self) }
+
   @task.check(sent, wheel_type.spokes)
   @learn(sent, wheel_type)
 

@@ -29,8 +29,28 @@ pub fn reach(count: SpokeCount) -> Size { count.ceil_div(8) }
 // Returns the spokes from `first` to `last` and all within reach of them, in order around the rim.
 pub fn arc_around(first: Spoke, last: Spoke, count: SpokeCount) -> List<Spoke> {
   require first <= count and last <= count
+  claim every spoke in 1..=count {
+    if is_in_reach(spoke, first, last, count) { result.has(spoke) }
+  }
 
   size = min((last - first).floor_mod(count) + 1 + 2 * reach(count), count)
   start = step(first, -reach(count), count)
-  List.filled_by(size, i => step(start, i, count))
+  arc = List.filled_by(size, i => step(start, i, count))
+  prove every spoke in 1..=count {
+    if is_in_reach(spoke, first, last, count) {
+      steps_from(start, spoke, count) < size and arc[steps_from(start, spoke, count)] == spoke
+    }
+  }
+
+  arc
+}
+
+// Counts in the direction that the numbers rise, going on from the last spoke to the first.
+spec fn steps_from(start: Int, spoke: Int, count: Int) -> Int {
+  if spoke >= start { spoke - start } else { spoke + count - start }
+}
+
+spec fn is_in_reach(spoke: Spoke, first: Spoke, last: Spoke, count: SpokeCount) -> Bool {
+  steps_from(first, spoke, count) <= steps_from(first, last, count) + reach(count)
+    or steps_from(spoke, first, count) <= reach(count)
 }

@@ -51,8 +51,19 @@ pub fn Truing.new(wheel_type: WheelType) -> Truing {
 
 // Readings may cover more spokes than the task asked for, but not fewer.
 fn Task.check(self, sent: [Reading], count: SpokeCount) {
+  claim if succeeds {
+    every i in 0..sent.size {
+      every j in 0..i { sent[i].spoke != sent[j].spoke }
+    }
+  }
+
   var measured = Set<Spoke>()
-  for reading in sent {
+  for at, reading in sent {
+    invariant every i in 0..at { measured.has(sent[i].spoke) }
+    invariant every i in 0..at {
+      every j in 0..i { sent[i].spoke != sent[j].spoke }
+    }
+
     if reading.spoke > count { fail Refusal.no_such_spoke(reading.spoke) }
     if measured.has(reading.spoke) { fail Refusal.measured_twice(reading.spoke) }
     measured.add(reading.spoke)
@@ -89,6 +100,10 @@ pub fn Truing.submit(edit self, sent: [Reading], wheel_type: WheelType) -> Verdi
       and is_full_set(sent, wheel_type.spokes)
       and is_up_to_standard(sent, wheel_type) {
     result is some(:passed)
+  }
+
+  claim if succeeds {
+    every reading in sent { @latest.get(reading.spoke - 1) == some(reading) }
   }
 
   claim if fails { identical(self, old self) }

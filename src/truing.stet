@@ -37,9 +37,12 @@ const trial_rounds = 2
 
 const least_useful_gain = 0.5
 
-// A wheel is given up once its cost hasn't fallen to this share of the best for this many rounds.
-const clear_progress = 0.95
+// A wheel is given up once its cost hasn't clearly fallen for this many rounds.
 const patience = 10
+
+// The share by which it has to fall. That's 5%, or less on a wheel of over 32 spokes, since a round
+// reaches less of it.
+fn clear_progress(count: SpokeCount) -> F64 { 0.05 * 32.0 / F64(max(count, 32)) }
 
 fn measure_all(count: SpokeCount) -> Task {
   Task { adjustments: [], measure: List.filled_by(count, i => i + 1) }
@@ -142,7 +145,8 @@ fn Truing.learn(edit self, sent: [Reading], wheel_type: WheelType) {
 fn Truing.note_progress(edit self, wheel_type: WheelType) {
   @last_full_round = @rounds
   cost = score.total_cost(@latest, wheel_type)
-  if @best is some(best) and cost >= best.cost * clear_progress { return }
+  needed = clear_progress(wheel_type.spokes)
+  if @best is some(best) and cost >= best.cost * (1.0 - needed) { return }
   @best = Milestone { round: @rounds, cost }
 }
 

@@ -107,3 +107,13 @@ test "the work ends even if the readings never change" (changes: List<Reading>) 
     expect truing.rounds <= 15
   }
 }
+
+test "slow but steady progress on a large wheel isn't given up on" {
+  wheel_type = WheelType { ..front, spokes: 144, quarter_turn: QuarterTurn { tension_n: 15 } }
+  var truing = Truing(wheel_type), readings = perfect(wheel_type)
+  for edit reading in readings { reading.tension_n = 100 }
+  while truing.rounds <= patience {
+    for it in truing.task.adjustments { readings[it.spoke - 1].tension_n = it.predicted_tension_n }
+    expect truing.submit(readings, wheel_type) is none
+  }
+}

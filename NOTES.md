@@ -23,3 +23,30 @@
 4. I'm never told to replace a rim on part of a set of readings, or on a set that should pass.
 5. Readings that were accepted are never lost or counted twice, and a result never changes.
 6. Only the head mechanic sets wheel types, tolerances and tension limits.
+
+## Other rules
+- A wheel has an even number of spokes, from 8 to 144. A gauge reads from -100 to 100 mm, and a
+  tension from 0 to 10,000 N.
+- A wheel type's tension limits have to be at least a quarter turn apart, by its own guess.
+- Wheel types can be changed but not removed. A job keeps its type as it was when the job started,
+  so to apply new limits to an open job, cancel it and start another.
+- Wheel tags are compared without regard to case, or to spaces at either end.
+- Any mechanic may see, continue or cancel any job.
+- Readings can't be corrected once they're accepted, and they count as taken after all of the
+  step's adjustments. After a typing mistake, or a turn that can't be made, cancel and start again.
+- Readings may cover more spokes than were asked for. A full set is always accepted in place of an
+  arc, and can pass the wheel at once.
+- Readings that are sent again get 409 `wrong_step` or `job_ended`, unless they repeat an
+  `idempotency-key`, which gets the first reply.
+- A round's adjustments are among four neighboring spokes, and are at most one turn each.
+- The first two rounds turn at most half a turn, and are tried even if they aren't predicted to
+  help, since little has been learned yet.
+- A full set is asked for when the wheel looks good, when no turn looks useful, and after every
+  five rounds.
+- The turns have stopped helping when ten rounds haven't improved the wheel's score by 5%. On a
+  wheel of over 32 spokes, the share is smaller in proportion.
+- A broken spoke or a stripped nipple also ends in `replace_rim`. The result's
+  `spokes_outside_limits` points to it.
+- Each job learns from the type's guess afresh. A reading that's far from its prediction counts for
+  less, and a turn is never believed to add less than a quarter of the guessed tension.
+- A mechanic who forgets their password is removed and added again. Their records keep their name.

@@ -1,3 +1,94 @@
 # Straighten a Wheel
 
-An HTTP service that tells bike share mechanics which spokes to turn next. SPEC.md describes it.
+An HTTP service that tells bike share mechanics which spokes to turn next. A mechanic sends a wheel's readings, makes up to four adjustments, and measures that arc again. Each set of readings corrects the service's estimate of how that wheel responds. A job ends with a pass record, or a recommendation to replace the rim.
+
+## Running it
+
+    stet build
+    HEAD_NAME=head HEAD_PASSWORD='a long password' tmp/main
+
+The first start makes the head mechanic's account from those two settings. The service listens on `HOST` and `PORT` (127.0.0.1:8080), and keeps its data in the folder `DATA` (data/). When it's deployed, set `HOSTS` to the names that it answers to.
+
+## Measuring
+
+- Mark a spoke on the right side as number 1, and count around the wheel. Odd spokes are then on the right, and even ones on the left.
+- `sideways_mm` is positive to the right, and `roundness_mm` away from the hub. Both take up to three decimals. Zero the gauges anywhere, but leave them there for the whole job.
+- `tension_n` is in whole newtons.
+- Positive `quarter_turns` tighten a spoke, and negative ones loosen it.
+- A tolerance limits the highest reading less the lowest.
+
+## An example
+
+This wheel has just eight spokes, to keep the example short.
+
+```sh
+field() { python3 -c "import json, sys; print(json.load(sys.stdin)['$1'])"; }
+TOKEN=$(curl -s 127.0.0.1:8080/login --json '{"name": "head", "password": "a long password"}' | field token)
+post() { curl -s "127.0.0.1:8080$1" -H "Authorization: Bearer $TOKEN" --json "$2"; }
+
+TYPE=$(post /wheel-types '{"name": "Demo", "spokes": 8,
+  "sideways_tolerance_mm": 0.5, "roundness_tolerance_mm": 0.5,
+  "left_tension_n": {"min": 800, "max": 1200}, "right_tension_n": {"min": 800, "max": 1200}}' | field id)
+JOB=$(post /jobs '{"wheel": "W-12", "wheel_type_id": "'$TYPE'"}' | field id)
+
+post /jobs/$JOB/readings '{"step": 1, "readings": [
+  {"spoke": 1, "sideways_mm": 0.7, "roundness_mm": 0, "tension_n": 1000},
+  {"spoke": 2, "sideways_mm": 0.3, "roundness_mm": 0, "tension_n": 1000},
+  {"spoke": 3, "sideways_mm": 0, "roundness_mm": 0, "tension_n": 1000},
+  {"spoke": 4, "sideways_mm": 0, "roundness_mm": 0, "tension_n": 1000},
+  {"spoke": 5, "sideways_mm": 0, "roundness_mm": 0, "tension_n": 1000},
+  {"spoke": 6, "sideways_mm": 0, "roundness_mm": 0, "tension_n": 1000},
+  {"spoke": 7, "sideways_mm": 0, "roundness_mm": 0, "tension_n": 1000},
+  {"spoke": 8, "sideways_mm": 0.3, "roundness_mm": 0, "tension_n": 1000}]}'
+```
+
+The reply is the job, whose `next` says what to do:
+
+```json
+{"step": 2,
+ "adjustments": [{"spoke": 7, "quarter_turns": 1, "predicted_tension_n": 1050},
+                 {"spoke": 8, "quarter_turns": 2, "predicted_tension_n": 1100},
+                 {"spoke": 1, "quarter_turns": -2, "predicted_tension_n": 900},
+                 {"spoke": 2, "quarter_turns": 2, "predicted_tension_n": 1100}],
+ "measure": [6, 7, 8, 1, 2, 3]}
+```
+
+Make all of the adjustments, measure those spokes, and send the readings with that `step`. A step with no adjustments asks for a full set. Go on until `status` changes from `open` to `passed` or `replace_rim`. Then `result` has the final readings and their `findings`, and `ended` says who sent them and when. A rim that's to be replaced has a `reason` too, which is `no_safe_turn_helps` or `turns_stopped_helping`. The job's `estimate` shows what a quarter turn is believed to do, at the turned spoke and at each distance from it.
+
+## Routes
+
+| Route | Who | What it takes or does |
+|-|-|-|
+| `POST /login` | Anyone | `name`, `password`. Returns a bearer `token` |
+| `POST /logout` | Any mechanic | Ends the session |
+| `POST /password` | Any mechanic | `old_password`, `new_password`. Returns a new token |
+| `POST /mechanics` | Head mechanic | `name`, and a first `password`, which the mechanic should change |
+| `GET /mechanics`, `DELETE /mechanics/:id` | Head mechanic | Lists and removes accounts |
+| `POST /wheel-types`, `PUT /wheel-types/:id` | Head mechanic | As in the example |
+| `GET /wheel-types`, `GET /wheel-types/:id` | Any mechanic | Lists and shows them |
+| `POST /jobs` | Any mechanic | `wheel` (its tag or serial number), `wheel_type_id` |
+| `POST /jobs/:id/readings` | Any mechanic | `step`, `readings` |
+| `POST /jobs/:id/cancel` | Any mechanic | Ends a job with no result |
+| `GET /jobs`, `GET /jobs/:id` | Any mechanic | Lists jobs, newest first, or shows one. `?wheel=` lists one wheel's |
+| `GET /jobs/:id/steps` | Any mechanic | Each step's adjustments, and the readings that followed |
+| `GET /healthz` | Anyone | Says that the service is up |
+
+A wheel type may also have a first guess at what a quarter turn does. The default is `"quarter_turn": {"sideways_mm": 0.12, "roundness_mm": 0.03, "tension_n": 50}`. A list is `{"items": […], "next": "…"}`, and takes `?limit=` and `?from=`, which is the last page's `next`. An error is `{"error": "wrong_step", "message": "…"}`.
+
+## What's proved
+
+- A step has at most four adjustments, each for a different spoke, in whole quarter turns. Each predicted tension is the spoke's reading plus the turns times the current estimate. If the reading is within the spoke's limits, so is the prediction. If it isn't, the prediction moves toward them, and not past the far one.
+- A result, either way, comes only from one submission that has every spoke, and it records those readings. It's a pass exactly when they meet both tolerances and every tension limit.
+- Readings are accepted only for the step that an open job is waiting for. So a pass rests on readings that answer the last step. The service has to trust that the mechanic made the turns before measuring.
+- The last spoke and the first are one step apart, and the arc around a run of spokes has every spoke within an eighth of the wheel of it. That the planner asks for the right arc is only tested.
+- No route changes a job that has ended, or a step that was saved. This assumes that the store works as documented.
+
+## What's checked on every change
+
+Only the head mechanic changes wheel types, a wheel has at most one open job, each step has its row, and a result matches the full set in its job's last step.
+
+## What's only tested
+
+- That the estimate gets near the truth, that sound wheels pass and kinked ones don't, and that a job ends. These tests use simulated wheels, with noisy gauges and different physics from the service's own model. **It hasn't been tried on a real wheel,** and a predicted tension is only as good as the estimate.
+- That valid readings are accepted, and what the replies contain.
+- Who may call each route, two mechanics acting at once, and that accepted readings survive crashes, power cuts and disk faults.

@@ -1,6 +1,16 @@
 // A workshop service that tells mechanics which spokes to turn to straighten a wheel.
 //
+// The work is done without ports. truing.stet decides what follows each set of readings, using
+// estimate.stet to learn the wheel and planner.stet to choose turns. job.stet is what's stored.
+//
 // What must never happen, and what stops it:
+// - A turn takes a spoke's predicted tension outside its limits. `planner.are_safe` is claimed of
+//   every task.
+// - A wheel passes, or a rim is condemned, on anything but a full set taken after the last
+//   adjustment. `Job.submit` claims that, and `State.rules` checks each result again.
+// - The rim is treated as having two ends. All counting around it goes through ring.stet.
+// - Readings are lost or counted twice, or a result changes. Each set names its step, and
+//   `State.rules` keeps steps and ended jobs as they are.
 // - Anyone but the head mechanic sets a tolerance or a limit. `State.rules` refuses that.
 
 import cores

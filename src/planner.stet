@@ -1,6 +1,5 @@
 // Chooses the next few turns. It tries each run of neighboring spokes, so that the mechanic has
 // just one arc to measure afterward.
-import arrays
 import json { Json }
 import ./estimate { Estimate, Movement, QuarterTurns, Turn }
 import ./readings { is_full_set, Reading }
@@ -32,12 +31,13 @@ fn Candidate.is_safe(self, turns: QuarterTurns) -> Bool {
 // One place in the arc: where the rim is, and how each of the run's spokes moves it.
 data Spot { sideways_mm: F64, roundness_mm: F64, movements: List<Movement> }
 
-type Run { candidates: [Candidate; run_size], arc: List<Spoke>, spots: List<Spot> }
+type Run { candidates: List<Candidate>, spots: List<Spot> } where candidates.size == run_size
+
 type Turns = [QuarterTurns; run_size]
 
 fn Run.new(first: Spoke, readings: [Reading], wheel_type: WheelType, estimate: Estimate) -> Run {
   count = wheel_type.spokes
-  candidates = arrays.map([0, 1, 2, 3], steps => {
+  candidates = List.filled_by(run_size, steps => {
     spoke = ring.step(first, steps, count)
     Candidate {
       spoke,
@@ -56,7 +56,7 @@ fn Run.new(first: Spoke, readings: [Reading], wheel_type: WheelType, estimate: E
     }),
   })
 
-  Run { candidates, arc, spots }
+  Run { candidates, spots }
 }
 
 // Each quarter turn costs a little, so that nobody is asked for turns that hardly matter.

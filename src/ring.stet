@@ -24,7 +24,11 @@ pub fn distance(a: Spoke, b: Spoke, count: SpokeCount) -> Size {
 }
 
 // How many spokes to each side a turn is taken to move the rim: an eighth of the way around.
-pub fn reach(count: SpokeCount) -> Size { count.ceil_div(8) }
+pub fn reach(count: SpokeCount) -> Size {
+  claim 8 * result >= count
+
+  count.ceil_div(8)
+}
 
 // Returns the spokes from `first` to `last` and all within reach of them, in order around the rim.
 pub fn arc_around(first: Spoke, last: Spoke, count: SpokeCount) -> List<Spoke> {

@@ -212,9 +212,10 @@ test "a job keeps the limits that it started with" with scenarios {
 test "when two mechanics answer the same step, only one set counts" with scenarios {
   with_server(() => {
     head = log_in("head")
-    (id, clients) = (new_job(head), [head, hire(head, "ann")])
+    small = head.post("/wheel-types", json.encode(WheelType { ..front, spokes: 8 })).text_at("id")
+    (id, clients) = (start_job(head, "W1", small).text_at("id"), [head, hire(head, "ann")])
     statuses = simulate(only: [], () => {
-      tasks.map_index(2, i => submit(clients[i], id, 1, one_slack_spoke()).status())
+      tasks.map_index(2, i => submit(clients[i], id, 1, one_slack_spoke()[..8]).status())
     })
 
     expect statuses.has(200) and statuses.has(409)
@@ -231,6 +232,21 @@ test "when two mechanics start on the same wheel, only one gets a job" with scen
     })
 
     expect statuses.has(201) and statuses.has(409)
+  })
+}
+
+test "a mechanic who's removed while they send readings is either heard or refused" with scenarios {
+  with_server(() => {
+    head = log_in("head")
+    (id, ann_id) = (new_job(head), add_mechanic(head, "ann"))
+    ann = log_in("ann")
+    replies = simulate(only: [], () => tasks.map_index(2, i => {
+      if i == 0 { submit(ann, id, 1, perfect(front)) } else { head.delete("/mechanics/{ann_id}") }
+    }))
+
+    has_passed = head.get("/jobs/{id}").text_at("status") == "passed"
+    expect replies[1].status() == 204
+    expect if has_passed { replies[0].status() == 200 } else { replies[0].status() is 401 | 403 }
   })
 }
 

@@ -36,6 +36,14 @@ type Run { candidates: List<Candidate>, spots: List<Spot> } where candidates.siz
 type Turns = [QuarterTurns; run_size]
 
 fn Run.new(first: Spoke, readings: [Reading], wheel_type: WheelType, estimate: Estimate) -> Run {
+  claim result.has_distinct_spokes()
+  claim every it in result.candidates {
+    it.spoke <= readings.size
+      and it.tension == readings[it.spoke - 1].tension_n
+      and it.limits == wheel_type.limits(it.spoke)
+      and it.per_turn == estimate.tension_per_turn(side_of(it.spoke), wheel_type)
+  }
+
   count = wheel_type.spokes
   candidates = List.filled_by(run_size, steps => {
     spoke = ring.step(first, steps, count)
@@ -124,7 +132,29 @@ fn Run.best_turns(self, target: Target, most: QuarterTurns) -> Turns? {
   }
 }
 
+spec fn Run.has_distinct_spokes(self) -> Bool {
+  every i in 0..run_size {
+    every j in 0..i { @candidates[i].spoke != @candidates[j].spoke }
+  }
+}
+
 fn Run.adjustments(self, turns: Turns) -> List<Adjustment> {
+  claim result.size <= run_size
+  claim if @has_distinct_spokes() {
+    every i in 0..result.size {
+      every j in 0..i { result[i].spoke != result[j].spoke }
+    }
+  }
+
+  claim every made in result {
+    any i in 0..run_size {
+      turns[i] != 0
+        and made.quarter_turns == turns[i]
+        and made.spoke == @candidates[i].spoke
+        and made.predicted_tension_n == @candidates[i].tension + turns[i] * @candidates[i].per_turn
+    }
+  }
+
   var adjustments = List<Adjustment>()
   for i, candidate in @candidates {
     if turns[i] == 0 { continue }

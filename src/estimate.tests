@@ -45,3 +45,28 @@ test "a slack spoke or a stripped nipple doesn't teach that turns add little ten
 
   expect estimate.tension_per_turn(:right, front) == 50
 }
+
+test "the same is learned wherever the turns are made, at every distance" {
+  wheel_type = WheelType { ..front, spokes: each(8, 10, 36, 72) }
+  count = wheel_type.spokes
+  expected = learned_around(2 * (count / 4), wheel_type)
+  expect expected != Estimate(wheel_type)
+  for spoke in [count - 2, count, 2] { expect learned_around(spoke, wheel_type) == expected }
+}
+
+// Turns this spoke and the next, and finds that the whole rim has moved, each spot by its own
+// amount. It does its own counting, so as to share no mistake with ring.stet.
+fn learned_around(spoke: Spoke, wheel_type: WheelType) -> Estimate {
+  count = wheel_type.spokes
+  turns = [Turn { spoke, quarter_turns: 3 }, Turn { spoke: spoke % count + 1, quarter_turns: -1 }]
+  micron: Mm = 0.001
+  var estimate = Estimate(wheel_type)
+  for steps in 0..count {
+    before = perfect(wheel_type)[(spoke - 1 + steps) % count]
+    moved = micron * steps
+    after = Reading { ..before, sideways_mm: moved, roundness_mm: -moved, tension_n: 1100 }
+    estimate.learn(turns, before, after, wheel_type)
+  }
+
+  estimate
+}

@@ -15,6 +15,7 @@ pub fn step(spoke: Spoke, steps: Int, count: SpokeCount) -> Spoke {
 // Returns how many steps apart two spokes are, the short way around.
 pub fn distance(a: Spoke, b: Spoke, count: SpokeCount) -> Size {
   require a <= count and b <= count
+  claim result == min(steps_from(a, b, count), steps_from(b, a, count))
   claim (result == 0) == (a == b)
   claim (result == 1)
     == (a + 1 == b or b + 1 == a or (a == count and b == 1) or (a == 1 and b == count))
@@ -23,9 +24,22 @@ pub fn distance(a: Spoke, b: Spoke, count: SpokeCount) -> Size {
   min(apart, count - apart)
 }
 
+// Nothing is special about the place where the numbering starts. Walking up to halfway around, in
+// either direction, ends that far away.
+pub proof fn distance_counts_steps(spoke: Spoke, steps: Int, count: SpokeCount) {
+  require spoke <= count and -count <= 2 * steps <= count
+  claim distance(spoke, step(spoke, steps, count), count) == steps.abs()
+}
+
+// Two spokes are just as far apart if the mechanic starts counting somewhere else.
+pub proof fn distance_ignores_numbering(a: Spoke, b: Spoke, shift: Size, count: SpokeCount) {
+  require a <= count and b <= count and shift <= count
+  claim distance(step(a, shift, count), step(b, shift, count), count) == distance(a, b, count)
+}
+
 // How many spokes to each side a turn is taken to move the rim: an eighth of the way around.
 pub fn reach(count: SpokeCount) -> Size {
-  claim 8 * result >= count
+  claim count <= 8 * result < count + 8
 
   count.ceil_div(8)
 }

@@ -78,6 +78,8 @@ fn least_tension_per_turn(wheel_type: WheelType) -> NewtonsPerTurn {
 }
 
 pub fn Estimate.tension_per_turn(self, side: Side, wheel_type: WheelType) -> NewtonsPerTurn {
+  claim 4 * result >= wheel_type.quarter_turn.tension_n
+
   mean = @tension.means[position(side, 0, 0)]
   mean.round().to_int_clamped(least_tension_per_turn(wheel_type), 10_000)
 }

@@ -70,3 +70,12 @@ fn learned_around(spoke: Spoke, wheel_type: WheelType) -> Estimate {
 
   estimate
 }
+
+test "a turn is never believed to add less than a quarter of the guess" {
+  var estimate = Estimate(front)
+  for (mean, believed) in [(14.0, 14), (12.0, 13), (-500.0, 13), (F64.infinity() * 0.0, 13)] {
+    estimate.tension.means = [mean, 60.4]
+    expect estimate.tension_per_turn(:left, front) == believed
+    expect estimate.tension_per_turn(:right, front) == 60
+  }
+}

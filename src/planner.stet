@@ -184,7 +184,8 @@ pub spec fn are_safe(
 }
 
 // A spoke that's within its limits is predicted to stay within them. One that isn't moves toward
-// them, and not out the other side.
+// them, and not out the other side. However low the estimate has fallen, the prediction allows for
+// at least a quarter of the type's guess.
 spec fn is_harmless(
   adjustment: Adjustment,
   readings: [Reading],
@@ -195,10 +196,11 @@ spec fn is_harmless(
   reading = readings.get(spoke - 1) else return false
   side: Side = if spoke % 2 == 1 { :right } else { :left }
   limits = if side is :right { wheel_type.right_tension_n } else { wheel_type.left_tension_n }
+  per_turn = estimate.tension_per_turn(side, wheel_type)
   reading.spoke == spoke
     and quarter_turns != 0
-    and predicted_tension_n
-      == reading.tension_n + quarter_turns * estimate.tension_per_turn(side, wheel_type)
+    and 4 * per_turn >= wheel_type.quarter_turn.tension_n
+    and predicted_tension_n == reading.tension_n + quarter_turns * per_turn
     and min(limits.min, reading.tension_n)
       <= predicted_tension_n
       <= max(limits.max, reading.tension_n)

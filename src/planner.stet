@@ -5,7 +5,7 @@ import ./estimate { Estimate, Movement, QuarterTurns, Turn }
 import ./readings { is_full_set, Reading }
 import ./ring
 import ./score { tension_cost, Target }
-import ./wheel { side_of, Limits, Newtons, NewtonsPerTurn, Side, Spoke, WheelType }
+import ./wheel { side_of, Limits, Newtons, NewtonsPerTurn, Side, Spoke, SpokeCount, WheelType }
 
 const run_size = 4
 
@@ -37,6 +37,10 @@ type Turns = [QuarterTurns; run_size]
 
 fn Run.new(first: Spoke, readings: [Reading], wheel_type: WheelType, estimate: Estimate) -> Run {
   claim result.has_distinct_spokes()
+  claim every i, it in result.candidates {
+    it.spoke <= wheel_type.spokes and ring.steps_from(first, it.spoke, wheel_type.spokes) == i
+  }
+
   claim every it in result.candidates {
     it.spoke <= readings.size
       and it.tension == readings[it.spoke - 1].tension_n
@@ -146,6 +150,15 @@ fn Run.adjustments(self, turns: Turns) -> List<Adjustment> {
     }
   }
 
+  claim every i in 0..result.size {
+    every j in 0..i {
+      any later in 0..run_size {
+        result[i].spoke == @candidates[later].spoke
+          and any earlier in 0..later { result[j].spoke == @candidates[earlier].spoke }
+      }
+    }
+  }
+
   claim every made in result {
     any i in 0..run_size {
       turns[i] != 0
@@ -206,6 +219,35 @@ spec fn is_harmless(
       <= max(limits.max, reading.tension_n)
 }
 
+// Returns whether `measure` has each turned spoke and every other that its turn is taken to move,
+// and no spoke that the wheel lacks.
+pub spec fn covers(measure: [Spoke], adjustments: [Adjustment], count: SpokeCount) -> Bool {
+  every spoke in measure { spoke <= count } and every made in adjustments {
+    made.spoke <= count and every spoke in 1..=count {
+      if ring.distance(made.spoke, spoke, count) <= ring.reach(count) { measure.has(spoke) }
+    }
+  }
+}
+
+// The adjustments go around the rim in order, among the four spokes from `first` on.
+spec fn are_in_run(adjustments: [Adjustment], first: Spoke, count: SpokeCount) -> Bool {
+  every i, made in adjustments {
+    place = ring.steps_from(first, made.spoke, count)
+    made.spoke <= count
+      and place < 4
+      and every j in 0..i { ring.steps_from(first, adjustments[j].spoke, count) < place }
+  }
+}
+
+fn arc_to_measure(adjustments: [Adjustment], count: SpokeCount) -> List<Spoke> {
+  require not adjustments.is_empty()
+  claim every first in 1..=count {
+    if are_in_run(adjustments, first, count) { covers(result, adjustments, count) }
+  }
+
+  ring.arc_around(adjustments[0].spoke, adjustments[adjustments.size - 1].spoke, count)
+}
+
 // Returns the best safe turns that it finds, of at most `most` quarters each, or none if no spoke
 // can safely be turned.
 pub fn plan(
@@ -216,6 +258,9 @@ pub fn plan(
 ) -> Plan? {
   require is_full_set(readings, wheel_type.spokes)
   claim if result is some(found) { are_safe(found.adjustments, readings, wheel_type, estimate) }
+  claim if result is some(found) {
+    not found.adjustments.is_empty() and covers(found.arc, found.adjustments, wheel_type.spokes)
+  }
 
   target = Target(readings, wheel_type)
   var best: Plan? = none
@@ -225,8 +270,8 @@ pub fn plan(
     gain = run.cost([0; run_size], target) - run.cost(turns, target)
     if best is some(earlier) and earlier.gain >= gain { continue }
     adjustments = run.adjustments(turns)
-    last = adjustments[adjustments.size - 1]
-    arc = ring.arc_around(adjustments[0].spoke, last.spoke, wheel_type.spokes)
+    prove are_in_run(adjustments, first, wheel_type.spokes)
+    arc = arc_to_measure(adjustments, wheel_type.spokes)
     best = Plan { adjustments, arc, gain }
   }
 

@@ -47,6 +47,7 @@ pub fn reach(count: SpokeCount) -> Size {
 // Returns the spokes from `first` to `last` and all within reach of them, in order around the rim.
 pub fn arc_around(first: Spoke, last: Spoke, count: SpokeCount) -> List<Spoke> {
   require first <= count and last <= count
+  claim every spoke in result { spoke <= count }
   claim every spoke in 1..=count {
     if is_in_reach(spoke, first, last, count) { result.has(spoke) }
   }
@@ -64,7 +65,7 @@ pub fn arc_around(first: Spoke, last: Spoke, count: SpokeCount) -> List<Spoke> {
 }
 
 // Counts in the direction that the numbers rise, going on from the last spoke to the first.
-spec fn steps_from(start: Int, spoke: Int, count: Int) -> Int {
+pub spec fn steps_from(start: Int, spoke: Int, count: Int) -> Int {
   if spoke >= start { spoke - start } else { spoke + count - start }
 }
 

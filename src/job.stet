@@ -3,7 +3,7 @@ import json { Json }
 import ./estimate { Summary }
 import ./planner { are_safe }
 import ./readings { Reading }
-import ./truing { follows_from, Task, Truing, Verdict }
+import ./truing { follows_from, takes_in, Task, Truing, Verdict }
 import ./wheel { Name, WheelType }
 
 // Who did something, and when. It has the name too, since records outlast accounts.
@@ -37,16 +37,23 @@ pub fn Job.next_step(self) -> Int { @steps_done + 1 }
 // Readings name the step that they answer. Without that, a set that was sent twice, or by a second
 // mechanic, would count as taken after adjustments that nobody had made yet.
 pub fn Job.submit(edit self, step: Int, sent: [Reading], by: Stamp) -> Step {
-  claim if succeeds {
-    (old @stage) is :open(_) and step == old @steps_done + 1 and @steps_done == step
+  claim succeeds
+    == ((old @stage) is :open(was)
+      and step == old @steps_done + 1
+      and was.task.is_answered_by(sent, @wheel_type.spokes))
+
+  claim if succeeds and (old @stage) is :open(was) {
+    @steps_done == step and result.task == was.task and result.readings == sent and result.by == by
   }
 
   claim if succeeds and @stage is :finished(report) {
     follows_from(report.verdict, sent, report.readings, @wheel_type)
   }
 
-  claim if succeeds and @stage is :open(next) {
-    are_safe(next.task.adjustments, next.latest, @wheel_type, next.estimate)
+  claim if succeeds and (old @stage) is :open(was) and @stage is :open(next) {
+    takes_in(was.latest, sent, next.latest, @wheel_type.spokes)
+      and are_safe(next.task.adjustments, next.latest, @wheel_type, next.estimate)
+      and next.task.asks_enough(@wheel_type.spokes)
   }
 
   claim @wheel_type == old @wheel_type

@@ -2,7 +2,7 @@
 // request for a full set, or a result.
 import json { Json }
 import ./estimate { Estimate }
-import ./planner { are_safe, Adjustment, Plan }
+import ./planner { are_safe, covers, Adjustment, Plan }
 import ./readings { is_full_set, is_up_to_standard, meets_standard, Reading }
 import ./score
 import ./wheel { Spoke, SpokeCount, WheelType }
@@ -44,25 +44,60 @@ const patience = 10
 // reaches less of it.
 fn clear_progress(count: SpokeCount) -> F64 { 0.05 * 32.0 / F64(max(count, 32)) }
 
+// A task asks for every spoke that its turns move. With no turns, it asks for the whole wheel.
+pub spec fn Task.asks_enough(self, count: SpokeCount) -> Bool {
+  covers(@measure, @adjustments, count)
+    and (not @adjustments.is_empty() or every spoke in 1..=count { @measure.has(spoke) })
+}
+
+// An answer has one reading for each spoke that was asked for, and may have one for any other.
+pub spec fn Task.is_answered_by(self, sent: [Reading], count: SpokeCount) -> Bool {
+  every spoke in @measure { has_reading(sent, spoke) } and every i in 0..sent.size {
+    sent[i].spoke <= count and every j in 0..i { sent[i].spoke != sent[j].spoke }
+  }
+}
+
+pub spec fn has_reading(readings: [Reading], spoke: Spoke) -> Bool {
+  any reading in readings { reading.spoke == spoke }
+}
+
+// The spokes that were measured have their new readings, and the others keep their old ones.
+pub spec fn takes_in(
+  before: [Reading],
+  sent: [Reading],
+  after: [Reading],
+  count: SpokeCount,
+) -> Bool {
+  every reading in sent { after.get(reading.spoke - 1) == some(reading) }
+    and every spoke in 1..=count {
+      has_reading(sent, spoke) or after.get(spoke - 1) == before.get(spoke - 1)
+    }
+}
+
 fn measure_all(count: SpokeCount) -> Task {
+  claim result.adjustments.is_empty() and result.asks_enough(count)
+
   Task { adjustments: [], measure: List.filled_by(count, i => i + 1) }
 }
 
 pub fn Truing.new(wheel_type: WheelType) -> Truing {
+  claim result.latest.is_empty() and result.task.adjustments.is_empty()
+  claim result.task.asks_enough(wheel_type.spokes)
+
   Truing { task: measure_all(wheel_type.spokes), estimate: Estimate(wheel_type) }
 }
 
 // Readings may cover more spokes than the task asked for, but not fewer.
 fn Task.check(self, sent: [Reading], count: SpokeCount) {
-  claim if succeeds {
-    every i in 0..sent.size {
-      every j in 0..i { sent[i].spoke != sent[j].spoke }
-    }
-  }
+  claim succeeds == @is_answered_by(sent, count)
 
   var measured = Set<Spoke>()
   for at, reading in sent {
-    invariant every i in 0..at { measured.has(sent[i].spoke) }
+    invariant every i in 0..at { measured.has(sent[i].spoke) and sent[i].spoke <= count }
+    invariant every spoke in measured {
+      any i in 0..at { sent[i].spoke == spoke }
+    }
+
     invariant every i in 0..at {
       every j in 0..i { sent[i].spoke != sent[j].spoke }
     }
@@ -94,19 +129,18 @@ pub spec fn follows_from(
 // Takes the readings that were made after the current task's adjustments, in any order. Returns the
 // verdict if that ends the work, and otherwise sets the next task.
 pub fn Truing.submit(edit self, sent: [Reading], wheel_type: WheelType) -> Verdict? {
+  claim succeeds == (old @task).is_answered_by(sent, wheel_type.spokes)
+  claim if succeeds { takes_in(old @latest, sent, @latest, wheel_type.spokes) }
   claim if succeeds and result is some(verdict) { follows_from(verdict, sent, @latest, wheel_type) }
   claim if succeeds and result is none {
     are_safe(@task.adjustments, @latest, wheel_type, @estimate)
+      and @task.asks_enough(wheel_type.spokes)
   }
 
   claim if succeeds
       and is_full_set(sent, wheel_type.spokes)
       and is_up_to_standard(sent, wheel_type) {
     result is some(:passed)
-  }
-
-  claim if succeeds {
-    every reading in sent { @latest.get(reading.spoke - 1) == some(reading) }
   }
 
   claim if fails { identical(self, old self) }

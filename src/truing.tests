@@ -80,6 +80,17 @@ test "a perfect arc doesn't pass a wheel, and nor do all of its spokes but one" 
   expect truing.submit(perfect(front), front) == :passed
 }
 
+test "an arc replaces its own spokes' readings, and no others" {
+  var truing = with_slack_spoke(1)
+  (asked, before) = (copy truing.task.measure, copy truing.latest)
+  sent = asked.reversed().map(spoke => Reading { ..before[spoke - 1], tension_n: 900 + spoke })
+  expect asked.size < 32 and truing.submit(sent, front) is none
+  for spoke in 1..=32 {
+    tension = if asked.has(spoke) { 900 + spoke } else { before[spoke - 1].tension_n }
+    expect truing.latest[spoke - 1] == Reading { ..before[spoke - 1], tension_n: tension }
+  }
+}
+
 test "a full set may stand in for an arc" {
   var truing = with_slack_spoke(32)
   expect truing.submit(perfect(front), front) == :passed

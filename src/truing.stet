@@ -137,10 +137,10 @@ pub fn Truing.submit(edit self, sent: [Reading], wheel_type: WheelType) -> Verdi
       and @task.asks_enough(wheel_type.spokes)
   }
 
-  claim if succeeds
-      and is_full_set(sent, wheel_type.spokes)
-      and is_up_to_standard(sent, wheel_type) {
-    result is some(:passed)
+  // In whatever order it's sent, a full set passes a good wheel, and isn't just asked for again.
+  claim if succeeds and sent.size == wheel_type.spokes {
+    (result is some(:passed)) == is_up_to_standard(sent, wheel_type)
+      and (result is not none or not @task.adjustments.is_empty())
   }
 
   claim if fails { identical(self, old self) }
@@ -149,6 +149,7 @@ pub fn Truing.submit(edit self, sent: [Reading], wheel_type: WheelType) -> Verdi
   @learn(sent, wheel_type)
 
   in_order = sent.sorted_by(reading => reading.spoke)
+  proof sorts_to_full_set(sent, in_order, wheel_type.spokes)
   answer = if is_full_set(in_order, wheel_type.spokes) {
     @latest = in_order
     @note_progress(wheel_type)
@@ -164,6 +165,32 @@ pub fn Truing.submit(edit self, sent: [Reading], wheel_type: WheelType) -> Verdi
   }
 
   none
+}
+
+proof fn sorts_to_full_set(sent: [Reading], in_order: [Reading], count: SpokeCount) {
+  require is_permutation(in_order, sent)
+  require every i in 1..in_order.size { in_order[i - 1].spoke <= in_order[i].spoke }
+  require sent.all_distinct(reading => reading.spoke), every it in sent { it.spoke <= count }
+  claim if sent.size == count {
+    every i in 0..count { in_order[i].spoke == i + 1 }
+  }
+
+  prove in_order.size == sent.size
+  prove in_order.all_distinct(reading => reading.spoke)
+  prove every i in 1..in_order.size { in_order[i - 1].spoke < in_order[i].spoke }
+  prove every i in 0..in_order.size { in_order[i].spoke == i + 1 or sent.size != count } by {
+    rises(in_order, 0, i)
+    rises(in_order, i, in_order.size - 1)
+  }
+}
+
+proof fn rises(readings: [Reading], from: Int, to: Int) {
+  require 0 <= from <= to < readings.size
+  require every i in 1..readings.size { readings[i - 1].spoke < readings[i].spoke }
+  claim readings[to].spoke - readings[from].spoke >= to - from
+  decreases to - from
+
+  if from < to { rises(readings, from, to - 1) }
 }
 
 fn Truing.learn(edit self, sent: [Reading], wheel_type: WheelType) {

@@ -43,7 +43,8 @@ pub State is saved_state.Stored {
     State { wheel_types, jobs, steps } = after
 
     by_head = wheel_types.all_changes(before.wheel_types, (_, _, _) => tx.role >= head_mechanic)
-    tx.guard_rule("only the head mechanic changes wheel types", by_head)
+    kept_by_head = tx.keeps_rule("only the head mechanic changes wheel types", by_head)
+    proved require kept_by_head
 
     only_open = jobs.all_old_rows(before.jobs, job => job.stage is :open(_))
     kept_only_open = tx.keeps_rule("a job that has ended never changes", only_open)
@@ -58,7 +59,9 @@ pub State is saved_state.Stored {
     tx.guard_rule("a job has a row for each step that it has done", are_counted)
 
     are_backed = jobs.all_changes(before.jobs, (id, _, _) => after.backs_report(id))
-    tx.guard_rule("a report follows from a full set in the job's last step", are_backed)
+    kept_are_backed =
+      tx.keeps_rule("a report follows from a full set in the job's last step", are_backed)
+    proved require kept_are_backed
   }
 }
 

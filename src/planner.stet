@@ -182,8 +182,9 @@ fn Run.adjustments(self, turns: Turns) -> List<Adjustment> {
 }
 
 // What a mechanic is promised about any adjustments: there are just a few, each is for a different
-// spoke, and each is harmless.
-pub spec fn are_safe(
+// spoke, and each is harmless. This judges the planner, in claims and in `State.rules`, so the
+// planner mustn't use it, or `covers`, to make its choices.
+pub fn are_safe(
   adjustments: [Adjustment],
   readings: [Reading],
   wheel_type: WheelType,
@@ -193,13 +194,13 @@ pub spec fn are_safe(
     and every i in 0..adjustments.size {
       every j in 0..i { adjustments[i].spoke != adjustments[j].spoke }
     }
-    and every adjustment in adjustments { is_harmless(adjustment, readings, wheel_type, estimate) }
+    and every _, made in adjustments { is_harmless(made, readings, wheel_type, estimate) }
 }
 
 // A spoke that's within its limits is predicted to stay within them. One that isn't moves toward
 // them, and not out the other side. However low the estimate has fallen, the prediction allows for
 // at least a quarter of the type's guess.
-spec fn is_harmless(
+fn is_harmless(
   adjustment: Adjustment,
   readings: [Reading],
   wheel_type: WheelType,
@@ -221,10 +222,10 @@ spec fn is_harmless(
 
 // Returns whether `measure` has each turned spoke and every other that its turn is taken to move,
 // and no spoke that the wheel lacks.
-pub spec fn covers(measure: [Spoke], adjustments: [Adjustment], count: SpokeCount) -> Bool {
-  every spoke in measure { spoke <= count } and every made in adjustments {
+pub fn covers(measure: [Spoke], adjustments: [Adjustment], count: SpokeCount) -> Bool {
+  every _, spoke in measure { spoke <= count } and every _, made in adjustments {
     made.spoke <= count and every spoke in 1..=count {
-      if ring.distance(made.spoke, spoke, count) <= ring.reach(count) { measure.has(spoke) }
+      ring.distance(made.spoke, spoke, count) > ring.reach(count) or measure.has(spoke)
     }
   }
 }

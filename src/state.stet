@@ -4,6 +4,7 @@ import unicode
 import server/saved_state { Tx }
 import server/store
 import ./job { Job, Step }
+import ./planner { are_safe }
 import ./readings { is_full_set, meets_standard }
 import ./wheel { WheelType }
 
@@ -62,6 +63,22 @@ pub State is saved_state.Stored {
     kept_are_backed =
       tx.keeps_rule("a report follows from a full set in the job's last step", are_backed)
     proved require kept_are_backed
+
+    // Otherwise any mechanic's route could choose the limits that a wheel is held to.
+    limits_are_fixed = jobs.all_changes(before.jobs, (_, was, now) => match (was, now) {
+      (none, some(job)) => wheel_types.get(job.wheel_type_id) == job.wheel_type
+      (some(earlier), some(job)) => job.wheel_type == earlier.wheel_type
+      (_, none) => true
+    })
+
+    kept_limits_are_fixed =
+      tx.keeps_rule("a job starts with its type's limits, and keeps them", limits_are_fixed)
+    proved require kept_limits_are_fixed
+
+    tasks_are_safe =
+      jobs.all_changes(before.jobs, (_, _, now) => has_safe_task(now else return true))
+    kept_tasks_are_safe = tx.keeps_rule("an open job's task is safe", tasks_are_safe)
+    proved require kept_tasks_are_safe
   }
 }
 
@@ -76,4 +93,11 @@ fn State.backs_report(self, id: Str) -> Bool {
   report.readings == last.readings.sorted_by(reading => reading.spoke)
     and is_full_set(report.readings, job.wheel_type.spokes)
     and (report.verdict is :passed) == meets_standard(report.readings, job.wheel_type)
+}
+
+// A task that left a turned spoke unmeasured would make the next one's predictions unsafe.
+fn has_safe_task(job: Job) -> Bool {
+  :open(truing) = job.stage else return true
+  are_safe(truing.task.adjustments, truing.latest, job.wheel_type, truing.estimate)
+    and truing.task.asks_enough(job.wheel_type.spokes)
 }

@@ -1,7 +1,10 @@
 // These tests break each rule in `State.rules` on purpose. The routes never do, so nothing else
 // would notice if a rule were weakened or removed.
+import ./planner { Adjustment }
 import ./readings { Reading }
 import ./samples { front, one_slack_spoke, perfect, stamp }
+import ./truing { Task, Truing }
+import ./wheel { Limits, QuarterTurn, Spoke }
 
 // Returns the name of the rule that stops an ordinary mechanic from making this edit, or "allowed".
 // The rules overlap, so a test that didn't ask which one it was could pass without its own.
@@ -97,4 +100,81 @@ test "a rim isn't condemned on a set that should pass" {
       if edit job.stage is :finished(report) { report.verdict = :replace_rim(:no_safe_turn_helps) }
     })
   }) == "a report follows from a full set in the job's last step"
+}
+
+test "a job starts with its type's limits, and keeps them" {
+  rule = "a job starts with its type's limits, and keeps them"
+  loose = each(
+    WheelType { ..front, right_tension_n: Limits { min: 800, max: 1201 } },
+    WheelType { ..front, roundness_tolerance_mm: 0.501 },
+    WheelType { ..front, quarter_turn: QuarterTurn { tension_n: 49 } },
+  )
+
+  start = [("front", front, "allowed"), ("front", loose, rule), ("missing", front, rule)]
+  for (type_id, wheel_type, expected) in start {
+    job = Job("W1", type_id, wheel_type, stamp)
+    expect outcome(with_front(), state => state.jobs.insert("j", job)) == expected
+  }
+
+  // Even once the head mechanic has changed the type.
+  var before = with_adjustments()
+  before.wheel_types.put("front", loose)
+  expect outcome(before, state => edit_job(edit state, job => job.wheel_type = loose)) == rule
+  expect outcome(before, state => submit(edit state, one_slack_spoke())) == "allowed"
+}
+
+fn edit_truing(edit state: State, change: fn(edit Truing)) {
+  edit_job(edit state, job => {
+    if edit job.stage is :open(truing) { change(edit truing) }
+  })
+}
+
+// Tries to answer a full set with this task. Spoke 1 has 790 N and the others 1,000, the limits are
+// 800 and 1,200, and a quarter turn is believed to add `per_turn`.
+fn outcome_of_task(turns: [(Int, Int, Int)], measure: [Spoke], per_turn: F64 = 60.0) -> Text {
+  adjustments = turns.map(((spoke, quarter_turns, predicted_tension_n)) => {
+    Adjustment { spoke, quarter_turns, predicted_tension_n }
+  })
+
+  outcome(with_open_job(), state => {
+    submit(edit state, one_slack_spoke())
+    edit_truing(edit state, truing => {
+      truing.task = Task { adjustments, measure }
+      truing.estimate.tension.means = [per_turn, per_turn]
+    })
+  })
+}
+
+const unsafe_task = "an open job's task is safe"
+const every_spoke: List<Spoke> = List.filled_by(32, i => i + 1)
+
+test "an open job's adjustments are safe" {
+  expect outcome_of_task([(1, 4, 1030), (2, 3, 1180), (3, -3, 820)], every_spoke) == "allowed"
+  expect outcome_of_task([(2, 4, 1200), (3, -4, 800)], every_spoke, per_turn: 50.0) == "allowed"
+  expect outcome_of_task([(2, 4, 1052)], every_spoke, per_turn: 1.0) == "allowed"
+
+  expect outcome_of_task([(2, 4, 1240)], every_spoke) == unsafe_task  // too tight
+  expect outcome_of_task([(2, -4, 760)], every_spoke) == unsafe_task  // too slack
+  expect outcome_of_task([(1, -1, 730)], every_spoke) == unsafe_task  // slacker still
+  expect outcome_of_task([(1, 4, 1230)], every_spoke, per_turn: 110.0) == unsafe_task  // right past
+  expect outcome_of_task([(2, 4, 1200)], every_spoke) == unsafe_task  // a false prediction
+
+  // below the floor
+  expect outcome_of_task([(2, 4, 1004)], every_spoke, per_turn: 1.0) == unsafe_task
+  expect outcome_of_task([(2, 2, 1120), (2, 2, 1120)], every_spoke) == unsafe_task  // twice over
+  expect outcome_of_task([(2, 0, 1000)], every_spoke) == unsafe_task
+  expect outcome_of_task([(33, 1, 1060)], every_spoke) == unsafe_task
+  expect outcome_of_task(List.filled_by(5, i => (i + 2, 1, 1060)), every_spoke) == unsafe_task
+}
+
+test "an open job asks for every spoke that its turns move, or else for a full set" {
+  arc: List<Spoke> = [29, 30, 31, 32, 1, 2, 3, 4, 5]
+  expect outcome_of_task([(1, 1, 850)], arc) == "allowed"
+  for left_out in arc {
+    expect outcome_of_task([(1, 1, 850)], arc.filter(spoke => spoke != left_out)) == unsafe_task
+  }
+
+  expect outcome_of_task([(1, 1, 850)], arc + [33]) == unsafe_task
+  expect outcome_of_task([], every_spoke) == "allowed"
+  expect outcome_of_task([], every_spoke[..31]) == unsafe_task
 }

@@ -45,7 +45,7 @@ const patience = 10
 fn clear_progress(count: SpokeCount) -> F64 { 0.05 * 32.0 / F64(max(count, 32)) }
 
 // A task asks for every spoke that its turns move. With no turns, it asks for the whole wheel.
-pub spec fn Task.asks_enough(self, count: SpokeCount) -> Bool {
+pub fn Task.asks_enough(self, count: SpokeCount) -> Bool {
   covers(@measure, @adjustments, count)
     and (not @adjustments.is_empty() or every spoke in 1..=count { @measure.has(spoke) })
 }

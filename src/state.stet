@@ -6,6 +6,7 @@ import server/store
 import ./job { Job, Step }
 import ./planner { are_safe }
 import ./readings { is_full_set, meets_standard }
+import ./truing { takes_in }
 import ./wheel { WheelType }
 
 // Other mechanics have role 0.
@@ -79,6 +80,14 @@ pub State is saved_state.Stored {
       jobs.all_changes(before.jobs, (_, _, now) => has_safe_task(now else return true))
     kept_tasks_are_safe = tx.keeps_rule("an open job's task is safe", tasks_are_safe)
     proved require kept_tasks_are_safe
+
+    by_steps = jobs.all_changes(before.jobs, (id, was, now) => {
+      job = now else return true
+      goes_by_steps(was, job, steps.get((id, job.steps_done)))
+    })
+
+    kept_by_steps = tx.keeps_rule("a job moves on only by a step that answers its task", by_steps)
+    proved require kept_by_steps
   }
 }
 
@@ -100,4 +109,30 @@ fn has_safe_task(job: Job) -> Bool {
   :open(truing) = job.stage else return true
   are_safe(truing.task.adjustments, truing.latest, job.wheel_type, truing.estimate)
     and truing.task.asks_enough(job.wheel_type.spokes)
+}
+
+// A job starts with no readings. After that, its task and its readings change only along with a new
+// step, which records the task that the mechanic had been given. So does a result.
+fn goes_by_steps(was: Job?, job: Job, last_step: Step?) -> Bool {
+  earlier =
+    was else return job.steps_done == 0 and job.stage is :open(first) and first.latest.is_empty()
+
+  :open(told) = earlier.stage else return false
+  if job.steps_done == earlier.steps_done {
+    return match job.stage {
+      :open(truing) => truing.task == told.task and truing.latest == told.latest
+      :finished(_) => false
+      :canceled(_) => true
+    }
+  }
+
+  step = last_step else return false
+  count = job.wheel_type.spokes
+  job.steps_done - earlier.steps_done == 1
+    and step.task == told.task
+    and told.task.is_answered_by(step.readings, count)
+    and match job.stage {
+      :open(truing) => takes_in(told.latest, step.readings, truing.latest, count)
+      :finished(_) | :canceled(_) => true
+    }
 }

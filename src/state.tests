@@ -1,5 +1,7 @@
 // These tests break each rule in `State.rules` on purpose. The routes never do, so nothing else
 // would notice if a rule were weakened or removed.
+import ./estimate { Estimate }
+import ./job { Report }
 import ./planner { Adjustment }
 import ./readings { Reading }
 import ./samples { front, one_slack_spoke, perfect, stamp }
@@ -177,4 +179,83 @@ test "an open job asks for every spoke that its turns move, or else for a full s
   expect outcome_of_task([(1, 1, 850)], arc + [33]) == unsafe_task
   expect outcome_of_task([], every_spoke) == "allowed"
   expect outcome_of_task([], every_spoke[..31]) == unsafe_task
+}
+
+const not_by_steps = "a job moves on only by a step that answers its task"
+
+test "a job starts with no readings" {
+  expect outcome(with_front(), state => {
+    state.jobs.insert("j", Job("W1", "front", front, stamp))
+    edit_truing(edit state, truing => truing.latest = perfect(front))
+  }) == not_by_steps
+}
+
+fn ask_for_full_set(edit truing: Truing) {
+  truing.task = Task { adjustments: [], measure: every_spoke }
+}
+
+test "a job's task and readings don't change between steps" {
+  before = with_adjustments()
+  expect outcome(before, cancel) == "allowed"
+  expect outcome(before, state => edit_truing(edit state, it => it.rounds += 1)) == "allowed"
+  expect outcome(before, state => edit_truing(edit state, ask_for_full_set)) == not_by_steps
+  expect outcome(before, state => edit_truing(edit state, it => it.latest[15].tension_n = 900))
+    == not_by_steps
+}
+
+test "a result can't rest on a full set from before the last adjustments" {
+  var before = with_open_job()
+  submit(edit before, one_slack_spoke())
+  report = Report {
+    verdict: :replace_rim(:no_safe_turn_helps),
+    readings: one_slack_spoke(),
+    estimate: Estimate(front).summary(front),
+    by: stamp,
+  }
+
+  expect outcome(before, state => edit_job(edit state, job => job.stage = :finished(report)))
+    == not_by_steps
+}
+
+test "steps are taken one at a time" {
+  expect outcome(with_adjustments(), state => {
+    submit(edit state, one_slack_spoke())
+    again = state.steps.get(("j", 2)) else panic("there's no step")
+    state.steps.insert(("j", 3), again)
+    edit_job(edit state, job => job.steps_done += 1)
+  }) == not_by_steps
+}
+
+// Tries to save the second step, with this change to it and to the job's readings. Spoke 1 was
+// tightened and is now at 1,000 N, so the job only asks for a full set. Spoke 16 wasn't measured.
+fn outcome_of_step(change: fn(edit Step, edit List<Reading>)) -> Text {
+  outcome(with_adjustments(), state => {
+    submit(edit state, perfect(front).filter(reading => reading.spoke != 16))
+    var step = state.steps.get(("j", 2)) else panic("there's no step")
+    edit_truing(edit state, truing => change(edit step, edit truing.latest))
+    state.steps.put(("j", 2), step)
+  })
+}
+
+test "a step records what the mechanic was told" {
+  expect outcome_of_step((_, _) => {}) == "allowed"
+  expect outcome_of_step((step, _) => step.task.adjustments.clear()) == not_by_steps
+  expect outcome_of_step((step, _) => step.task.adjustments[0].quarter_turns = -4) == not_by_steps
+  expect outcome_of_step((step, _) => step.task.measure.remove(0)) == not_by_steps
+}
+
+test "a step has one reading for each spoke that was asked for" {
+  expect outcome_of_step((step, _) => step.readings.push(perfect(front)[0])) == not_by_steps
+  expect outcome_of_step((step, latest) => {
+    step.readings.remove(0)
+    latest[0] = one_slack_spoke()[0]
+  }) == not_by_steps
+}
+
+test "a job's readings are those of its steps" {
+  // The reading from before the turn is kept.
+  expect outcome_of_step((_, latest) => latest[0] = one_slack_spoke()[0]) == not_by_steps
+
+  // A spoke that wasn't measured gets a new reading.
+  expect outcome_of_step((_, latest) => latest[15].tension_n = 900) == not_by_steps
 }

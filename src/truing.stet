@@ -51,24 +51,19 @@ pub fn Task.asks_enough(self, count: SpokeCount) -> Bool {
 }
 
 // An answer has one reading for each spoke that was asked for, and may have one for any other.
-pub spec fn Task.is_answered_by(self, sent: [Reading], count: SpokeCount) -> Bool {
-  every spoke in @measure { has_reading(sent, spoke) } and every i in 0..sent.size {
+pub fn Task.is_answered_by(self, sent: [Reading], count: SpokeCount) -> Bool {
+  every _, spoke in @measure { has_reading(sent, spoke) } and every i in 0..sent.size {
     sent[i].spoke <= count and every j in 0..i { sent[i].spoke != sent[j].spoke }
   }
 }
 
-pub spec fn has_reading(readings: [Reading], spoke: Spoke) -> Bool {
-  any reading in readings { reading.spoke == spoke }
+pub fn has_reading(readings: [Reading], spoke: Spoke) -> Bool {
+  any _, reading in readings { reading.spoke == spoke }
 }
 
 // The spokes that were measured have their new readings, and the others keep their old ones.
-pub spec fn takes_in(
-  before: [Reading],
-  sent: [Reading],
-  after: [Reading],
-  count: SpokeCount,
-) -> Bool {
-  every reading in sent { after.get(reading.spoke - 1) == some(reading) }
+pub fn takes_in(before: [Reading], sent: [Reading], after: [Reading], count: SpokeCount) -> Bool {
+  every _, reading in sent { after.get(reading.spoke - 1) == some(reading) }
     and every spoke in 1..=count {
       has_reading(sent, spoke) or after.get(spoke - 1) == before.get(spoke - 1)
     }
@@ -152,10 +147,16 @@ pub fn Truing.submit(edit self, sent: [Reading], wheel_type: WheelType) -> Verdi
   proof sorts_to_full_set(sent, in_order, wheel_type.spokes)
   answer = if is_full_set(in_order, wheel_type.spokes) {
     @latest = in_order
+    prove every spoke in 1..=wheel_type.spokes { has_reading(sent, spoke) } by {
+      prove sent.has(@latest[spoke - 1])
+    }
+
+    prove takes_in(old @latest, sent, @latest, wheel_type.spokes)
     @note_progress(wheel_type)
     @after_full_set(wheel_type)
   } else {
     for reading in sent { @latest[reading.spoke - 1] = reading }
+    prove takes_in(old @latest, sent, @latest, wheel_type.spokes)
     Answer.next(@after_arc(wheel_type))
   }
 

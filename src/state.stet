@@ -3,6 +3,7 @@
 import unicode
 import server/saved_state { Tx }
 import server/store
+import ./history { has_fresh_readings, rules_keep_readings_fresh }
 import ./job { Job, Step }
 import ./planner { are_safe }
 import ./readings { is_full_set, meets_standard }
@@ -88,6 +89,11 @@ pub State is saved_state.Stored {
 
     kept_by_steps = tx.keeps_rule("a job moves on only by a step that answers its task", by_steps)
     proved require kept_by_steps
+
+    if not tx.skips_proof {
+      proof rules_keep_readings_fresh(before, after)
+      proved require if has_fresh_readings(before) { has_fresh_readings(after) }
+    }
   }
 }
 
@@ -113,7 +119,7 @@ fn has_safe_task(job: Job) -> Bool {
 
 // A job starts with no readings. After that, its task and its readings change only along with a new
 // step, which records the task that the mechanic had been given. So does a result.
-fn goes_by_steps(was: Job?, job: Job, last_step: Step?) -> Bool {
+pub fn goes_by_steps(was: Job?, job: Job, last_step: Step?) -> Bool {
   earlier =
     was else return job.steps_done == 0 and job.stage is :open(first) and first.latest.is_empty()
 

@@ -1,0 +1,142 @@
+// What's true of a job's whole history, where `State.rules` looks at one change at a time. Nothing
+// here runs: a new store is proved to start out this way, and each change to keep it so.
+import ./job { Job, Step }
+import ./readings { Reading }
+import ./ring
+import ./state { goes_by_steps, State }
+import ./truing { has_reading }
+import ./wheel { Spoke, SpokeCount }
+
+// Every open job plans from readings that were taken after their spokes were last turned.
+pub spec fn has_fresh_readings(state: State) -> Bool {
+  every id: Text {
+    if state.jobs.row(id) is some(job) { is_fresh(state, id, job) }
+  }
+}
+
+pub proof fn new_store_has_fresh_readings() { claim has_fresh_readings(State {}) }
+
+spec fn is_fresh(state: State, id: Text, job: Job) -> Bool {
+  :open(truing) = job.stage else return true
+  count = job.wheel_type.spokes
+  truing.task.asks_enough(count)
+    and if job.steps_done == 0 {
+      truing.task.adjustments.is_empty()
+    } else {
+      every spoke in 1..=count {
+        truing.latest.get(spoke - 1) is some(reading)
+          and reading.spoke == spoke
+          and still_stands(state, id, job.steps_done, reading, count)
+      }
+    }
+}
+
+// The reading is in one of the job's saved steps, and so was taken after that step's turns. No
+// later step has measured its spoke again, or turned it, or turned another within reach of it.
+spec fn still_stands(
+  state: State,
+  id: Text,
+  steps_done: Size,
+  reading: Reading,
+  count: SpokeCount,
+) -> Bool {
+  any taken in 1..=steps_done {
+    state.steps.row((id, taken)) is some(step)
+      and step.readings.has(reading)
+      and every later in taken + 1..=steps_done {
+        state.steps.row((id, later)) is some(next) and leaves_alone(next, reading.spoke, count)
+      }
+  }
+}
+
+spec fn leaves_alone(step: Step, spoke: Spoke, count: SpokeCount) -> Bool {
+  spoke <= count and not has_reading(step.readings, spoke) and every made in step.task.adjustments {
+    made.spoke <= count and ring.distance(made.spoke, spoke, count) > ring.reach(count)
+  }
+}
+
+spec fn keeps_steps(before: State, after: State) -> Bool {
+  every id: Text {
+    every number: Int {
+      if before.steps.row((id, number)) is some(step) {
+        after.steps.row((id, number)) == some(step)
+      }
+    }
+  }
+}
+
+// What the rules say of a job's row, if a change leaves one under this id.
+spec fn follows_rules(before: State, after: State, id: Text) -> Bool {
+  job = after.jobs.row(id) else return true
+  :open(truing) = job.stage else return true
+  was = before.jobs.row(id)
+  if identical(was, some(job)) { return true }
+  goes_by_steps(was, job, after.steps.row((id, job.steps_done)))
+    and truing.task.asks_enough(job.wheel_type.spokes)
+    and match was {
+      some(earlier) => earlier.wheel_type == job.wheel_type
+      none => truing.task.adjustments.is_empty()
+    }
+}
+
+pub proof fn rules_keep_readings_fresh(before: State, after: State) {
+  claim if has_fresh_readings(before)
+      and keeps_steps(before, after)
+      and every id: Text { follows_rules(before, after, id) } {
+    has_fresh_readings(after)
+  } by {
+    prove every id: Text {
+      if after.jobs.row(id) is some(job) { is_fresh(after, id, job) }
+    } by {
+      if after.jobs.row(id) is some(saved) { job_stays_fresh(before, after, id, saved) }
+    }
+  }
+}
+
+proof fn job_stays_fresh(before: State, after: State, id: Text, job: Job) {
+  require identical(after.jobs.row(id), some(job))
+  require keeps_steps(before, after), follows_rules(before, after, id)
+  require if before.jobs.row(id) is some(earlier) { is_fresh(before, id, earlier) }
+  claim is_fresh(after, id, job)
+
+  :open(truing) = job.stage else return
+  earlier = before.jobs.row(id) else return
+  :open(told) = earlier.stage else return
+  count = job.wheel_type.spokes
+  if job.steps_done == 0 { return }
+  prove every spoke in 1..=count {
+    truing.latest.get(spoke - 1) is some(reading)
+      and reading.spoke == spoke
+      and still_stands(after, id, job.steps_done, reading, count)
+  } by {
+    if job.steps_done == earlier.steps_done {
+      prove truing.latest == told.latest
+      stands_on(before, after, id, earlier.steps_done, told.latest[spoke - 1], count)
+    } else if after.steps.row((id, job.steps_done)) is some(step) {
+      if step.readings.first_where(it => it.spoke == spoke) is some(reading) {
+        prove truing.latest.get(spoke - 1) == some(reading)
+        prove still_stands(after, id, job.steps_done, reading, count)
+      } else {
+        prove not has_reading(step.readings, spoke)
+        prove not told.task.measure.has(spoke)
+        prove earlier.steps_done > 0
+        prove leaves_alone(step, spoke, count)
+        prove truing.latest.get(spoke - 1) == told.latest.get(spoke - 1)
+        stands_on(before, after, id, earlier.steps_done, told.latest[spoke - 1], count)
+        prove still_stands(after, id, job.steps_done, told.latest[spoke - 1], count)
+      }
+    }
+  }
+}
+
+proof fn stands_on(
+  before: State,
+  after: State,
+  id: Text,
+  steps_done: Size,
+  reading: Reading,
+  count: SpokeCount,
+) {
+  require keeps_steps(before, after), still_stands(before, id, steps_done, reading, count)
+  claim still_stands(after, id, steps_done, reading, count)
+}

@@ -7,6 +7,13 @@ import ./state { goes_by_steps, State }
 import ./truing { has_reading }
 import ./wheel { Spoke, SpokeCount }
 
+// Every job has as many saved steps as it has done, and there are no others.
+pub spec fn counts_steps(state: State) -> Bool {
+  every id: Text {
+    state.steps.count_in(:under(id)) == (state.jobs.row(id)?.steps_done else 0)
+  }
+}
+
 // Every open job plans from readings that were taken after their spokes were last turned.
 pub spec fn has_fresh_readings(state: State) -> Bool {
   every id: Text {
@@ -14,7 +21,9 @@ pub spec fn has_fresh_readings(state: State) -> Bool {
   }
 }
 
-pub proof fn new_store_has_fresh_readings() { claim has_fresh_readings(State {}) }
+pub proof fn new_store_is_sound() {
+  claim counts_steps(State {}) and has_fresh_readings(State {})
+}
 
 spec fn is_fresh(state: State, id: Text, job: Job) -> Bool {
   :open(truing) = job.stage else return true

@@ -3,7 +3,7 @@
 import unicode
 import server/saved_state { Tx }
 import server/store
-import ./history { has_fresh_readings, rules_keep_readings_fresh }
+import ./history { counts_steps, has_fresh_readings, rules_keep_readings_fresh }
 import ./job { Job, Step }
 import ./planner { are_safe }
 import ./readings { is_full_set, meets_standard }
@@ -90,7 +90,9 @@ pub State is saved_state.Stored {
     kept_by_steps = tx.keeps_rule("a job moves on only by a step that answers its task", by_steps)
     proved require kept_by_steps
 
+    // These depend on rows that the change doesn't read, so they build on the state before it.
     if not tx.skips_proof {
+      proved require if counts_steps(before) { counts_steps(after) and are_counted }
       proof rules_keep_readings_fresh(before, after)
       proved require if has_fresh_readings(before) { has_fresh_readings(after) }
     }

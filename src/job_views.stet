@@ -43,6 +43,25 @@ pub data JobView is Json {
 }
 
 pub fn whole(id: Str, job: Job) -> JobView {
+  // A mechanic is told the task that's stored, and only while the job is open.
+  claim match job.stage {
+    :open(truing) => result.status is :open
+      and result.next is some(next)
+      and next.step == job.steps_done + 1
+      and next.adjustments == truing.task.adjustments
+      and next.measure == truing.task.measure
+    else => result.status is not :open and result.next is none
+  }
+
+  // A result is shown as it was recorded, and nothing else is shown as one.
+  claim match job.stage {
+    :finished(report) => result.status
+        == (if report.verdict is :passed { :passed } else { :replace_rim })
+      and result.result is some(shown)
+      and shown.readings == report.readings
+    else => result.status is :open | :canceled and result.result is none
+  }
+
   Job { wheel, wheel_type_id, wheel_type, started, .. } = job
   var view = JobView { id, wheel, status: status(job), started, wheel_type_id, wheel_type }
   match job.stage {
@@ -76,6 +95,8 @@ pub data StepView is Json {
 }
 
 pub fn step(number: Int, done: Step) -> StepView {
+  claim result.adjustments == done.task.adjustments and result.readings == done.readings
+
   StepView {
     step: number,
     adjustments: done.task.adjustments,

@@ -151,6 +151,39 @@ test "a mechanic straightens a wheel, and its pass record outlasts their account
   })
 }
 
+test "a job's saved steps are what the mechanic was told, and what they sent" with scenarios {
+  with_server(() => {
+    head = log_in("head")
+    id = new_job(head)
+    var bench = Bench(front, seed: 2, pull: 1.0, disorder: 2.0), reply = head.get("/jobs/{id}")
+    while reply.text_at("status") == "open" {
+      (step, told) = (reply.int_at("next.step"), reply.json_at("next.adjustments"))
+      bench.adjust(json.decode<List<Adjustment>>(told))
+      sent = bench.measure(json.decode<List<Int>>(reply.json_at("next.measure"))).reversed()
+      reply = submit(head, id, step, sent)
+
+      (steps, last) = (head.get("/jobs/{id}/steps"), "items.{step - 1}")
+      expect steps.int_at("items.size") == step and steps.int_at("{last}.step") == step
+      expect steps.json_at("{last}.adjustments") == told
+      expect json.decode<List<Reading>>(steps.json_at("{last}.readings")) == sent
+      expect head.get("/jobs/{id}").body == reply.body
+    }
+
+    expect reply.text_at("status") == "passed"
+  })
+}
+
+test "readings that repeat an idempotency key get the first reply, and count once" with scenarios {
+  with_server(() => {
+    head = log_in("head")
+    (id, retrying) = (new_job(head), head.with_header("idempotency-key", "step-1"))
+    first = submit(retrying, id, 1, one_slack_spoke())
+    again = submit(retrying, id, 1, one_slack_spoke())
+    expect first.status() == 200 and again.status() == 200 and again.body == first.body
+    expect head.get("/jobs/{id}/steps").int_at("items.size") == 1
+  })
+}
+
 test "a kinked rim ends with a recommendation to replace it" with scenarios {
   with_server(() => {
     head = log_in("head")
@@ -232,6 +265,22 @@ test "when two mechanics start on the same wheel, only one gets a job" with scen
     })
 
     expect statuses.has(201) and statuses.has(409)
+  })
+}
+
+test "a job that's canceled as it passes ends just one way" with scenarios {
+  with_server(() => {
+    head = log_in("head")
+    (id, ann) = (new_job(head), hire(head, "ann"))
+    replies = simulate(only: [], () => tasks.map_index(2, i => {
+      if i == 0 { submit(ann, id, 1, perfect(front)) } else { head.post("/jobs/{id}/cancel", "") }
+    }))
+
+    job = head.get("/jobs/{id}")
+    has_passed = job.text_at("status") == "passed"
+    (winner, loser) = if has_passed { (0, 1) } else { (1, 0) }
+    expect replies[winner].body == job.body and replies[loser].text_at("error") == "job_ended"
+    expect head.get("/jobs/{id}/steps").int_at("items.size") == if has_passed { 1 } else { 0 }
   })
 }
 

@@ -1,13 +1,17 @@
 import ./bench { Bench }
 import ./samples { front, perfect, rear }
-import ./wheel { QuarterTurn }
+import ./wheel { Limits, QuarterTurn, Tolerance }
 
 // Does each task on the bench, as a mechanic would, and returns the verdict.
 fn work(edit truing: Truing, edit bench: Bench, wheel_type: WheelType) -> Verdict {
+  var diary = Diary { rounds: truing.rounds }
+  diary.note(truing.latest, wheel_type.spokes)
   loop {
     expect truing.rounds <= 60
+    diary.do_task(truing.task, wheel_type)
     bench.adjust(truing.task.adjustments)
     readings = bench.measure(truing.task.measure)
+    diary.note(readings, wheel_type.spokes)
     if truing.submit(readings, wheel_type) is some(verdict) {
       expect readings.size == wheel_type.spokes
       return verdict
@@ -126,5 +130,102 @@ test "slow but steady progress on a large wheel isn't given up on" {
   while truing.rounds <= patience {
     for it in truing.task.adjustments { readings[it.spoke - 1].tension_n = it.predicted_tension_n }
     expect truing.submit(readings, wheel_type) is none
+  }
+}
+
+// What a mechanic could write down as they work, to see that the rules in NOTES.md are kept. It
+// shares no counting with the service.
+type Diary {
+  tensions: Map<Int, Int> = Map(),  // only those that were read since a spoke nearby was turned
+  rounds: Int = 0,
+  rounds_since_full_set: Int = 0,
+}
+
+fn Diary.do_task(edit self, task: Task, wheel_type: WheelType) {
+  count = wheel_type.spokes
+  expect Set.of(task.measure).size == task.measure.size
+  if task.adjustments.is_empty() {
+    expect task.measure.size == count
+    return
+  }
+
+  expect @tensions.size == count and @rounds_since_full_set < 5
+  for Adjustment { spoke, quarter_turns, predicted_tension_n } in task.adjustments {
+    expect (spoke - task.adjustments[0].spoke).floor_mod(count) < 4
+    expect 1 <= quarter_turns.abs() <= if @rounds < 2 { 2 } else { 4 }
+    tension = @tensions.get(spoke) else panic("every spoke has been read")
+    limits = if spoke % 2 == 1 { wheel_type.right_tension_n } else { wheel_type.left_tension_n }
+    expect min(tension, limits.min) <= predicted_tension_n <= max(tension, limits.max)
+    expect 4 * (predicted_tension_n - tension) / quarter_turns >= wheel_type.quarter_turn.tension_n
+  }
+
+  eighth = (count + 7) / 8
+  for made in task.adjustments {
+    for steps in -eighth..=eighth {
+      _ = @tensions.swap_remove((made.spoke - 1 + steps).floor_mod(count) + 1)
+    }
+  }
+
+  // The arc is no longer than it has to be, but for any gap between the turned spokes.
+  expect task.measure.size <= 4 + 2 * eighth
+  @rounds += 1
+  @rounds_since_full_set += 1
+}
+
+fn Diary.note(edit self, sent: [Reading], count: SpokeCount) {
+  for reading in sent { @tensions[reading.spoke] = reading.tension_n }
+  if sent.size == count { @rounds_since_full_set = 0 }
+}
+
+type SmallCount = SpokeCount where it <= 20
+type Script = List<Reading> where 1 <= it.size <= 24
+
+test "any wheel type and any readings lead to a verdict, by tasks that keep the rules" (
+  spokes: SmallCount,
+  left: Limits,
+  right: Limits,
+  tolerance: Tolerance,
+  guess: QuarterTurn,
+  script: Script,
+) {
+  wheel_type = WheelType {
+    name: "Any",
+    spokes,
+    sideways_tolerance_mm: tolerance,
+    roundness_tolerance_mm: tolerance,
+    left_tension_n: left,
+    right_tension_n: right,
+    quarter_turn: guess,
+  }
+
+  // The readings go through the script over and over, whatever is turned.
+  var truing = Truing(wheel_type), diary = Diary {}, taken = 0
+  loop {
+    diary.do_task(truing.task, wheel_type)
+    var sent = List<Reading>()
+    for spoke in truing.task.measure {
+      sent.push(Reading { ..script[taken % script.size], spoke })
+      taken += 1
+    }
+
+    diary.note(sent, spokes)
+    verdict = truing.submit(sent, wheel_type)
+
+    // This panics if the estimate has run away, and the job could then never be shown or saved.
+    _ = truing.estimate.summary(wheel_type)
+    if verdict is not none { return }
+    expect diary.rounds <= 200
+  }
+}
+
+test "a wheel that never improves gets a full set every five rounds, and is given up after ten" {
+  var truing = Truing(front), readings = perfect(front), full_sets_after = List<Int>()
+  readings[0].tension_n = 100
+  loop {
+    if truing.task.adjustments.is_empty() { full_sets_after.push(truing.rounds) }
+    sent = truing.task.measure.map(spoke => readings[spoke - 1])
+    verdict = truing.submit(sent, front) else continue
+    expect verdict == :replace_rim(:turns_stopped_helping) and full_sets_after == [0, 5, 10]
+    return
   }
 }

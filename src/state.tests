@@ -54,7 +54,9 @@ test "a job that has ended never changes" {
   var before = with_open_job()
   expect outcome(before, cancel) == "allowed"
   submit(edit before, perfect(front))
-  expect outcome(before, cancel) == "a job that has ended never changes"
+  rule = "a job that has ended never changes"
+  expect outcome(before, cancel) == rule
+  expect outcome(before, state => state.jobs.remove("j")) == rule
 }
 
 // A job that has had one full set, and is waiting for spoke 1 to be tightened.
@@ -74,6 +76,7 @@ test "each step is kept as it was" {
   rule = "a job has a row for each step that it has done"
   expect outcome(before, state => state.steps.insert(("j", 2), done)) == rule
   expect outcome(before, state => edit_job(edit state, job => job.steps_done += 1)) == rule
+  expect outcome(before, state => state.jobs.remove("j")) == rule
 }
 
 // Tries to pass a job with these readings in its last step and in its report.

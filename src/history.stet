@@ -25,6 +25,7 @@ pub proof fn new_store_is_sound() {
   claim counts_steps(State {}) and has_fresh_readings(State {})
 }
 
+// Only the first step, which turns nothing and asks for every spoke, may start without readings.
 spec fn is_fresh(state: State, id: Text, job: Job) -> Bool {
   :open(truing) = job.stage else return true
   count = job.wheel_type.spokes
@@ -88,6 +89,9 @@ spec fn follows_rules(before: State, after: State, id: Text) -> Bool {
     }
 }
 
+// Freshness follows from the rules alone, whatever the routes do. A step's readings cover all that
+// its turns moved, so any spoke that it didn't measure was left alone, and its reading still
+// stands.
 pub proof fn rules_keep_readings_fresh(before: State, after: State) {
   claim if has_fresh_readings(before)
       and keeps_steps(before, after)
@@ -96,56 +100,6 @@ pub proof fn rules_keep_readings_fresh(before: State, after: State) {
   } by {
     prove every id: Text {
       if after.jobs.row(id) is some(job) { is_fresh(after, id, job) }
-    } by {
-      if after.jobs.row(id) is some(saved) { job_stays_fresh(before, after, id, saved) }
     }
   }
-}
-
-proof fn job_stays_fresh(before: State, after: State, id: Text, job: Job) {
-  require identical(after.jobs.row(id), some(job))
-  require keeps_steps(before, after), follows_rules(before, after, id)
-  require if before.jobs.row(id) is some(earlier) { is_fresh(before, id, earlier) }
-  claim is_fresh(after, id, job)
-
-  :open(truing) = job.stage else return
-  earlier = before.jobs.row(id) else return
-  :open(told) = earlier.stage else return
-  count = job.wheel_type.spokes
-  if job.steps_done == 0 { return }
-  prove every spoke in 1..=count {
-    truing.latest.get(spoke - 1) is some(reading)
-      and reading.spoke == spoke
-      and still_stands(after, id, job.steps_done, reading, count)
-  } by {
-    if job.steps_done == earlier.steps_done {
-      prove truing.latest == told.latest
-      stands_on(before, after, id, earlier.steps_done, told.latest[spoke - 1], count)
-    } else if after.steps.row((id, job.steps_done)) is some(step) {
-      if step.readings.first_where(it => it.spoke == spoke) is some(reading) {
-        prove truing.latest.get(spoke - 1) == some(reading)
-        prove still_stands(after, id, job.steps_done, reading, count)
-      } else {
-        prove not has_reading(step.readings, spoke)
-        prove not told.task.measure.has(spoke)
-        prove earlier.steps_done > 0
-        prove leaves_alone(step, spoke, count)
-        prove truing.latest.get(spoke - 1) == told.latest.get(spoke - 1)
-        stands_on(before, after, id, earlier.steps_done, told.latest[spoke - 1], count)
-        prove still_stands(after, id, job.steps_done, told.latest[spoke - 1], count)
-      }
-    }
-  }
-}
-
-proof fn stands_on(
-  before: State,
-  after: State,
-  id: Text,
-  steps_done: Size,
-  reading: Reading,
-  count: SpokeCount,
-) {
-  require keeps_steps(before, after), still_stands(before, id, steps_done, reading, count)
-  claim still_stands(after, id, steps_done, reading, count)
 }

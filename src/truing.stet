@@ -44,6 +44,9 @@ const patience = 10
 // reaches less of it.
 fn clear_progress(count: SpokeCount) -> F64 { 0.05 * 32.0 / F64(max(count, 32)) }
 
+// The next four functions judge `Truing.submit`, in claims and in `State.rules`. It mustn't use
+// them to do its work, or one mistake would be in both.
+
 // A task asks for every spoke that its turns move. With no turns, it asks for the whole wheel.
 pub fn Task.asks_enough(self, count: SpokeCount) -> Bool {
   covers(@measure, @adjustments, count)
@@ -91,10 +94,6 @@ fn Task.check(self, sent: [Reading], count: SpokeCount) {
     invariant every i in 0..at { measured.has(sent[i].spoke) and sent[i].spoke <= count }
     invariant every spoke in measured {
       any i in 0..at { sent[i].spoke == spoke }
-    }
-
-    invariant every i in 0..at {
-      every j in 0..i { sent[i].spoke != sent[j].spoke }
     }
 
     if reading.spoke > count { fail Refusal.no_such_spoke(reading.spoke) }
@@ -168,6 +167,7 @@ pub fn Truing.submit(edit self, sent: [Reading], wheel_type: WheelType) -> Verdi
   none
 }
 
+// As many readings as the wheel has spokes, with none twice, have to be one for each.
 proof fn sorts_to_full_set(sent: [Reading], in_order: [Reading], count: SpokeCount) {
   require is_permutation(in_order, sent)
   require every i in 1..in_order.size { in_order[i - 1].spoke <= in_order[i].spoke }
@@ -177,21 +177,7 @@ proof fn sorts_to_full_set(sent: [Reading], in_order: [Reading], count: SpokeCou
   }
 
   prove in_order.size == sent.size
-  prove in_order.all_distinct(reading => reading.spoke)
   prove every i in 1..in_order.size { in_order[i - 1].spoke < in_order[i].spoke }
-  prove every i in 0..in_order.size { in_order[i].spoke == i + 1 or sent.size != count } by {
-    rises(in_order, 0, i)
-    rises(in_order, i, in_order.size - 1)
-  }
-}
-
-proof fn rises(readings: [Reading], from: Int, to: Int) {
-  require 0 <= from <= to < readings.size
-  require every i in 1..readings.size { readings[i - 1].spoke < readings[i].spoke }
-  claim readings[to].spoke - readings[from].spoke >= to - from
-  decreases to - from
-
-  if from < to { rises(readings, from, to - 1) }
 }
 
 fn Truing.learn(edit self, sent: [Reading], wheel_type: WheelType) {

@@ -2,7 +2,7 @@
 import json { Json }
 import ./estimate { Summary }
 import ./planner { are_safe }
-import ./readings { Reading }
+import ./readings { is_up_to_standard, Reading }
 import ./truing { follows_from, takes_in, Task, Truing, Verdict }
 import ./wheel { Name, WheelType }
 
@@ -56,6 +56,11 @@ pub fn Job.submit(edit self, step: Int, sent: [Reading], by: Stamp) -> Step {
       and next.task.asks_enough(@wheel_type.spokes)
   }
 
+  claim if succeeds and sent.size == @wheel_type.spokes and is_up_to_standard(sent, @wheel_type) {
+    @stage is :finished(Report { verdict: :passed, .. })
+  }
+
+  claim if succeeds { @stage is not :canceled(_) }
   claim @wheel_type == old @wheel_type
   claim if fails { identical(self, old self) }
 

@@ -22,7 +22,12 @@
 3. The last spoke and the first are neighbors, like any other two.
 4. I'm never told to replace a rim on part of a set of readings, or on a set that should pass.
 5. Readings that were accepted are never lost or counted twice, and a result never changes.
-6. Only the head mechanic sets wheel types, tolerances and tension limits.
+6. Only the head mechanic sets wheel types, tolerances and tension limits. A job is held to its
+   type's, as they were when it started.
+7. I'm asked to measure every spoke that my turns move, and no turn is planned from a reading that
+   was taken before its spoke was last turned.
+8. A saved step shows what I was told to do, and the readings that I sent.
+9. A turn is never believed to add less than a quarter of the tension that its wheel type guesses.
 
 ## Other rules
 - A wheel has an even number of spokes, from 8 to 144. A gauge reads from -100 to 100 mm, and a
@@ -38,7 +43,8 @@
   arc, and can pass the wheel at once.
 - Readings that are sent again get 409 `wrong_step` or `job_ended`, unless they repeat an
   `idempotency-key`, which gets the first reply.
-- A round's adjustments are among four neighboring spokes, and are at most one turn each.
+- A round's adjustments are among four neighboring spokes, and are at most one turn each. A turn is
+  taken to move the rim for an eighth of the wheel to each side, rounded up to a whole spoke.
 - The first two rounds turn at most half a turn, and are tried even if they aren't predicted to
   help, since little has been learned yet.
 - A full set is asked for when the wheel looks good, when no turn looks useful, and after every
@@ -48,5 +54,5 @@
 - A broken spoke or a stripped nipple also ends in `replace_rim`. The result's
   `spokes_outside_limits` points to it.
 - Each job learns from the type's guess afresh. A reading that's far from its prediction counts for
-  less, and a turn is never believed to add less than a quarter of the guessed tension.
+  less.
 - A mechanic who forgets their password is removed and added again. Their records keep their name.

@@ -77,18 +77,43 @@ A wheel type may also have a first guess at what a quarter turn does. The defaul
 
 ## What's proved
 
-- A step has at most four adjustments, each for a different spoke, in whole quarter turns. Each predicted tension is the spoke's reading plus the turns times the current estimate. If the reading is within the spoke's limits, so is the prediction. If it isn't, the prediction moves toward them, and not past the far one.
-- A result, either way, comes only from one submission that has every spoke, and it records those readings. It's a pass exactly when they meet both tolerances and every tension limit.
-- Readings are accepted only for the step that an open job is waiting for. So a pass rests on readings that answer the last step. The service has to trust that the mechanic made the turns before measuring.
-- The last spoke and the first are one step apart, and the arc around a run of spokes has every spoke within an eighth of the wheel of it. That the planner asks for the right arc is only tested.
-- No route changes a job that has ended, or a step that was saved. This assumes that the store works as documented.
+**Adjustments**
+- A step has at most four adjustments, each for a different spoke, in whole quarter turns. Each predicted tension is the spoke's latest reading plus the turns times the current estimate. If the reading is within the spoke's limits, so is the prediction. If it isn't, the prediction moves toward them, and not past the far one.
+- That estimate is never less than a quarter of the wheel type's guess. How near it is to the truth is only tested.
+- A step asks for readings at each turned spoke, and at every spoke within an eighth of the wheel of one, rounded up. A step with no adjustments asks for a full set. None asks for a spoke that the wheel lacks.
 
-## What's checked on every change
+**Readings and results**
+- A job takes readings exactly when it's open, they name the step that it's waiting for, they cover what that step asked for, and no spoke is unknown or repeated. The measured spokes get their new readings, and the others keep theirs. That the work on them doesn't panic or run out of time is only tested.
+- Each reading that an open job plans from is the newest in its saved steps. Since it was taken, no step has turned that spoke, or one within an eighth of the wheel of it.
+- A result, either way, comes only from one submission that has every spoke and answers the job's last step, and it records those readings. It's a pass exactly when they meet both tolerances and every tension limit. An accepted full set that meets them always passes, in whatever order it's sent.
+- A job's view has its stored task while it's open, and its stored verdict and readings once it has a result. A step's view has its stored adjustments and readings.
 
-Only the head mechanic changes wheel types, a wheel has at most one open job, each step has its row, and a result matches the full set in its job's last step.
+**The rim has no ends**
+- The distance between any two spokes is the number of steps between them, the short way around, wherever the numbering starts. That learning and planning make the right use of it is only tested.
+
+**Stored data, for every route**
+
+These are checked again on every change, and one that breaks them saves nothing.
+- Only the head mechanic changes wheel types. A job starts with its type's tolerances and limits, and keeps them.
+- An open job's task keeps to all that's said under Adjustments.
+- A job's task and readings change, and it gets a result, only along with one new step. That step records the task that the job had been showing, and readings that answer it.
+- A result matches the full set in its job's last step, and a job has as many saved steps as it has done.
+- A job that has ended, and a step that was saved, are never changed or removed.
+
+**Where the proofs stop**
+- The service has to trust that the mechanic made the turns before measuring. A real turn also moves the rim a little beyond an eighth of the wheel, which is why only a full set can end a job.
+- They assume that the store and sign-in work as documented, and they cover calls that return.
+- The age of readings and the count of steps are proved from an empty store onward. Nothing goes back to check the history that an older release saved.
+- They don't cover the way from a request's JSON to a job, or from a view to the reply.
+
+## What's only checked on every change
+
+A wheel has at most one open job.
 
 ## What's only tested
 
 - That the estimate gets near the truth, that sound wheels pass and kinked ones don't, and that a job ends. These tests use simulated wheels, with noisy gauges and different physics from the service's own model. **It hasn't been tried on a real wheel,** and a predicted tension is only as good as the estimate.
-- That valid readings are accepted, and what the replies contain.
-- Who may call each route, two mechanics acting at once, and that accepted readings survive crashes, power cuts and disk faults.
+- That the same turns are planned, and the same is learned, across the last spoke and the first as anywhere else.
+- That the first rounds turn less, that a round stays among four neighboring spokes and has a short arc, when a full set is asked for, and when a failing rim is given up. Whole jobs are run on generated wheel types and readings.
+- That valid requests are accepted, that a saved step has the readings that were sent, and what the replies contain.
+- Who may call each route, retries, two mechanics acting at once, and that accepted readings survive crashes, power cuts and disk faults.

@@ -4,14 +4,20 @@
 // estimate.stet to learn the wheel and planner.stet to choose turns. job.stet is what's stored.
 //
 // What must never happen, and what stops it:
-// - A turn takes a spoke's predicted tension outside its limits. `planner.are_safe` is claimed of
-//   every task.
+// - A turn takes a spoke's predicted tension outside its limits, or is predicted from too low an
+//   estimate. `planner.are_safe` is claimed of every task, and `State.rules` requires it of every
+//   open job.
+// - A turn is planned from a reading that's older than the spoke's last turn. `Truing.submit`
+//   claims what's asked for and what's kept, and history.stet proves it of a job's whole history.
 // - A wheel passes, or a rim is condemned, on anything but a full set taken after the last
 //   adjustment. `Job.submit` claims that, and `State.rules` checks each result again.
 // - The rim is treated as having two ends. All counting around it goes through ring.stet.
 // - Readings are lost or counted twice, or a result changes. Each set names its step, and
 //   `State.rules` keeps steps and ended jobs as they are.
-// - Anyone but the head mechanic sets a tolerance or a limit. `State.rules` refuses that.
+// - A saved step differs from what the mechanic was told. `job_views.whole` claims to show the
+//   stored task, and `State.rules` has the next step record it.
+// - Anyone but the head mechanic sets a tolerance or a limit, or a job's limits change.
+//   `State.rules` refuses both.
 
 import cores
 import settings

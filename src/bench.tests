@@ -62,7 +62,7 @@ pub fn Bench.adjust(edit self, adjustments: [Adjustment]) {
   for adjustment in adjustments { @turn(adjustment.spoke, F64(adjustment.quarter_turns)) }
 }
 
-fn to_mm(mm: F64) -> Mm {
+pub fn to_mm(mm: F64) -> Mm {
   Mm.from_float(mm, :half_even) else panic("it's off the gauge")
 }
 

@@ -1,6 +1,7 @@
-import ./bench { Bench }
+import ./bench { to_mm, Bench }
+import ./estimate { Turn }
 import ./samples { front, perfect, rear }
-import ./wheel { Limits, QuarterTurn, Tolerance }
+import ./wheel { side_of, Limits, QuarterTurn, Tolerance }
 
 // Does each task on the bench, as a mechanic would, and returns the verdict.
 fn work(edit truing: Truing, edit bench: Bench, wheel_type: WheelType) -> Verdict {
@@ -228,4 +229,54 @@ test "a wheel that never improves gets a full set every five rounds, and is give
     expect verdict == :replace_rim(:turns_stopped_helping) and full_sets_after == [0, 5, 10]
     return
   }
+}
+
+// Returns the readings after these turns, on a wheel that responds just as `estimate` says.
+fn after_turns(
+  readings: [Reading],
+  turns: [Turn],
+  estimate: Estimate,
+  wheel_type: WheelType,
+) -> List<Reading> {
+  count = wheel_type.spokes
+  readings.map(reading => {
+    var sideways_mm = F64(reading.sideways_mm), roundness_mm = F64(reading.roundness_mm)
+    var tension_n: Int = reading.tension_n
+    for Turn { spoke, quarter_turns } in turns {
+      apart = (spoke - reading.spoke).abs()
+      movement = estimate.movement(side_of(spoke), min(apart, count - apart), count)
+      sideways_mm += F64(quarter_turns) * movement.sideways_mm
+      roundness_mm += F64(quarter_turns) * movement.roundness_mm
+      if apart == 0 {
+        tension_n += quarter_turns * estimate.tension_per_turn(side_of(spoke), wheel_type)
+      }
+    }
+
+    Reading {
+      spoke: reading.spoke,
+      sideways_mm: to_mm(sideways_mm),
+      roundness_mm: to_mm(roundness_mm),
+      tension_n,
+    }
+  })
+}
+
+// Does each task on a wheel that responds just as its type guesses, with perfect gauges.
+fn work_exactly(edit truing: Truing, start: [Reading], wheel_type: WheelType) -> Verdict {
+  var diary = Diary {}, readings = copy start
+  guess = Estimate(wheel_type)
+  loop {
+    diary.do_task(truing.task, wheel_type)
+    readings =
+      after_turns(readings, truing.task.adjustments.map(it => it.turn()), guess, wheel_type)
+    sent = truing.task.measure.map(spoke => readings[spoke - 1])
+    diary.note(sent, wheel_type.spokes)
+    if truing.submit(sent, wheel_type) is some(verdict) { return verdict }
+  }
+}
+
+test "a rim that's one safe quarter turn from passing isn't replaced" {
+  var truing = Truing(front), readings = perfect(front)
+  readings[0].sideways_mm = 0.55
+  expect work_exactly(edit truing, readings, front) == :passed
 }

@@ -1,3 +1,4 @@
+import random
 import ./bench { to_mm, Bench }
 import ./estimate { Turn }
 import ./samples { front, perfect, rear }
@@ -279,4 +280,57 @@ test "a rim that's one safe quarter turn from passing isn't replaced" {
   var truing = Truing(front), readings = perfect(front)
   readings[0].sideways_mm = 0.55
   expect work_exactly(edit truing, readings, front) == :passed
+}
+
+// Tries every round that a mechanic could be given: up to a whole turn each way, on each of four
+// neighboring spokes. A round that ends with every tension within its limits is a safe one.
+fn has_passing_round(readings: [Reading], estimate: Estimate, wheel_type: WheelType) -> Bool {
+  for first in 0..wheel_type.spokes {
+    for code in 0..9 * 9 * 9 * 9 {
+      turns = List.filled_by(4, i => {
+        Turn { spoke: (first + i) % wheel_type.spokes + 1, quarter_turns: code / 9.pow(i) % 9 - 4 }
+      })
+
+      if meets_standard(after_turns(readings, turns, estimate, wheel_type), wheel_type) {
+        return true
+      }
+    }
+  }
+
+  false
+}
+
+// Both gauges and the tensions are scattered over a little more than what's allowed.
+fn borderline(wheel_type: WheelType, seed: Int) -> List<Reading> {
+  var rng = random.new(seed)
+  perfect(wheel_type).map(reading => Reading {
+    spoke: reading.spoke,
+    sideways_mm: to_mm(1.6 * rng.float() * F64(wheel_type.sideways_tolerance_mm)),
+    roundness_mm: to_mm(1.3 * rng.float() * F64(wheel_type.roundness_tolerance_mm)),
+    tension_n: reading.tension_n - 220 + rng.below(441),
+  })
+}
+
+test "no rim is replaced for want of a safe turn, if some round is predicted to pass it" {
+  (wheel_type, seed) = (
+    each(
+      WheelType { ..front, spokes: 8 },
+      WheelType { ..rear, spokes: 10, sideways_tolerance_mm: 1.5, roundness_tolerance_mm: 1 },
+    ),
+    each(0..12),
+  )
+
+  var truing = Truing(wheel_type)
+  verdict = work_exactly(edit truing, borderline(wheel_type, seed), wheel_type)
+
+  // This leaves the gauges' last digit for rounding.
+  strict = WheelType {
+    ..wheel_type,
+    sideways_tolerance_mm: wheel_type.sideways_tolerance_mm - 0.001,
+    roundness_tolerance_mm: wheel_type.roundness_tolerance_mm - 0.001,
+  }
+
+  if verdict is :replace_rim(:no_safe_turn_helps) {
+    expect not has_passing_round(truing.latest, truing.estimate, strict)
+  }
 }

@@ -49,6 +49,9 @@
   help, since little has been learned yet.
 - A full set is asked for when the wheel looks good, when no turn looks useful, and after every
   five rounds.
+- Turns are chosen to leave a margin. If a full set fails and no such turn is worth making, the
+  mechanic gets a round of safe turns that's predicted to pass the wheel, however narrowly. The
+  reason is `no_safe_turn_helps` only if there's no such round.
 - The turns have stopped helping when ten rounds haven't improved the wheel's score by 5%. On a
   wheel of over 32 spokes, the share is smaller in proportion.
 - A broken spoke or a stripped nipple also ends in `replace_rim`. The result's

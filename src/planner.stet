@@ -5,7 +5,9 @@ import ./estimate { Estimate, Movement, QuarterTurns, Turn }
 import ./readings { is_full_set, Reading }
 import ./ring
 import ./score { tension_cost, Target }
-import ./wheel { side_of, Limits, Newtons, NewtonsPerTurn, Side, Spoke, SpokeCount, WheelType }
+import ./wheel {
+  side_of, Limits, Newtons, NewtonsPerTurn, Side, Spoke, SpokeCount, Tolerance, WheelType,
+}
 
 const run_size = 4
 
@@ -29,11 +31,22 @@ fn Candidate.is_safe(self, turns: QuarterTurns) -> Bool {
 }
 
 // One place in the arc: where the rim is, and how each of the run's spokes moves it.
-data Spot { sideways_mm: F64, roundness_mm: F64, movements: List<Movement> }
+data Spot { spoke: Spoke, sideways_mm: F64, roundness_mm: F64, movements: List<Movement> }
 
 type Run { candidates: List<Candidate>, spots: List<Spot> } where candidates.size == run_size
 
 type Turns = [QuarterTurns; run_size]
+
+// Returns the spot's predicted sideways and roundness readings, after these turns.
+fn Spot.after(self, turns: Turns) -> (F64, F64) {
+  var sideways_mm = @sideways_mm, roundness_mm = @roundness_mm
+  for i, movement in @movements {
+    sideways_mm += F64(turns[i]) * movement.sideways_mm
+    roundness_mm += F64(turns[i]) * movement.roundness_mm
+  }
+
+  (sideways_mm, roundness_mm)
+}
 
 fn Run.new(first: Spoke, readings: [Reading], wheel_type: WheelType, estimate: Estimate) -> Run {
   claim result.has_distinct_spokes()
@@ -61,6 +74,7 @@ fn Run.new(first: Spoke, readings: [Reading], wheel_type: WheelType, estimate: E
 
   arc = ring.arc_around(first, candidates[run_size - 1].spoke, count)
   spots = arc.map(spoke => Spot {
+    spoke,
     sideways_mm: F64(readings[spoke - 1].sideways_mm),
     roundness_mm: F64(readings[spoke - 1].roundness_mm),
     movements: candidates.map(turned => {
@@ -83,12 +97,7 @@ fn Run.cost(self, turns: Turns, target: Target) -> F64 {
   }
 
   for spot in @spots {
-    var sideways_mm = spot.sideways_mm, roundness_mm = spot.roundness_mm
-    for i, movement in spot.movements {
-      sideways_mm += F64(turns[i]) * movement.sideways_mm
-      roundness_mm += F64(turns[i]) * movement.roundness_mm
-    }
-
+    (sideways_mm, roundness_mm) = spot.after(turns)
     total += target.cost(sideways_mm, roundness_mm)
   }
 
@@ -134,6 +143,91 @@ fn Run.best_turns(self, target: Target, most: QuarterTurns) -> Turns? {
 
     if (best else [0; run_size]) == start { return best }
   }
+}
+
+// The lowest and the highest of some readings of one gauge.
+data Span { low: F64 = F64.infinity(), high: F64 = -F64.infinity() }
+
+fn Span.add(edit self, mm: F64) {
+  @low = min(@low, mm)
+  @high = max(@high, mm)
+}
+
+// A runout counts to the nearest 0.001 mm, as it would be read.
+fn Span.fits(self, tolerance: Tolerance) -> Bool { @high - @low < F64(tolerance) + 0.0005 }
+
+data Runouts { sideways: Span = Span {}, roundness: Span = Span {} }
+
+fn Runouts.add(edit self, sideways_mm: F64, roundness_mm: F64) {
+  @sideways.add(sideways_mm)
+  @roundness.add(roundness_mm)
+}
+
+fn Runouts.fit(self, wheel_type: WheelType) -> Bool {
+  @sideways.fits(wheel_type.sideways_tolerance_mm)
+    and @roundness.fits(wheel_type.roundness_tolerance_mm)
+}
+
+// Returns the runouts of the part of the rim that the run can't move, or none if the wheel will
+// fail whatever the run's turns are.
+fn Run.rest_of_rim(self, readings: [Reading], wheel_type: WheelType) -> Runouts? {
+  var rest = Runouts {}
+  for Reading { spoke, sideways_mm, roundness_mm, tension_n } in readings {
+    can_turn = @candidates.any(candidate => candidate.spoke == spoke)
+    if not can_turn and not wheel_type.limits(spoke).allow(tension_n) { return none }
+    if @spots.all(spot => spot.spoke != spoke) { rest.add(F64(sideways_mm), F64(roundness_mm)) }
+  }
+
+  if rest.fit(wheel_type) { rest } else { none }
+}
+
+fn Run.would_pass(self, turns: Turns, rest: Runouts, wheel_type: WheelType) -> Bool {
+  claim if result { @is_safe(turns) }
+
+  for i, candidate in @candidates {
+    if not candidate.limits.allow(candidate.tension_after(turns[i])) { return false }
+  }
+
+  var runouts = rest
+  for spot in @spots {
+    (sideways_mm, roundness_mm) = spot.after(turns)
+    runouts.add(sideways_mm, roundness_mm)
+    if not runouts.fit(wheel_type) { return false }
+  }
+
+  true
+}
+
+// Every way to turn each of a run's spokes by at most a whole turn, with the least work first.
+const all_turns: List<Turns> = List<Turns>
+  .filled_by(6561, n => { [n % 9 - 4, n / 9 % 9 - 4, n / 81 % 9 - 4, n / 729 - 4] })
+  .sorted_by(turns => turns.sum(quarters => quarters.abs()))
+
+// Returns the fewest turns that are predicted to pass the wheel. It may have to try them all, since
+// the cost doesn't lead to them.
+fn Run.passing_turns(
+  self,
+  readings: [Reading],
+  wheel_type: WheelType,
+  target: Target,
+  most: QuarterTurns,
+) -> Turns? {
+  claim if result is some(turns) { @is_safe(turns) }
+
+  rest = try @rest_of_rim(readings, wheel_type)
+
+  // Most turns are then ruled out at the first few spots.
+  worst_first = Run {
+    candidates: @candidates,
+    spots: @spots.sorted_by(spot => -target.cost(spot.sideways_mm, spot.roundness_mm)),
+  }
+
+  for turns in all_turns {
+    if turns == [0; run_size] or turns.any(quarters => quarters.abs() > most) { continue }
+    if worst_first.would_pass(turns, rest, wheel_type) { return turns }
+  }
+
+  none
 }
 
 spec fn Run.has_distinct_spokes(self) -> Bool {
@@ -249,13 +343,17 @@ fn arc_to_measure(adjustments: [Adjustment], count: SpokeCount) -> List<Spoke> {
   ring.arc_around(adjustments[0].spoke, adjustments[adjustments.size - 1].spoke, count)
 }
 
-// Returns the best safe turns that it finds, of at most `most` quarters each, or none if no spoke
-// can safely be turned.
+// The lowest cost leaves a margin all around, so a wheel may fail there and yet be able to pass.
+pub type Aim = lower_cost | pass_now
+
+// Returns the best safe turns that it finds, of at most `most` quarters each. It returns none if no
+// spoke can safely be turned, or for `:pass_now`, if no such turns are predicted to pass the wheel.
 pub fn plan(
   readings: [Reading],
   wheel_type: WheelType,
   estimate: Estimate,
   most: QuarterTurns,
+  aim: Aim = :lower_cost,
 ) -> Plan? {
   require is_full_set(readings, wheel_type.spokes)
   claim if result is some(found) { are_safe(found.adjustments, readings, wheel_type, estimate) }
@@ -267,7 +365,12 @@ pub fn plan(
   var best: Plan? = none
   for first in 1..=wheel_type.spokes {
     run = Run(first, readings, wheel_type, estimate)
-    turns = run.best_turns(target, most) else continue
+    chosen = match aim {
+      :lower_cost => run.best_turns(target, most)
+      :pass_now => run.passing_turns(readings, wheel_type, target, most)
+    }
+
+    turns = chosen else continue
     gain = run.cost([0; run_size], target) - run.cost(turns, target)
     if best is some(earlier) and earlier.gain >= gain { continue }
     adjustments = run.adjustments(turns)

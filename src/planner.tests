@@ -70,3 +70,24 @@ test "any readings get a few safe turns, and an arc with all that they move" (
     for steps in -2..=2 { expect found.arc.has((spoke + 15 + steps) % 16 + 1) }
   }
 }
+
+test "a plan to pass now may end right on a tolerance and on a tension limit" {
+  // Loosening spoke 1 moves the rim by 0.12 there, and by 0.111 at the low spot beside it. No other
+  // spoke has room for a turn.
+  tight = WheelType { ..front, quarter_turn: QuarterTurn { tension_n: 201 } }
+  var readings = perfect(tight)
+  readings[0] = Reading { spoke: 1, sideways_mm: 0.3, roundness_mm: 0, tension_n: 1001 }
+  readings[31].sideways_mm = -0.209
+  expect plan(readings, tight, Estimate(tight), 4, :pass_now)?.adjustments
+    == [Adjustment { spoke: 1, quarter_turns: -1, predicted_tension_n: 800 }]
+
+  // Each of these alone would still fail the wheel.
+  match each(0..4) {
+    0 => readings[31].sideways_mm = -0.21
+    1 => readings[0].tension_n = 1000
+    2 => readings[16].tension_n = 799
+    else => readings[16].roundness_mm = 0.501
+  }
+
+  expect plan(readings, tight, Estimate(tight), 4, :pass_now) is none
+}

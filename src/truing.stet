@@ -1,7 +1,7 @@
 // The course of straightening one wheel: each set of readings is answered with adjustments, a
 // request for a full set, or a result.
 import json { Json }
-import ./estimate { Estimate }
+import ./estimate { Estimate, QuarterTurns }
 import ./planner { are_safe, covers, Adjustment, Plan }
 import ./readings { is_full_set, is_up_to_standard, meets_standard, Reading }
 import ./score
@@ -205,7 +205,11 @@ fn Truing.after_full_set(self, wheel_type: WheelType) -> Answer {
     return :finished(:replace_rim(:turns_stopped_helping))
   }
 
-  plan = @useful_plan(wheel_type) else return :finished(:replace_rim(:no_safe_turn_helps))
+  // A narrow pass is a last resort, but it's better than a new rim.
+  plan = @useful_plan(wheel_type)
+    else planner.plan(@latest, wheel_type, @estimate, @most_quarters(), :pass_now)
+    else return :finished(:replace_rim(:no_safe_turn_helps))
+
   :next(Task { adjustments: plan.adjustments, measure: plan.arc })
 }
 
@@ -217,8 +221,13 @@ fn Truing.after_arc(self, wheel_type: WheelType) -> Task {
   Task { adjustments: plan.adjustments, measure: plan.arc }
 }
 
+fn Truing.is_trial(self) -> Bool { @rounds < trial_rounds }
+
+fn Truing.most_quarters(self) -> QuarterTurns {
+  if @is_trial() { 2 } else { 4 }
+}
+
 fn Truing.useful_plan(self, wheel_type: WheelType) -> Plan? {
-  is_trial = @rounds < trial_rounds
-  plan = try planner.plan(@latest, wheel_type, @estimate, most: if is_trial { 2 } else { 4 })
-  if is_trial or plan.gain >= least_useful_gain { plan } else { none }
+  plan = try planner.plan(@latest, wheel_type, @estimate, @most_quarters())
+  if @is_trial() or plan.gain >= least_useful_gain { plan } else { none }
 }

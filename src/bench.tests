@@ -17,7 +17,8 @@ fn shape(waves: [F64], angle: F64) -> F64 {
   total / waves.sum()
 }
 
-pub data Point { sideways_mm: F64, roundness_mm: F64, tension_n: F64, pull: F64 }
+// `play` is how many quarter turns a loose spoke takes before it starts to pull.
+pub data Point { sideways_mm: F64, roundness_mm: F64, tension_n: F64, pull: F64, play: F64 = 0.0 }
 pub type Bench { pub points: List<Point>, rng: random.Rng }
 
 // A wheel that was straight until each spoke was turned at random, by about `disorder` quarters.
@@ -45,7 +46,10 @@ pub fn Bench.new(wheel_type: WheelType, seed: Int, pull: F64, disorder: F64) -> 
 
 pub fn Bench.turn(edit self, spoke: Int, quarters: F64) {
   count = @points.size
-  amount = quarters * @points[spoke - 1].pull
+  play = @points[spoke - 1].play
+  idle = if play > 0.0 { min(quarters, play) } else { 0.0 }
+  @points[spoke - 1].play -= idle
+  amount = (quarters - idle) * @points[spoke - 1].pull
   sideways_mm = if spoke % 2 == 1 { 0.1 } else { -0.14 }
   for at in 0..count {
     angle = tau * F64(at + 1 - spoke) / F64(count)
@@ -56,6 +60,13 @@ pub fn Bench.turn(edit self, spoke: Int, quarters: F64) {
   for (steps, newtons) in [(-2, -7.0), (-1, 3.0), (0, 50.0), (1, 3.0), (2, -7.0)] {
     @points[(spoke - 1 + steps).floor_mod(count)].tension_n += amount * newtons
   }
+}
+
+// Undoes a spoke until it has no tension, and then `play` quarter turns further.
+pub fn Bench.unscrew(edit self, spoke: Int, play: F64) {
+  point = @points[spoke - 1]
+  @turn(spoke, -point.tension_n / (50.0 * point.pull))
+  @points[spoke - 1].play = play
 }
 
 pub fn Bench.adjust(edit self, adjustments: [Adjustment]) {

@@ -39,6 +39,13 @@ test "a wheel that's slack or overtight all around is brought within its limits"
   expect work(edit truing, edit bench, front) == :passed
 }
 
+test "taking up a loose spoke's play doesn't teach that turns hardly move the rim" {
+  var truing = Truing(front), bench = Bench(front, seed: 1, pull: 1.0, disorder: 1.0)
+  bench.unscrew(9, play: 16.0)
+  expect work(edit truing, edit bench, front) == :passed
+  expect 0.7 < truing.estimate.movement(:right, 0, 32).sideways_mm / 0.1 < 1.3
+}
+
 test "a rim with a sharp kink is to be replaced" {
   (kink_mm, reason) = each((0.7, Reason.no_safe_turn_helps), (5.0, Reason.turns_stopped_helping))
   var truing = Truing(front), bench = Bench(front, seed: 1, pull: 1.0, disorder: 1.0)

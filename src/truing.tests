@@ -2,7 +2,7 @@ import random
 import ./bench { to_mm, Bench }
 import ./estimate { Turn }
 import ./samples { front, perfect, rear }
-import ./wheel { side_of, Limits, QuarterTurn, Tolerance }
+import ./wheel { side_of, Limits, QuarterTurn, Side, Tolerance }
 
 // Does each task on the bench, as a mechanic would, and returns the verdict.
 fn work(edit truing: Truing, edit bench: Bench, wheel_type: WheelType) -> Verdict {
@@ -44,6 +44,22 @@ test "taking up a loose spoke's play doesn't teach that turns hardly move the ri
   bench.unscrew(9, play: 16.0)
   expect work(edit truing, edit bench, front) == :passed
   expect 0.7 < truing.estimate.movement(:right, 0, 32).sideways_mm / 0.1 < 1.3
+}
+
+test "whichever spokes are loose, a sound wheel passes, and its own response is learned" {
+  (loose, play, pull, seed) = (each(1, 4), each(4.0, 24.0), each(0.6, 1.5), each(0..3))
+  var truing = Truing(front), bench = Bench(front, seed, pull, disorder: 2.0 / pull)
+  var rng = random.new(seed), spokes = measure_all(32).measure
+  rng.shuffle(edit spokes)
+  for spoke in spokes[..loose] { bench.unscrew(spoke, play) }
+  expect work(edit truing, edit bench, front) == :passed
+
+  for (side, sideways_mm) in [(Side.left, -0.14), (Side.right, 0.1)] {
+    learned = truing.estimate.movement(side, 0, 32)
+    expect 0.7 < learned.sideways_mm / (sideways_mm * pull) < 1.3
+    expect 0.7 < learned.roundness_mm / (-0.03 * pull) < 1.3
+    expect 0.7 < F64(truing.estimate.tension_per_turn(side, front)) / (50.0 * pull) < 1.3
+  }
 }
 
 test "a rim with a sharp kink is to be replaced" {

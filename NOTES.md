@@ -58,4 +58,6 @@
   `spokes_outside_limits` points to it.
 - Each job learns from the type's guess afresh. A reading that's far from its prediction counts for
   less.
+- A round teaches nothing about the rim's movement if it turns a loose spoke, which is one that
+  reads under a tenth of its least allowed tension, before or after.
 - A mechanic who forgets their password is removed and added again. Their records keep their name.

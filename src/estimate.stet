@@ -84,24 +84,40 @@ pub fn Estimate.tension_per_turn(self, side: Side, wheel_type: WheelType) -> New
   mean.round().to_int_clamped(least_tension_per_turn(wheel_type), 10_000)
 }
 
-// Corrects the estimate from one spoke's readings before and after some turns.
+// Corrects the estimate from a round of turns. `before` is a full set, and `sent` is what was
+// measured afterward.
 pub fn Estimate.learn(
   edit self,
   turns: [Turn],
-  before: Reading,
-  after: Reading,
+  before: [Reading],
+  sent: [Reading],
   wheel_type: WheelType,
 ) {
-  reach = ring.reach(wheel_type.spokes)
-  weights = turns_by_position(turns, after.spoke, reach, wheel_type.spokes)
-  @sideways.observe(weights, F64(after.sideways_mm - before.sideways_mm), gauge_noise_mm)
-  @roundness.observe(weights, F64(after.roundness_mm - before.roundness_mm), gauge_noise_mm)
-
-  turn = turns.first_where(made => made.spoke == after.spoke) else return
-  if is_typical(turn, before, after, wheel_type) {
-    own_turns = turns_by_position(turns, after.spoke, 0, wheel_type.spokes)
-    @tension.observe(own_turns, F64(after.tension_n - before.tension_n), meter_noise_n)
+  count = wheel_type.spokes
+  var may_have_idled = false
+  for now in sent {
+    turn = turns.first_where(made => made.spoke == now.spoke) else continue
+    was = before[now.spoke - 1]
+    if is_loose(was, wheel_type) or is_loose(now, wheel_type) { may_have_idled = true }
+    if is_typical(turn, was, now, wheel_type) {
+      own_turns = turns_by_position(turns, now.spoke, 0, count)
+      @tension.observe(own_turns, F64(now.tension_n - was.tension_n), meter_noise_n)
+    }
   }
+
+  // The rim's movement is the sum of all the turns' effects, so one idle turn spoils it.
+  if may_have_idled { return }
+  for now in sent {
+    was = before[now.spoke - 1]
+    weights = turns_by_position(turns, now.spoke, ring.reach(count), count)
+    @sideways.observe(weights, F64(now.sideways_mm - was.sideways_mm), gauge_noise_mm)
+    @roundness.observe(weights, F64(now.roundness_mm - was.roundness_mm), gauge_noise_mm)
+  }
+}
+
+// A spoke with next to no tension may have play, and then a turn doesn't pull on the rim at all.
+fn is_loose(reading: Reading, wheel_type: WheelType) -> Bool {
+  10 * reading.tension_n < wheel_type.limits(reading.spoke).min
 }
 
 // Returns false for a spoke that was slack, or that hardly answered its turn, as when its nipple is

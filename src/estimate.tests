@@ -15,17 +15,15 @@ test "at first, a spoke is expected to pull the rim to its own side and in" {
 test "the size and the shape of a bend are learned, across the last spoke and the first" {
   var estimate = Estimate(front)
   bend: [Mm; 5] = [0.8, 0.76, 0.64, 0.48, 0.32]
-  for _ in 0..3 {
-    for spoke in [29, 30, 31, 32, 1, 2, 3, 4, 5] {
-      before = perfect(front)[spoke - 1]
-      after = Reading {
-        ..before,
-        sideways_mm: bend[ring.distance(1, spoke, 32)],
-        tension_n: if spoke == 1 { 1320 } else { 1000 },
-      }
+  spokes: List<Spoke> = [29, 30, 31, 32, 1, 2, 3, 4, 5]
+  sent = spokes.map(spoke => Reading {
+    ..perfect(front)[spoke - 1],
+    sideways_mm: bend[ring.distance(1, spoke, 32)],
+    tension_n: if spoke == 1 { 1320 } else { 1000 },
+  })
 
-      estimate.learn([Turn { spoke: 1, quarter_turns: 4 }], before, after, front)
-    }
+  for _ in 0..3 {
+    estimate.learn([Turn { spoke: 1, quarter_turns: 4 }], perfect(front), sent, front)
   }
 
   expect is_near(estimate.movement(:right, 0, 32).sideways_mm, 0.2)
@@ -36,11 +34,11 @@ test "the size and the shape of a bend are learned, across the last spoke and th
 
 test "a slack spoke or a stripped nipple doesn't teach that turns add little tension" {
   (from, to) = each((0, 100), (700, 710))
-  var estimate = Estimate(front)
-  before = Reading { ..perfect(front)[0], tension_n: from }
-  after = Reading { ..before, tension_n: to }
+  var estimate = Estimate(front), before = perfect(front)
+  before[0].tension_n = from
+  after = Reading { ..before[0], tension_n: to }
   for _ in 0..9 {
-    estimate.learn([Turn { spoke: 1, quarter_turns: 4 }], before, after, front)
+    estimate.learn([Turn { spoke: 1, quarter_turns: 4 }], before, [after], front)
   }
 
   expect estimate.tension_per_turn(:right, front) == 50
@@ -60,14 +58,15 @@ fn learned_around(spoke: Spoke, wheel_type: WheelType) -> Estimate {
   count = wheel_type.spokes
   turns = [Turn { spoke, quarter_turns: 3 }, Turn { spoke: spoke % count + 1, quarter_turns: -1 }]
   micron: Mm = 0.001
-  var estimate = Estimate(wheel_type)
-  for steps in 0..count {
-    before = perfect(wheel_type)[(spoke - 1 + steps) % count]
+  before = perfect(wheel_type)
+  sent = List.filled_by(count, steps => {
     moved = micron * steps
-    after = Reading { ..before, sideways_mm: moved, roundness_mm: -moved, tension_n: 1100 }
-    estimate.learn(turns, before, after, wheel_type)
-  }
+    was = before[(spoke - 1 + steps) % count]
+    Reading { ..was, sideways_mm: moved, roundness_mm: -moved, tension_n: 1100 }
+  })
 
+  var estimate = Estimate(wheel_type)
+  estimate.learn(turns, before, sent, wheel_type)
   estimate
 }
 

@@ -183,10 +183,7 @@ proof fn sorts_to_full_set(sent: [Reading], in_order: [Reading], count: SpokeCou
 fn Truing.learn(edit self, sent: [Reading], wheel_type: WheelType) {
   if @task.adjustments.is_empty() { return }
   turns = @task.adjustments.map(adjustment => adjustment.turn())
-  for after in sent {
-    @estimate.learn(turns, @latest[after.spoke - 1], after, wheel_type)
-  }
-
+  @estimate.learn(turns, @latest, sent, wheel_type)
   @rounds += 1
 }
 

@@ -45,6 +45,14 @@ test "only the head mechanic adds and removes mechanics" with scenarios {
   })
 }
 
+test "a mechanic is listed just as they were shown when they were added" with scenarios {
+  with_server(() => {
+    head = log_in("head")
+    added = head.post("/mechanics", `{"name":"ann","password":"ann password"}`)
+    expect head.get("/mechanics").json_at("items.1") == added.body
+  })
+}
+
 test "a mechanic replaces the password that they were given" with scenarios {
   with_server(() => {
     ann = hire(log_in("head"), "ann")

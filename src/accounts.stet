@@ -39,9 +39,14 @@ fn change_password(caller: SignedIn<Text>, request: Request, change: PasswordCha
   })
 }
 
-fn list(_: Staff<Text>, wanted: Wanted) -> Page<Member> {
+// A Member's own JSON is its stored form, whose names differ from those in the other replies.
+fn shown(member: Member) -> json.RawJson {
+  json.decode<json.RawJson>(member.to_response().bytes() else panic("it has a JSON body"))
+}
+
+fn list(_: Staff<Text>, wanted: Wanted) -> Page<json.RawJson> {
   page = database.members().list(wanted.from, wanted.limit)
-  Page { items: page.items, next: page.next }
+  Page { items: page.items.map(shown), next: page.next }
 }
 
 data NewMechanic is Json { name: Text, password: Text }

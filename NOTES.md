@@ -12,7 +12,16 @@
   the lowest, so a gauge's zero can be anywhere. Whether the rim is centered on the hub (its dish)
   isn't checked.
 - **When is a rim to be replaced?** Here, when a full set of readings fails, and either no safe
-  turn is predicted to help, or the turns have stopped helping.
+  turn is predicted to help, or the turns have stopped helping. The service looks just one round
+  ahead for a narrow pass. So it gives up some bent rims that several more rounds, with spokes near
+  their limits, would bring just within tolerance. Trying for those would cost mechanics' time.
+- **Should a fault that isn't the rim's end in `replace_rim`?** Here it does, since a job has no
+  other way to fail. That covers a broken spoke, a stripped nipple, a newly laced wheel whose spokes
+  are all still loose after ten rounds, and limits so close that no spoke has room for a quarter
+  turn. `spokes_outside_limits` lists a bad spoke, but may list its neighbors too. The alternative
+  is a third result, such as "check these spokes".
+- **Who removes a head mechanic?** Here, nobody can. Starting with a new `HEAD_NAME` adds another,
+  which is how to recover from a forgotten password, but the old account keeps all of its rights.
 
 ## Rules that must always hold
 1. I'm only told to make whole quarter turns, a few at a time, and none takes a spoke's predicted
@@ -54,10 +63,9 @@
   reason is `no_safe_turn_helps` only if there's no such round.
 - The turns have stopped helping when ten rounds haven't improved the wheel's score by 5%. On a
   wheel of over 32 spokes, the share is smaller in proportion.
-- A broken spoke or a stripped nipple also ends in `replace_rim`. The result's
-  `spokes_outside_limits` points to it.
 - Each job learns from the type's guess afresh. A reading that's far from its prediction counts for
   less.
 - A round teaches nothing about the rim's movement if it turns a loose spoke, which is one that
   reads under a tenth of its least allowed tension, before or after.
-- A mechanic who forgets their password is removed and added again. Their records keep their name.
+- A mechanic, other than the head, who forgets their password is removed and added again. Their
+  records keep their name.

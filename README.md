@@ -86,7 +86,7 @@ A wheel type may also have a first guess at what a quarter turn does. The defaul
 - A job takes readings exactly when it's open, they name the step that it's waiting for, they cover what that step asked for, and no spoke is unknown or repeated. The measured spokes get their new readings, and the others keep theirs. That the work on them doesn't panic or run out of time is only tested.
 - Each reading that an open job plans from is the newest in its saved steps. Since it was taken, no step has turned that spoke, or one within an eighth of the wheel of it.
 - A result, either way, comes only from one submission that has every spoke and answers the job's last step, and it records those readings. It's a pass exactly when they meet both tolerances and every tension limit. An accepted full set that meets them always passes, in whatever order it's sent.
-- A job's view has its stored task while it's open, and its stored verdict and readings once it has a result. A step's view has its stored adjustments and readings.
+- A job's view has its stored task while it's open, and whether it passed, with the stored readings, once it has a result. The `reason` and `findings` that it shows are only tested. A step's view has its stored adjustments and readings.
 
 **The rim has no ends**
 - The distance between any two spokes is the number of steps between them, the short way around, wherever the numbering starts. That learning and planning make the right use of it is only tested.
@@ -101,6 +101,7 @@ These are checked again on every change, and one that breaks them saves nothing.
 - A job that has ended, and a step that was saved, are never changed or removed.
 
 **Where the proofs stop**
+- They don't show that a rim is beyond saving. As far as they go, any full set that fails could end in `replace_rim`.
 - The service has to trust that the mechanic made the turns before measuring. A real turn also moves the rim a little beyond an eighth of the wheel, which is why only a full set can end a job.
 - They assume that the store and sign-in work as documented, and they cover calls that return.
 - The age of readings and the count of steps are proved from an empty store onward. Nothing goes back to check the history that an older release saved.
@@ -113,6 +114,7 @@ A wheel has at most one open job.
 ## What's only tested
 
 - That the estimate gets near the truth, that sound wheels pass and kinked ones don't, and that a job ends. These tests use simulated wheels, with noisy gauges and different physics from the service's own model. **It hasn't been tried on a real wheel,** and a predicted tension is only as good as the estimate.
+- That a rim isn't given up for want of a safe turn while one round is predicted to pass it, and that turning a loose spoke doesn't teach that the rim hardly moves.
 - That the same turns are planned, and the same is learned, across the last spoke and the first as anywhere else.
 - That the first rounds turn less, that a round stays among four neighboring spokes and has a short arc, when a full set is asked for, and when a failing rim is given up. Whole jobs are run on generated wheel types and readings.
 - That valid requests are accepted, that a saved step has the readings that were sent, and what the replies contain.

@@ -7,7 +7,7 @@ import server/scenarios { Reply, TestClient, anonymous, as_user, power_loss, sta
 import ./bench { Bench }
 import ./planner { Adjustment }
 import ./readings { Reading }
-import ./samples { front, one_slack_spoke, perfect }
+import ./samples { front, one_slack_spoke, perfect, with_tensions }
 import ./wheel { WheelType }
 
 fn with_server(scenario: fn()) {
@@ -200,6 +200,54 @@ test "a kinked rim ends with a recommendation to replace it" with scenarios {
     done = follow_job(head, new_job(head), bench)
     expect done.text_at("status") == "replace_rim"
     expect done.text_at("result.reason") == "turns_stopped_helping"
+  })
+}
+
+// Answers each step from the same full set, whatever is turned, and returns the last reply.
+fn follow_unchanging(client: TestClient, id: Str, readings: [Reading]) -> Reply {
+  var reply = client.get("/jobs/{id}")
+  while reply.text_at("status") == "open" {
+    asked = json.decode<List<Int>>(reply.json_at("next.measure"))
+    reply = submit(client, id, reply.int_at("next.step"), asked.map(spoke => readings[spoke - 1]))
+  }
+
+  reply
+}
+
+test "a broken spoke ends the job in check_spokes, and the mended wheel passes" with scenarios {
+  with_server(() => {
+    head = log_in("head")
+    type_id = add_front(head)
+    id = start_job(head, "W1", type_id).text_at("id")
+    readings = with_tensions(front, [(7, 0)])
+    done = follow_unchanging(hire(head, "ann"), id, readings)
+    expect done.text_at("status") == "check_spokes"
+    expect done.text_at("result.reason") == "loose_spokes"
+    expect done.json_at("result.findings.loose_spokes") == "[7]"
+    expect done.json_at("result.findings.spokes_outside_limits") == "[7]"
+    expect done.json_at("result.findings.sideways_runout_mm") == "0.000"
+    expect done.json_at("result.findings.roundness_runout_mm") == "0.000"
+    expect json.decode<List<Reading>>(done.json_at("result.readings")) == readings
+    expect done.text_at("ended.mechanic_name") == "ann"
+
+    steps = head.get("/jobs/{id}/steps")
+    step_count = steps.int_at("items.size")
+    turned = List.filled_by(step_count, i => steps.int_at("items.{i}.adjustments.size"))
+    expect turned.count(spokes => spokes > 0) == 10
+    for refused in [
+      submit(head, id, step_count + 1, perfect(front)),
+      head.post("/jobs/{id}/cancel", ""),
+    ] {
+      expect refused.status() == 409 and refused.text_at("error") == "job_ended"
+    }
+
+    start([])
+    expect head.get("/jobs/{id}").body == done.body
+    expect head.get("/jobs").text_at("items.0.status") == "check_spokes"
+
+    mended = submit(head, start_job(head, "W1", type_id).text_at("id"), 1, perfect(front))
+    expect mended.text_at("status") == "passed"
+    expect mended.json_at("result.findings.loose_spokes") == "[]"
   })
 }
 

@@ -1,7 +1,7 @@
 // Values that several files' tests use.
 import ./job { Stamp }
 import ./readings { Reading }
-import ./wheel { Limits, WheelType }
+import ./wheel { Limits, Newtons, Spoke, WheelType }
 
 pub const front = WheelType {
   name: "Front",
@@ -40,5 +40,12 @@ pub const stamp = Stamp { mechanic_id: "1", mechanic_name: "ann", at: Moment.epo
 pub fn one_slack_spoke() -> List<Reading> {
   var readings = perfect(front)
   readings[0].tension_n = 790
+  readings
+}
+
+// A full set from a straight wheel whose tensions are all 1,000 N, except for these spokes'.
+pub fn with_tensions(wheel_type: WheelType, tensions: [(Spoke, Newtons)]) -> List<Reading> {
+  var readings = perfect(wheel_type).map(reading => Reading { ..reading, tension_n: 1000 })
+  for (spoke, tension) in tensions { readings[spoke - 1].tension_n = tension }
   readings
 }

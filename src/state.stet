@@ -7,7 +7,7 @@ import ./history { counts_steps, has_fresh_readings, rules_keep_readings_fresh }
 import ./job { Job, Step }
 import ./planner { are_safe }
 import ./readings { is_full_set, meets_standard }
-import ./truing { takes_in }
+import ./truing { is_fair, takes_in }
 import ./wheel { WheelType }
 
 // Other mechanics have role 0.
@@ -66,6 +66,11 @@ pub State is saved_state.Stored {
       tx.keeps_rule("a report follows from a full set in the job's last step", are_backed)
     proved require kept_are_backed
 
+    // Results that were stored before this rule may break it, and stay as they are.
+    are_fair = jobs.all_changes(before.jobs, (_, _, now) => has_fair_verdict(now else return true))
+    kept_are_fair = tx.keeps_rule("a rim isn't blamed for its spokes", are_fair)
+    proved require kept_are_fair
+
     // Otherwise any mechanic's route could choose the limits that a wheel is held to.
     limits_are_fixed = jobs.all_changes(before.jobs, (_, was, now) => match (was, now) {
       (none, some(job)) => wheel_types.get(job.wheel_type_id) == job.wheel_type
@@ -110,6 +115,11 @@ fn State.backs_report(self, id: Str) -> Bool {
   report.readings == last.readings.sorted_by(reading => reading.spoke)
     and is_full_set(report.readings, job.wheel_type.spokes)
     and (report.verdict is :passed) == meets_standard(report.readings, job.wheel_type)
+}
+
+fn has_fair_verdict(job: Job) -> Bool {
+  :finished(report) = job.stage else return true
+  is_fair(report.verdict, report.readings, job.wheel_type)
 }
 
 // A task that left a turned spoke unmeasured would make the next one's predictions unsafe.

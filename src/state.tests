@@ -4,8 +4,8 @@ import ./estimate { Estimate }
 import ./job { Report }
 import ./planner { Adjustment }
 import ./readings { Reading }
-import ./samples { front, one_slack_spoke, perfect, stamp }
-import ./truing { Task, Truing }
+import ./samples { front, one_slack_spoke, perfect, stamp, with_tensions }
+import ./truing { Task, Truing, Verdict }
 import ./wheel { Limits, QuarterTurn, Spoke }
 
 // Returns the name of the rule that stops an ordinary mechanic from making this edit, or "allowed".
@@ -105,6 +105,27 @@ test "a rim isn't condemned on a set that should pass" {
       if edit job.stage is :finished(report) { report.verdict = :replace_rim(:no_safe_turn_helps) }
     })
   }) == "a report follows from a full set in the job's last step"
+}
+
+// Tries to end a job with this verdict, on its first readings.
+fn outcome_of_verdict(verdict: Verdict, readings: [Reading]) -> Text {
+  estimate = Estimate(front).summary(front)
+  outcome(with_open_job(), state => {
+    state.steps.insert(("j", 1), Step { task: Truing(front).task, readings, by: stamp })
+    edit_job(edit state, job => {
+      job.steps_done = 1
+      job.stage = :finished(Report { verdict, readings, estimate, by: stamp })
+    })
+  })
+}
+
+const unfair = "a rim isn't blamed for its spokes"
+
+test "a rim isn't condemned on a set that has a loose spoke" {
+  condemned = Verdict.replace_rim(each(:no_safe_turn_helps, :turns_stopped_helping))
+  spoke = each(1, 32)
+  expect outcome_of_verdict(condemned, with_tensions(front, [(spoke, 80)])) == "allowed"
+  expect outcome_of_verdict(condemned, with_tensions(front, [(spoke, 79)])) == unfair
 }
 
 test "a job starts with its type's limits, and keeps them" {

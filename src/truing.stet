@@ -44,7 +44,7 @@ const patience = 10
 // reaches less of it.
 fn clear_progress(count: SpokeCount) -> F64 { 0.05 * 32.0 / F64(max(count, 32)) }
 
-// The next four functions judge `Truing.submit`, in claims and in `State.rules`. It mustn't use
+// The next six functions judge `Truing.submit`, in claims and in `State.rules`. It mustn't use
 // them to do its work, or one mistake would be in both.
 
 // A task asks for every spoke that its turns move. With no turns, it asks for the whole wheel.
@@ -70,6 +70,21 @@ pub fn takes_in(before: [Reading], sent: [Reading], after: [Reading], count: Spo
     and every spoke in 1..=count {
       has_reading(sent, spoke) or after.get(spoke - 1) == before.get(spoke - 1)
     }
+}
+
+// A rim is never to blame while a spoke is loose.
+pub fn is_fair(verdict: Verdict, readings: [Reading], wheel_type: WheelType) -> Bool {
+  match verdict {
+    :passed => true
+    :replace_rim(_) => not has_loose_spoke(readings, wheel_type)
+  }
+}
+
+fn has_loose_spoke(readings: [Reading], wheel_type: WheelType) -> Bool {
+  any _, it in readings {
+    limits = if it.spoke % 2 == 1 { wheel_type.right_tension_n } else { wheel_type.left_tension_n }
+    10 * it.tension_n < limits.min
+  }
 }
 
 fn measure_all(count: SpokeCount) -> Task {

@@ -98,7 +98,7 @@ pub fn Estimate.learn(
   for now in sent {
     turn = turns.first_where(made => made.spoke == now.spoke) else continue
     was = before[now.spoke - 1]
-    if is_loose(was, wheel_type) or is_loose(now, wheel_type) { may_have_idled = true }
+    if was.is_loose(wheel_type) or now.is_loose(wheel_type) { may_have_idled = true }
     if is_typical(turn, was, now, wheel_type) {
       own_turns = turns_by_position(turns, now.spoke, 0, count)
       @tension.observe(own_turns, F64(now.tension_n - was.tension_n), meter_noise_n)
@@ -113,11 +113,6 @@ pub fn Estimate.learn(
     @sideways.observe(weights, F64(now.sideways_mm - was.sideways_mm), gauge_noise_mm)
     @roundness.observe(weights, F64(now.roundness_mm - was.roundness_mm), gauge_noise_mm)
   }
-}
-
-// A spoke with next to no tension may have play, and then a turn doesn't pull on the rim at all.
-fn is_loose(reading: Reading, wheel_type: WheelType) -> Bool {
-  10 * reading.tension_n < wheel_type.limits(reading.spoke).min
 }
 
 // Returns false for a spoke that was slack, or that hardly answered its turn, as when its nipple is

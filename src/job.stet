@@ -3,13 +3,14 @@ import json { Json }
 import ./estimate { Summary }
 import ./planner { are_safe }
 import ./readings { is_up_to_standard, Reading }
-import ./truing { follows_from, takes_in, Task, Truing, Verdict }
+import ./truing { follows_from, is_fair, takes_in, Task, Truing, Verdict }
 import ./wheel { Name, WheelType }
 
 // Who did something, and when. It has the name too, since records outlast accounts.
 pub data Stamp is Json { mechanic_id: Text, mechanic_name: Text, at: Moment }
 
-// A pass record, or a recommendation to replace the rim, with the full set that it rests on.
+// A pass record, or a recommendation to check the spokes or replace the rim, with the full set that
+// it rests on.
 pub data Report { verdict: Verdict, readings: List<Reading>, estimate: Summary, by: Stamp }
 
 pub type Stage = open(Truing) | finished(Report) | canceled(Stamp)
@@ -48,6 +49,7 @@ pub fn Job.submit(edit self, step: Int, sent: [Reading], by: Stamp) -> Step {
 
   claim if succeeds and @stage is :finished(report) {
     follows_from(report.verdict, sent, report.readings, @wheel_type)
+      and is_fair(report.verdict, report.readings, @wheel_type)
   }
 
   claim if succeeds and (old @stage) is :open(was) and @stage is :open(next) {

@@ -4,16 +4,17 @@ import ./estimate { Summary }
 import ./job { Job, Report, Stamp, Step }
 import ./planner { Adjustment }
 import ./readings { findings, Findings, Reading }
-import ./truing { Reason }
+import ./truing { Verdict }
 import ./wheel { Spoke, WheelType }
 
-type Status = open | passed | replace_rim | canceled
+type Status = open | passed | replace_rim | check_spokes | canceled
 
 fn status(job: Job) -> Status {
   match job.stage {
     :open(_) => :open
     :finished(Report { verdict: :passed, .. }) => :passed
     :finished(Report { verdict: :replace_rim(_), .. }) => :replace_rim
+    :finished(Report { verdict: :check_spokes(_), .. }) => :check_spokes
     :canceled(_) => :canceled
   }
 }
@@ -26,8 +27,16 @@ pub fn line(id: Str, job: Job) -> JobLine {
 
 data Next { step: Int, adjustments: List<Adjustment>, measure: List<Spoke> }
 
-// A pass record, or with a reason, a recommendation to replace the rim.
-data ResultView { reason: Reason?, findings: Findings, readings: List<Reading> }
+// A pass record, or with a reason, a recommendation to check the spokes or replace the rim.
+data ResultView { reason: Text?, findings: Findings, readings: List<Reading> }
+
+fn reason(verdict: Verdict) -> Text? {
+  match verdict {
+    :passed => none
+    :replace_rim(why) => why.name
+    :check_spokes(why) => why.name
+  }
+}
 
 pub data JobView is Json {
   id: Text,
@@ -55,8 +64,9 @@ pub fn whole(id: Str, job: Job) -> JobView {
 
   // A result is shown as it was recorded, and nothing else is shown as one.
   claim match job.stage {
-    :finished(report) => result.status
-        == (if report.verdict is :passed { :passed } else { :replace_rim })
+    :finished(report) => (result.status is :passed) == (report.verdict is :passed)
+      and (result.status is :replace_rim) == (report.verdict is :replace_rim(_))
+      and (result.status is :check_spokes) == (report.verdict is :check_spokes(_))
       and result.result is some(shown)
       and shown.readings == report.readings
     else => result.status is :open | :canceled and result.result is none
@@ -76,8 +86,12 @@ pub fn whole(id: Str, job: Job) -> JobView {
       view.estimate = truing.estimate.summary(wheel_type)
     }
     :finished(Report { verdict, readings, estimate, by }) => {
-      reason = if verdict is :replace_rim(why) { some(why) } else { none }
-      view.result = ResultView { reason, findings: findings(readings, wheel_type), readings }
+      view.result = ResultView {
+        reason: reason(verdict),
+        findings: findings(readings, wheel_type),
+        readings,
+      }
+
       view.estimate = estimate
       view.ended = by
     }

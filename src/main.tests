@@ -8,7 +8,7 @@ import ./bench { Bench }
 import ./planner { Adjustment }
 import ./readings { Reading }
 import ./samples { front, one_slack_spoke, perfect, with_tensions }
-import ./wheel { WheelType }
+import ./wheel { Limits, Newtons, Spoke, WheelType }
 
 fn with_server(scenario: fn()) {
   scenarios.run(main, settings: ["HEAD_NAME=head", "HEAD_PASSWORD=head password"], scenario)
@@ -248,6 +248,64 @@ test "a broken spoke ends the job in check_spokes, and the mended wheel passes" 
     mended = submit(head, start_job(head, "W1", type_id).text_at("id"), 1, perfect(front))
     expect mended.text_at("status") == "passed"
     expect mended.json_at("result.findings.loose_spokes") == "[]"
+  })
+}
+
+// Runs a job on a new type and a new wheel, whose readings never change.
+fn outcome(head: TestClient, wheel_type: WheelType, readings: [Reading]) -> Reply {
+  type_id = head.post("/wheel-types", json.encode(wheel_type)).text_at("id")
+  follow_unchanging(head, start_job(head, type_id, type_id).text_at("id"), readings)
+}
+
+// A result's status, reason and loose spokes.
+fn ending(done: Reply) -> Text {
+  loose = done.json_at("result.findings.loose_spokes")
+  "{done.text_at("status")} {done.text_at("result.reason")} {loose}"
+}
+
+test "a spoke is loose under a tenth of its own side's least tension" with scenarios {
+  with_server(() => {
+    head = log_in("head")
+    slack = outcome(head, front, with_tensions(front, [(7, 80)]))
+    expect ending(slack) == "replace_rim turns_stopped_helping []"
+    expect slack.json_at("result.findings.spokes_outside_limits") == "[7]"
+    expect ending(outcome(head, front, with_tensions(front, [(7, 79)])))
+      == "check_spokes loose_spokes [7]"
+
+    dished = WheelType { ..front, left_tension_n: Limits { min: 500, max: 1200 } }
+    for (spoke, tension, expected) in [
+      (8, 49, "check_spokes loose_spokes [8]"),
+      (8, 50, "replace_rim turns_stopped_helping []"),
+      (7, 50, "check_spokes loose_spokes [7]"),
+    ] {
+      expect ending(outcome(head, dished, with_tensions(dished, [(spoke, tension)]))) == expected
+    }
+  })
+}
+
+test "every loose spoke is listed, in ascending order" with scenarios {
+  with_server(() => {
+    head = log_in("head")
+    expect ending(outcome(head, front, with_tensions(front, [(32, 0), (1, 0)])))
+      == "check_spokes loose_spokes [1,32]"
+
+    newly_laced = perfect(front).map(reading => Reading { ..reading, tension_n: 0 })
+    expect ending(outcome(head, front, newly_laced))
+      == "check_spokes loose_spokes {json.encode(List.filled_by(32, i => i + 1))}"
+  })
+}
+
+test "even a badly bent rim isn't condemned while a spoke is loose" with scenarios {
+  with_server(() => {
+    head = log_in("head")
+    var readings = perfect(front)
+    readings[0].sideways_mm = 3
+    expect ending(outcome(head, front, readings)) == "replace_rim turns_stopped_helping []"
+
+    readings[6].tension_n = 0
+    done = outcome(head, front, readings)
+    expect ending(done) == "check_spokes loose_spokes [7]"
+    expect done.json_at("result.findings.sideways_runout_mm") == "3.000"
   })
 }
 

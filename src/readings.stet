@@ -14,6 +14,12 @@ pub data Reading is Json {
   tension_n: Newtons,
 }
 
+// A spoke with next to no tension may be broken or have play, and then a turn doesn't pull on the
+// rim at all.
+pub fn Reading.is_loose(self, wheel_type: WheelType) -> Bool {
+  10 * @tension_n < wheel_type.limits(@spoke).min
+}
+
 // A full set has one reading for each spoke, in order.
 pub fn is_full_set(readings: [Reading], count: SpokeCount) -> Bool {
   readings.size == count and every i in 0..readings.size { readings[i].spoke == i + 1 }
@@ -24,6 +30,7 @@ pub data Findings is Json {
   sideways_runout_mm: Mm,
   roundness_runout_mm: Mm,
   spokes_outside_limits: List<Spoke>,
+  loose_spokes: List<Spoke>,
 }
 
 fn runout(offsets: [Offset]) -> Mm {
@@ -49,6 +56,9 @@ pub fn findings(readings: [Reading], wheel_type: WheelType) -> Findings {
     roundness_runout_mm: runout(readings.map(reading => reading.roundness_mm)),
     spokes_outside_limits: readings
       .filter(reading => not wheel_type.limits(reading.spoke).allow(reading.tension_n))
+      .map(reading => reading.spoke),
+    loose_spokes: readings
+      .filter(reading => reading.is_loose(wheel_type))
       .map(reading => reading.spoke),
   }
 }

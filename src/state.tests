@@ -128,6 +128,12 @@ test "a rim isn't condemned on a set that has a loose spoke" {
   expect outcome_of_verdict(condemned, with_tensions(front, [(spoke, 79)])) == unfair
 }
 
+test "loose spokes are blamed only on a set that has one" {
+  verdict = Verdict.check_spokes(:loose_spokes)
+  expect outcome_of_verdict(verdict, with_tensions(front, [(7, 79)])) == "allowed"
+  expect outcome_of_verdict(verdict, with_tensions(front, [(7, 80)])) == unfair
+}
+
 test "a job starts with its type's limits, and keeps them" {
   rule = "a job starts with its type's limits, and keeps them"
   loose = each(

@@ -11,7 +11,8 @@ import ./wheel { Spoke, SpokeCount, WheelType }
 pub data Task is Json { adjustments: List<Adjustment>, measure: List<Spoke> }
 
 pub type Reason = no_safe_turn_helps | turns_stopped_helping
-pub type Verdict = passed | replace_rim(Reason)
+pub type SpokeFault = loose_spokes
+pub type Verdict = passed | replace_rim(Reason) | check_spokes(SpokeFault)
 pub type Answer = next(Task) | finished(Verdict)
 
 pub type Refusal = no_such_spoke(Spoke) | measured_twice(Spoke) | not_measured(Spoke)
@@ -72,10 +73,11 @@ pub fn takes_in(before: [Reading], sent: [Reading], after: [Reading], count: Spo
     }
 }
 
-// A rim is never to blame while a spoke is loose.
+// A wheel that fails is put down to its spokes if one is loose, and otherwise to its rim.
 pub fn is_fair(verdict: Verdict, readings: [Reading], wheel_type: WheelType) -> Bool {
   match verdict {
     :passed => true
+    :check_spokes(:loose_spokes) => has_loose_spoke(readings, wheel_type)
     :replace_rim(_) => not has_loose_spoke(readings, wheel_type)
   }
 }
@@ -141,6 +143,7 @@ pub fn Truing.submit(edit self, sent: [Reading], wheel_type: WheelType) -> Verdi
   claim succeeds == (old @task).is_answered_by(sent, wheel_type.spokes)
   claim if succeeds { takes_in(old @latest, sent, @latest, wheel_type.spokes) }
   claim if succeeds and result is some(verdict) { follows_from(verdict, sent, @latest, wheel_type) }
+  claim if succeeds and result is some(verdict) { is_fair(verdict, @latest, wheel_type) }
   claim if succeeds and result is none {
     are_safe(@task.adjustments, @latest, wheel_type, @estimate)
       and @task.asks_enough(wheel_type.spokes)
@@ -214,15 +217,21 @@ fn Truing.note_progress(edit self, wheel_type: WheelType) {
 fn Truing.after_full_set(self, wheel_type: WheelType) -> Answer {
   if meets_standard(@latest, wheel_type) { return :finished(:passed) }
   if @best is some(best) and @rounds - best.round >= patience {
-    return :finished(:replace_rim(:turns_stopped_helping))
+    return :finished(@give_up(:turns_stopped_helping, wheel_type))
   }
 
   // A narrow pass is a last resort, but it's better than a new rim.
   plan = @useful_plan(wheel_type)
     else planner.plan(@latest, wheel_type, @estimate, @most_quarters(), :pass_now)
-    else return :finished(:replace_rim(:no_safe_turn_helps))
+    else return :finished(@give_up(:no_safe_turn_helps, wheel_type))
 
   :next(Task { adjustments: plan.adjustments, measure: plan.arc })
+}
+
+// Turns that get nowhere are only held against the rim if the spokes don't explain them.
+fn Truing.give_up(self, reason: Reason, wheel_type: WheelType) -> Verdict {
+  if @latest.any(reading => reading.is_loose(wheel_type)) { return :check_spokes(:loose_spokes) }
+  :replace_rim(reason)
 }
 
 fn Truing.after_arc(self, wheel_type: WheelType) -> Task {

@@ -7,7 +7,7 @@ import server/scenarios { Reply, TestClient, anonymous, as_user, power_loss, sta
 import ./bench { Bench }
 import ./planner { Adjustment }
 import ./readings { Reading }
-import ./samples { front, one_slack_spoke, perfect, with_tensions }
+import ./samples { front, narrow, one_slack_spoke, perfect, with_tensions, wobbly }
 import ./wheel { Limits, Newtons, Spoke, WheelType }
 
 fn with_server(scenario: fn()) {
@@ -306,6 +306,27 @@ test "even a badly bent rim isn't condemned while a spoke is loose" with scenari
     done = outcome(head, front, readings)
     expect ending(done) == "check_spokes loose_spokes [7]"
     expect done.json_at("result.findings.sideways_runout_mm") == "3.000"
+  })
+}
+
+test "limits that leave no room for a turn end the job in check_spokes" with scenarios {
+  with_server(() => {
+    head = log_in("head")
+    type_id = head.post("/wheel-types", json.encode(narrow)).text_at("id")
+    for tension in [1000, 981] {
+      id = start_job(head, "W1", type_id).text_at("id")
+      expect ending(submit(head, id, 1, wobbly(narrow, [(5, tension)])))
+        == "check_spokes no_room_to_turn []"
+    }
+
+    just_room =
+      submit(head, start_job(head, "W2", type_id).text_at("id"), 1, wobbly(narrow, [(5, 980)]))
+    expect just_room.text_at("status") == "open"
+    expect just_room.json_at("next.adjustments")
+      == `[{"spoke":5,"quarter_turns":1,"predicted_tension_n":1030}]`
+
+    straight = submit(head, start_job(head, "W3", type_id).text_at("id"), 1, perfect(narrow))
+    expect straight.text_at("status") == "passed"
   })
 }
 

@@ -21,6 +21,13 @@ pub const rear = WheelType {
   right_tension_n: Limits { min: 1000, max: 1400 },
 }
 
+// A spoke in the middle of these limits has no room for a quarter turn.
+pub const narrow = WheelType {
+  ..front,
+  left_tension_n: Limits { min: 970, max: 1030 },
+  right_tension_n: Limits { min: 970, max: 1030 },
+}
+
 // A full set from a straight wheel, with each tension in the middle of its limits.
 pub fn perfect(wheel_type: WheelType) -> List<Reading> {
   List.filled_by(wheel_type.spokes, i => {
@@ -47,5 +54,12 @@ pub fn one_slack_spoke() -> List<Reading> {
 pub fn with_tensions(wheel_type: WheelType, tensions: [(Spoke, Newtons)]) -> List<Reading> {
   var readings = perfect(wheel_type).map(reading => Reading { ..reading, tension_n: 1000 })
   for (spoke, tension) in tensions { readings[spoke - 1].tension_n = tension }
+  readings
+}
+
+// The same, with 0.6 mm of wobble at spoke 1.
+pub fn wobbly(wheel_type: WheelType, tensions: [(Spoke, Newtons)]) -> List<Reading> {
+  var readings = with_tensions(wheel_type, tensions)
+  readings[0].sideways_mm = 0.6
   readings
 }

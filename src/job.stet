@@ -49,7 +49,7 @@ pub fn Job.submit(edit self, step: Int, sent: [Reading], by: Stamp) -> Step {
 
   claim if succeeds and @stage is :finished(report) {
     follows_from(report.verdict, sent, report.readings, @wheel_type)
-      and is_fair(report.verdict, report.readings, @wheel_type)
+      and is_fair(report.verdict, report.readings, @wheel_type, report.estimate)
   }
 
   claim if succeeds and (old @stage) is :open(was) and @stage is :open(next) {

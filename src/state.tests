@@ -4,7 +4,7 @@ import ./estimate { Estimate }
 import ./job { Report }
 import ./planner { Adjustment }
 import ./readings { Reading }
-import ./samples { front, one_slack_spoke, perfect, stamp, with_tensions }
+import ./samples { front, one_slack_spoke, perfect, stamp, with_tensions, wobbly }
 import ./truing { Task, Truing, Verdict }
 import ./wheel { Limits, QuarterTurn, Spoke }
 
@@ -107,9 +107,17 @@ test "a rim isn't condemned on a set that should pass" {
   }) == "a report follows from a full set in the job's last step"
 }
 
-// Tries to end a job with this verdict, on its first readings.
-fn outcome_of_verdict(verdict: Verdict, readings: [Reading]) -> Text {
-  estimate = Estimate(front).summary(front)
+// Tries to end a job with this verdict, on its first readings. A quarter turn is believed to add
+// `left` or `right` newtons.
+fn outcome_of_verdict(
+  verdict: Verdict,
+  readings: [Reading],
+  left: Int = 50,
+  right: Int = 50,
+) -> Text {
+  var estimate = Estimate(front).summary(front)
+  estimate.left_spoke.tension_n = left
+  estimate.right_spoke.tension_n = right
   outcome(with_open_job(), state => {
     state.steps.insert(("j", 1), Step { task: Truing(front).task, readings, by: stamp })
     edit_job(edit state, job => {
@@ -126,6 +134,18 @@ test "a rim isn't condemned on a set that has a loose spoke" {
   spoke = each(1, 32)
   expect outcome_of_verdict(condemned, with_tensions(front, [(spoke, 80)])) == "allowed"
   expect outcome_of_verdict(condemned, with_tensions(front, [(spoke, 79)])) == unfair
+}
+
+test "a rim isn't condemned on a set in which no spoke has room for a quarter turn" {
+  condemned = Verdict.replace_rim(each(:no_safe_turn_helps, :turns_stopped_helping))
+  expect outcome_of_verdict(condemned, wobbly(front, []), left: 201, right: 201) == unfair
+  expect outcome_of_verdict(condemned, wobbly(front, []), left: 200, right: 201) == "allowed"
+  expect outcome_of_verdict(condemned, wobbly(front, []), left: 201, right: 200) == "allowed"
+
+  // One spoke is enough, whichever way it can be turned.
+  readings = wobbly(front, [(5, each(999, 1001))])
+  expect outcome_of_verdict(condemned, readings, left: 202, right: 201) == "allowed"
+  expect outcome_of_verdict(condemned, readings, left: 201, right: 202) == unfair
 }
 
 test "loose spokes are blamed only on a set that has one" {

@@ -1,7 +1,7 @@
 // The course of straightening one wheel: each set of readings is answered with adjustments, a
 // request for a full set, or a result.
 import json { Json }
-import ./estimate { Estimate, QuarterTurns }
+import ./estimate { Estimate, QuarterTurns, Summary }
 import ./planner { are_safe, covers, Adjustment, Plan }
 import ./readings { is_full_set, is_up_to_standard, meets_standard, Reading }
 import ./score
@@ -45,7 +45,7 @@ const patience = 10
 // reaches less of it.
 fn clear_progress(count: SpokeCount) -> F64 { 0.05 * 32.0 / F64(max(count, 32)) }
 
-// The next six functions judge `Truing.submit`, in claims and in `State.rules`. It mustn't use
+// The next seven functions judge `Truing.submit`, in claims and in `State.rules`. It mustn't use
 // them to do its work, or one mistake would be in both.
 
 // A task asks for every spoke that its turns move. With no turns, it asks for the whole wheel.
@@ -73,12 +73,19 @@ pub fn takes_in(before: [Reading], sent: [Reading], after: [Reading], count: Spo
     }
 }
 
-// A wheel that fails is put down to its spokes if one is loose, and otherwise to its rim.
-pub fn is_fair(verdict: Verdict, readings: [Reading], wheel_type: WheelType) -> Bool {
+// A wheel that fails is put down to its rim only if no spoke is loose, and some spoke has room for
+// a quarter turn by the estimate that's recorded with the verdict.
+pub fn is_fair(
+  verdict: Verdict,
+  readings: [Reading],
+  wheel_type: WheelType,
+  estimate: Summary,
+) -> Bool {
   match verdict {
     :passed => true
     :check_spokes(:loose_spokes) => has_loose_spoke(readings, wheel_type)
-    :replace_rim(_) => not has_loose_spoke(readings, wheel_type)
+    :replace_rim(_) =>
+      not has_loose_spoke(readings, wheel_type) and has_room(readings, wheel_type, estimate)
   }
 }
 
@@ -86,6 +93,20 @@ fn has_loose_spoke(readings: [Reading], wheel_type: WheelType) -> Bool {
   any _, it in readings {
     limits = if it.spoke % 2 == 1 { wheel_type.right_tension_n } else { wheel_type.left_tension_n }
     10 * it.tension_n < limits.min
+  }
+}
+
+// Some spoke could take a quarter turn, one way or the other, without passing the limit ahead of
+// it.
+fn has_room(readings: [Reading], wheel_type: WheelType, estimate: Summary) -> Bool {
+  any _, it in readings {
+    (limits, per_turn) = if it.spoke % 2 == 1 {
+      (wheel_type.right_tension_n, estimate.right_spoke.tension_n)
+    } else {
+      (wheel_type.left_tension_n, estimate.left_spoke.tension_n)
+    }
+
+    limits.max - it.tension_n >= per_turn or it.tension_n - limits.min >= per_turn
   }
 }
 
@@ -143,7 +164,10 @@ pub fn Truing.submit(edit self, sent: [Reading], wheel_type: WheelType) -> Verdi
   claim succeeds == (old @task).is_answered_by(sent, wheel_type.spokes)
   claim if succeeds { takes_in(old @latest, sent, @latest, wheel_type.spokes) }
   claim if succeeds and result is some(verdict) { follows_from(verdict, sent, @latest, wheel_type) }
-  claim if succeeds and result is some(verdict) { is_fair(verdict, @latest, wheel_type) }
+  claim if succeeds and result is some(verdict) {
+    is_fair(verdict, @latest, wheel_type, @estimate.summary(wheel_type))
+  }
+
   claim if succeeds and result is none {
     are_safe(@task.adjustments, @latest, wheel_type, @estimate)
       and @task.asks_enough(wheel_type.spokes)

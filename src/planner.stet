@@ -21,6 +21,16 @@ pub data Plan { adjustments: List<Adjustment>, arc: List<Spoke>, gain: F64 }
 // One spoke that may be turned.
 data Candidate { spoke: Spoke, tension: Newtons, limits: Limits, per_turn: NewtonsPerTurn }
 
+fn Candidate.new(
+  spoke: Spoke,
+  tension: Newtons,
+  wheel_type: WheelType,
+  estimate: Estimate,
+) -> Candidate {
+  per_turn = estimate.tension_per_turn(side_of(spoke), wheel_type)
+  Candidate { spoke, tension, limits: wheel_type.limits(spoke), per_turn }
+}
+
 fn Candidate.tension_after(self, turns: QuarterTurns) -> Int { @tension + turns * @per_turn }
 
 // Tightening never ends above the maximum, and loosening never below the minimum. So a spoke that's
@@ -28,6 +38,14 @@ fn Candidate.tension_after(self, turns: QuarterTurns) -> Int { @tension + turns 
 fn Candidate.is_safe(self, turns: QuarterTurns) -> Bool {
   if turns > 0 { return @tension_after(turns) <= @limits.max }
   turns == 0 or @tension_after(turns) >= @limits.min
+}
+
+// Returns whether any spoke can safely be given a quarter turn, one way or the other.
+pub fn can_turn_any(readings: [Reading], wheel_type: WheelType, estimate: Estimate) -> Bool {
+  readings.any(reading => {
+    candidate = Candidate(reading.spoke, reading.tension_n, wheel_type, estimate)
+    candidate.is_safe(1) or candidate.is_safe(-1)
+  })
 }
 
 // One place in the arc: where the rim is, and how each of the run's spokes moves it.
@@ -64,12 +82,7 @@ fn Run.new(first: Spoke, readings: [Reading], wheel_type: WheelType, estimate: E
   count = wheel_type.spokes
   candidates = List.filled_by(run_size, steps => {
     spoke = ring.step(first, steps, count)
-    Candidate {
-      spoke,
-      tension: readings[spoke - 1].tension_n,
-      limits: wheel_type.limits(spoke),
-      per_turn: estimate.tension_per_turn(side_of(spoke), wheel_type),
-    }
+    Candidate(spoke, readings[spoke - 1].tension_n, wheel_type, estimate)
   })
 
   arc = ring.arc_around(first, candidates[run_size - 1].spoke, count)

@@ -61,7 +61,10 @@ test "any readings get a few safe turns, and an arc with all that they move" (
     readings[spoke - 1] = Reading { ..change, spoke }
   }
 
-  found = plan(readings, wheel_type, Estimate(wheel_type), 4) else return
+  planned = plan(readings, wheel_type, Estimate(wheel_type), 4)
+  expect (planned is not none) == can_turn_any(readings, wheel_type, Estimate(wheel_type))
+
+  found = planned else return
   expect 1 <= found.adjustments.size <= 4
   for Adjustment { spoke, quarter_turns, predicted_tension_n } in found.adjustments {
     tension = readings[spoke - 1].tension_n

@@ -154,6 +154,13 @@ test "loose spokes are blamed only on a set that has one" {
   expect outcome_of_verdict(verdict, with_tensions(front, [(7, 80)])) == unfair
 }
 
+test "a want of room is blamed only if no spoke has any, and none is loose" {
+  verdict = Verdict.check_spokes(:no_room_to_turn)
+  expect outcome_of_verdict(verdict, wobbly(front, []), left: 201, right: 201) == "allowed"
+  expect outcome_of_verdict(verdict, wobbly(front, []), left: 200, right: 201) == unfair
+  expect outcome_of_verdict(verdict, wobbly(front, [(7, 0)]), left: 1201, right: 1201) == unfair
+}
+
 test "a job starts with its type's limits, and keeps them" {
   rule = "a job starts with its type's limits, and keeps them"
   loose = each(

@@ -11,7 +11,7 @@ import ./wheel { Spoke, SpokeCount, WheelType }
 pub data Task is Json { adjustments: List<Adjustment>, measure: List<Spoke> }
 
 pub type Reason = no_safe_turn_helps | turns_stopped_helping
-pub type SpokeFault = loose_spokes
+pub type SpokeFault = loose_spokes | no_room_to_turn
 pub type Verdict = passed | replace_rim(Reason) | check_spokes(SpokeFault)
 pub type Answer = next(Task) | finished(Verdict)
 
@@ -84,6 +84,8 @@ pub fn is_fair(
   match verdict {
     :passed => true
     :check_spokes(:loose_spokes) => has_loose_spoke(readings, wheel_type)
+    :check_spokes(:no_room_to_turn) =>
+      not has_loose_spoke(readings, wheel_type) and not has_room(readings, wheel_type, estimate)
     :replace_rim(_) =>
       not has_loose_spoke(readings, wheel_type) and has_room(readings, wheel_type, estimate)
   }
@@ -165,7 +167,7 @@ pub fn Truing.submit(edit self, sent: [Reading], wheel_type: WheelType) -> Verdi
   claim if succeeds { takes_in(old @latest, sent, @latest, wheel_type.spokes) }
   claim if succeeds and result is some(verdict) { follows_from(verdict, sent, @latest, wheel_type) }
   claim if succeeds and result is some(verdict) {
-    is_fair(verdict, @latest, wheel_type, @estimate.summary(wheel_type))
+    if @estimate.summary(wheel_type) returns shown { is_fair(verdict, @latest, wheel_type, shown) }
   }
 
   claim if succeeds and result is none {
@@ -255,6 +257,10 @@ fn Truing.after_full_set(self, wheel_type: WheelType) -> Answer {
 // Turns that get nowhere are only held against the rim if the spokes don't explain them.
 fn Truing.give_up(self, reason: Reason, wheel_type: WheelType) -> Verdict {
   if @latest.any(reading => reading.is_loose(wheel_type)) { return :check_spokes(:loose_spokes) }
+  if not planner.can_turn_any(@latest, wheel_type, @estimate) {
+    return :check_spokes(:no_room_to_turn)
+  }
+
   :replace_rim(reason)
 }
 

@@ -1,7 +1,7 @@
 import random
 import ./bench { to_mm, Bench }
 import ./estimate { Turn }
-import ./samples { front, perfect, rear }
+import ./samples { front, narrow, perfect, rear, with_tensions, wobbly }
 import ./wheel { side_of, Limits, QuarterTurn, Side, Tolerance }
 
 // Does each task on the bench, as a mechanic would, and returns the verdict.
@@ -253,6 +253,25 @@ test "a wheel that never improves gets a full set every five rounds, and is give
     expect verdict == :replace_rim(:turns_stopped_helping) and full_sets_after == [0, 5, 10]
     return
   }
+}
+
+test "room for a turn is judged by what has been learned, however the job is given up" {
+  // By the guess, spoke 5 would still have room to be loosened at 1,020 N.
+  var truing = Truing(narrow)
+  expect truing.submit(wobbly(narrow, [(5, 965)]), narrow) is none
+  expect truing.task.adjustments.map(it => it.turn()) == [Turn { spoke: 5, quarter_turns: 1 }]
+
+  // It's given up either for want of a safe turn, or because the turns have stopped helping.
+  truing.best = Milestone { round: 0, cost: 0.0 }
+  truing.rounds = each(0, patience)
+  expect truing.submit(wobbly(narrow, [(5, 1020)]), narrow) == :check_spokes(:no_room_to_turn)
+}
+
+test "a loose spoke is reported before a want of room" {
+  // The type's guess fits its limits, but the wheel has turned out to be far stiffer.
+  var truing = Truing(front)
+  truing.estimate.tension.means = [1201.0, 1201.0]
+  expect truing.submit(with_tensions(front, [(7, 0)]), front) == :check_spokes(:loose_spokes)
 }
 
 // Returns the readings after these turns, on a wheel that responds just as `estimate` says.

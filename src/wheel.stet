@@ -52,7 +52,7 @@ pub fn WheelType.limits(self, spoke: Spoke) -> Limits {
 }
 
 // Returns false if a quarter turn could step right over one side's limits. A spoke might then have
-// no safe turn, and a good rim would be condemned.
+// no safe turn that brings it within them.
 pub fn WheelType.has_room_to_turn(self) -> Bool {
   [@left_tension_n, @right_tension_n].all(side => side.max - side.min >= @quarter_turn.tension_n)
 }

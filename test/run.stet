@@ -1,41 +1,9 @@
 // Runs the built server on the largest wheel, with the wildest readings that it accepts, and kills
 // it after each step to show that the work is really on the disk.
-//
-// This runs in an empty folder, with the program's path in PROGRAM, a free port in PORT, and its
-// address in URL.
 import exec
-import json { Json }
-import settings
+import json
 import unix
-import web
-
-data Login is Json { name: Text, password: Text }
-data Session is Json { token: Text }
-data Saved is Json { id: Text }
-data Next is Json { step: Int, measure: List<Int> }
-data Job is Json { id: Text, status: Text, next: Next?, estimate: json.RawJson }
-data Reading is Json { spoke: Int, sideways_mm: Int, roundness_mm: Int, tension_n: Int }
-data Submission is Json { step: Int, readings: List<Reading> }
-
-const head = Login { name: "head", password: "a long password" }
-
-// Starts the server, and waits until it says that it's ready.
-fn start() -> exec.Child {
-  program = settings.program("PROGRAM") else panic("PROGRAM isn't set")
-  options = exec.Start {
-    output: :pipe,
-    error: :inherit,
-    settings: [
-      exec.EnvVar { name: "HEAD_NAME", value: "head" },
-      exec.EnvVar { name: "HEAD_PASSWORD", value: "a long password" },
-    ],
-    overrides: exec.any_environment(),
-  }
-
-  :started(server) = exec.start(program, options) else panic("the server didn't start")
-  if Exec.stream(server, :output)?.next() is none { panic("the server didn't start") }
-  server
-}
+import ./built { log_in, start, Job, Next, Reading, Saved, Submission }
 
 fn largest_wheel_type() -> Text {
   json.object()
@@ -59,10 +27,8 @@ fn wild_reading(spoke: Int, step: Int) -> Reading {
 }
 
 fn main() {
-  url = settings.url("URL") else panic("URL isn't set")
-  var api = web.Client { site: web.site(url) }, server = start()
-  token = api.post_json<Session>("/login", json.encode(head)).token
-  api.auth = web.bearer_from_secret(copy token, url)
+  var server = start("head")
+  api = log_in("head")
   type_id = api.post_json<Saved>("/wheel-types", largest_wheel_type()).id
   new_job = json.object().put("wheel", "é".repeat(100)).put("wheel_type_id", type_id).finish()
 
@@ -73,7 +39,7 @@ fn main() {
     job = api.post_json<Job>("/jobs/{job.id}/readings", json.encode(sent))
 
     _ = exec.stop(server, :kill, 0s)
-    server = start()
+    server = start("head")
     saved = api.get_json<Job>("/jobs/{job.id}")
     if json.encode(saved) != json.encode(job) { panic("a step was lost") }
   }

@@ -14,10 +14,11 @@ fn with_server(scenario: fn()) {
   scenarios.run(main, settings: ["HEAD_NAME=head", "HEAD_PASSWORD=head password"], scenario)
 }
 
-fn log_in(name: Str) -> TestClient {
-  as_user(name)
-    .with_login(anonymous().post("/login", "name={name}&password={name}+password", :form))
+fn try_log_in(name: Str) -> Reply {
+  anonymous().post("/login", "name={name}&password={name}+password", :form)
 }
+
+fn log_in(name: Str) -> TestClient { as_user(name).with_login(try_log_in(name)) }
 
 // Returns the new mechanic's id.
 fn add_mechanic(head: TestClient, name: Str) -> Text {
@@ -42,6 +43,38 @@ test "only the head mechanic adds and removes mechanics" with scenarios {
 
     expect head.delete("/mechanics/{ann_id}").status() == 204
     expect ann.get("/wheel-types").status() == 401
+  })
+}
+
+fn start_as(name: Str) { start(["HEAD_NAME={name}", "HEAD_PASSWORD={name} password"]) }
+
+fn id_of(name: Str) -> Text { try_log_in(name).text_at("id") }
+
+fn is_outranked(reply: Reply) -> Bool {
+  reply.status() == 403 and reply.text_at("error") == "outranked"
+}
+
+test "a new head mechanic removes the one who has left" with scenarios {
+  with_server(() => {
+    (head, head_id) = (log_in("head"), id_of("head"))
+    job_id = new_job(head)
+    start_as("head2")
+    (head2, head2_id) = (log_in("head2"), id_of("head2"))
+    expect head.put("/wheel-types/{add_front(head2)}", json.encode(narrow)).status() == 200
+    expect head2.put("/wheel-types/{add_front(head)}", json.encode(narrow)).status() == 200
+    expect is_outranked(head.delete("/mechanics/{head2_id}"))
+    expect is_outranked(head2.delete("/mechanics/{head2_id}"))
+
+    expect head2.delete("/mechanics/{head_id}").status() == 204
+    expect head.get("/wheel-types").status() == 401 and try_log_in("head").status() == 401
+    for name in ["head", "HEAD"] {
+      start_as(name)
+      expect head.get("/wheel-types").status() == 401 and try_log_in(name).status() == 401
+    }
+
+    expect head2.get("/jobs/{job_id}").text_at("started.mechanic_name") == "head"
+    start_as("head3")
+    expect log_in("head3").delete("/mechanics/{head2_id}").status() == 204
   })
 }
 

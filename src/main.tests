@@ -1,5 +1,6 @@
 // These tests run the real server on a simulated network, disk and clock.
 import json
+import random
 import tasks
 import server/access_test { Customer }
 import server/request_search
@@ -75,6 +76,44 @@ test "a new head mechanic removes the one who has left" with scenarios {
     expect head2.get("/jobs/{job_id}").text_at("started.mechanic_name") == "head"
     start_as("head3")
     expect log_in("head3").delete("/mechanics/{head2_id}").status() == 204
+  })
+}
+
+type Head { name: Text, id: Text, client: TestClient, is_removed: Bool = false }
+
+fn signed_in_head(name: Str) -> Head { Head { name, id: id_of(name), client: log_in(name) } }
+
+// Each shift starts the server with a new HEAD_NAME or an old one, and tries some removals.
+test "a head mechanic removes just the earlier ones, who stay out for good" with scenarios {
+  var rng = random.new(each(0..8))
+  with_server(() => {
+    var heads: List<Head> = [signed_in_head("head")]  // in the order that they were added
+    for _ in 0..8 {
+      name = if rng.below(2) == 0 { "head" } else { "head{rng.below(5)}" }
+      start_as(name)
+      if heads.all(head => head.name != name) { heads.push(signed_in_head(name)) }
+
+      for _ in 0..3 {
+        (by, whom) = (rng.below(heads.size), rng.below(heads.size))
+        reply = heads[by].client.delete("/mechanics/{heads[whom].id}")
+        if heads[by].is_removed {
+          expect reply.status() == 401
+        } else if heads[whom].is_removed {
+          expect reply.status() == 404
+        } else if whom < by {
+          expect reply.status() == 204
+          heads[whom].is_removed = true
+        } else {
+          expect is_outranked(reply)
+        }
+      }
+
+      for head in heads {
+        created = head.client.post("/wheel-types", json.encode(front))
+        expect created.status() == if head.is_removed { 401 } else { 201 }
+        expect try_log_in(head.name).status() == if head.is_removed { 401 } else { 200 }
+      }
+    }
   })
 }
 

@@ -8,3 +8,5 @@ limits src/main.stet
   may edit ($DATA or data) including $MORE_DATA
   // No route may leave itself out of the proofs of the rules in src/state.stet.
   nobody may use saved_state.Tx.skip_proof
+  // With these, a route could let a head mechanic remove themselves or a later one.
+  nobody may use members.allowed_by_app, members.as_self, members.delete_account

@@ -1,5 +1,5 @@
-// The workshop's accounts. Nobody signs up: the head mechanic's account comes from the settings,
-// and they add the others.
+// The workshop's accounts. Nobody signs up: a head mechanic's account comes from the settings, and
+// they add the others.
 import json { Json }
 import server/account { Password }
 import server/http { Anyone, NoLimit, Request, Response, SignedIn, Staff }
@@ -19,6 +19,14 @@ pub fn add_routes(edit router: http.Router<Text>) {
     group.write("POST /password", change_password)
     group.write("POST /mechanics", add)
   })
+}
+
+// Adds the head mechanic that the settings name, unless that name has been used for one before.
+// They get a role above everyone else's, and staff can only remove those below them. So nobody can
+// remove the newest, and each one's role is higher than any before it.
+pub fn add_head_from_env() {
+  highest = database.members().list().items.map(member => member.role).max() else 0
+  members.add_admin_from_env("HEAD_NAME", "HEAD_PASSWORD", database, role: highest + 1)
 }
 
 // server/members limits the rate of logins itself.

@@ -58,7 +58,7 @@ fn main() {
   // Check the settings first, since opening the data may upgrade it, and that can't be undone.
   http_config.validate(host)
   with saved_state.Store = database.open() {
-    members.add_admin_from_env("HEAD_NAME", "HEAD_PASSWORD", database, role: head_mechanic)
+    accounts.add_head_from_env()
     cores.each(config.core_count(port), _ => {
       http.serve(
         host,

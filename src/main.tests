@@ -506,6 +506,24 @@ test "a mechanic who's removed while they send readings is either heard or refus
   })
 }
 
+test "when two head mechanics remove each other, only the earlier one goes" with scenarios {
+  with_server(() => {
+    earlier = signed_in_head("head")
+    start_as("head2")
+    later = signed_in_head("head2")
+    replies = simulate(only: [], () => tasks.map_index(3, i => match i {
+      0 => later.client.delete("/mechanics/{earlier.id}")
+      1 => earlier.client.delete("/mechanics/{later.id}")
+      else => earlier.client.post("/wheel-types", json.encode(front))
+    }))
+
+    expect replies[0].status() == 204 and replies[1].status() is 401 | 403
+    was_saved = later.client.get("/wheel-types").int_at("items.size") == 1
+    expect if was_saved { replies[2].status() == 201 } else { replies[2].status() is 401 | 403 }
+    expect earlier.client.get("/wheel-types").status() == 401
+  })
+}
+
 test "what has been learned outlasts a power cut" with scenarios {
   with_server(() => {
     head = log_in("head")

@@ -10,7 +10,7 @@ import ./readings { is_full_set, meets_standard }
 import ./truing { is_fair, takes_in }
 import ./wheel { WheelType }
 
-// Other mechanics have role 0.
+// The first head mechanic's role. Later ones have higher roles, and other mechanics have role 0.
 pub const head_mechanic = 1
 
 // "w-12" and "W-12" are the same wheel.

@@ -3,18 +3,23 @@
 //
 // The data has two head mechanics of the same rank, head and then deputy. The first has started
 // jobs on the wheels "ended" and "open", whose only fault is that spoke 7 reads 0 N.
+import error
 import exec
 import io
 import json { Json }
 import web
-import ./built { log_in, start, Job, Next, Reading, Saved, Submission }
+import ./built { log_in, start, Job, Next, Reading, Submission }
 
 const old_data = embed "old_data/"
 
-data Listing is Json { items: List<Saved> }
+data Mechanic is Json { id: Text, name: Text }
+data Stamp is Json { mechanic_name: Text }
+data JobLine is Json { id: Text, started: Stamp }
+data Mechanics is Json { items: List<Mechanic> }
+data Jobs is Json { items: List<JobLine> }
 
 fn job_on(api: web.Client, wheel: Str) -> Job {
-  id = api.get_json<Listing>("/jobs?wheel={wheel}").items[0].id
+  id = api.get_json<Jobs>("/jobs?wheel={wheel}").items[0].id
   api.get_json<Job>("/jobs/{id}")
 }
 
@@ -45,11 +50,58 @@ fn check_jobs(api: web.Client) {
   if not has_ended(job, "check_spokes", "loose_spokes") { panic("an old job blamed the rim") }
 }
 
+fn status_of(api: web.Client, method: Str, path: Url) -> Int {
+  response = api.request(path, web.Request { method }) catch e {
+    return e.code.to_int() else panic("there was no reply")
+  }
+
+  response.status
+}
+
+fn check_removal(by: web.Client, name: Str, expected: Int) {
+  listed = by.get_json<Mechanics>("/mechanics").items
+  mechanic = listed.first_where(it => it.name == name) else panic("a mechanic is missing")
+  if status_of(by, "DELETE", "/mechanics/{mechanic.id}") != expected {
+    panic("a removal got the wrong answer")
+  }
+}
+
+fn check_is_out(name: Str, api: web.Client) {
+  if status_of(api, "GET", "/jobs") != 401 { panic("a removed head mechanic's token works") }
+  _ = log_in(name) catch error.Error { code: "401", .. } { return }
+
+  panic("a removed head mechanic's password wasn't refused")
+}
+
+fn restart(edit server: exec.Child, head_name: Setting) {
+  _ = exec.stop(server, :kill, 0s)
+  server = start(head_name)
+}
+
 fn main() {
   io.make_folders("data")
   for (name, contents) in old_data { io.save("data/{name}", contents) }
 
-  server = start("head")
-  check_jobs(log_in("head"))
+  var server = start("head")
+  head = log_in("head")
+  check_jobs(head)
+
+  restart(edit server, "head2")
+  head2 = log_in("head2")
+  check_removal(head, "head2", 403)
+  check_removal(head, "deputy", 403)
+  check_removal(head2, "head2", 403)
+  check_removal(head2, "head", 204)
+  check_removal(head2, "deputy", 204)
+  check_is_out("head", head)
+
+  restart(edit server, "head")
+  check_is_out("head", head)
+  if not head2.get_json<Jobs>("/jobs").items.all(job => job.started.mechanic_name == "head") {
+    panic("a record has lost its name")
+  }
+
+  restart(edit server, "head3")
+  check_removal(log_in("head3"), "head2", 204)
   _ = exec.stop(server, :kill, 0s)
 }

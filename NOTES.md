@@ -1,27 +1,7 @@
 # Notes
 
 ## Open questions about the spec
-- **What may be done to a spoke that is already outside its limits?** The spec only says that an
-  adjustment never takes one outside them. Here it's turned toward them, one turn a round at most,
-  and never past the far limit. So a very slack spoke's predicted tension can still be too low
-  after an adjustment. Getting there in one go could overtighten it if the estimate were wrong.
-- **Does a turn change the predicted tension of other spokes?** Here it doesn't. The prediction
-  moves the rim nearby, and the tension of the turned spoke alone. What really happens to its
-  neighbors is measured with the arc, and then put right.
-- **Is a tolerance measured from zero, or from peak to peak?** Here it's the highest reading less
-  the lowest, so a gauge's zero can be anywhere. Whether the rim is centered on the hub (its dish)
-  isn't checked.
-- **When is a rim to be replaced?** Here, when a full set of readings fails, and either no safe
-  turn is predicted to help, or the turns have stopped helping. The service looks just one round
-  ahead for a narrow pass. So it gives up some bent rims that several more rounds, with spokes near
-  their limits, would bring just within tolerance. Trying for those would cost mechanics' time.
-- **Should a fault that isn't the rim's end in `replace_rim`?** Here it does, since a job has no
-  other way to fail. That covers a broken spoke, a stripped nipple, a newly laced wheel whose spokes
-  are all still loose after ten rounds, and limits so close that no spoke has room for a quarter
-  turn. `spokes_outside_limits` lists a bad spoke, but may list its neighbors too. The alternative
-  is a third result, such as "check these spokes".
-- **Who removes a head mechanic?** Here, nobody can. Starting with a new `HEAD_NAME` adds another,
-  which is how to recover from a forgotten password, but the old account keeps all of its rights.
+None.
 
 ## Rules that must always hold
 1. I'm only told to make whole quarter turns, a few at a time, and none takes a spoke's predicted
@@ -31,12 +11,16 @@
 3. The last spoke and the first are neighbors, like any other two.
 4. I'm never told to replace a rim on part of a set of readings, or on a set that should pass.
 5. Readings that were accepted are never lost or counted twice, and a result never changes.
-6. Only the head mechanic sets wheel types, tolerances and tension limits. A job is held to its
+6. Only a head mechanic sets wheel types, tolerances and tension limits. A job is held to its
    type's, as they were when it started.
 7. I'm asked to measure every spoke that my turns move, and no turn is planned from a reading that
    was taken before its spoke was last turned.
 8. A saved step shows what I was told to do, and the readings that I sent.
 9. A turn is never believed to add less than a quarter of the tension that its wheel type guesses.
+10. I'm never newly told to replace a rim on a set that has a loose spoke, or in which no spoke has
+    room for a quarter turn.
+11. `check_spokes` comes only from a full set that fails, taken after the final adjustment.
+12. No head mechanic can remove themselves or a later one.
 
 ## Other rules
 - A wheel has an even number of spokes, from 8 to 144. A gauge reads from -100 to 100 mm, and a
@@ -52,6 +36,10 @@
   arc, and can pass the wheel at once.
 - Readings that are sent again get 409 `wrong_step` or `job_ended`, unless they repeat an
   `idempotency-key`, which gets the first reply.
+- Tolerances are peak to peak, and dish isn't checked.
+- A spoke outside its limits is turned toward them, never past the far one, and may still be
+  outside afterward.
+- Only the turned spoke's tension is predicted. Its neighbors are measured with the arc.
 - A round's adjustments are among four neighboring spokes, and are at most one turn each. A turn is
   taken to move the rim for an eighth of the wheel to each side, rounded up to a whole spoke.
 - The first two rounds turn at most half a turn, and are tried even if they aren't predicted to
@@ -60,12 +48,19 @@
   five rounds.
 - Turns are chosen to leave a margin. If a full set fails and no such turn is worth making, the
   mechanic gets a round of safe turns that's predicted to pass the wheel, however narrowly. The
-  reason is `no_safe_turn_helps` only if there's no such round.
+  search for it looks one round ahead, so some rims are given up that more rounds would just pass.
+- A job is given up when a full set fails, and either there's no such round or the turns have
+  stopped helping. A loose spoke doesn't end it any sooner.
 - The turns have stopped helping when ten rounds haven't improved the wheel's score by 5%. On a
   wheel of over 32 spokes, the share is smaller in proportion.
+- Results from before `check_spokes` keep their status and reason. Their findings list loose spokes
+  too, so an old `replace_rim` may show some.
 - Each job learns from the type's guess afresh. A reading that's far from its prediction counts for
   less.
-- A round teaches nothing about the rim's movement if it turns a loose spoke, which is one that
-  reads under a tenth of its least allowed tension, before or after.
-- A mechanic, other than the head, who forgets their password is removed and added again. Their
+- A round teaches nothing about the rim's movement if it turns a spoke that's loose, before or
+  after.
+- A mechanic, other than a head, who forgets their password is removed and added again. Their
   records keep their name.
+- An account's `role` is 0 for a mechanic and 1 for the first head mechanic. Each later head's is
+  one more than the highest. Heads from before that rule all have 1, and can't remove each other.
+- A removed head mechanic's name can be given to an ordinary mechanic, but not to another head.

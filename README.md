@@ -1,6 +1,6 @@
 # Straighten a Wheel
 
-An HTTP service that tells bike share mechanics which spokes to turn next. A mechanic sends a wheel's readings, makes up to four adjustments, and measures that arc again. Each set of readings corrects the service's estimate of how that wheel responds. A job ends with a pass record, or a recommendation to replace the rim.
+An HTTP service that tells bike share mechanics which spokes to turn next. A mechanic sends a wheel's readings, makes up to four adjustments, and measures that arc again. Each set of readings corrects the service's estimate of how that wheel responds. A job ends with a pass record, or a recommendation to check the spokes or replace the rim.
 
 ## Running it
 
@@ -9,13 +9,20 @@ An HTTP service that tells bike share mechanics which spokes to turn next. A mec
 
 The first start makes the head mechanic's account from those two settings. The service listens on `HOST` and `PORT` (127.0.0.1:8080), and keeps its data in the folder `DATA` (data/). When it's deployed, set `HOSTS` to the names that it answers to.
 
+### Handing over to a new head mechanic
+
+1. Restart the service on the same data, with the new head mechanic's `HEAD_NAME` and `HEAD_PASSWORD`. The name has to be one that no mechanic has, and that no head mechanic has ever had. Otherwise nobody is added, and the log has a warning.
+2. The new head mechanic logs in, finds the earlier one's `id` in `GET /mechanics`, and sends `DELETE /mechanics/:id`.
+
+Until then, the earlier one keeps all of their rights. Afterward their tokens and password get 401, even if the service is started with their name again, and their records keep their name. A head mechanic who tries to remove themselves or a later one gets 403 `outranked`. The same steps replace a head mechanic's account if its password is forgotten.
+
 ## Measuring
 
 - Mark a spoke on the right side as number 1, and count around the wheel. Odd spokes are then on the right, and even ones on the left.
 - `sideways_mm` is positive to the right, and `roundness_mm` away from the hub. Both take up to three decimals. Zero the gauges anywhere, but leave them there for the whole job.
 - `tension_n` is in whole newtons.
 - Positive `quarter_turns` tighten a spoke, and negative ones loosen it.
-- A tolerance limits the highest reading less the lowest.
+- A tolerance limits the highest reading less the lowest. So **a pass doesn't cover dish**: check separately that the rim is centered on the hub.
 
 ## An example
 
@@ -53,7 +60,22 @@ The reply is the job, whose `next` says what to do:
  "measure": [6, 7, 8, 1, 2, 3]}
 ```
 
-Make all of the adjustments, measure those spokes, and send the readings with that `step`. A step with no adjustments asks for a full set. Go on until `status` changes from `open` to `passed` or `replace_rim`. Then `result` has the final readings and their `findings`, and `ended` says who sent them and when. A rim that's to be replaced has a `reason` too, which is `no_safe_turn_helps` or `turns_stopped_helping`. The job's `estimate` shows what a quarter turn is believed to do, at the turned spoke and at each distance from it.
+Make all of the adjustments, measure those spokes, and send the readings with that `step`. A step with no adjustments asks for a full set. Go on until `status` changes from `open` to `passed`, `check_spokes` or `replace_rim`. Then `result` has the final readings and their `findings`, and `ended` says who sent them and when. The job's `estimate` shows what a quarter turn is believed to do, at the turned spoke and at each distance from it.
+
+## When a wheel doesn't pass
+
+Its `result` has a `reason`. The full set that ends the job decides, and the first row that fits applies.
+
+| `status` | `reason` | What it means | What to do |
+|-|-|-|-|
+| `check_spokes` | `loose_spokes` | A spoke reads under a tenth of the least tension allowed on its side | Look at each spoke in `findings.loose_spokes`. Replace a broken spoke or a stripped nipple, or bring a newly laced wheel up to tension by hand. Then start a new job |
+| `check_spokes` | `no_room_to_turn` | By the job's estimate, no spoke can safely be given a quarter turn either way | Check the tension readings, and have the head mechanic check the type's limits and its `quarter_turn`. If they're right, the wheel needs finer turns, by hand. Then start a new job |
+| `replace_rim` | `turns_stopped_helping` | Ten rounds haven't clearly improved the wheel | Make sure that the nipples turn, starting with any in `findings.spokes_outside_limits`. If they do, replace the rim |
+| `replace_rim` | `no_safe_turn_helps` | Some spoke can be turned, but no safe round is predicted to be worth making, or to pass the wheel | Replace the rim |
+
+Every result's `findings` has both runouts, `spokes_outside_limits` and `loose_spokes`. The lists are in ascending order, and may be empty.
+
+Readings can't always tell a bad spoke from a bad rim. A badly flattened rim can leave a spoke loose, so `check_spokes` doesn't mean that the rim is sound. A seized nipple on a spoke that isn't loose can still end in `replace_rim`. So can tight limits, if even one spoke has room for a turn.
 
 ## Routes
 
@@ -63,7 +85,7 @@ Make all of the adjustments, measure those spokes, and send the readings with th
 | `POST /logout` | Any mechanic | Ends the session |
 | `POST /password` | Any mechanic | `old_password`, `new_password`. Returns a new token |
 | `POST /mechanics` | Head mechanic | `name`, and a first `password`, which the mechanic should change |
-| `GET /mechanics`, `DELETE /mechanics/:id` | Head mechanic | Lists and removes accounts |
+| `GET /mechanics`, `DELETE /mechanics/:id` | Head mechanic | Lists accounts, and removes a mechanic or an earlier head mechanic |
 | `POST /wheel-types`, `PUT /wheel-types/:id` | Head mechanic | As in the example |
 | `GET /wheel-types`, `GET /wheel-types/:id` | Any mechanic | Lists and shows them |
 | `POST /jobs` | Any mechanic | `wheel` (its tag or serial number), `wheel_type_id` |
@@ -85,8 +107,9 @@ A wheel type may also have a first guess at what a quarter turn does. The defaul
 **Readings and results**
 - A job takes readings exactly when it's open, they name the step that it's waiting for, they cover what that step asked for, and no spoke is unknown or repeated. The measured spokes get their new readings, and the others keep theirs. That the work on them doesn't panic or run out of time is only tested.
 - Each reading that an open job plans from is the newest in its saved steps. Since it was taken, no step has turned that spoke, or one within an eighth of the wheel of it.
-- A result, either way, comes only from one submission that has every spoke and answers the job's last step, and it records those readings. It's a pass exactly when they meet both tolerances and every tension limit. An accepted full set that meets them always passes, in whatever order it's sent.
-- A job's view has its stored task while it's open, and whether it passed, with the stored readings, once it has a result. The `reason` and `findings` that it shows are only tested. A step's view has its stored adjustments and readings.
+- Any result comes only from one submission that has every spoke and answers the job's last step, and it records those readings. It's a pass exactly when they meet both tolerances and every tension limit. An accepted full set that meets them always passes, in whatever order it's sent.
+- A result that isn't a pass is `check_spokes` for `loose_spokes` if that set has a loose spoke. Otherwise it's `check_spokes` for `no_room_to_turn` if no spoke has room for a quarter turn, by the estimate that's recorded with it. Only otherwise is it `replace_rim`. Which of its two reasons that gets is only tested.
+- A job's view has its stored task while it's open, and which of the three results it got, with the stored readings, once it has one. The `reason` and `findings` that it shows are only tested. A step's view has its stored adjustments and readings.
 
 **The rim has no ends**
 - The distance between any two spokes is the number of steps between them, the short way around, wherever the numbering starts. That learning and planning make the right use of it is only tested.
@@ -94,14 +117,15 @@ A wheel type may also have a first guess at what a quarter turn does. The defaul
 **Stored data, for every route**
 
 These are checked again on every change, and one that breaks them saves nothing.
-- Only the head mechanic changes wheel types. A job starts with its type's tolerances and limits, and keeps them.
+- Only a head mechanic changes wheel types. A job starts with its type's tolerances and limits, and keeps them.
 - An open job's task keeps to all that's said under Adjustments.
 - A job's task and readings change, and it gets a result, only along with one new step. That step records the task that the job had been showing, and readings that answer it.
 - A result matches the full set in its job's last step, and a job has as many saved steps as it has done.
+- A new result chooses between the spokes and the rim as said above. One that was stored before there was a `check_spokes` may not have.
 - A job that has ended, and a step that was saved, are never changed or removed.
 
 **Where the proofs stop**
-- They don't show that a rim is beyond saving. As far as they go, any full set that fails could end in `replace_rim`.
+- They don't show that a rim is beyond saving. As far as they go, any full set that fails could end the job, and in `replace_rim` if no spoke is loose and one has room for a turn.
 - The service has to trust that the mechanic made the turns before measuring. A real turn also moves the rim a little beyond an eighth of the wheel, which is why only a full set can end a job.
 - They assume that the store and sign-in work as documented, and they cover calls that return.
 - The age of readings and the count of steps are proved from an empty store onward. Nothing goes back to check the history that an older release saved.
@@ -118,4 +142,6 @@ A wheel has at most one open job.
 - That the same turns are planned, and the same is learned, across the last spoke and the first as anywhere else.
 - That the first rounds turn less, that a round stays among four neighboring spokes and has a short arc, when a full set is asked for, and when a failing rim is given up. Whole jobs are run on generated wheel types and readings.
 - That valid requests are accepted, that a saved step has the readings that were sent, and what the replies contain.
+- That a head mechanic can remove just the earlier ones, and that a restart doesn't bring one back.
+- That data from before `check_spokes` opens, with its results, open jobs and head mechanics.
 - Who may call each route, retries, two mechanics acting at once, and that accepted readings survive crashes, power cuts and disk faults.

@@ -9,15 +9,19 @@
 //   open job.
 // - A turn is planned from a reading that's older than the spoke's last turn. `Truing.submit`
 //   claims what's asked for and what's kept, and history.stet proves it of a job's whole history.
-// - A wheel passes, or a rim is condemned, on anything but a full set taken after the last
-//   adjustment. `Job.submit` claims that, and `State.rules` checks each result again.
+// - A job gets any result on anything but a full set taken after the last adjustment. `Job.submit`
+//   claims that, and `State.rules` checks each result again.
+// - A rim is condemned while a spoke is loose, or while none has room for a turn. `truing.is_fair`
+//   is claimed of every verdict, and `State.rules` requires it of every new one.
 // - The rim is treated as having two ends. All counting around it goes through ring.stet.
 // - Readings are lost or counted twice, or a result changes. Each set names its step, and
 //   `State.rules` keeps steps and ended jobs as they are.
 // - A saved step differs from what the mechanic was told. `job_views.whole` claims to show the
 //   stored task, and `State.rules` has the next step record it.
-// - Anyone but the head mechanic sets a tolerance or a limit, or a job's limits change.
+// - Anyone but a head mechanic sets a tolerance or a limit, or a job's limits change.
 //   `State.rules` refuses both.
+// - A head mechanic removes themselves or a later one. `accounts.add_head_from_env` ranks each
+//   above the earlier ones, and package.stet leaves routes no way around the ranks.
 
 import cores
 import settings

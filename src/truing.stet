@@ -239,7 +239,7 @@ fn Truing.note_progress(edit self, wheel_type: WheelType) {
   @best = Milestone { round: @rounds, cost }
 }
 
-// Only a full set can end the work, either way.
+// Only a full set can end the work, whatever the verdict.
 fn Truing.after_full_set(self, wheel_type: WheelType) -> Answer {
   if meets_standard(@latest, wheel_type) { return :finished(:passed) }
   if @best is some(best) and @rounds - best.round >= patience {

@@ -21,6 +21,9 @@ None.
     room for a quarter turn.
 11. `check_spokes` comes only from a full set that fails, taken after the final adjustment.
 12. No head mechanic can remove themselves or a later one.
+13. I'm never asked to turn a spoke that I've reported stuck and haven't repaired.
+14. I'm never told to replace a rim while a spoke is stuck.
+15. After a repair, no turn is planned and no wheel passes on a reading from before it.
 
 ## Other rules
 - A wheel has an even number of spokes, from 8 to 144. A gauge reads from -100 to 100 mm, and a
@@ -31,7 +34,14 @@ None.
 - Wheel tags are compared without regard to case, or to spaces at either end.
 - Any mechanic may see, continue or cancel any job.
 - Readings can't be corrected once they're accepted, and they count as taken after all of the
-  step's adjustments. After a typing mistake, or a turn that can't be made, cancel and start again.
+  step's adjustments. After a typing mistake, cancel and start again.
+- If a step's lists have several faults, the first of `no_such_spoke`, `listed_twice`, `not_asked`
+  and `not_measured` is given. A fault in the readings themselves comes before those.
+- `made` counts even for a spoke that the same step reports stuck. A spoke that's already stuck may
+  be reported again, and any spoke may be reported repaired.
+- A step isn't a round, and teaches nothing, if it looks backward, reports a repair or had no turn
+  made. So a job stays open for as long as its steps are like that.
+- A full set that looks backward can still end the job, like any other full set.
 - Readings may cover more spokes than were asked for. A full set is always accepted in place of an
   arc, and can pass the wheel at once.
 - Readings that are sent again get 409 `wrong_step` or `job_ended`, unless they repeat an
@@ -50,15 +60,21 @@ None.
   mechanic gets a round of safe turns that's predicted to pass the wheel, however narrowly. The
   search for it looks one round ahead, so some rims are given up that more rounds would just pass.
 - A job is given up when a full set fails, and either there's no such round or the turns have
-  stopped helping. A loose spoke doesn't end it any sooner.
+  stopped helping. If a spoke is stuck, its repair is asked for first.
+- A loose reading gets a request for a repair at once. A stuck spoke that's outside its limits gets
+  one only after a full set.
+- If a request for a repair is answered with none, and would be made again, the job ends in
+  `check_spokes`, even if it would be for other spokes. Reporting any repair prevents that.
 - The turns have stopped helping when ten rounds haven't improved the wheel's score by 5%. On a
-  wheel of over 32 spokes, the share is smaller in proportion.
+  wheel of over 32 spokes, the share is smaller in proportion. A repair starts the ten rounds
+  again, but not the first two, which turn less.
 - Results from before `check_spokes` keep their status and reason. Their findings list loose spokes
   too, so an old `replace_rim` may show some.
 - Each job learns from the type's guess afresh. A reading that's far from its prediction counts for
   less.
 - A round teaches nothing about the rim's movement if it turns a spoke that's loose, before or
   after.
+- A canceled job shows its `stuck_spokes` and `repaired_spokes` too. A list of jobs doesn't.
 - A mechanic, other than a head, who forgets their password is removed and added again. Their
   records keep their name.
 - An account's `role` is 0 for a mechanic and 1 for the first head mechanic. Each later head's is

@@ -1,6 +1,7 @@
 // One wheel's visit to the workshop, as it's stored.
 import json { Json }
 import ./estimate { Summary }
+import ./feedback { Feedback }
 import ./planner { are_safe }
 import ./readings { is_up_to_standard, Reading }
 import ./truing { follows_from, is_fair, takes_in, Task, Truing, Verdict }
@@ -24,8 +25,8 @@ pub data Job {
   stage: Stage,
 }
 
-// A task, and the readings that were sent once it was done.
-pub data Step { task: Task, readings: List<Reading>, by: Stamp }
+// A task, and what was sent once it was done.
+pub data Step { task: Task, readings: List<Reading>, feedback: Feedback = Feedback {}, by: Stamp }
 
 pub type Conflict = has_ended | wrong_step(Int)
 
@@ -37,14 +38,25 @@ pub fn Job.next_step(self) -> Int { @steps_done + 1 }
 
 // Readings name the step that they answer. Without that, a set that was sent twice, or by a second
 // mechanic, would count as taken after adjustments that nobody had made yet.
-pub fn Job.submit(edit self, step: Int, sent: [Reading], by: Stamp) -> Step {
+pub fn Job.submit(
+  edit self,
+  step: Int,
+  sent: [Reading],
+  by: Stamp,
+  feedback: Feedback = Feedback {},
+) -> Step {
   claim succeeds
     == ((old @stage) is :open(was)
       and step == old @steps_done + 1
-      and was.task.is_answered_by(sent, @wheel_type.spokes))
+      and was.task.is_answered_by(sent, @wheel_type.spokes)
+      and feedback.is_valid(was.task.adjustments, @wheel_type.spokes))
 
   claim if succeeds and (old @stage) is :open(was) {
-    @steps_done == step and result.task == was.task and result.readings == sent and result.by == by
+    @steps_done == step
+      and result.task == was.task
+      and result.readings == sent
+      and result.feedback == feedback
+      and result.by == by
   }
 
   claim if succeeds and @stage is :finished(report) {
@@ -69,9 +81,9 @@ pub fn Job.submit(edit self, step: Int, sent: [Reading], by: Stamp) -> Step {
   :open(current) = @stage else fail Conflict.has_ended
   if step != @next_step() { fail Conflict.wrong_step(@next_step()) }
 
-  done = Step { task: current.task, readings: sent, by }
+  done = Step { task: current.task, readings: sent, feedback, by }
   var truing = copy current
-  @stage = match truing.submit(sent, @wheel_type) {
+  @stage = match truing.submit(sent, @wheel_type, feedback) {
     none => :open(truing)
     some(verdict) => {
       estimate = truing.estimate.summary(@wheel_type)

@@ -4,6 +4,7 @@ import json { Json }
 import server/http { Created, Reply, Request, Response, SignedIn }
 import server/saved_state { Tx }
 import server/verbs { Verbs }
+import ./feedback { Feedback, MadeTurn }
 import ./job { Conflict, Job, Stamp }
 import ./job_views { JobLine, JobView, StepView }
 import ./paging { Page, Wanted }
@@ -40,6 +41,9 @@ fn refusal_error(refusal: Refusal) -> error.Error {
     :measured_twice(spoke) =>
       error.bad_request("spoke {spoke} has two readings", code: "measured_twice")
     :not_measured(spoke) => error.bad_request("spoke {spoke} needs a reading", code: "not_measured")
+    :listed_twice(spoke) => error.bad_request("spoke {spoke} is listed twice", code: "listed_twice")
+    :not_asked(spoke) =>
+      error.bad_request("this step doesn't adjust spoke {spoke}", code: "not_asked")
   }
 }
 
@@ -61,12 +65,13 @@ fn start(caller: SignedIn<Text>, request: Request, new: NewJob) -> Response {
   })
 }
 
-data Submission is Json { step: Int, readings: List<Reading> }
+data Submission is Json { step: Int, readings: List<Reading>, made: List<MadeTurn> = [] }
 
 fn submit(caller: SignedIn<Text>, request: Request, id: Str, sent: Submission) -> Response {
   database.write(request, caller, (state, tx) => {
     var job = error.found(state.jobs.get(id))
-    done = job.submit(sent.step, sent.readings, stamp(tx)) catch e {
+    feedback = Feedback { made: sent.made }
+    done = job.submit(sent.step, sent.readings, stamp(tx), feedback) catch e {
       fail match e {
         Conflict(conflict) => conflict_error(conflict)
         Refusal(refusal) => refusal_error(refusal)

@@ -1,6 +1,7 @@
 // How jobs are shown to clients.
 import json { Json }
 import ./estimate { Summary }
+import ./feedback { MadeTurn }
 import ./job { Job, Report, Stamp, Step }
 import ./planner { Adjustment }
 import ./readings { findings, Findings, Reading }
@@ -105,16 +106,19 @@ pub data StepView is Json {
   step: Int,
   adjustments: List<Adjustment>,
   readings: List<Reading>,
+  made: List<MadeTurn>,
   by: Stamp,
 }
 
 pub fn step(number: Int, done: Step) -> StepView {
   claim result.adjustments == done.task.adjustments and result.readings == done.readings
+  claim result.made == done.feedback.made
 
   StepView {
     step: number,
     adjustments: done.task.adjustments,
     readings: done.readings,
+    made: done.feedback.made,
     by: done.by,
   }
 }

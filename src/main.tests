@@ -6,9 +6,10 @@ import server/access_test { Customer }
 import server/request_search
 import server/scenarios { Reply, TestClient, anonymous, as_user, power_loss, start }
 import ./bench { Bench }
+import ./feedback { MadeTurn }
 import ./planner { Adjustment }
 import ./readings { Reading }
-import ./samples { front, narrow, one_slack_spoke, perfect, with_tensions, wobbly }
+import ./samples { demo, demo_set, front, narrow, one_slack_spoke, perfect, with_tensions, wobbly }
 import ./wheel { Limits, Newtons, Spoke, WheelType }
 
 fn with_server(scenario: fn()) {
@@ -415,6 +416,108 @@ test "readings that are refused change nothing" with scenarios {
       == "no_such_spoke"
     expect head.get("/jobs/{id}").body == before
     expect head.get("/jobs/{id}/steps").int_at("items.size") == 0
+  })
+}
+
+// Starts a job on a new type and a new wheel.
+fn fresh_job(head: TestClient, wheel_type: WheelType) -> Reply {
+  type_id = head.post("/wheel-types", json.encode(wheel_type)).text_at("id")
+  start_job(head, type_id, type_id)
+}
+
+// Sends these readings for the job's next step, along with `lists`, such as `"stuck":[8]`.
+fn report(client: TestClient, job: Reply, sent: List<Reading>, lists: Str = "") -> Reply {
+  rest = if lists.is_empty() { "" } else { ",{lists}" }
+  body = "\{\"step\":{job.int_at("next.step")},\"readings\":{json.encode(sent)}{rest}}"
+  client.post("/jobs/{job.text_at("id")}/readings", body)
+}
+
+// The same, with just those readings of a full set that the step asks for.
+fn answer(client: TestClient, job: Reply, all: [Reading], lists: Str = "") -> Reply {
+  asked = json.decode<List<Int>>(job.json_at("next.measure"))
+  report(client, job, asked.map(spoke => all[spoke - 1]), lists)
+}
+
+fn made(turns: [(Int, Int)]) -> Text {
+  listed = turns.map(((spoke, quarter_turns)) => MadeTurn { spoke, quarter_turns })
+  "\"made\":{json.encode(listed)}"
+}
+
+fn turns_asked(job: Reply) -> List<(Int, Int)> {
+  json.decode<List<Adjustment>>(job.json_at("next.adjustments"))
+    .map(it => (it.spoke, it.quarter_turns))
+}
+
+// The job in README.md's example, at its second step.
+fn demo_job(head: TestClient) -> Reply {
+  job = answer(head, fresh_job(head, demo), demo_set([]))
+  expect turns_asked(job) == [(7, 1), (8, 2), (1, -2), (2, 2)]
+  job
+}
+
+fn turned_forward() -> List<Reading> { demo_set([(7, 1080), (8, 1160), (1, 840), (2, 1160)]) }
+fn turned_backward() -> List<Reading> { demo_set([(7, 920), (8, 840), (1, 1160), (2, 840)]) }
+
+test "a job learns from the turns that were really made" with scenarios {
+  with_server(() => {
+    head = log_in("head")
+    as_asked = answer(head, demo_job(head), turned_forward())
+    expect as_asked.int_at("estimate.left_spoke.tension_n") == 77
+    expect as_asked.int_at("estimate.right_spoke.tension_n") == 77
+
+    opposite = made([(7, -1), (8, -2), (1, 2), (2, -2)])
+    reversed = answer(head, demo_job(head), turned_backward(), opposite)
+    expect reversed.json_at("estimate") == as_asked.json_at("estimate")
+    steps = head.get("/jobs/{reversed.text_at("id")}/steps")
+    expect steps.json_at("items.0.made") == "[]" and steps.contains(opposite)
+
+    // The adjustments that aren't listed were made as asked.
+    one_listed = answer(head, demo_job(head), turned_forward(), made([(1, -2)]))
+    expect one_listed.json_at("estimate") == as_asked.json_at("estimate")
+  })
+}
+
+test "a step in which no turn was made teaches nothing, and isn't a round" with scenarios {
+  with_server(() => {
+    head = log_in("head")
+    first = demo_job(head)
+    var job = copy first
+    for _ in 0..12 {
+      job = answer(head, job, demo_set([]), made([(7, 0), (8, 0), (1, 0), (2, 0)]))
+      expect job.json_at("estimate") == first.json_at("estimate")
+      expect job.json_at("next.adjustments") == first.json_at("next.adjustments")
+    }
+  })
+}
+
+test "lists that are refused change nothing" with scenarios {
+  with_server(() => {
+    head = log_in("head")
+    job = demo_job(head)
+    for (lists, code) in [
+      (made([(9, 1)]), "no_such_spoke"),
+      (made([(0, 1)]), "no_such_spoke"),
+      (made([(145, 1)]), "no_such_spoke"),
+      (made([(7, 1), (7, 1)]), "listed_twice"),
+      (made([(3, 1)]), "not_asked"),
+      (made([(3, 0)]), "not_asked"),
+    ] {
+      refused = answer(head, job, demo_set([]), lists)
+      expect refused.status() == 400 and refused.text_at("error") == code
+    }
+
+    for too_far in [
+      `"made":[{"spoke":7,"quarter_turns":5}]`,
+      `"made":[{"spoke":7,"quarter_turns":-5}]`,
+    ] {
+      expect answer(head, job, demo_set([]), too_far).status() == 400
+    }
+
+    // A spoke that wasn't turned after all still has to be measured.
+    expect report(head, job, demo_set([])[..7], made([(8, 0)])).text_at("error") == "not_measured"
+
+    expect head.get("/jobs/{job.text_at("id")}").body == job.body
+    expect head.get("/jobs/{job.text_at("id")}/steps").int_at("items.size") == 1
   })
 }
 

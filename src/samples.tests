@@ -63,3 +63,14 @@ pub fn wobbly(wheel_type: WheelType, tensions: [(Spoke, Newtons)]) -> List<Readi
   readings[0].sideways_mm = 0.6
   readings
 }
+
+pub const demo = WheelType { ..front, name: "Demo", spokes: 8 }
+
+// The first full set of README.md's example, with these spokes' tensions changed.
+pub fn demo_set(tensions: [(Spoke, Newtons)]) -> List<Reading> {
+  var readings = with_tensions(demo, tensions)
+  readings[0].sideways_mm = 0.7
+  readings[1].sideways_mm = 0.3
+  readings[7].sideways_mm = 0.3
+  readings
+}

@@ -1,6 +1,7 @@
 // These tests break each rule in `State.rules` on purpose. The routes never do, so nothing else
 // would notice if a rule were weakened or removed.
 import ./estimate { Estimate }
+import ./feedback { MadeTurn }
 import ./job { Report }
 import ./planner { Adjustment }
 import ./readings { Reading }
@@ -315,4 +316,11 @@ test "a job's readings are those of its steps" {
 
   // A spoke that wasn't measured gets a new reading.
   expect outcome_of_step((_, latest) => latest[15].tension_n = 900) == not_by_steps
+}
+
+test "a step's turns were made on spokes that it adjusts" {
+  for (spoke, expected) in [(1, "allowed"), (16, not_by_steps)] {
+    turn = MadeTurn { spoke, quarter_turns: -1 }
+    expect outcome_of_step((step, _) => step.feedback.made.push(turn)) == expected
+  }
 }

@@ -2,6 +2,7 @@
 // request for a full set, or a result.
 import json { Json }
 import ./estimate { Estimate, QuarterTurns, Summary }
+import ./feedback { Feedback }
 import ./planner { are_safe, covers, Adjustment, Plan }
 import ./readings { is_full_set, is_up_to_standard, meets_standard, Reading }
 import ./score
@@ -15,13 +16,18 @@ pub type SpokeFault = loose_spokes | no_room_to_turn
 pub type Verdict = passed | replace_rim(Reason) | check_spokes(SpokeFault)
 pub type Answer = next(Task) | finished(Verdict)
 
-pub type Refusal = no_such_spoke(Spoke) | measured_twice(Spoke) | not_measured(Spoke)
+pub type Refusal =
+  | no_such_spoke(Int)
+  | measured_twice(Spoke)
+  | not_measured(Spoke)
+  | listed_twice(Int)
+  | not_asked(Int)
 
 pub data Truing {
   task: Task,
   latest: List<Reading> = [],  // each spoke's newest reading, or nothing before the first set
   estimate: Estimate,
-  rounds: Size = 0,  // how many tasks with adjustments have been done
+  rounds: Size = 0,  // how many steps' turns have been learned from
   last_full_round: Size = 0,
   best: Milestone? = none,
 }
@@ -162,8 +168,16 @@ pub spec fn follows_from(
 
 // Takes the readings that were made after the current task's adjustments, in any order. Returns the
 // verdict if that ends the work, and otherwise sets the next task.
-pub fn Truing.submit(edit self, sent: [Reading], wheel_type: WheelType) -> Verdict? {
-  claim succeeds == (old @task).is_answered_by(sent, wheel_type.spokes)
+pub fn Truing.submit(
+  edit self,
+  sent: [Reading],
+  wheel_type: WheelType,
+  feedback: Feedback = Feedback {},
+) -> Verdict? {
+  claim succeeds
+    == ((old @task).is_answered_by(sent, wheel_type.spokes)
+      and feedback.is_valid(old @task.adjustments, wheel_type.spokes))
+
   claim if succeeds { takes_in(old @latest, sent, @latest, wheel_type.spokes) }
   claim if succeeds and result is some(verdict) { follows_from(verdict, sent, @latest, wheel_type) }
   claim if succeeds and result is some(verdict) {
@@ -184,7 +198,8 @@ pub fn Truing.submit(edit self, sent: [Reading], wheel_type: WheelType) -> Verdi
   claim if fails { identical(self, old self) }
 
   @task.check(sent, wheel_type.spokes)
-  @learn(sent, wheel_type)
+  feedback.check(@task.adjustments, wheel_type.spokes)
+  @learn(sent, feedback, wheel_type)
 
   in_order = sent.sorted_by(reading => reading.spoke)
   proof sorts_to_full_set(sent, in_order, wheel_type.spokes)
@@ -224,9 +239,9 @@ proof fn sorts_to_full_set(sent: [Reading], in_order: [Reading], count: SpokeCou
   prove every i in 1..in_order.size { in_order[i - 1].spoke < in_order[i].spoke }
 }
 
-fn Truing.learn(edit self, sent: [Reading], wheel_type: WheelType) {
-  if @task.adjustments.is_empty() { return }
-  turns = @task.adjustments.map(adjustment => adjustment.turn())
+fn Truing.learn(edit self, sent: [Reading], feedback: Feedback, wheel_type: WheelType) {
+  turns = feedback.turns_made(@task.adjustments)
+  if turns.is_empty() { return }
   @estimate.learn(turns, @latest, sent, wheel_type)
   @rounds += 1
 }

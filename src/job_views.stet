@@ -26,7 +26,7 @@ pub fn line(id: Str, job: Job) -> JobLine {
   JobLine { id, wheel: job.wheel, status: status(job), started: job.started }
 }
 
-data Next { step: Int, adjustments: List<Adjustment>, measure: List<Spoke> }
+data Next { step: Int, adjustments: List<Adjustment>, measure: List<Spoke>, check_direction: Bool }
 
 // A pass record, or with a reason, a recommendation to check the spokes or replace the rim.
 data ResultView { reason: Text?, findings: Findings, readings: List<Reading> }
@@ -60,6 +60,7 @@ pub fn whole(id: Str, job: Job) -> JobView {
       and next.step == job.steps_done + 1
       and next.adjustments == truing.task.adjustments
       and next.measure == truing.task.measure
+      and next.check_direction == truing.task.check_direction
     else => result.status is not :open and result.next is none
   }
 
@@ -82,6 +83,7 @@ pub fn whole(id: Str, job: Job) -> JobView {
         step: job.next_step(),
         adjustments: task.adjustments,
         measure: task.measure,
+        check_direction: task.check_direction,
       }
 
       view.estimate = truing.estimate.summary(wheel_type)

@@ -468,6 +468,7 @@ test "a job learns from the turns that were really made" with scenarios {
     opposite = made([(7, -1), (8, -2), (1, 2), (2, -2)])
     reversed = answer(head, demo_job(head), turned_backward(), opposite)
     expect reversed.json_at("estimate") == as_asked.json_at("estimate")
+    expect reversed.json_at("next.check_direction") == "false"
     steps = head.get("/jobs/{reversed.text_at("id")}/steps")
     expect steps.json_at("items.0.made") == "[]" and steps.contains(opposite)
 
@@ -486,6 +487,39 @@ test "a step in which no turn was made teaches nothing, and isn't a round" with 
       job = answer(head, job, demo_set([]), made([(7, 0), (8, 0), (1, 0), (2, 0)]))
       expect job.json_at("estimate") == first.json_at("estimate")
       expect job.json_at("next.adjustments") == first.json_at("next.adjustments")
+    }
+  })
+}
+
+test "a step that looks backward teaches nothing, and the mechanic is warned" with scenarios {
+  with_server(() => {
+    head = log_in("head")
+    first = demo_job(head)
+    expect first.json_at("next.check_direction") == "false"
+    warned = answer(head, first, turned_backward())
+    expect warned.json_at("estimate") == first.json_at("estimate")
+    expect warned.json_at("next.check_direction") == "true"
+
+    start([])
+    expect head.get("/jobs/{first.text_at("id")}").body == warned.body
+    expect answer(head, warned, turned_backward()).json_at("next.check_direction") == "false"
+  })
+}
+
+test "a step looks backward if it's over a quarter turn's tension the wrong way" with scenarios {
+  with_server(() => {
+    head = log_in("head")
+    for (readings, lists, expected) in [
+      (demo_set([(7, 949)]), made([]), "true"),
+      (demo_set([(7, 950)]), made([]), "false"),
+      (demo_set([(1, 1026)]), made([]), "true"),  // It was loosened by two quarters.
+      (demo_set([(7, 949), (8, 1001)]), made([]), "false"),
+      (demo_set([(3, 800)]), made([]), "false"),  // It wasn't turned.
+      (demo_set([(7, 949)]), made([(7, 0)]), "false"),
+      (demo_set([(7, 1051)]), made([(7, -1)]), "true"),
+    ] {
+      expect answer(head, demo_job(head), readings, lists).json_at("next.check_direction")
+        == expected
     }
   })
 }

@@ -1,7 +1,7 @@
 // The course of straightening one wheel: each set of readings is answered with adjustments, a
 // request for a full set, or a result.
 import json { Json }
-import ./estimate { Estimate, QuarterTurns, Summary }
+import ./estimate { Estimate, QuarterTurns, Summary, Turn }
 import ./feedback { Feedback }
 import ./planner { are_safe, covers, Adjustment, Plan }
 import ./readings { is_full_set, is_up_to_standard, meets_standard, Reading }
@@ -9,7 +9,11 @@ import ./score
 import ./wheel { Spoke, SpokeCount, WheelType }
 
 // What the mechanic is to do next: make these adjustments, if any, and then measure these spokes.
-pub data Task is Json { adjustments: List<Adjustment>, measure: List<Spoke> }
+pub data Task is Json {
+  adjustments: List<Adjustment>,
+  measure: List<Spoke>,
+  check_direction: Bool = false,  // the last step's turns look as if they were made backward
+}
 
 pub type Reason = no_safe_turn_helps | turns_stopped_helping
 pub type SpokeFault = loose_spokes | no_room_to_turn
@@ -199,7 +203,9 @@ pub fn Truing.submit(
 
   @task.check(sent, wheel_type.spokes)
   feedback.check(@task.adjustments, wheel_type.spokes)
-  @learn(sent, feedback, wheel_type)
+  turns = feedback.turns_made(@task.adjustments)
+  is_backward = looks_backward(turns, @latest, sent, wheel_type)
+  if not is_backward { @learn(turns, sent, wheel_type) }
 
   in_order = sent.sorted_by(reading => reading.spoke)
   proof sorts_to_full_set(sent, in_order, wheel_type.spokes)
@@ -220,7 +226,7 @@ pub fn Truing.submit(
 
   match answer {
     :finished(verdict) => return verdict
-    :next(task) => @task = task
+    :next(task) => @task = Task { ..task, check_direction: is_backward }
   }
 
   none
@@ -239,8 +245,24 @@ proof fn sorts_to_full_set(sent: [Reading], in_order: [Reading], count: SpokeCou
   prove every i in 1..in_order.size { in_order[i - 1].spoke < in_order[i].spoke }
 }
 
-fn Truing.learn(edit self, sent: [Reading], feedback: Feedback, wheel_type: WheelType) {
-  turns = feedback.turns_made(@task.adjustments)
+// Returns whether the tensions went against the turns, by more than one quarter turn's worth in
+// all. `before` is a full set, unless nothing was turned.
+fn looks_backward(
+  turns: [Turn],
+  before: [Reading],
+  sent: [Reading],
+  wheel_type: WheelType,
+) -> Bool {
+  var agreement = 0
+  for now in sent {
+    turn = turns.first_where(made => made.spoke == now.spoke) else continue
+    agreement += turn.quarter_turns * (now.tension_n - before[now.spoke - 1].tension_n)
+  }
+
+  agreement < -wheel_type.quarter_turn.tension_n
+}
+
+fn Truing.learn(edit self, turns: [Turn], sent: [Reading], wheel_type: WheelType) {
   if turns.is_empty() { return }
   @estimate.learn(turns, @latest, sent, wheel_type)
   @rounds += 1

@@ -7,13 +7,14 @@ import ./wheel { side_of, Limits, QuarterTurn, Side, Tolerance }
 // Does each task on the bench, as a mechanic would, and returns the verdict.
 fn work(edit truing: Truing, edit bench: Bench, wheel_type: WheelType) -> Verdict {
   var diary = Diary { rounds: truing.rounds }
-  diary.note(truing.latest, wheel_type.spokes)
+  diary.note(truing.latest, wheel_type)
+  diary.was_backward = truing.task.check_direction
   loop {
     expect truing.rounds <= 60
     diary.do_task(truing.task, wheel_type)
     bench.adjust(truing.task.adjustments)
     readings = bench.measure(truing.task.measure)
-    diary.note(readings, wheel_type.spokes)
+    diary.note(readings, wheel_type)
     if truing.submit(readings, wheel_type) is some(verdict) {
       expect readings.size == wheel_type.spokes
       return verdict
@@ -76,6 +77,15 @@ test "a mistyped reading doesn't cost a sound wheel its rim" {
   var mistyped = bench.measure(truing.task.measure)
   mistyped[5].sideways_mm *= 10
   expect truing.submit(mistyped, front) is none
+  expect work(edit truing, edit bench, front) == :passed
+}
+
+test "a first round that's made backward doesn't cost a sound wheel its rim" {
+  var truing = Truing(front), bench = Bench(front, each(0..10), pull: 1.0, disorder: 3.0)
+  expect truing.submit(bench.measure_all(), front) is none
+  for it in truing.task.adjustments { bench.turn(it.spoke, F64(-it.quarter_turns)) }
+  expect truing.submit(bench.measure(truing.task.measure), front) is none
+  expect truing.task.check_direction and truing.rounds == 0 and truing.estimate == Estimate(front)
   expect work(edit truing, edit bench, front) == :passed
 }
 
@@ -164,11 +174,14 @@ type Diary {
   tensions: Map<Int, Int> = Map(),  // only those that were read since a spoke nearby was turned
   rounds: Int = 0,
   rounds_since_full_set: Int = 0,
+  turned: List<(Int, Int, Int)> = [],  // this step's spokes, quarter turns and earlier tensions
+  was_backward: Bool = false,
 }
 
 fn Diary.do_task(edit self, task: Task, wheel_type: WheelType) {
   count = wheel_type.spokes
   expect Set.of(task.measure).size == task.measure.size
+  expect task.check_direction == @was_backward
   if task.adjustments.is_empty() {
     expect task.measure.size == count
     return
@@ -182,6 +195,7 @@ fn Diary.do_task(edit self, task: Task, wheel_type: WheelType) {
     limits = if spoke % 2 == 1 { wheel_type.right_tension_n } else { wheel_type.left_tension_n }
     expect min(tension, limits.min) <= predicted_tension_n <= max(tension, limits.max)
     expect 4 * (predicted_tension_n - tension) / quarter_turns >= wheel_type.quarter_turn.tension_n
+    @turned.push((spoke, quarter_turns, tension))
   }
 
   eighth = (count + 7) / 8
@@ -193,13 +207,22 @@ fn Diary.do_task(edit self, task: Task, wheel_type: WheelType) {
 
   // The arc is no longer than it has to be, but for any gap between the turned spokes.
   expect task.measure.size <= 4 + 2 * eighth
-  @rounds += 1
-  @rounds_since_full_set += 1
 }
 
-fn Diary.note(edit self, sent: [Reading], count: SpokeCount) {
+fn Diary.note(edit self, sent: [Reading], wheel_type: WheelType) {
   for reading in sent { @tensions[reading.spoke] = reading.tension_n }
-  if sent.size == count { @rounds_since_full_set = 0 }
+  total = @turned.sum(((spoke, quarters, before)) => {
+    quarters * ((@tensions.get(spoke) else panic("a turned spoke is measured")) - before)
+  })
+
+  @was_backward = total + wheel_type.quarter_turn.tension_n < 0
+  if not @turned.is_empty() and not @was_backward {
+    @rounds += 1
+    @rounds_since_full_set += 1
+  }
+
+  @turned.clear()
+  if sent.size == wheel_type.spokes { @rounds_since_full_set = 0 }
 }
 
 type SmallCount = SpokeCount where it <= 20
@@ -223,23 +246,25 @@ test "any wheel type and any readings lead to a verdict, by tasks that keep the 
     quarter_turn: guess,
   }
 
-  // The readings go through the script over and over, whatever is turned.
-  var truing = Truing(wheel_type), diary = Diary {}, taken = 0
+  // The readings go through the script over and over, whatever is turned. Steps that look backward
+  // aren't rounds, and could go on forever, so the script stands still after twenty of them.
+  var truing = Truing(wheel_type), diary = Diary {}, taken = 0, backward_steps = 0
   loop {
     diary.do_task(truing.task, wheel_type)
     var sent = List<Reading>()
     for spoke in truing.task.measure {
       sent.push(Reading { ..script[taken % script.size], spoke })
-      taken += 1
+      if backward_steps < 20 { taken += 1 }
     }
 
-    diary.note(sent, spokes)
+    diary.note(sent, wheel_type)
     verdict = truing.submit(sent, wheel_type)
 
     // This panics if the estimate has run away, and the job could then never be shown or saved.
     _ = truing.estimate.summary(wheel_type)
     if verdict is not none { return }
-    expect diary.rounds <= 200
+    if diary.was_backward { backward_steps += 1 }
+    expect diary.rounds <= 200 and backward_steps <= 20 + spokes
   }
 }
 
@@ -313,7 +338,7 @@ fn work_exactly(edit truing: Truing, start: [Reading], wheel_type: WheelType) ->
     readings =
       after_turns(readings, truing.task.adjustments.map(it => it.turn()), guess, wheel_type)
     sent = truing.task.measure.map(spoke => readings[spoke - 1])
-    diary.note(sent, wheel_type.spokes)
+    diary.note(sent, wheel_type)
     if truing.submit(sent, wheel_type) is some(verdict) { return verdict }
   }
 }

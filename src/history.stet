@@ -14,7 +14,8 @@ pub spec fn counts_steps(state: State) -> Bool {
   }
 }
 
-// Every open job plans from readings that were taken after their spokes were last turned.
+// Every open job plans from readings that were taken after their spokes were last turned, and after
+// the wheel's last repair.
 pub spec fn has_fresh_readings(state: State) -> Bool {
   every id: Text {
     if state.jobs.row(id) is some(job) { is_fresh(state, id, job) }
@@ -42,7 +43,8 @@ spec fn is_fresh(state: State, id: Text, job: Job) -> Bool {
 }
 
 // The reading is in one of the job's saved steps, and so was taken after that step's turns. No
-// later step has measured its spoke again, or turned it, or turned another within reach of it.
+// later step has measured its spoke again, or turned it, or turned another within reach of it, or
+// reported a repair.
 spec fn still_stands(
   state: State,
   id: Text,
@@ -60,9 +62,12 @@ spec fn still_stands(
 }
 
 spec fn leaves_alone(step: Step, spoke: Spoke, count: SpokeCount) -> Bool {
-  spoke <= count and not has_reading(step.readings, spoke) and every made in step.task.adjustments {
-    made.spoke <= count and ring.distance(made.spoke, spoke, count) > ring.reach(count)
-  }
+  spoke <= count
+    and step.feedback.repaired.is_empty()
+    and not has_reading(step.readings, spoke)
+    and every made in step.task.adjustments {
+      made.spoke <= count and ring.distance(made.spoke, spoke, count) > ring.reach(count)
+    }
 }
 
 spec fn keeps_steps(before: State, after: State) -> Bool {

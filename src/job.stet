@@ -5,7 +5,7 @@ import ./feedback { Feedback }
 import ./planner { are_safe }
 import ./readings { is_up_to_standard, Reading }
 import ./truing { follows_from, is_fair, takes_in, Task, Truing, Verdict }
-import ./wheel { Name, WheelType }
+import ./wheel { Name, Spoke, WheelType }
 
 // Who did something, and when. It has the name too, since records outlast accounts.
 pub data Stamp is Json { mechanic_id: Text, mechanic_name: Text, at: Moment }
@@ -22,6 +22,7 @@ pub data Job {
   wheel_type: WheelType,  // as it was at the start, so that a report says what it was judged by
   started: Stamp,
   steps_done: Size = 0,
+  repaired_spokes: List<Spoke> = [],
   stage: Stage,
 }
 
@@ -49,7 +50,7 @@ pub fn Job.submit(
     == ((old @stage) is :open(was)
       and step == old @steps_done + 1
       and was.task.is_answered_by(sent, @wheel_type.spokes)
-      and feedback.is_valid(was.task.adjustments, @wheel_type.spokes))
+      and feedback.is_valid(was.task.adjustments, sent, @wheel_type.spokes))
 
   claim if succeeds and (old @stage) is :open(was) {
     @steps_done == step
@@ -91,6 +92,7 @@ pub fn Job.submit(
     }
   }
 
+  @repaired_spokes = feedback.repaired_after(@repaired_spokes, @wheel_type.spokes)
   @steps_done += 1
   done
 }

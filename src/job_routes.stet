@@ -65,12 +65,17 @@ fn start(caller: SignedIn<Text>, request: Request, new: NewJob) -> Response {
   })
 }
 
-data Submission is Json { step: Int, readings: List<Reading>, made: List<MadeTurn> = [] }
+data Submission is Json {
+  step: Int,
+  readings: List<Reading>,
+  made: List<MadeTurn> = [],
+  repaired: List<Int> = [],
+}
 
 fn submit(caller: SignedIn<Text>, request: Request, id: Str, sent: Submission) -> Response {
   database.write(request, caller, (state, tx) => {
     var job = error.found(state.jobs.get(id))
-    feedback = Feedback { made: sent.made }
+    feedback = Feedback { made: sent.made, repaired: sent.repaired }
     done = job.submit(sent.step, sent.readings, stamp(tx), feedback) catch e {
       fail match e {
         Conflict(conflict) => conflict_error(conflict)

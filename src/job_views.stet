@@ -46,6 +46,7 @@ pub data JobView is Json {
   next: Next? = none,
   result: ResultView? = none,
   estimate: Summary? = none,
+  repaired_spokes: List<Spoke>,
   started: Stamp,
   ended: Stamp? = none,
   wheel_type_id: Text,
@@ -74,8 +75,17 @@ pub fn whole(id: Str, job: Job) -> JobView {
     else => result.status is :open | :canceled and result.result is none
   }
 
-  Job { wheel, wheel_type_id, wheel_type, started, .. } = job
-  var view = JobView { id, wheel, status: status(job), started, wheel_type_id, wheel_type }
+  Job { wheel, wheel_type_id, wheel_type, started, repaired_spokes, .. } = job
+  var view = JobView {
+    id,
+    wheel,
+    status: status(job),
+    repaired_spokes,
+    started,
+    wheel_type_id,
+    wheel_type,
+  }
+
   match job.stage {
     :open(truing) => {
       task = truing.task
@@ -109,18 +119,20 @@ pub data StepView is Json {
   adjustments: List<Adjustment>,
   readings: List<Reading>,
   made: List<MadeTurn>,
+  repaired: List<Int>,
   by: Stamp,
 }
 
 pub fn step(number: Int, done: Step) -> StepView {
   claim result.adjustments == done.task.adjustments and result.readings == done.readings
-  claim result.made == done.feedback.made
+  claim result.made == done.feedback.made and result.repaired == done.feedback.repaired
 
   StepView {
     step: number,
     adjustments: done.task.adjustments,
     readings: done.readings,
     made: done.feedback.made,
+    repaired: done.feedback.repaired,
     by: done.by,
   }
 }

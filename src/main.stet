@@ -9,6 +9,8 @@
 //   open job.
 // - A turn is planned from a reading that's older than the spoke's last turn. `Truing.submit`
 //   claims what's asked for and what's kept, and history.stet proves it of a job's whole history.
+// - A turn is planned, or a wheel passes, on a reading from before a repair. `State.rules` has a
+//   repair come with a full set, and history.stet covers repairs as it does turns.
 // - A job gets any result on anything but a full set taken after the last adjustment. `Job.submit`
 //   claims that, and `State.rules` checks each result again.
 // - A rim is condemned while a spoke is loose, or while none has room for a turn. `truing.is_fair`

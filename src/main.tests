@@ -524,6 +524,29 @@ test "a step looks backward if it's over a quarter turn's tension the wrong way"
   })
 }
 
+test "a step with a repair is recorded, and teaches nothing" with scenarios {
+  with_server(() => {
+    head = log_in("head")
+    first = demo_job(head)
+    id = first.text_at("id")
+    expect first.json_at("repaired_spokes") == "[]"
+    mended = report(head, first, demo_set([]), `"repaired":[7,3]`)
+    expect mended.json_at("estimate") == first.json_at("estimate")
+    expect mended.json_at("repaired_spokes") == "[3,7]"
+
+    steps = head.get("/jobs/{id}/steps")
+    expect steps.json_at("items.1.adjustments") == first.json_at("next.adjustments")
+    expect steps.json_at("items.1.repaired") == "[7,3]" and steps.json_at("items.1.made") == "[]"
+    expect steps.json_at("items.0.repaired") == "[]"
+
+    // Nor does it look backward.
+    again = report(head, mended, turned_backward(), `"repaired":[7,1]`)
+    expect again.json_at("next.check_direction") == "false"
+    expect again.json_at("estimate") == first.json_at("estimate")
+    expect head.post("/jobs/{id}/cancel", "").json_at("repaired_spokes") == "[1,3,7]"
+  })
+}
+
 test "lists that are refused change nothing" with scenarios {
   with_server(() => {
     head = log_in("head")
@@ -535,6 +558,9 @@ test "lists that are refused change nothing" with scenarios {
       (made([(7, 1), (7, 1)]), "listed_twice"),
       (made([(3, 1)]), "not_asked"),
       (made([(3, 0)]), "not_asked"),
+      (`"repaired":[9]`, "no_such_spoke"),
+      (`"repaired":[7,7]`, "listed_twice"),
+      (`"repaired":[7]`, "not_measured"),
     ] {
       refused = answer(head, job, demo_set([]), lists)
       expect refused.status() == 400 and refused.text_at("error") == code

@@ -324,3 +324,7 @@ test "a step's turns were made on spokes that it adjusts" {
     expect outcome_of_step((step, _) => step.feedback.made.push(turn)) == expected
   }
 }
+
+test "a repair comes with a full set" {
+  expect outcome_of_step((step, _) => step.feedback.repaired.push(1)) == not_by_steps
+}

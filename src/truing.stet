@@ -6,7 +6,7 @@ import ./feedback { Feedback }
 import ./planner { are_safe, covers, Adjustment, Plan }
 import ./readings { is_full_set, is_up_to_standard, meets_standard, Reading }
 import ./score
-import ./wheel { Spoke, SpokeCount, WheelType }
+import ./wheel { all_spokes, Spoke, SpokeCount, WheelType }
 
 // What the mechanic is to do next: make these adjustments, if any, and then measure these spokes.
 pub data Task is Json {
@@ -36,7 +36,7 @@ pub data Truing {
   best: Milestone? = none,
 }
 
-// The last full set that was clearly better than those before it.
+// The last full set that was clearly better than those before it, or that followed a repair.
 pub data Milestone { round: Size, cost: F64 }
 
 // A turn moves the rim a little outside its arc too, so older readings slowly go out of date.
@@ -125,7 +125,7 @@ fn has_room(readings: [Reading], wheel_type: WheelType, estimate: Summary) -> Bo
 fn measure_all(count: SpokeCount) -> Task {
   claim result.adjustments.is_empty() and result.asks_enough(count)
 
-  Task { adjustments: [], measure: List.filled_by(count, i => i + 1) }
+  Task { adjustments: [], measure: all_spokes(count) }
 }
 
 pub fn Truing.new(wheel_type: WheelType) -> Truing {
@@ -180,7 +180,7 @@ pub fn Truing.submit(
 ) -> Verdict? {
   claim succeeds
     == ((old @task).is_answered_by(sent, wheel_type.spokes)
-      and feedback.is_valid(old @task.adjustments, wheel_type.spokes))
+      and feedback.is_valid(old @task.adjustments, sent, wheel_type.spokes))
 
   claim if succeeds { takes_in(old @latest, sent, @latest, wheel_type.spokes) }
   claim if succeeds and result is some(verdict) { follows_from(verdict, sent, @latest, wheel_type) }
@@ -202,8 +202,10 @@ pub fn Truing.submit(
   claim if fails { identical(self, old self) }
 
   @task.check(sent, wheel_type.spokes)
-  feedback.check(@task.adjustments, wheel_type.spokes)
-  turns = feedback.turns_made(@task.adjustments)
+  feedback.check(@task.adjustments, sent, wheel_type.spokes)
+
+  // After a repair, what the turns did can't be told from what the repair did.
+  turns = if feedback.has_repair() { List<Turn>() } else { feedback.turns_made(@task.adjustments) }
   is_backward = looks_backward(turns, @latest, sent, wheel_type)
   if not is_backward { @learn(turns, sent, wheel_type) }
 
@@ -216,6 +218,7 @@ pub fn Truing.submit(
     }
 
     prove takes_in(old @latest, sent, @latest, wheel_type.spokes)
+    if feedback.has_repair() { @best = none }
     @note_progress(wheel_type)
     @after_full_set(wheel_type)
   } else {

@@ -280,6 +280,21 @@ test "a wheel that never improves gets a full set every five rounds, and is give
   }
 }
 
+test "a repair starts the ten rounds again, and keeps what has been learned" {
+  (readings, rounds_before) = (with_tensions(front, [(1, 100)]), each(0, 3, 10))
+  var truing = Truing(front)
+  while truing.rounds < rounds_before {
+    expect truing.submit(truing.task.measure.map(spoke => readings[spoke - 1]), front) is none
+  }
+
+  learned = copy truing.estimate
+  expect truing.submit(readings, front, Feedback { repaired: [20] }) is none
+  expect truing.rounds == rounds_before and truing.estimate == learned
+  while truing.submit(readings, front) is none { expect truing.rounds < rounds_before + 10 }
+
+  expect truing.rounds == rounds_before + 10
+}
+
 test "room for a turn is judged by what has been learned, however the job is given up" {
   // By the guess, spoke 5 would still have room to be loosened at 1,020 N.
   var truing = Truing(narrow)

@@ -69,6 +69,12 @@ pub fn Bench.unscrew(edit self, spoke: Int, play: F64) {
   @points[spoke - 1].play = play
 }
 
+// Brings a spoke to this tension by hand.
+pub fn Bench.mend(edit self, spoke: Int, tension_n: F64) {
+  point = @points[spoke - 1]
+  @turn(spoke, point.play + (tension_n - point.tension_n) / (50.0 * point.pull))
+}
+
 pub fn Bench.adjust(edit self, adjustments: [Adjustment]) {
   for adjustment in adjustments { @turn(adjustment.spoke, F64(adjustment.quarter_turns)) }
 }

@@ -44,6 +44,17 @@ test "a slack spoke or a stripped nipple doesn't teach that turns add little ten
   expect estimate.tension_per_turn(:right, front) == 50
 }
 
+test "a round that turns a loose spoke teaches nothing about the rim" {
+  (from, to, quarter_turns) = each((0, 100, 4), (79, 280, 4), (200, 79, -4))
+  var estimate = Estimate(front), before = perfect(front), after = perfect(front)
+  before[0].tension_n = from
+  after[0].tension_n = to
+  turns = [Turn { spoke: 1, quarter_turns }, Turn { spoke: 2, quarter_turns: 1 }]
+  estimate.learn(turns, before, after, front)
+  expect estimate.sideways == Estimate(front).sideways
+  expect estimate.roundness == Estimate(front).roundness
+}
+
 test "the same is learned wherever the turns are made, at every distance" {
   wheel_type = WheelType { ..front, spokes: each(8, 10, 36, 72) }
   count = wheel_type.spokes

@@ -26,7 +26,13 @@ pub fn line(id: Str, job: Job) -> JobLine {
   JobLine { id, wheel: job.wheel, status: status(job), started: job.started }
 }
 
-data Next { step: Int, adjustments: List<Adjustment>, measure: List<Spoke>, check_direction: Bool }
+data Next {
+  step: Int,
+  adjustments: List<Adjustment>,
+  measure: List<Spoke>,
+  repair: List<Spoke>,
+  check_direction: Bool,
+}
 
 // A pass record, or with a reason, a recommendation to check the spokes or replace the rim.
 data ResultView { reason: Text?, findings: Findings, readings: List<Reading> }
@@ -61,6 +67,7 @@ pub fn whole(id: Str, job: Job) -> JobView {
       and next.step == job.steps_done + 1
       and next.adjustments == truing.task.adjustments
       and next.measure == truing.task.measure
+      and next.repair == truing.task.repair
       and next.check_direction == truing.task.check_direction
     else => result.status is not :open and result.next is none
   }
@@ -93,6 +100,7 @@ pub fn whole(id: Str, job: Job) -> JobView {
         step: job.next_step(),
         adjustments: task.adjustments,
         measure: task.measure,
+        repair: task.repair,
         check_direction: task.check_direction,
       }
 
@@ -117,6 +125,7 @@ pub fn whole(id: Str, job: Job) -> JobView {
 pub data StepView is Json {
   step: Int,
   adjustments: List<Adjustment>,
+  repair: List<Spoke>,
   readings: List<Reading>,
   made: List<MadeTurn>,
   repaired: List<Int>,
@@ -125,11 +134,13 @@ pub data StepView is Json {
 
 pub fn step(number: Int, done: Step) -> StepView {
   claim result.adjustments == done.task.adjustments and result.readings == done.readings
+  claim result.repair == done.task.repair
   claim result.made == done.feedback.made and result.repaired == done.feedback.repaired
 
   StepView {
     step: number,
     adjustments: done.task.adjustments,
+    repair: done.task.repair,
     readings: done.readings,
     made: done.feedback.made,
     repaired: done.feedback.repaired,

@@ -305,8 +305,8 @@ test "a broken spoke ends the job in check_spokes, and the mended wheel passes" 
 
     steps = head.get("/jobs/{id}/steps")
     step_count = steps.int_at("items.size")
-    turned = List.filled_by(step_count, i => steps.int_at("items.{i}.adjustments.size"))
-    expect turned.count(spokes => spokes > 0) == 10
+    expect step_count == 2 and steps.json_at("items.1.adjustments") == "[]"
+    expect steps.json_at("items.0.repair") == "[]" and steps.json_at("items.1.repair") == "[7]"
     for refused in [
       submit(head, id, step_count + 1, perfect(front)),
       head.post("/jobs/{id}/cancel", ""),
@@ -537,13 +537,53 @@ test "a step with a repair is recorded, and teaches nothing" with scenarios {
     steps = head.get("/jobs/{id}/steps")
     expect steps.json_at("items.1.adjustments") == first.json_at("next.adjustments")
     expect steps.json_at("items.1.repaired") == "[7,3]" and steps.json_at("items.1.made") == "[]"
-    expect steps.json_at("items.0.repaired") == "[]"
+    expect steps.json_at("items.0.repaired") == "[]" and steps.json_at("items.1.repair") == "[]"
 
     // Nor does it look backward.
     again = report(head, mended, turned_backward(), `"repaired":[7,1]`)
     expect again.json_at("next.check_direction") == "false"
     expect again.json_at("estimate") == first.json_at("estimate")
     expect head.post("/jobs/{id}/cancel", "").json_at("repaired_spokes") == "[1,3,7]"
+  })
+}
+
+// Checks that the job asks for nothing but repairs and a full set, and returns the repairs.
+fn repairs_asked(job: Reply) -> Text {
+  expect job.json_at("next.adjustments") == "[]"
+  expect job.int_at("next.measure.size") == job.int_at("wheel_type.spokes")
+  job.json_at("next.repair")
+}
+
+fn with_broken_spoke(head: TestClient) -> Reply {
+  job = answer(head, fresh_job(head, front), with_tensions(front, [(7, 0)]))
+  expect repairs_asked(job) == "[7]"
+  job
+}
+
+test "a broken spoke's repair is asked for at once, and the job goes on from it" with scenarios {
+  with_server(() => {
+    (head, repaired) = (log_in("head"), `"repaired":[7]`)
+    mended = answer(head, with_broken_spoke(head), perfect(front), repaired)
+    expect mended.text_at("status") == "passed" and mended.json_at("repaired_spokes") == "[7]"
+
+    ignored = answer(head, with_broken_spoke(head), with_tensions(front, [(7, 0)]))
+    expect ending(ignored) == "check_spokes loose_spokes [7]"
+    another = answer(head, with_broken_spoke(head), with_tensions(front, [(9, 0)]))
+    expect ending(another) == "check_spokes loose_spokes [9]"
+
+    still_loose = answer(head, with_broken_spoke(head), with_tensions(front, [(7, 79)]), repaired)
+    expect repairs_asked(still_loose) == "[7]"
+
+    slack = answer(head, with_broken_spoke(head), with_tensions(front, [(7, 700)]))
+    expect not turns_asked(slack).is_empty() and slack.json_at("next.repair") == "[]"
+  })
+}
+
+test "loose spokes in an arc are to be repaired, in ascending order" with scenarios {
+  with_server(() => {
+    head = log_in("head")
+    expect repairs_asked(answer(head, demo_job(head), demo_set([(3, 0)]))) == "[3]"
+    expect repairs_asked(answer(head, demo_job(head), demo_set([(6, 0), (3, 0)]))) == "[3,6]"
   })
 }
 

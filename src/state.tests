@@ -239,6 +239,13 @@ test "an open job asks for every spoke that its turns move, or else for a full s
   expect outcome_of_task([], every_spoke[..31]) == unsafe_task
 }
 
+test "an open job doesn't ask for repairs and turns together" {
+  expect outcome(with_open_job(), state => {
+    submit(edit state, one_slack_spoke())
+    edit_truing(edit state, truing => truing.task.repair = [16])
+  }) == unsafe_task
+}
+
 const not_by_steps = "a job moves on only by a step that answers its task"
 
 test "a job starts with no readings" {
@@ -300,6 +307,7 @@ test "a step records what the mechanic was told" {
   expect outcome_of_step((step, _) => step.task.adjustments.clear()) == not_by_steps
   expect outcome_of_step((step, _) => step.task.adjustments[0].quarter_turns = -4) == not_by_steps
   expect outcome_of_step((step, _) => step.task.measure.remove(0)) == not_by_steps
+  expect outcome_of_step((step, _) => step.task.repair.push(1)) == not_by_steps
 }
 
 test "a step has one reading for each spoke that was asked for" {

@@ -1,5 +1,5 @@
 // The course of straightening one wheel: each set of readings is answered with adjustments, a
-// request for a full set, or a result.
+// request for repairs or for a full set, or a result.
 import json { Json }
 import ./estimate { Estimate, QuarterTurns, Summary, Turn }
 import ./feedback { Feedback }
@@ -8,10 +8,12 @@ import ./readings { is_full_set, is_up_to_standard, meets_standard, Reading }
 import ./score
 import ./wheel { all_spokes, Spoke, SpokeCount, WheelType }
 
-// What the mechanic is to do next: make these adjustments, if any, and then measure these spokes.
+// What the mechanic is to do next: make these adjustments or repairs, if any, and then measure
+// these spokes.
 pub data Task is Json {
   adjustments: List<Adjustment>,
   measure: List<Spoke>,
+  repair: List<Spoke> = [],
   check_direction: Bool = false,  // the last step's turns look as if they were made backward
 }
 
@@ -58,10 +60,12 @@ fn clear_progress(count: SpokeCount) -> F64 { 0.05 * 32.0 / F64(max(count, 32)) 
 // The next seven functions judge `Truing.submit`, in claims and in `State.rules`. It mustn't use
 // them to do its work, or one mistake would be in both.
 
-// A task asks for every spoke that its turns move. With no turns, it asks for the whole wheel.
+// A task asks for every spoke that its turns move. With no turns, it asks for the whole wheel,
+// and one that asks for repairs has no turns.
 pub fn Task.asks_enough(self, count: SpokeCount) -> Bool {
   covers(@measure, @adjustments, count)
     and (not @adjustments.is_empty() or every spoke in 1..=count { @measure.has(spoke) })
+    and (@repair.is_empty() or @adjustments.is_empty())
 }
 
 // An answer has one reading for each spoke that was asked for, and may have one for any other.
@@ -126,6 +130,10 @@ fn measure_all(count: SpokeCount) -> Task {
   claim result.adjustments.is_empty() and result.asks_enough(count)
 
   Task { adjustments: [], measure: all_spokes(count) }
+}
+
+fn ask_for_repair(spokes: [Spoke], count: SpokeCount) -> Task {
+  Task { ..measure_all(count), repair: spokes }
 }
 
 pub fn Truing.new(wheel_type: WheelType) -> Truing {
@@ -196,7 +204,7 @@ pub fn Truing.submit(
   // In whatever order it's sent, a full set passes a good wheel, and isn't just asked for again.
   claim if succeeds and sent.size == wheel_type.spokes {
     (result is some(:passed)) == is_up_to_standard(sent, wheel_type)
-      and (result is not none or not @task.adjustments.is_empty())
+      and (result is not none or not @task.adjustments.is_empty() or not @task.repair.is_empty())
   }
 
   claim if fails { identical(self, old self) }
@@ -220,11 +228,16 @@ pub fn Truing.submit(
     prove takes_in(old @latest, sent, @latest, wheel_type.spokes)
     if feedback.has_repair() { @best = none }
     @note_progress(wheel_type)
-    @after_full_set(wheel_type)
+    wanted = @after_full_set(wheel_type)
+    if @asks_in_vain(wanted, feedback) {
+      Answer.finished(:check_spokes(:loose_spokes))
+    } else {
+      wanted
+    }
   } else {
     for reading in sent { @latest[reading.spoke - 1] = reading }
     prove takes_in(old @latest, sent, @latest, wheel_type.spokes)
-    Answer.next(@after_arc(wheel_type))
+    Answer.next(@after_arc(in_order, wheel_type))
   }
 
   match answer {
@@ -282,6 +295,8 @@ fn Truing.note_progress(edit self, wheel_type: WheelType) {
 // Only a full set can end the work, whatever the verdict.
 fn Truing.after_full_set(self, wheel_type: WheelType) -> Answer {
   if meets_standard(@latest, wheel_type) { return :finished(:passed) }
+  faulty = spokes_to_repair(@latest, wheel_type)
+  if not faulty.is_empty() { return :next(ask_for_repair(faulty, wheel_type.spokes)) }
   if @best is some(best) and @rounds - best.round >= patience {
     return :finished(@give_up(:turns_stopped_helping, wheel_type))
   }
@@ -296,7 +311,6 @@ fn Truing.after_full_set(self, wheel_type: WheelType) -> Answer {
 
 // Turns that get nowhere are only held against the rim if the spokes don't explain them.
 fn Truing.give_up(self, reason: Reason, wheel_type: WheelType) -> Verdict {
-  if @latest.any(reading => reading.is_loose(wheel_type)) { return :check_spokes(:loose_spokes) }
   if not planner.can_turn_any(@latest, wheel_type, @estimate) {
     return :check_spokes(:no_room_to_turn)
   }
@@ -304,7 +318,21 @@ fn Truing.give_up(self, reason: Reason, wheel_type: WheelType) -> Verdict {
   :replace_rim(reason)
 }
 
-fn Truing.after_arc(self, wheel_type: WheelType) -> Task {
+// No turn would help these spokes.
+fn spokes_to_repair(readings: [Reading], wheel_type: WheelType) -> List<Spoke> {
+  readings.filter(reading => reading.is_loose(wheel_type)).map(reading => reading.spoke)
+}
+
+// Repairs aren't asked for again when the last request brought none.
+fn Truing.asks_in_vain(self, answer: Answer, feedback: Feedback) -> Bool {
+  :next(task) = answer else return false
+  not task.repair.is_empty() and not @task.repair.is_empty() and not feedback.has_repair()
+}
+
+fn Truing.after_arc(self, arc: [Reading], wheel_type: WheelType) -> Task {
+  loose = spokes_to_repair(arc, wheel_type)
+  if not loose.is_empty() { return ask_for_repair(loose, wheel_type.spokes) }
+
   full_set = measure_all(wheel_type.spokes)
   if meets_standard(@latest, wheel_type) { return full_set }
   if @rounds - @last_full_round >= rounds_between_full_sets { return full_set }

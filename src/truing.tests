@@ -4,7 +4,7 @@ import ./estimate { Turn }
 import ./samples { front, narrow, perfect, rear, with_tensions, wobbly }
 import ./wheel { side_of, Limits, QuarterTurn, Side, Tolerance }
 
-// Does each task on the bench, as a mechanic would, and returns the verdict.
+// Does each task on the bench, as a mechanic would, and returns the verdict. Repairs are rough.
 fn work(edit truing: Truing, edit bench: Bench, wheel_type: WheelType) -> Verdict {
   var diary = Diary { rounds: truing.rounds }
   diary.note(truing.latest, wheel_type)
@@ -13,9 +13,11 @@ fn work(edit truing: Truing, edit bench: Bench, wheel_type: WheelType) -> Verdic
     expect truing.rounds <= 60
     diary.do_task(truing.task, wheel_type)
     bench.adjust(truing.task.adjustments)
+    repaired = truing.task.repair.map(spoke => Int(spoke))
+    for spoke in repaired { bench.mend(spoke, 700.0) }
     readings = bench.measure(truing.task.measure)
     diary.note(readings, wheel_type)
-    if truing.submit(readings, wheel_type) is some(verdict) {
+    if truing.submit(readings, wheel_type, Feedback { repaired }) is some(verdict) {
       expect readings.size == wheel_type.spokes
       return verdict
     }
@@ -176,12 +178,14 @@ type Diary {
   rounds_since_full_set: Int = 0,
   turned: List<(Int, Int, Int)> = [],  // this step's spokes, quarter turns and earlier tensions
   was_backward: Bool = false,
+  loose: List<Spoke> = [],  // in the last readings
 }
 
 fn Diary.do_task(edit self, task: Task, wheel_type: WheelType) {
   count = wheel_type.spokes
   expect Set.of(task.measure).size == task.measure.size
   expect task.check_direction == @was_backward
+  expect task.repair == @loose.sorted() and (@loose.is_empty() or task.adjustments.is_empty())
   if task.adjustments.is_empty() {
     expect task.measure.size == count
     return
@@ -211,6 +215,9 @@ fn Diary.do_task(edit self, task: Task, wheel_type: WheelType) {
 
 fn Diary.note(edit self, sent: [Reading], wheel_type: WheelType) {
   for reading in sent { @tensions[reading.spoke] = reading.tension_n }
+  @loose =
+    sent.filter(it => 10 * it.tension_n < wheel_type.limits(it.spoke).min).map(it => it.spoke)
+
   total = @turned.sum(((spoke, quarters, before)) => {
     quarters * ((@tensions.get(spoke) else panic("a turned spoke is measured")) - before)
   })
@@ -311,6 +318,7 @@ test "a loose spoke is reported before a want of room" {
   // The type's guess fits its limits, but the wheel has turned out to be far stiffer.
   var truing = Truing(front)
   truing.estimate.tension.means = [1201.0, 1201.0]
+  expect truing.submit(with_tensions(front, [(7, 0)]), front) is none and truing.task.repair == [7]
   expect truing.submit(with_tensions(front, [(7, 0)]), front) == :check_spokes(:loose_spokes)
 }
 

@@ -11,7 +11,8 @@ data Login is Json { name: Text, password: Text }
 data Session is Json { token: Text }
 
 pub data Saved is Json { id: Text }
-pub data Next is Json { step: Int, measure: List<Int> }
+pub data Turn is Json { spoke: Int, quarter_turns: Int }
+pub data Next is Json { step: Int, adjustments: List<Turn>, measure: List<Int>, repair: List<Int> }
 pub data Findings is Json { loose_spokes: List<Int> }
 pub data Ending is Json { reason: Text?, findings: Findings }
 

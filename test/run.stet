@@ -33,7 +33,7 @@ fn main() {
   new_job = json.object().put("wheel", "é".repeat(100)).put("wheel_type_id", type_id).finish()
 
   var job = api.post_json<Job>("/jobs", new_job)
-  while job.next is some(Next { step, measure }) {
+  while job.next is some(Next { step, measure, .. }) {
     if step > 50 { panic("the job doesn't end") }
     sent = Submission { step, readings: measure.map(spoke => wild_reading(spoke, step)) }
     job = api.post_json<Job>("/jobs/{job.id}/readings", json.encode(sent))

@@ -34,7 +34,7 @@ fn check_jobs(api: web.Client) {
   }
 
   var job = job_on(api, "open")
-  while job.next is some(Next { step, measure }) {
+  while job.next is some(Next { step, measure, .. }) {
     readings = measure.map(spoke => {
       Reading {
         spoke,

@@ -11,6 +11,7 @@ pub data MadeTurn is Json { spoke: Int, quarter_turns: QuarterTurns }
 
 pub data Feedback {
   made: List<MadeTurn> = [],
+  stuck: List<Int> = [],     // seized or stripped
   repaired: List<Int> = [],  // replaced, freed or tensioned by hand, before the measuring
 }
 
@@ -19,7 +20,9 @@ pub fn Feedback.has_repair(self) -> Bool { not @repaired.is_empty() }
 // The next three functions judge `check`, in claims and in `State.rules`. It mustn't use them.
 pub fn Feedback.is_valid(self, asked: [Adjustment], sent: [Reading], count: SpokeCount) -> Bool {
   names_only(asked, @made, count)
+    and are_distinct_spokes(@stuck, count)
     and are_distinct_spokes(@repaired, count)
+    and every _, spoke in @stuck { not @repaired.has(spoke) }
     and (@repaired.is_empty() or every spoke in 1..=count { has_reading(sent, spoke) })
 }
 
@@ -41,12 +44,12 @@ pub fn Feedback.check(self, asked: [Adjustment], sent: [Reading], count: SpokeCo
   claim succeeds == @is_valid(asked, sent, count)
 
   turned = @made.map(turn => turn.spoke)
-  for spoke in turned + @repaired {
+  for spoke in turned + @stuck + @repaired {
     if spoke < 1 or spoke > count { fail Refusal.no_such_spoke(spoke) }
   }
 
   check_listed_once(turned)
-  check_listed_once(@repaired)
+  check_listed_once(@stuck + @repaired)
   for spoke in turned {
     if asked.all(adjustment => adjustment.spoke != spoke) { fail Refusal.not_asked(spoke) }
   }
@@ -72,7 +75,17 @@ pub fn Feedback.turns_made(self, asked: [Adjustment]) -> List<Turn> {
 }
 
 fn Feedback.quarters_made(self, asked: Adjustment) -> QuarterTurns {
-  @made.first_where(turn => turn.spoke == asked.spoke)?.quarter_turns else asked.quarter_turns
+  if @made.first_where(turn => turn.spoke == asked.spoke) is some(turn) {
+    return turn.quarter_turns
+  }
+
+  if @stuck.has(asked.spoke) { 0 } else { asked.quarter_turns }
+}
+
+// Returns the spokes that are stuck now, in ascending order.
+pub fn Feedback.stuck_after(self, before: [Spoke], count: SpokeCount) -> List<Spoke> {
+  all_spokes(count)
+    .filter(spoke => @stuck.has(spoke) or (before.has(spoke) and not @repaired.has(spoke)))
 }
 
 // Returns all the spokes that have been repaired, these included, in ascending order.

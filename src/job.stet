@@ -2,7 +2,7 @@
 import json { Json }
 import ./estimate { Summary }
 import ./feedback { Feedback }
-import ./planner { are_safe }
+import ./planner { are_safe, turns_none_of }
 import ./readings { is_up_to_standard, Reading }
 import ./truing { follows_from, is_fair, takes_in, Task, Truing, Verdict }
 import ./wheel { Name, Spoke, WheelType }
@@ -22,6 +22,7 @@ pub data Job {
   wheel_type: WheelType,  // as it was at the start, so that a report says what it was judged by
   started: Stamp,
   steps_done: Size = 0,
+  stuck_spokes: List<Spoke> = [],
   repaired_spokes: List<Spoke> = [],
   stage: Stage,
 }
@@ -68,6 +69,7 @@ pub fn Job.submit(
   claim if succeeds and (old @stage) is :open(was) and @stage is :open(next) {
     takes_in(was.latest, sent, next.latest, @wheel_type.spokes)
       and are_safe(next.task.adjustments, next.latest, @wheel_type, next.estimate)
+      and turns_none_of(next.task.adjustments, @stuck_spokes)
       and next.task.asks_enough(@wheel_type.spokes)
   }
 
@@ -83,8 +85,9 @@ pub fn Job.submit(
   if step != @next_step() { fail Conflict.wrong_step(@next_step()) }
 
   done = Step { task: current.task, readings: sent, feedback, by }
+  stuck = feedback.stuck_after(@stuck_spokes, @wheel_type.spokes)
   var truing = copy current
-  @stage = match truing.submit(sent, @wheel_type, feedback) {
+  @stage = match truing.submit(sent, @wheel_type, feedback, stuck) {
     none => :open(truing)
     some(verdict) => {
       estimate = truing.estimate.summary(@wheel_type)
@@ -92,6 +95,7 @@ pub fn Job.submit(
     }
   }
 
+  @stuck_spokes = stuck
   @repaired_spokes = feedback.repaired_after(@repaired_spokes, @wheel_type.spokes)
   @steps_done += 1
   done

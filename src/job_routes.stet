@@ -69,13 +69,14 @@ data Submission is Json {
   step: Int,
   readings: List<Reading>,
   made: List<MadeTurn> = [],
+  stuck: List<Int> = [],
   repaired: List<Int> = [],
 }
 
 fn submit(caller: SignedIn<Text>, request: Request, id: Str, sent: Submission) -> Response {
   database.write(request, caller, (state, tx) => {
     var job = error.found(state.jobs.get(id))
-    feedback = Feedback { made: sent.made, repaired: sent.repaired }
+    feedback = Feedback { made: sent.made, stuck: sent.stuck, repaired: sent.repaired }
     done = job.submit(sent.step, sent.readings, stamp(tx), feedback) catch e {
       fail match e {
         Conflict(conflict) => conflict_error(conflict)

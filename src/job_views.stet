@@ -52,6 +52,7 @@ pub data JobView is Json {
   next: Next? = none,
   result: ResultView? = none,
   estimate: Summary? = none,
+  stuck_spokes: List<Spoke>,
   repaired_spokes: List<Spoke>,
   started: Stamp,
   ended: Stamp? = none,
@@ -72,6 +73,8 @@ pub fn whole(id: Str, job: Job) -> JobView {
     else => result.status is not :open and result.next is none
   }
 
+  claim result.stuck_spokes == job.stuck_spokes and result.repaired_spokes == job.repaired_spokes
+
   // A result is shown as it was recorded, and nothing else is shown as one.
   claim match job.stage {
     :finished(report) => (result.status is :passed) == (report.verdict is :passed)
@@ -82,11 +85,12 @@ pub fn whole(id: Str, job: Job) -> JobView {
     else => result.status is :open | :canceled and result.result is none
   }
 
-  Job { wheel, wheel_type_id, wheel_type, started, repaired_spokes, .. } = job
+  Job { wheel, wheel_type_id, wheel_type, started, stuck_spokes, repaired_spokes, .. } = job
   var view = JobView {
     id,
     wheel,
     status: status(job),
+    stuck_spokes,
     repaired_spokes,
     started,
     wheel_type_id,
@@ -128,6 +132,7 @@ pub data StepView is Json {
   repair: List<Spoke>,
   readings: List<Reading>,
   made: List<MadeTurn>,
+  stuck: List<Int>,
   repaired: List<Int>,
   by: Stamp,
 }
@@ -135,7 +140,9 @@ pub data StepView is Json {
 pub fn step(number: Int, done: Step) -> StepView {
   claim result.adjustments == done.task.adjustments and result.readings == done.readings
   claim result.repair == done.task.repair
-  claim result.made == done.feedback.made and result.repaired == done.feedback.repaired
+  claim result.made == done.feedback.made
+    and result.stuck == done.feedback.stuck
+    and result.repaired == done.feedback.repaired
 
   StepView {
     step: number,
@@ -143,6 +150,7 @@ pub fn step(number: Int, done: Step) -> StepView {
     repair: done.task.repair,
     readings: done.readings,
     made: done.feedback.made,
+    stuck: done.feedback.stuck,
     repaired: done.feedback.repaired,
     by: done.by,
   }

@@ -537,6 +537,7 @@ test "a step with a repair is recorded, and teaches nothing" with scenarios {
     steps = head.get("/jobs/{id}/steps")
     expect steps.json_at("items.1.adjustments") == first.json_at("next.adjustments")
     expect steps.json_at("items.1.repaired") == "[7,3]" and steps.json_at("items.1.made") == "[]"
+    expect steps.json_at("items.1.stuck") == "[]"
     expect steps.json_at("items.0.repaired") == "[]" and steps.json_at("items.1.repair") == "[]"
 
     // Nor does it look backward.
@@ -587,6 +588,42 @@ test "loose spokes in an arc are to be repaired, in ascending order" with scenar
   })
 }
 
+test "a job turns other spokes than the stuck ones, and can pass with them" with scenarios {
+  with_server(() => {
+    head = log_in("head")
+    job = answer(head, fresh_job(head, demo), demo_set([]), `"stuck":[8,1]`)
+    id = job.text_at("id")
+    expect not turns_asked(job).is_empty()
+    expect turns_asked(job).all(((spoke, _)) => spoke != 8 and spoke != 1)
+    expect job.json_at("next.repair") == "[]" and job.json_at("stuck_spokes") == "[1,8]"
+    expect head.get("/jobs/{id}/steps").json_at("items.0.stuck") == "[8,1]"
+    start([])
+    expect head.get("/jobs/{id}").body == job.body
+
+    done = report(head, job, perfect(demo))
+    expect done.text_at("status") == "passed" and done.json_at("stuck_spokes") == "[1,8]"
+    again = start_job(head, job.text_at("wheel"), job.text_at("wheel_type_id"))
+    expect again.json_at("stuck_spokes") == "[]" and again.json_at("repaired_spokes") == "[]"
+  })
+}
+
+test "a spoke that's reported stuck wasn't turned, unless `made` says so" with scenarios {
+  with_server(() => {
+    (head, stuck) = (log_in("head"), `"stuck":[8]`)
+    readings = demo_set([(7, 1080), (1, 840), (2, 1160)])
+    implied = answer(head, demo_job(head), readings, stuck)
+    stated = answer(head, demo_job(head), readings, "{stuck},{made([(8, 0)])}")
+    expect implied.json_at("estimate") == stated.json_at("estimate")
+    expect implied.json_at("next") == stated.json_at("next")
+
+    seized_later = answer(head, demo_job(head), turned_forward(), "{stuck},{made([(8, 2)])}")
+    as_asked = answer(head, demo_job(head), turned_forward())
+    expect seized_later.json_at("estimate") == as_asked.json_at("estimate")
+    canceled = head.post("/jobs/{seized_later.text_at("id")}/cancel", "")
+    expect canceled.json_at("stuck_spokes") == "[8]"
+  })
+}
+
 test "lists that are refused change nothing" with scenarios {
   with_server(() => {
     head = log_in("head")
@@ -598,6 +635,8 @@ test "lists that are refused change nothing" with scenarios {
       (made([(7, 1), (7, 1)]), "listed_twice"),
       (made([(3, 1)]), "not_asked"),
       (made([(3, 0)]), "not_asked"),
+      (`"stuck":[9]`, "no_such_spoke"),
+      (`"stuck":[3,3]`, "listed_twice"),
       (`"repaired":[9]`, "no_such_spoke"),
       (`"repaired":[7,7]`, "listed_twice"),
       (`"repaired":[7]`, "not_measured"),
@@ -612,6 +651,9 @@ test "lists that are refused change nothing" with scenarios {
     ] {
       expect answer(head, job, demo_set([]), too_far).status() == 400
     }
+
+    in_both = report(head, job, demo_set([]), `"stuck":[7],"repaired":[7]`)
+    expect in_both.status() == 400 and in_both.text_at("error") == "listed_twice"
 
     // A spoke that wasn't turned after all still has to be measured.
     expect report(head, job, demo_set([])[..7], made([(8, 0)])).text_at("error") == "not_measured"

@@ -18,17 +18,24 @@ pub fn Adjustment.turn(self) -> Turn { Turn { spoke: @spoke, quarter_turns: @qua
 // `gain` is how much the adjustments are predicted to lower the wheel's cost, and may be negative.
 pub data Plan { adjustments: List<Adjustment>, arc: List<Spoke>, gain: F64 }
 
-// One spoke that may be turned.
-data Candidate { spoke: Spoke, tension: Newtons, limits: Limits, per_turn: NewtonsPerTurn }
+// One spoke of a run.
+data Candidate {
+  spoke: Spoke,
+  tension: Newtons,
+  limits: Limits,
+  per_turn: NewtonsPerTurn,
+  is_stuck: Bool,
+}
 
 fn Candidate.new(
   spoke: Spoke,
   tension: Newtons,
   wheel_type: WheelType,
   estimate: Estimate,
+  is_stuck: Bool,
 ) -> Candidate {
   per_turn = estimate.tension_per_turn(side_of(spoke), wheel_type)
-  Candidate { spoke, tension, limits: wheel_type.limits(spoke), per_turn }
+  Candidate { spoke, tension, limits: wheel_type.limits(spoke), per_turn, is_stuck }
 }
 
 fn Candidate.tension_after(self, turns: QuarterTurns) -> Int { @tension + turns * @per_turn }
@@ -36,14 +43,15 @@ fn Candidate.tension_after(self, turns: QuarterTurns) -> Int { @tension + turns 
 // Tightening never ends above the maximum, and loosening never below the minimum. So a spoke that's
 // already outside its limits can only be turned toward them.
 fn Candidate.is_safe(self, turns: QuarterTurns) -> Bool {
+  if @is_stuck { return turns == 0 }
   if turns > 0 { return @tension_after(turns) <= @limits.max }
   turns == 0 or @tension_after(turns) >= @limits.min
 }
 
-// Returns whether any spoke can safely be given a quarter turn, one way or the other.
+// Returns whether any spoke has room for a quarter turn, one way or the other.
 pub fn can_turn_any(readings: [Reading], wheel_type: WheelType, estimate: Estimate) -> Bool {
   readings.any(reading => {
-    candidate = Candidate(reading.spoke, reading.tension_n, wheel_type, estimate)
+    candidate = Candidate(reading.spoke, reading.tension_n, wheel_type, estimate, is_stuck: false)
     candidate.is_safe(1) or candidate.is_safe(-1)
   })
 }
@@ -66,7 +74,13 @@ fn Spot.after(self, turns: Turns) -> (F64, F64) {
   (sideways_mm, roundness_mm)
 }
 
-fn Run.new(first: Spoke, readings: [Reading], wheel_type: WheelType, estimate: Estimate) -> Run {
+fn Run.new(
+  first: Spoke,
+  readings: [Reading],
+  stuck: [Spoke],
+  wheel_type: WheelType,
+  estimate: Estimate,
+) -> Run {
   claim result.has_distinct_spokes()
   claim every i, it in result.candidates {
     it.spoke <= wheel_type.spokes and ring.steps_from(first, it.spoke, wheel_type.spokes) == i
@@ -75,6 +89,7 @@ fn Run.new(first: Spoke, readings: [Reading], wheel_type: WheelType, estimate: E
   claim every it in result.candidates {
     it.spoke <= readings.size
       and it.tension == readings[it.spoke - 1].tension_n
+      and it.is_stuck == stuck.has(it.spoke)
       and it.limits == wheel_type.limits(it.spoke)
       and it.per_turn == estimate.tension_per_turn(side_of(it.spoke), wheel_type)
   }
@@ -82,7 +97,7 @@ fn Run.new(first: Spoke, readings: [Reading], wheel_type: WheelType, estimate: E
   count = wheel_type.spokes
   candidates = List.filled_by(run_size, steps => {
     spoke = ring.step(first, steps, count)
-    Candidate(spoke, readings[spoke - 1].tension_n, wheel_type, estimate)
+    Candidate(spoke, readings[spoke - 1].tension_n, wheel_type, estimate, stuck.has(spoke))
   })
 
   arc = ring.arc_around(first, candidates[run_size - 1].spoke, count)
@@ -198,6 +213,7 @@ fn Run.would_pass(self, turns: Turns, rest: Runouts, wheel_type: WheelType) -> B
   claim if result { @is_safe(turns) }
 
   for i, candidate in @candidates {
+    if candidate.is_stuck and turns[i] != 0 { return false }
     if not candidate.limits.allow(candidate.tension_after(turns[i])) { return false }
   }
 
@@ -327,6 +343,11 @@ fn is_harmless(
       <= max(limits.max, reading.tension_n)
 }
 
+// Like `are_safe`, this judges the planner.
+pub fn turns_none_of(adjustments: [Adjustment], stuck: [Spoke]) -> Bool {
+  every _, made in adjustments { not stuck.has(made.spoke) }
+}
+
 // Returns whether `measure` has each turned spoke and every other that its turn is taken to move,
 // and no spoke that the wheel lacks.
 pub fn covers(measure: [Spoke], adjustments: [Adjustment], count: SpokeCount) -> Bool {
@@ -363,6 +384,7 @@ pub type Aim = lower_cost | pass_now
 // spoke can safely be turned, or for `:pass_now`, if no such turns are predicted to pass the wheel.
 pub fn plan(
   readings: [Reading],
+  stuck: [Spoke],
   wheel_type: WheelType,
   estimate: Estimate,
   most: QuarterTurns,
@@ -370,6 +392,7 @@ pub fn plan(
 ) -> Plan? {
   require is_full_set(readings, wheel_type.spokes)
   claim if result is some(found) { are_safe(found.adjustments, readings, wheel_type, estimate) }
+  claim if result is some(found) { turns_none_of(found.adjustments, stuck) }
   claim if result is some(found) {
     not found.adjustments.is_empty() and covers(found.arc, found.adjustments, wheel_type.spokes)
   }
@@ -377,7 +400,7 @@ pub fn plan(
   target = Target(readings, wheel_type)
   var best: Plan? = none
   for first in 1..=wheel_type.spokes {
-    run = Run(first, readings, wheel_type, estimate)
+    run = Run(first, readings, stuck, wheel_type, estimate)
     chosen = match aim {
       :lower_cost => run.best_turns(target, most)
       :pass_now => run.passing_turns(readings, wheel_type, target, most)

@@ -1,8 +1,8 @@
 import ./samples { front, perfect }
-import ./wheel { Mm, QuarterTurn }
+import ./wheel { all_spokes, Mm, QuarterTurn }
 
 fn plan_for(readings: [Reading]) -> Plan {
-  plan(readings, front, Estimate(front), 4) else panic("there's no plan")
+  plan(readings, [], front, Estimate(front), 4) else panic("there's no plan")
 }
 
 // A rim that leans to the right around one spoke, a little further on one side than on the other.
@@ -47,7 +47,7 @@ test "a slack spoke is tightened, even if one round can't bring it within its li
 
 test "there's no plan if every turn would cross a limit" {
   coarse = WheelType { ..front, quarter_turn: QuarterTurn { tension_n: 201 } }
-  expect plan(bent_at(15), coarse, Estimate(coarse), 4) is none
+  expect plan(bent_at(15), [], coarse, Estimate(coarse), 4) is none
 }
 
 test "any readings get a few safe turns, and an arc with all that they move" (
@@ -61,7 +61,7 @@ test "any readings get a few safe turns, and an arc with all that they move" (
     readings[spoke - 1] = Reading { ..change, spoke }
   }
 
-  planned = plan(readings, wheel_type, Estimate(wheel_type), 4)
+  planned = plan(readings, [], wheel_type, Estimate(wheel_type), 4)
   expect (planned is not none) == can_turn_any(readings, wheel_type, Estimate(wheel_type))
 
   found = planned else return
@@ -81,7 +81,7 @@ test "a plan to pass now may end right on a tolerance and on a tension limit" {
   var readings = perfect(tight)
   readings[0] = Reading { spoke: 1, sideways_mm: 0.3, roundness_mm: 0, tension_n: 1001 }
   readings[31].sideways_mm = -0.209
-  expect plan(readings, tight, Estimate(tight), 4, :pass_now)?.adjustments
+  expect plan(readings, [], tight, Estimate(tight), 4, :pass_now)?.adjustments
     == [Adjustment { spoke: 1, quarter_turns: -1, predicted_tension_n: 800 }]
 
   // Each of these alone would still fail the wheel.
@@ -92,5 +92,17 @@ test "a plan to pass now may end right on a tolerance and on a tension limit" {
     else => readings[16].roundness_mm = 0.501
   }
 
-  expect plan(readings, tight, Estimate(tight), 4, :pass_now) is none
+  expect plan(readings, [], tight, Estimate(tight), 4, :pass_now) is none
+}
+
+test "a stuck spoke isn't turned, even if that would pass the wheel" {
+  aim = each(Aim.all)
+  var readings = perfect(front)
+  readings[0].sideways_mm = 0.52
+  for stuck in [List<Spoke>(), [1], [32, 1, 2]] {
+    found = plan(readings, stuck, front, Estimate(front), 4, aim) else panic("there's no plan")
+    expect found.adjustments.all(adjustment => not stuck.has(adjustment.spoke))
+  }
+
+  expect plan(readings, all_spokes(32), front, Estimate(front), 4, aim) is none
 }

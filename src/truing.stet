@@ -3,7 +3,7 @@
 import json { Json }
 import ./estimate { Estimate, QuarterTurns, Summary, Turn }
 import ./feedback { Feedback }
-import ./planner { are_safe, covers, Adjustment, Plan }
+import ./planner { are_safe, covers, turns_none_of, Adjustment, Plan }
 import ./readings { is_full_set, is_up_to_standard, meets_standard, Reading }
 import ./score
 import ./wheel { all_spokes, Spoke, SpokeCount, WheelType }
@@ -179,12 +179,14 @@ pub spec fn follows_from(
 }
 
 // Takes the readings that were made after the current task's adjustments, in any order. Returns the
-// verdict if that ends the work, and otherwise sets the next task.
+// verdict if that ends the work, and otherwise sets the next task. `stuck` has the spokes that are
+// stuck now, with this feedback taken into account.
 pub fn Truing.submit(
   edit self,
   sent: [Reading],
   wheel_type: WheelType,
   feedback: Feedback = Feedback {},
+  stuck: [Spoke] = [],
 ) -> Verdict? {
   claim succeeds
     == ((old @task).is_answered_by(sent, wheel_type.spokes)
@@ -198,6 +200,7 @@ pub fn Truing.submit(
 
   claim if succeeds and result is none {
     are_safe(@task.adjustments, @latest, wheel_type, @estimate)
+      and turns_none_of(@task.adjustments, stuck)
       and @task.asks_enough(wheel_type.spokes)
   }
 
@@ -228,7 +231,7 @@ pub fn Truing.submit(
     prove takes_in(old @latest, sent, @latest, wheel_type.spokes)
     if feedback.has_repair() { @best = none }
     @note_progress(wheel_type)
-    wanted = @after_full_set(wheel_type)
+    wanted = @after_full_set(stuck, wheel_type)
     if @asks_in_vain(wanted, feedback) {
       Answer.finished(:check_spokes(:loose_spokes))
     } else {
@@ -237,7 +240,7 @@ pub fn Truing.submit(
   } else {
     for reading in sent { @latest[reading.spoke - 1] = reading }
     prove takes_in(old @latest, sent, @latest, wheel_type.spokes)
-    Answer.next(@after_arc(in_order, wheel_type))
+    Answer.next(@after_arc(in_order, stuck, wheel_type))
   }
 
   match answer {
@@ -293,7 +296,7 @@ fn Truing.note_progress(edit self, wheel_type: WheelType) {
 }
 
 // Only a full set can end the work, whatever the verdict.
-fn Truing.after_full_set(self, wheel_type: WheelType) -> Answer {
+fn Truing.after_full_set(self, stuck: [Spoke], wheel_type: WheelType) -> Answer {
   if meets_standard(@latest, wheel_type) { return :finished(:passed) }
   faulty = spokes_to_repair(@latest, wheel_type)
   if not faulty.is_empty() { return :next(ask_for_repair(faulty, wheel_type.spokes)) }
@@ -302,8 +305,8 @@ fn Truing.after_full_set(self, wheel_type: WheelType) -> Answer {
   }
 
   // A narrow pass is a last resort, but it's better than a new rim.
-  plan = @useful_plan(wheel_type)
-    else planner.plan(@latest, wheel_type, @estimate, @most_quarters(), :pass_now)
+  plan = @useful_plan(stuck, wheel_type)
+    else planner.plan(@latest, stuck, wheel_type, @estimate, @most_quarters(), :pass_now)
     else return :finished(@give_up(:no_safe_turn_helps, wheel_type))
 
   :next(Task { adjustments: plan.adjustments, measure: plan.arc })
@@ -329,14 +332,14 @@ fn Truing.asks_in_vain(self, answer: Answer, feedback: Feedback) -> Bool {
   not task.repair.is_empty() and not @task.repair.is_empty() and not feedback.has_repair()
 }
 
-fn Truing.after_arc(self, arc: [Reading], wheel_type: WheelType) -> Task {
+fn Truing.after_arc(self, arc: [Reading], stuck: [Spoke], wheel_type: WheelType) -> Task {
   loose = spokes_to_repair(arc, wheel_type)
   if not loose.is_empty() { return ask_for_repair(loose, wheel_type.spokes) }
 
   full_set = measure_all(wheel_type.spokes)
   if meets_standard(@latest, wheel_type) { return full_set }
   if @rounds - @last_full_round >= rounds_between_full_sets { return full_set }
-  plan = @useful_plan(wheel_type) else return full_set
+  plan = @useful_plan(stuck, wheel_type) else return full_set
   Task { adjustments: plan.adjustments, measure: plan.arc }
 }
 
@@ -346,7 +349,7 @@ fn Truing.most_quarters(self) -> QuarterTurns {
   if @is_trial() { 2 } else { 4 }
 }
 
-fn Truing.useful_plan(self, wheel_type: WheelType) -> Plan? {
-  plan = try planner.plan(@latest, wheel_type, @estimate, @most_quarters())
+fn Truing.useful_plan(self, stuck: [Spoke], wheel_type: WheelType) -> Plan? {
+  plan = try planner.plan(@latest, stuck, wheel_type, @estimate, @most_quarters())
   if @is_trial() or plan.gain >= least_useful_gain { plan } else { none }
 }

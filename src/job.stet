@@ -63,7 +63,7 @@ pub fn Job.submit(
 
   claim if succeeds and @stage is :finished(report) {
     follows_from(report.verdict, sent, report.readings, @wheel_type)
-      and is_fair(report.verdict, report.readings, @wheel_type, report.estimate)
+      and is_fair(report.verdict, report.readings, @stuck_spokes, @wheel_type, report.estimate)
   }
 
   claim if succeeds and (old @stage) is :open(was) and @stage is :open(next) {

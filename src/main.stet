@@ -13,8 +13,8 @@
 //   repair come with a full set, and history.stet covers repairs as it does turns.
 // - A job gets any result on anything but a full set taken after the last adjustment. `Job.submit`
 //   claims that, and `State.rules` checks each result again.
-// - A rim is condemned while a spoke is loose, or while none has room for a turn. `truing.is_fair`
-//   is claimed of every verdict, and `State.rules` requires it of every new one.
+// - A rim is condemned while a spoke is loose or stuck, or while none has room for a turn.
+//   `truing.is_fair` is claimed of every verdict, and `State.rules` requires it of every new one.
 // - The rim is treated as having two ends. All counting around it goes through ring.stet.
 // - Readings are lost or counted twice, or a result changes. Each set names its step, and
 //   `State.rules` keeps steps and ended jobs as they are.

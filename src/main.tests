@@ -624,6 +624,71 @@ test "a spoke that's reported stuck wasn't turned, unless `made` says so" with s
   })
 }
 
+test "a stuck spoke that's outside its limits is to be repaired" with scenarios {
+  with_server(() => {
+    (head, stuck) = (log_in("head"), `"stuck":[7]`)
+    within = answer(head, fresh_job(head, front), with_tensions(front, [(7, 800)]), stuck)
+    expect within.text_at("status") == "passed"
+
+    for (readings, repairs, expected) in [
+      (with_tensions(front, [(7, 799)]), "[7]", "check_spokes stuck_spokes []"),
+      (with_tensions(front, [(7, 1201)]), "[7]", "check_spokes stuck_spokes []"),
+      (with_tensions(front, [(7, 799), (20, 0)]), "[7,20]", "check_spokes loose_spokes [20]"),
+    ] {
+      job = answer(head, fresh_job(head, front), readings, stuck)
+      expect repairs_asked(job) == repairs
+      expect ending(answer(head, job, readings)) == expected
+    }
+
+    // An arc isn't enough to ask for that.
+    arc = answer(head, demo_job(head), demo_set([(3, 799)]), `"stuck":[3]`)
+    expect arc.json_at("next.repair") == "[]"
+  })
+}
+
+// Answers from the same full set until the job ends or asks for a repair. Returns that reply, and
+// how many rounds it took.
+fn run_rounds(client: TestClient, take job: Reply, readings: [Reading]) -> (Reply, Int) {
+  var rounds = 0
+  while job.text_at("status") == "open" and job.json_at("next.repair") == "[]" {
+    if not turns_asked(job).is_empty() { rounds += 1 }
+    job = answer(client, job, readings)
+  }
+
+  (job, rounds)
+}
+
+test "when the turns stop helping, stuck spokes are to be repaired first" with scenarios {
+  with_server(() => {
+    (head, readings) = (log_in("head"), with_tensions(front, [(7, 80)]))
+    first = answer(head, fresh_job(head, front), readings, `"stuck":[20]`)
+    (job, rounds) = run_rounds(head, first, readings)
+    expect rounds == 10 and repairs_asked(job) == "[20]"
+
+    if each(true, false) {
+      expect ending(answer(head, job, readings)) == "check_spokes stuck_spokes []"
+      return
+    }
+
+    freed = answer(head, job, readings, `"repaired":[20]`)
+    expect freed.json_at("stuck_spokes") == "[]"
+    (done, more_rounds) = run_rounds(head, freed, readings)
+    expect more_rounds == 10 and ending(done) == "replace_rim turns_stopped_helping []"
+  })
+}
+
+test "when there's no turn to make, stuck spokes are to be repaired first" with scenarios {
+  with_server(() => {
+    head = log_in("head")
+    for (wheel_type, stuck) in [(narrow, "[5,20]"), (demo, "[1,2,3,4,5,6,7,8]")] {
+      readings = wobbly(wheel_type, [])
+      job = answer(head, fresh_job(head, wheel_type), readings, "\"stuck\":{stuck}")
+      expect repairs_asked(job) == stuck
+      expect ending(answer(head, job, readings)) == "check_spokes stuck_spokes []"
+    }
+  })
+}
+
 test "lists that are refused change nothing" with scenarios {
   with_server(() => {
     head = log_in("head")

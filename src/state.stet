@@ -119,7 +119,7 @@ fn State.backs_report(self, id: Str) -> Bool {
 
 fn has_fair_verdict(job: Job) -> Bool {
   :finished(report) = job.stage else return true
-  is_fair(report.verdict, report.readings, job.wheel_type, report.estimate)
+  is_fair(report.verdict, report.readings, job.stuck_spokes, job.wheel_type, report.estimate)
 }
 
 // A task that left a turned spoke unmeasured would make the next one's predictions unsafe.

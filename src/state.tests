@@ -1,7 +1,7 @@
 // These tests break each rule in `State.rules` on purpose. The routes never do, so nothing else
 // would notice if a rule were weakened or removed.
 import ./estimate { Estimate }
-import ./feedback { MadeTurn }
+import ./feedback { Feedback, MadeTurn }
 import ./job { Report }
 import ./planner { Adjustment }
 import ./readings { Reading }
@@ -115,14 +115,17 @@ fn outcome_of_verdict(
   readings: [Reading],
   left: Int = 50,
   right: Int = 50,
+  stuck: [Spoke] = [],
 ) -> Text {
   var estimate = Estimate(front).summary(front)
   estimate.left_spoke.tension_n = left
   estimate.right_spoke.tension_n = right
   outcome(with_open_job(), state => {
-    state.steps.insert(("j", 1), Step { task: Truing(front).task, readings, by: stamp })
+    feedback = Feedback { stuck: stuck.map(spoke => Int(spoke)) }
+    state.steps.insert(("j", 1), Step { task: Truing(front).task, readings, feedback, by: stamp })
     edit_job(edit state, job => {
       job.steps_done = 1
+      job.stuck_spokes = stuck
       job.stage = :finished(Report { verdict, readings, estimate, by: stamp })
     })
   })
@@ -153,6 +156,21 @@ test "loose spokes are blamed only on a set that has one" {
   verdict = Verdict.check_spokes(:loose_spokes)
   expect outcome_of_verdict(verdict, with_tensions(front, [(7, 79)])) == "allowed"
   expect outcome_of_verdict(verdict, with_tensions(front, [(7, 80)])) == unfair
+}
+
+test "while a spoke is stuck, neither the rim nor a want of room is blamed" {
+  condemned = Verdict.replace_rim(each(:no_safe_turn_helps, :turns_stopped_helping))
+  expect outcome_of_verdict(condemned, wobbly(front, []), stuck: [20]) == unfair
+  no_room = Verdict.check_spokes(:no_room_to_turn)
+  expect outcome_of_verdict(no_room, wobbly(front, []), left: 201, right: 201, stuck: [20])
+    == unfair
+}
+
+test "stuck spokes are blamed only if there are some, and none is loose" {
+  verdict = Verdict.check_spokes(:stuck_spokes)
+  expect outcome_of_verdict(verdict, wobbly(front, []), stuck: [20]) == "allowed"
+  expect outcome_of_verdict(verdict, wobbly(front, [])) == unfair
+  expect outcome_of_verdict(verdict, wobbly(front, [(7, 79)]), stuck: [20]) == unfair
 }
 
 test "a want of room is blamed only if no spoke has any, and none is loose" {

@@ -18,7 +18,7 @@ pub data Task is Json {
 }
 
 pub type Reason = no_safe_turn_helps | turns_stopped_helping
-pub type SpokeFault = loose_spokes | no_room_to_turn
+pub type SpokeFault = loose_spokes | no_room_to_turn | stuck_spokes
 pub type Verdict = passed | replace_rim(Reason) | check_spokes(SpokeFault)
 pub type Answer = next(Task) | finished(Verdict)
 
@@ -87,21 +87,26 @@ pub fn takes_in(before: [Reading], sent: [Reading], after: [Reading], count: Spo
     }
 }
 
-// A wheel that fails is put down to its rim only if no spoke is loose, and some spoke has room for
-// a quarter turn by the estimate that's recorded with the verdict.
+// A wheel that fails is put down to its rim only if no spoke is loose or stuck, and some spoke has
+// room for a quarter turn by the estimate that's recorded with the verdict.
 pub fn is_fair(
   verdict: Verdict,
   readings: [Reading],
+  stuck: [Spoke],
   wheel_type: WheelType,
   estimate: Summary,
 ) -> Bool {
   match verdict {
     :passed => true
     :check_spokes(:loose_spokes) => has_loose_spoke(readings, wheel_type)
-    :check_spokes(:no_room_to_turn) =>
-      not has_loose_spoke(readings, wheel_type) and not has_room(readings, wheel_type, estimate)
-    :replace_rim(_) =>
-      not has_loose_spoke(readings, wheel_type) and has_room(readings, wheel_type, estimate)
+    :check_spokes(:stuck_spokes) =>
+      not stuck.is_empty() and not has_loose_spoke(readings, wheel_type)
+    :check_spokes(:no_room_to_turn) => stuck.is_empty()
+      and not has_loose_spoke(readings, wheel_type)
+      and not has_room(readings, wheel_type, estimate)
+    :replace_rim(_) => stuck.is_empty()
+      and not has_loose_spoke(readings, wheel_type)
+      and has_room(readings, wheel_type, estimate)
   }
 }
 
@@ -195,7 +200,9 @@ pub fn Truing.submit(
   claim if succeeds { takes_in(old @latest, sent, @latest, wheel_type.spokes) }
   claim if succeeds and result is some(verdict) { follows_from(verdict, sent, @latest, wheel_type) }
   claim if succeeds and result is some(verdict) {
-    if @estimate.summary(wheel_type) returns shown { is_fair(verdict, @latest, wheel_type, shown) }
+    if @estimate.summary(wheel_type) returns shown {
+      is_fair(verdict, @latest, stuck, wheel_type, shown)
+    }
   }
 
   claim if succeeds and result is none {
@@ -233,7 +240,7 @@ pub fn Truing.submit(
     @note_progress(wheel_type)
     wanted = @after_full_set(stuck, wheel_type)
     if @asks_in_vain(wanted, feedback) {
-      Answer.finished(:check_spokes(:loose_spokes))
+      Answer.finished(:check_spokes(@unrepaired_fault(wheel_type)))
     } else {
       wanted
     }
@@ -298,32 +305,38 @@ fn Truing.note_progress(edit self, wheel_type: WheelType) {
 // Only a full set can end the work, whatever the verdict.
 fn Truing.after_full_set(self, stuck: [Spoke], wheel_type: WheelType) -> Answer {
   if meets_standard(@latest, wheel_type) { return :finished(:passed) }
-  faulty = spokes_to_repair(@latest, wheel_type)
+  faulty = spokes_to_repair(@latest, stuck, wheel_type)
   if not faulty.is_empty() { return :next(ask_for_repair(faulty, wheel_type.spokes)) }
   if @best is some(best) and @rounds - best.round >= patience {
-    return :finished(@give_up(:turns_stopped_helping, wheel_type))
+    return @give_up(:turns_stopped_helping, stuck, wheel_type)
   }
 
   // A narrow pass is a last resort, but it's better than a new rim.
   plan = @useful_plan(stuck, wheel_type)
     else planner.plan(@latest, stuck, wheel_type, @estimate, @most_quarters(), :pass_now)
-    else return :finished(@give_up(:no_safe_turn_helps, wheel_type))
+    else return @give_up(:no_safe_turn_helps, stuck, wheel_type)
 
   :next(Task { adjustments: plan.adjustments, measure: plan.arc })
 }
 
 // Turns that get nowhere are only held against the rim if the spokes don't explain them.
-fn Truing.give_up(self, reason: Reason, wheel_type: WheelType) -> Verdict {
+fn Truing.give_up(self, reason: Reason, stuck: [Spoke], wheel_type: WheelType) -> Answer {
+  if not stuck.is_empty() { return :next(ask_for_repair(stuck, wheel_type.spokes)) }
   if not planner.can_turn_any(@latest, wheel_type, @estimate) {
-    return :check_spokes(:no_room_to_turn)
+    return :finished(:check_spokes(:no_room_to_turn))
   }
 
-  :replace_rim(reason)
+  :finished(:replace_rim(reason))
 }
 
-// No turn would help these spokes.
-fn spokes_to_repair(readings: [Reading], wheel_type: WheelType) -> List<Spoke> {
-  readings.filter(reading => reading.is_loose(wheel_type)).map(reading => reading.spoke)
+// Returns the spokes that no turn would bring within their limits.
+fn spokes_to_repair(readings: [Reading], stuck: [Spoke], wheel_type: WheelType) -> List<Spoke> {
+  readings
+    .filter(it => {
+      it.is_loose(wheel_type)
+        or (stuck.has(it.spoke) and not wheel_type.limits(it.spoke).allow(it.tension_n))
+    })
+    .map(it => it.spoke)
 }
 
 // Repairs aren't asked for again when the last request brought none.
@@ -332,8 +345,13 @@ fn Truing.asks_in_vain(self, answer: Answer, feedback: Feedback) -> Bool {
   not task.repair.is_empty() and not @task.repair.is_empty() and not feedback.has_repair()
 }
 
+fn Truing.unrepaired_fault(self, wheel_type: WheelType) -> SpokeFault {
+  if @latest.any(reading => reading.is_loose(wheel_type)) { :loose_spokes } else { :stuck_spokes }
+}
+
 fn Truing.after_arc(self, arc: [Reading], stuck: [Spoke], wheel_type: WheelType) -> Task {
-  loose = spokes_to_repair(arc, wheel_type)
+  // A stuck spoke's repair waits for a full set.
+  loose = spokes_to_repair(arc, stuck: [], wheel_type)
   if not loose.is_empty() { return ask_for_repair(loose, wheel_type.spokes) }
 
   full_set = measure_all(wheel_type.spokes)

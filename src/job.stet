@@ -38,6 +38,17 @@ pub fn Job.new(wheel: Name, wheel_type_id: Str, wheel_type: WheelType, started: 
 
 pub fn Job.next_step(self) -> Int { @steps_done + 1 }
 
+// A spoke is stuck from the step that reports it until one that repairs it, and no repair is
+// forgotten. This judges `Job.submit`, in a claim and in `State.rules`.
+pub fn heeds(feedback: Feedback, before: Job, after: Job) -> Bool {
+  every spoke in 1..=after.wheel_type.spokes {
+    is_repaired = feedback.repaired.has(spoke)
+    stays_stuck = before.stuck_spokes.has(spoke) and not is_repaired
+    after.stuck_spokes.has(spoke) == (feedback.stuck.has(spoke) or stays_stuck)
+      and after.repaired_spokes.has(spoke) == (is_repaired or before.repaired_spokes.has(spoke))
+  }
+}
+
 // Readings name the step that they answer. Without that, a set that was sent twice, or by a second
 // mechanic, would count as taken after adjustments that nobody had made yet.
 pub fn Job.submit(
@@ -77,6 +88,7 @@ pub fn Job.submit(
     @stage is :finished(Report { verdict: :passed, .. })
   }
 
+  claim if succeeds { heeds(feedback, old self, self) }
   claim if succeeds { @stage is not :canceled(_) }
   claim @wheel_type == old @wheel_type
   claim if fails { identical(self, old self) }

@@ -4,8 +4,8 @@ import unicode
 import server/saved_state { Tx }
 import server/store
 import ./history { counts_steps, has_fresh_readings, rules_keep_readings_fresh }
-import ./job { Job, Step }
-import ./planner { are_safe }
+import ./job { heeds, Job, Step }
+import ./planner { are_safe, turns_none_of }
 import ./readings { is_full_set, meets_standard }
 import ./truing { is_fair, takes_in }
 import ./wheel { WheelType }
@@ -95,6 +95,15 @@ pub State is saved_state.Stored {
     kept_by_steps = tx.keeps_rule("a job moves on only by a step that answers its task", by_steps)
     proved require kept_by_steps
 
+    are_heeded = jobs.all_changes(before.jobs, (id, was, now) => {
+      job = now else return true
+      heeds_steps(was, job, steps.get((id, job.steps_done)))
+    })
+
+    kept_are_heeded =
+      tx.keeps_rule("stuck and repaired spokes are as they were reported", are_heeded)
+    proved require kept_are_heeded
+
     // These depend on rows that the change doesn't read, so they build on the state before it.
     if not tx.skips_proof {
       proved require if counts_steps(before) { counts_steps(after) and are_counted }
@@ -126,6 +135,7 @@ fn has_fair_verdict(job: Job) -> Bool {
 fn has_safe_task(job: Job) -> Bool {
   :open(truing) = job.stage else return true
   are_safe(truing.task.adjustments, truing.latest, job.wheel_type, truing.estimate)
+    and turns_none_of(truing.task.adjustments, job.stuck_spokes)
     and truing.task.asks_enough(job.wheel_type.spokes)
 }
 
@@ -154,4 +164,15 @@ pub fn goes_by_steps(was: Job?, job: Job, last_step: Step?) -> Bool {
       :open(truing) => takes_in(told.latest, step.readings, truing.latest, count)
       :finished(_) | :canceled(_) => true
     }
+}
+
+// A job starts with no stuck or repaired spokes, and only a new step's feedback changes them.
+pub fn heeds_steps(was: Job?, job: Job, last_step: Step?) -> Bool {
+  earlier = was else return job.stuck_spokes.is_empty() and job.repaired_spokes.is_empty()
+  if job.steps_done == earlier.steps_done {
+    return job.stuck_spokes == earlier.stuck_spokes
+      and job.repaired_spokes == earlier.repaired_spokes
+  }
+
+  last_step is some(step) and heeds(step.feedback, earlier, job)
 }

@@ -43,10 +43,10 @@ fn with_open_job() -> State {
 fn edit_job(edit state: State, change: fn(edit Job)) { expect state.jobs.update("j", change) }
 fn cancel(edit state: State) { edit_job(edit state, job => job.stage = :canceled(stamp)) }
 
-fn submit(edit state: State, sent: [Reading]) {
+fn submit(edit state: State, sent: [Reading], feedback: Feedback = Feedback {}) {
   var job = state.jobs.get("j") else panic("there's no job")
   step = job.next_step()
-  done = job.submit(step, sent, stamp) catch _ { panic("the readings were refused") }
+  done = job.submit(step, sent, stamp, feedback) catch _ { panic("the readings were refused") }
   state.steps.insert(("j", step), done)
   state.jobs.put("j", job)
 }
@@ -353,4 +353,47 @@ test "a step's turns were made on spokes that it adjusts" {
 
 test "a repair comes with a full set" {
   expect outcome_of_step((step, _) => step.feedback.repaired.push(1)) == not_by_steps
+}
+
+// A job that has been told that spoke 16 is stuck, and that spoke 20 was repaired.
+fn with_stuck_spoke() -> State {
+  var state = with_open_job()
+  submit(edit state, one_slack_spoke(), Feedback { stuck: [16], repaired: [20] })
+  state
+}
+
+test "an open job doesn't turn a stuck spoke" {
+  (spoke, expected) = each((15, "allowed"), (16, unsafe_task))
+  expect outcome(with_stuck_spoke(), state => {
+    submit(edit state, one_slack_spoke(), Feedback { repaired: [20] })
+    adjustment = Adjustment { spoke, quarter_turns: 1, predicted_tension_n: 1050 }
+    edit_truing(edit state, it => it.task = Task {
+      adjustments: [adjustment],
+      measure: every_spoke,
+    })
+  }) == expected
+}
+
+test "a job's stuck and repaired spokes are just those that its steps report" {
+  (before, rule) = (with_stuck_spoke(), "stuck and repaired spokes are as they were reported")
+  expect outcome(before, state => edit_job(edit state, job => job.stuck_spokes.clear())) == rule
+  expect outcome(before, state => edit_job(edit state, job => job.repaired_spokes.clear())) == rule
+
+  job = Job { ..Job("W1", "front", front, stamp), stuck_spokes: [16] }
+  expect outcome(with_front(), state => state.jobs.insert("j", job)) == rule
+
+  cases: List<(List<Spoke>, List<Spoke>, Text)> = [
+    ([16, 18], [20, 22], "allowed"),
+    ([16], [20, 22], rule),
+    ([18], [20, 22], rule),
+    ([16, 17, 18], [20, 22], rule),
+    ([16, 18], [20], rule),
+    ([16, 18], [22], rule),
+  ]
+
+  (stuck, repaired, expected) = each(cases)
+  expect outcome(before, state => {
+    submit(edit state, one_slack_spoke(), Feedback { stuck: [18], repaired: [22] })
+    edit_job(edit state, it => it = Job { ..it, stuck_spokes: stuck, repaired_spokes: repaired })
+  }) == expected
 }

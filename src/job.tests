@@ -1,4 +1,8 @@
-import ./samples { front, one_slack_spoke, perfect, stamp }
+import random
+import ./bench { to_mm, Bench }
+import ./estimate { Turn }
+import ./feedback { MadeTurn }
+import ./samples { demo, front, narrow, one_slack_spoke, perfect, stamp }
 
 test "only readings for the current step count" {
   var job = Job("W1", "front", front, stamp)
@@ -17,4 +21,134 @@ test "a job that has ended takes nothing more" {
   expect job.submit(job.next_step(), perfect(front), stamp) fails Conflict.has_ended
   expect job.cancel(stamp) fails Conflict.has_ended
   expect job == ended
+}
+
+test "a seized nipple doesn't cost a sound wheel its rim, whether or not it's slack" {
+  (seed, slack) = (each(0..10), each(0.0, 8.0))
+  var job = Job("W1", "front", front, stamp), bench = Bench(front, seed, pull: 1.0, disorder: 2.0)
+  seized = 3 * seed + 1
+  bench.turn(seized, -slack)
+
+  // The mechanic only finds out on trying to turn it, and frees it when they're asked to.
+  while job.stage is :open(Truing { task, .. }) {
+    expect job.steps_done < 60
+    var feedback = Feedback {}
+    for it in task.adjustments {
+      if it.spoke == seized and job.repaired_spokes.is_empty() {
+        expect job.stuck_spokes.is_empty()
+        feedback.stuck.push(seized)
+      } else {
+        bench.adjust([it])
+      }
+    }
+
+    for spoke in task.repair {
+      bench.mend(spoke, 1000.0)
+      feedback.repaired.push(spoke)
+    }
+
+    _ = job.submit(job.next_step(), bench.measure(task.measure), stamp, feedback)
+  }
+
+  expect job.stage is :finished(Report { verdict: :passed, .. })
+}
+
+// Anything that may be sent for this task. Most tensions stay as they were.
+fn draw_answer(
+  edit rng: random.Rng,
+  task: Task,
+  edit wheel: List<Reading>,
+) -> (List<Reading>, Feedback) {
+  var feedback = Feedback {}
+  for it in task.adjustments {
+    if rng.below(4) == 0 {
+      feedback.made.push(MadeTurn { spoke: it.spoke, quarter_turns: rng.below(9) - 4 })
+    }
+  }
+
+  for edit reading in wheel {
+    if rng.below(40) == 0 {
+      reading.tension_n = [79, 80, 799, 800, 1000, 1000, 1200, 1201][rng.below(8)]
+    }
+
+    if rng.below(if task.repair.has(reading.spoke) { 2 } else { 300 }) == 0 {
+      feedback.repaired.push(reading.spoke)
+      reading.tension_n = 1000
+    } else if rng.below(60) == 0 {
+      feedback.stuck.push(reading.spoke)
+    }
+  }
+
+  is_full = not feedback.repaired.is_empty() or rng.below(5) == 0
+  var sent = wheel.filter(reading => is_full or task.measure.has(reading.spoke))
+  rng.shuffle(edit sent)
+  (sent, feedback)
+}
+
+// Returns the turns that a step should learn from, and whether it looks backward.
+fn lesson(was: Truing, sent: [Reading], feedback: Feedback) -> (List<Turn>, Bool) {
+  var turns = List<Turn>(), total = 0
+  for asked in was.task.adjustments {
+    var turn = asked.turn()
+    if feedback.stuck.has(turn.spoke) { turn.quarter_turns = 0 }
+    for it in feedback.made {
+      if it.spoke == turn.spoke { turn.quarter_turns = it.quarter_turns }
+    }
+
+    now = sent.first_where(it => it.spoke == turn.spoke) else panic("it was measured")
+    total += turn.quarter_turns * (now.tension_n - was.latest[turn.spoke - 1].tension_n)
+    if turn.quarter_turns != 0 { turns.push(turn) }
+  }
+
+  if not feedback.repaired.is_empty() { return ([], false) }
+  if total < -50 { ([], true) } else { (turns, false) }
+}
+
+// This keeps its own account of each job, by the rules as README.md words them.
+test "whatever is reported, a job heeds it" {
+  (wheel_type, seed) = (each(demo, WheelType { ..narrow, spokes: 12 }), each(0..150))
+  var rng = random.new(seed), job = Job("W1", "any", wheel_type, stamp), wheel = perfect(wheel_type)
+  var stuck = Set<Int>(), repaired = Set<Int>()
+  wheel[0].sideways_mm = to_mm(0.4 + 2.0 * rng.float())
+  while copy job.stage is :open(was) {
+    expect job.steps_done < 200
+    (sent, feedback) = draw_answer(edit rng, was.task, edit wheel)
+    _ = job.submit(job.next_step(), sent, stamp, feedback)
+
+    stuck.extend(feedback.stuck)
+    stuck.retain(spoke => not feedback.repaired.has(spoke))
+    repaired.extend(feedback.repaired)
+    expect job.stuck_spokes.map(it => Int(it)) == stuck.keys().sorted()
+    expect job.repaired_spokes.map(it => Int(it)) == repaired.keys().sorted()
+
+    is_full = sent.size == wheel_type.spokes
+    loose = sent.filter(it => 10 * it.tension_n < wheel_type.left_tension_n.min).map(it => it.spoke)
+    outside =
+      sent.filter(it => not wheel_type.left_tension_n.allow(it.tension_n)).map(it => it.spoke)
+    faulty = outside.filter(it => loose.has(it) or (is_full and stuck.has(it))).sorted()
+    is_last_chance = not was.task.repair.is_empty() and feedback.repaired.is_empty()
+    match job.stage {
+      :open(now) => {
+        expect now.task.adjustments.all(it => not stuck.has(it.spoke))
+        expect now.task.repair == faulty
+          or (faulty.is_empty() and is_full and now.task.repair == job.stuck_spokes)
+        expect now.task.repair.is_empty() or not is_last_chance
+
+        (turns, is_backward) = lesson(was, sent, feedback)
+        var estimate = copy was.estimate
+        if not turns.is_empty() { estimate.learn(turns, was.latest, sent, wheel_type) }
+        expect now.estimate == estimate and now.task.check_direction == is_backward
+        expect now.rounds == was.rounds + if turns.is_empty() { 0 } else { 1 }
+      }
+      :finished(report) => match report.verdict {
+        :passed => expect is_full and outside.is_empty()
+        :check_spokes(:loose_spokes) => expect is_last_chance and not loose.is_empty()
+        :check_spokes(:stuck_spokes) =>
+          expect is_last_chance and loose.is_empty() and not stuck.is_empty()
+        :check_spokes(:no_room_to_turn) | :replace_rim(_) =>
+          expect loose.is_empty() and stuck.is_empty()
+      }
+      :canceled(_) => panic("nobody canceled it")
+    }
+  }
 }

@@ -22,10 +22,18 @@ pub data Job is Json {
   next: Next?,
   result: Ending?,
   estimate: json.RawJson,
+  stuck_spokes: List<Int>,
+  repaired_spokes: List<Int>,
 }
 
 pub data Reading is Json { spoke: Int, sideways_mm: Int, roundness_mm: Int, tension_n: Int }
-pub data Submission is Json { step: Int, readings: List<Reading> }
+
+pub data Submission is Json {
+  step: Int,
+  readings: List<Reading>,
+  stuck: List<Int> = [],
+  repaired: List<Int> = [],
+}
 
 // Starts the server, and waits until it says that it's ready.
 pub fn start(head_name: Setting) -> exec.Child {

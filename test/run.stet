@@ -33,9 +33,13 @@ fn main() {
   new_job = json.object().put("wheel", "é".repeat(100)).put("wheel_type_id", type_id).finish()
 
   var job = api.post_json<Job>("/jobs", new_job)
-  while job.next is some(Next { step, measure, .. }) {
+  while job.next is some(Next { step, measure, repair, .. }) {
     if step > 50 { panic("the job doesn't end") }
-    sent = Submission { step, readings: measure.map(spoke => wild_reading(spoke, step)) }
+
+    // At first every spoke is stuck, and then they're all repaired.
+    stuck = if step == 1 { copy measure } else { List<Int>() }
+    readings = measure.map(spoke => wild_reading(spoke, step))
+    sent = Submission { step, readings, stuck, repaired: repair }
     job = api.post_json<Job>("/jobs/{job.id}/readings", json.encode(sent))
 
     _ = exec.stop(server, :kill, 0s)
@@ -45,6 +49,7 @@ fn main() {
   }
 
   if job.status != "replace_rim" { panic("the rim wasn't condemned") }
+  if job.repaired_spokes.size != 144 { panic("a repair wasn't asked for, or was lost") }
 
   // On Windows, :term is a kill.
   stopped = exec.stop(server, :term, 10s)

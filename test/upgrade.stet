@@ -8,7 +8,7 @@ import exec
 import io
 import json { Json }
 import web
-import ./built { log_in, start, Job, Next, Reading, Submission }
+import ./built { log_in, start, Job, Next, Reading, Submission, Turn }
 
 const old_data = embed "old_data/"
 
@@ -17,6 +17,8 @@ data Stamp is Json { mechanic_name: Text }
 data JobLine is Json { id: Text, started: Stamp }
 data Mechanics is Json { items: List<Mechanic> }
 data Jobs is Json { items: List<JobLine> }
+data Step is Json { repair: List<Int>, made: List<Turn>, stuck: List<Int>, repaired: List<Int> }
+data Steps is Json { items: List<Step> }
 
 fn job_on(api: web.Client, wheel: Str) -> Job {
   id = api.get_json<Jobs>("/jobs?wheel={wheel}").items[0].id
@@ -28,13 +30,34 @@ fn has_ended(job: Job, status: Str, reason: Str) -> Bool {
   job.status == status and ending.reason == reason and ending.findings.loose_spokes == [7]
 }
 
+fn check_lists_are_empty(api: web.Client, job: Job) {
+  steps = api.get_json<Steps>("/jobs/{job.id}/steps").items
+  if steps.is_empty() { panic("an old job has lost its steps") }
+  has_lists = not (job.stuck_spokes + job.repaired_spokes).is_empty()
+    or steps.any(
+      it => not it.made.is_empty() or not (it.repair + it.stuck + it.repaired).is_empty()
+    )
+
+  if has_lists { panic("an old job has reports that nobody made") }
+}
+
 fn check_jobs(api: web.Client) {
   if not has_ended(job_on(api, "ended"), "replace_rim", "turns_stopped_helping") {
     panic("an old result has changed")
   }
 
+  for wheel in ["ended", "open"] { check_lists_are_empty(api, job_on(api, wheel)) }
+
   var job = job_on(api, "open")
-  while job.next is some(Next { step, measure, .. }) {
+  turns = job.next?.adjustments else panic("an open job has ended")
+  if turns.map(it => (it.spoke, it.quarter_turns)) != [(5, -1), (7, 2), (8, 1)] {
+    panic("an open job's step has changed")
+  }
+
+  // Its arc gets a request for a repair, which isn't made.
+  while job.next is some(Next { step, measure, repair, .. }) {
+    expected: List<Int> = if step == 2 { [] } else { [7] }
+    if step > 3 or repair != expected { panic("an old job didn't ask for its repair") }
     readings = measure.map(spoke => {
       Reading {
         spoke,

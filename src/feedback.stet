@@ -84,11 +84,19 @@ fn Feedback.quarters_made(self, asked: Adjustment) -> QuarterTurns {
 
 // Returns the spokes that are stuck now, in ascending order.
 pub fn Feedback.stuck_after(self, before: [Spoke], count: SpokeCount) -> List<Spoke> {
+  claim every spoke in 1..=count {
+    result.has(spoke) == (@stuck.has(spoke) or (before.has(spoke) and not @repaired.has(spoke)))
+  }
+
   all_spokes(count)
     .filter(spoke => @stuck.has(spoke) or (before.has(spoke) and not @repaired.has(spoke)))
 }
 
 // Returns all the spokes that have been repaired, these included, in ascending order.
 pub fn Feedback.repaired_after(self, before: [Spoke], count: SpokeCount) -> List<Spoke> {
+  claim every spoke in 1..=count {
+    result.has(spoke) == (before.has(spoke) or @repaired.has(spoke))
+  }
+
   all_spokes(count).filter(spoke => before.has(spoke) or @repaired.has(spoke))
 }

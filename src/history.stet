@@ -3,7 +3,7 @@
 import ./job { Job, Step }
 import ./readings { Reading }
 import ./ring
-import ./state { goes_by_steps, State }
+import ./state { goes_by_steps, heeds_steps, State }
 import ./truing { has_reading }
 import ./wheel { Spoke, SpokeCount }
 
@@ -22,8 +22,16 @@ pub spec fn has_fresh_readings(state: State) -> Bool {
   }
 }
 
+// A spoke that any of a job's steps reported stuck is among its stuck spokes, unless a later step
+// repaired it. `State.rules` keeps those from being turned, and their rim from being condemned.
+pub spec fn remembers_stuck_spokes(state: State) -> Bool {
+  every id: Text {
+    if state.jobs.row(id) is some(job) { remembers(state, id, job) }
+  }
+}
+
 pub proof fn new_store_is_sound() {
-  claim counts_steps(State {}) and has_fresh_readings(State {})
+  claim counts_steps(State {}) and has_fresh_readings(State {}) and remembers_stuck_spokes(State {})
 }
 
 // Only the first step, which turns nothing and asks for every spoke, may start without readings.
@@ -105,6 +113,41 @@ pub proof fn rules_keep_readings_fresh(before: State, after: State) {
   } by {
     prove every id: Text {
       if after.jobs.row(id) is some(job) { is_fresh(after, id, job) }
+    }
+  }
+}
+
+spec fn remembers(state: State, id: Text, job: Job) -> Bool {
+  every number in 1..=job.steps_done {
+    state.steps.row((id, number)) is some(step) and every spoke in 1..=job.wheel_type.spokes {
+      not step.feedback.stuck.has(spoke)
+        or job.stuck_spokes.has(spoke)
+        or any later in number + 1..=job.steps_done {
+          state.steps.row((id, later)) is some(next) and next.feedback.repaired.has(spoke)
+        }
+    }
+  }
+}
+
+// What the rules say of a job's stuck spokes, if a change leaves one under this id.
+spec fn heeds_rules(before: State, after: State, id: Text) -> Bool {
+  job = after.jobs.row(id) else return true
+  was = before.jobs.row(id)
+  if identical(was, some(job)) { return true }
+  last_step = after.steps.row((id, job.steps_done))
+  goes_by_steps(was, job, last_step)
+    and heeds_steps(was, job, last_step)
+    and if was is some(earlier) { earlier.wheel_type == job.wheel_type } else { true }
+}
+
+pub proof fn rules_remember_stuck_spokes(before: State, after: State) {
+  claim if remembers_stuck_spokes(before)
+      and keeps_steps(before, after)
+      and every id: Text { heeds_rules(before, after, id) } {
+    remembers_stuck_spokes(after)
+  } by {
+    prove every id: Text {
+      if after.jobs.row(id) is some(job) { remembers(after, id, job) }
     }
   }
 }

@@ -16,7 +16,7 @@
 // - A rim is condemned while a spoke is loose or stuck, or while none has room for a turn.
 //   `truing.is_fair` is claimed of every verdict, and `State.rules` requires it of every new one.
 // - A spoke that was reported stuck is to be turned. `planner.turns_none_of` is claimed of every
-//   task, and `State.rules` requires it, and holds a job's stuck spokes to what its steps report.
+//   task, and `State.rules` requires it. history.stet proves that no such report is forgotten.
 // - The rim is treated as having two ends. All counting around it goes through ring.stet.
 // - Readings are lost or counted twice, or a result changes. Each set names its step, and
 //   `State.rules` keeps steps and ended jobs as they are.

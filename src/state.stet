@@ -3,7 +3,10 @@
 import unicode
 import server/saved_state { Tx }
 import server/store
-import ./history { counts_steps, has_fresh_readings, rules_keep_readings_fresh }
+import ./history {
+  counts_steps, has_fresh_readings, remembers_stuck_spokes, rules_keep_readings_fresh,
+  rules_remember_stuck_spokes,
+}
 import ./job { heeds, Job, Step }
 import ./planner { are_safe, turns_none_of }
 import ./readings { is_full_set, meets_standard }
@@ -109,6 +112,8 @@ pub State is saved_state.Stored {
       proved require if counts_steps(before) { counts_steps(after) and are_counted }
       proof rules_keep_readings_fresh(before, after)
       proved require if has_fresh_readings(before) { has_fresh_readings(after) }
+      proof rules_remember_stuck_spokes(before, after)
+      proved require if remembers_stuck_spokes(before) { remembers_stuck_spokes(after) }
     }
   }
 }

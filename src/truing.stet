@@ -183,6 +183,24 @@ pub spec fn follows_from(
     and (verdict is :passed) == is_up_to_standard(sent, wheel_type)
 }
 
+// The repairs include every spoke that reads loose, and any other is stuck.
+spec fn are_due(
+  repairs: [Spoke],
+  readings: [Reading],
+  stuck: [Spoke],
+  wheel_type: WheelType,
+) -> Bool {
+  every it in readings { not reads_loose(it, wheel_type) or repairs.has(it.spoke) }
+    and every spoke in repairs {
+      stuck.has(spoke) or any it in readings { it.spoke == spoke and reads_loose(it, wheel_type) }
+    }
+}
+
+spec fn reads_loose(it: Reading, wheel_type: WheelType) -> Bool {
+  limits = if it.spoke % 2 == 1 { wheel_type.right_tension_n } else { wheel_type.left_tension_n }
+  10 * it.tension_n < limits.min
+}
+
 // Takes the readings that were made after the current task's adjustments, in any order. Returns the
 // verdict if that ends the work, and otherwise sets the next task. `stuck` has the spokes that are
 // stuck now, with this feedback taken into account.
@@ -217,6 +235,20 @@ pub fn Truing.submit(
       and (result is not none or not @task.adjustments.is_empty() or not @task.repair.is_empty())
   }
 
+  // A loose spoke's repair is asked for at once, and none is asked for that isn't loose or stuck.
+  claim if succeeds and result is none { are_due(@task.repair, sent, stuck, wheel_type) }
+
+  // Spokes that could be repaired end a job only once a request for repairs has brought none.
+  claim if succeeds and result is some(:check_spokes(:loose_spokes | :stuck_spokes)) {
+    not (old @task).repair.is_empty() and feedback.repaired.is_empty()
+  }
+
+  // No reading from before a repair is kept, or compared with one from after it.
+  claim if succeeds and not feedback.repaired.is_empty() {
+    identical(@estimate, old @estimate)
+      and every i in 0..wheel_type.spokes { @latest.get(i) is some(reading) and sent.has(reading) }
+  }
+
   claim if fails { identical(self, old self) }
 
   @task.check(sent, wheel_type.spokes)
@@ -236,17 +268,19 @@ pub fn Truing.submit(
     }
 
     prove takes_in(old @latest, sent, @latest, wheel_type.spokes)
+    prove is_up_to_standard(@latest, wheel_type) == is_up_to_standard(sent, wheel_type)
     if feedback.has_repair() { @best = none }
     @note_progress(wheel_type)
-    wanted = @after_full_set(stuck, wheel_type)
-    if @asks_in_vain(wanted, feedback) {
-      Answer.finished(:check_spokes(@unrepaired_fault(wheel_type)))
-    } else {
-      wanted
-    }
+    @after_full_set(feedback, stuck, wheel_type)
   } else {
     for reading in sent { @latest[reading.spoke - 1] = reading }
     prove takes_in(old @latest, sent, @latest, wheel_type.spokes)
+    prove if feedback.has_repair() {
+      every i in 0..wheel_type.spokes {
+        has_reading(sent, i + 1) and @latest.get(i) is some(reading) and sent.has(reading)
+      }
+    }
+
     Answer.next(@after_arc(in_order, stuck, wheel_type))
   }
 
@@ -303,25 +337,55 @@ fn Truing.note_progress(edit self, wheel_type: WheelType) {
 }
 
 // Only a full set can end the work, whatever the verdict.
-fn Truing.after_full_set(self, stuck: [Spoke], wheel_type: WheelType) -> Answer {
+fn Truing.after_full_set(
+  self,
+  feedback: Feedback,
+  stuck: [Spoke],
+  wheel_type: WheelType,
+) -> Answer {
+  claim (result is :finished(:passed)) == is_up_to_standard(@latest, wheel_type)
+  claim if result is :next(task) {
+    are_safe(task.adjustments, @latest, wheel_type, @estimate)
+      and turns_none_of(task.adjustments, stuck)
+      and task.asks_enough(wheel_type.spokes)
+      and are_due(task.repair, @latest, stuck, wheel_type)
+      and not (task.adjustments.is_empty() and task.repair.is_empty())
+  }
+
+  claim if result is :finished(:check_spokes(:loose_spokes | :stuck_spokes)) {
+    not @task.repair.is_empty() and feedback.repaired.is_empty()
+  }
+
+  claim if result is :finished(verdict) {
+    if @estimate.summary(wheel_type) returns shown {
+      is_fair(verdict, @latest, stuck, wheel_type, shown)
+    }
+  }
+
   if meets_standard(@latest, wheel_type) { return :finished(:passed) }
   faulty = spokes_to_repair(@latest, stuck, wheel_type)
-  if not faulty.is_empty() { return :next(ask_for_repair(faulty, wheel_type.spokes)) }
+  if not faulty.is_empty() { return @repair_or_end(faulty, feedback, wheel_type) }
   if @best is some(best) and @rounds - best.round >= patience {
-    return @give_up(:turns_stopped_helping, stuck, wheel_type)
+    return @give_up(:turns_stopped_helping, feedback, stuck, wheel_type)
   }
 
   // A narrow pass is a last resort, but it's better than a new rim.
   plan = @useful_plan(stuck, wheel_type)
     else planner.plan(@latest, stuck, wheel_type, @estimate, @most_quarters(), :pass_now)
-    else return @give_up(:no_safe_turn_helps, stuck, wheel_type)
+    else return @give_up(:no_safe_turn_helps, feedback, stuck, wheel_type)
 
   :next(Task { adjustments: plan.adjustments, measure: plan.arc })
 }
 
 // Turns that get nowhere are only held against the rim if the spokes don't explain them.
-fn Truing.give_up(self, reason: Reason, stuck: [Spoke], wheel_type: WheelType) -> Answer {
-  if not stuck.is_empty() { return :next(ask_for_repair(stuck, wheel_type.spokes)) }
+fn Truing.give_up(
+  self,
+  reason: Reason,
+  feedback: Feedback,
+  stuck: [Spoke],
+  wheel_type: WheelType,
+) -> Answer {
+  if not stuck.is_empty() { return @repair_or_end(stuck, feedback, wheel_type) }
   if not planner.can_turn_any(@latest, wheel_type, @estimate) {
     return :finished(:check_spokes(:no_room_to_turn))
   }
@@ -331,6 +395,8 @@ fn Truing.give_up(self, reason: Reason, stuck: [Spoke], wheel_type: WheelType) -
 
 // Returns the spokes that no turn would bring within their limits.
 fn spokes_to_repair(readings: [Reading], stuck: [Spoke], wheel_type: WheelType) -> List<Spoke> {
+  claim are_due(result, readings, stuck, wheel_type)
+
   readings
     .filter(it => {
       it.is_loose(wheel_type)
@@ -340,16 +406,25 @@ fn spokes_to_repair(readings: [Reading], stuck: [Spoke], wheel_type: WheelType) 
 }
 
 // Repairs aren't asked for again when the last request brought none.
-fn Truing.asks_in_vain(self, answer: Answer, feedback: Feedback) -> Bool {
-  :next(task) = answer else return false
-  not task.repair.is_empty() and not @task.repair.is_empty() and not feedback.has_repair()
-}
+fn Truing.repair_or_end(
+  self,
+  spokes: [Spoke],
+  feedback: Feedback,
+  wheel_type: WheelType,
+) -> Answer {
+  if @task.repair.is_empty() or feedback.has_repair() {
+    return :next(ask_for_repair(spokes, wheel_type.spokes))
+  }
 
-fn Truing.unrepaired_fault(self, wheel_type: WheelType) -> SpokeFault {
-  if @latest.any(reading => reading.is_loose(wheel_type)) { :loose_spokes } else { :stuck_spokes }
+  is_any_loose = @latest.any(reading => reading.is_loose(wheel_type))
+  :finished(:check_spokes(if is_any_loose { :loose_spokes } else { :stuck_spokes }))
 }
 
 fn Truing.after_arc(self, arc: [Reading], stuck: [Spoke], wheel_type: WheelType) -> Task {
+  claim are_safe(result.adjustments, @latest, wheel_type, @estimate)
+  claim turns_none_of(result.adjustments, stuck) and result.asks_enough(wheel_type.spokes)
+  claim are_due(result.repair, arc, stuck, wheel_type)
+
   // A stuck spoke's repair waits for a full set.
   loose = spokes_to_repair(arc, stuck: [], wheel_type)
   if not loose.is_empty() { return ask_for_repair(loose, wheel_type.spokes) }

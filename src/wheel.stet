@@ -12,7 +12,11 @@ pub type SpokeCount = Int
 pub type Spoke = Int where 1 <= it <= 144
 pub type Side = left | right
 
-pub fn all_spokes(count: SpokeCount) -> List<Spoke> { List.filled_by(count, i => i + 1) }
+pub fn all_spokes(count: SpokeCount) -> List<Spoke> {
+  claim every spoke in 1..=count { result.has(spoke) }
+
+  List.filled_by(count, i => i + 1)
+}
 
 // Spokes alternate between the hub's two flanges, and the mechanic counts from one on the right.
 pub fn side_of(spoke: Spoke) -> Side {

@@ -145,9 +145,5 @@ pub proof fn rules_remember_stuck_spokes(before: State, after: State) {
       and keeps_steps(before, after)
       and every id: Text { heeds_rules(before, after, id) } {
     remembers_stuck_spokes(after)
-  } by {
-    prove every id: Text {
-      if after.jobs.row(id) is some(job) { remembers(after, id, job) }
-    }
   }
 }

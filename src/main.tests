@@ -773,6 +773,21 @@ test "when two mechanics answer the same step, only one set counts" with scenari
   })
 }
 
+test "when two mechanics report on the same step, only the accepted report counts" with scenarios {
+  with_server(() => {
+    head = log_in("head")
+    (job, clients) = (demo_job(head), [head, hire(head, "ann")])
+    replies = simulate(only: [], () => tasks.map_index(2, i => {
+      answer(clients[i], job, demo_set([]), "\"stuck\":[{7 + i}]")
+    }))
+
+    winner = if replies[0].status() == 200 { 0 } else { 1 }
+    expect replies[1 - winner].text_at("error") == "wrong_step"
+    saved = head.get("/jobs/{job.text_at("id")}")
+    expect saved.body == replies[winner].body and saved.json_at("stuck_spokes") == "[{7 + winner}]"
+  })
+}
+
 test "when two mechanics start on the same wheel, only one gets a job" with scenarios {
   with_server(() => {
     head = log_in("head")

@@ -57,10 +57,43 @@ The reply is the job, whose `next` says what to do:
                  {"spoke": 8, "quarter_turns": 2, "predicted_tension_n": 1100},
                  {"spoke": 1, "quarter_turns": -2, "predicted_tension_n": 900},
                  {"spoke": 2, "quarter_turns": 2, "predicted_tension_n": 1100}],
- "measure": [6, 7, 8, 1, 2, 3]}
+ "measure": [6, 7, 8, 1, 2, 3],
+ "repair": [],
+ "check_direction": false}
 ```
 
 Make all of the adjustments, measure those spokes, and send the readings with that `step`. A step with no adjustments asks for a full set. Go on until `status` changes from `open` to `passed`, `check_spokes` or `replace_rim`. Then `result` has the final readings and their `findings`, and `ended` says who sent them and when. The job's `estimate` shows what a quarter turn is believed to do, at the turned spoke and at each distance from it.
+
+## Saying what really happened
+
+Any step's readings may come with three lists. Suppose that at step 2 above, spoke 7 was turned the wrong way, and spoke 8 wouldn't turn:
+
+```json
+{"step": 2, "readings": […], "made": [{"spoke": 7, "quarter_turns": -1}], "stuck": [8]}
+```
+
+| List | What it says | What the job does |
+|-|-|-|
+| `made` | What was really turned, from -4 to 4 quarters. An adjustment that isn't listed counts as made as asked, or as 0 if its spoke is reported stuck | Learns from what was made. All of the step's spokes still have to be measured |
+| `stuck` | These nipples are seized or stripped | Turns other spokes until they're repaired. They're still measured and held to their limits, and the wheel can pass with them |
+| `repaired` | These spokes were replaced, freed or tensioned by hand before measuring, as in `"repaired": [8]`. It needs a full set | Takes them to be no longer stuck. It keeps its estimate, and the ten rounds in which the wheel has to improve start again |
+
+These get 400, and nothing is saved:
+
+| `error` | Why |
+|-|-|
+| `no_such_spoke` | A list names a spoke that the wheel lacks |
+| `listed_twice` | A spoke is twice in one list, or in both `stuck` and `repaired` |
+| `not_asked` | `made` names a spoke that the step doesn't adjust |
+| `not_measured` | A repair comes without a full set |
+
+**If `next.repair` lists spokes,** replace them, free them or tension them by hand, and send a full set with `repaired`. It lists each spoke whose new reading is loose and, after a full set, each stuck spoke that's outside its limits. If there are none of those and the job would be given up, it lists every stuck spoke. If your answer reports no repair and one is still called for, the job ends in `check_spokes`.
+
+**If `next.check_direction` is true,** the last step's tensions went against its turns: the quarter turns made, times the changes in tension, add up to less than minus the type's `quarter_turn.tension_n`. Check which way tightens a nipple, and the spokes' numbers. Don't undo the turns, since the new step starts from the readings that you sent. Nothing is learned from a step that looks backward, reports a repair or had no turn made, and it doesn't count as a round.
+
+**A job's `stuck_spokes`** are those that are stuck now, and its `repaired_spokes` are all that it has had repaired. A wheel that has passed may still have `stuck_spokes`, so free or replace those nipples before it next needs truing. A new job starts with neither, so report them again if they're still stuck.
+
+The service only knows what it's told. **Trouble that isn't reported can still end in `replace_rim`,** such as a seized nipple on a spoke that isn't loose. **`check_direction` can be wrong either way:** a misread tension or a spoke that breaks can set it off, and a small backward turn, or one among several correct ones, can be missed.
 
 ## When a wheel doesn't pass
 
@@ -68,14 +101,15 @@ Its `result` has a `reason`. The full set that ends the job decides, and the fir
 
 | `status` | `reason` | What it means | What to do |
 |-|-|-|-|
-| `check_spokes` | `loose_spokes` | A spoke reads under a tenth of the least tension allowed on its side | Look at each spoke in `findings.loose_spokes`. Replace a broken spoke or a stripped nipple, or bring a newly laced wheel up to tension by hand. Then start a new job |
+| `check_spokes` | `loose_spokes` | A spoke reads under a tenth of the least tension allowed on its side, and a request for repairs brought none | Look at each spoke in `findings.loose_spokes`. Replace a broken spoke or a stripped nipple, or bring a newly laced wheel up to tension by hand. Then start a new job |
+| `check_spokes` | `stuck_spokes` | A stuck spoke is outside its limits, or the other spokes can't straighten the wheel, and a request for repairs brought none | Free or replace the nipples in the job's `stuck_spokes`. Then start a new job |
 | `check_spokes` | `no_room_to_turn` | By the job's estimate, no spoke can safely be given a quarter turn either way | Check the tension readings, and have the head mechanic check the type's limits and its `quarter_turn`. If they're right, the wheel needs finer turns, by hand. Then start a new job |
 | `replace_rim` | `turns_stopped_helping` | Ten rounds haven't clearly improved the wheel | Make sure that the nipples turn, starting with any in `findings.spokes_outside_limits`. If they do, replace the rim |
 | `replace_rim` | `no_safe_turn_helps` | Some spoke can be turned, but no safe round is predicted to be worth making, or to pass the wheel | Replace the rim |
 
 Every result's `findings` has both runouts, `spokes_outside_limits` and `loose_spokes`. The lists are in ascending order, and may be empty.
 
-Readings can't always tell a bad spoke from a bad rim. A badly flattened rim can leave a spoke loose, so `check_spokes` doesn't mean that the rim is sound. A seized nipple on a spoke that isn't loose can still end in `replace_rim`. So can tight limits, if even one spoke has room for a turn.
+Readings can't always tell a bad spoke from a bad rim. A badly flattened rim can leave a spoke loose, so `check_spokes` doesn't mean that the rim is sound. Tight limits can still end in `replace_rim`, if even one spoke has room for a turn.
 
 ## Routes
 
@@ -89,10 +123,10 @@ Readings can't always tell a bad spoke from a bad rim. A badly flattened rim can
 | `POST /wheel-types`, `PUT /wheel-types/:id` | Head mechanic | As in the example |
 | `GET /wheel-types`, `GET /wheel-types/:id` | Any mechanic | Lists and shows them |
 | `POST /jobs` | Any mechanic | `wheel` (its tag or serial number), `wheel_type_id` |
-| `POST /jobs/:id/readings` | Any mechanic | `step`, `readings` |
+| `POST /jobs/:id/readings` | Any mechanic | `step`, `readings`, and optionally `made`, `stuck` and `repaired` |
 | `POST /jobs/:id/cancel` | Any mechanic | Ends a job with no result |
 | `GET /jobs`, `GET /jobs/:id` | Any mechanic | Lists jobs, newest first, or shows one. `?wheel=` lists one wheel's |
-| `GET /jobs/:id/steps` | Any mechanic | Each step's adjustments, and the readings that followed |
+| `GET /jobs/:id/steps` | Any mechanic | Each step's `adjustments` and `repair`, and the `readings`, `made`, `stuck` and `repaired` that were sent |
 | `GET /healthz` | Anyone | Says that the service is up |
 
 A wheel type may also have a first guess at what a quarter turn does. The default is `"quarter_turn": {"sideways_mm": 0.12, "roundness_mm": 0.03, "tension_n": 50}`. A list is `{"items": […], "next": "…"}`, and takes `?limit=` and `?from=`, which is the last page's `next`. An error is `{"error": "wrong_step", "message": "…"}`.
@@ -105,11 +139,17 @@ A wheel type may also have a first guess at what a quarter turn does. The defaul
 - A step asks for readings at each turned spoke, and at every spoke within an eighth of the wheel of one, rounded up. A step with no adjustments asks for a full set. None asks for a spoke that the wheel lacks.
 
 **Readings and results**
-- A job takes readings exactly when it's open, they name the step that it's waiting for, they cover what that step asked for, and no spoke is unknown or repeated. The measured spokes get their new readings, and the others keep theirs. That the work on them doesn't panic or run out of time is only tested.
+- A job takes readings exactly when it's open, they name the step that it's waiting for, they cover what that step asked for, no spoke is unknown or repeated, and their lists have none of the four faults above. Which `error` a refusal gets is only tested. The measured spokes get their new readings, and the others keep theirs. That the work on them doesn't panic or run out of time is only tested.
 - Each reading that an open job plans from is the newest in its saved steps. Since it was taken, no step has turned that spoke, or one within an eighth of the wheel of it.
 - Any result comes only from one submission that has every spoke and answers the job's last step, and it records those readings. It's a pass exactly when they meet both tolerances and every tension limit. An accepted full set that meets them always passes, in whatever order it's sent.
-- A result that isn't a pass is `check_spokes` for `loose_spokes` if that set has a loose spoke. Otherwise it's `check_spokes` for `no_room_to_turn` if no spoke has room for a quarter turn, by the estimate that's recorded with it. Only otherwise is it `replace_rim`. Which of its two reasons that gets is only tested.
-- A job's view has its stored task while it's open, and which of the three results it got, with the stored readings, once it has one. The `reason` and `findings` that it shows are only tested. A step's view has its stored adjustments and readings.
+- A result that isn't a pass is `check_spokes` for `loose_spokes` if that set has a loose spoke. Otherwise it's `check_spokes` for `stuck_spokes` if a spoke is stuck, or else for `no_room_to_turn` if no spoke has room for a quarter turn, by the estimate that's recorded with it. Only otherwise is it `replace_rim`. Which of its two reasons that gets is only tested.
+- A job's view has its stored task while it's open, and which of the three results it got, with the stored readings, once it has one. It always has the stored `stuck_spokes` and `repaired_spokes`. The `reason` and `findings` that it shows are only tested. A step's view has its stored adjustments, `repair`, readings and lists.
+
+**Stuck spokes and repairs**
+- A spoke is stuck from the step that reports it until a later one reports it repaired. No step asks for it to be turned meanwhile, and the job can't end in `replace_rim`.
+- A repair is only accepted with a full set, which replaces every earlier reading and leaves the estimate as it was. So no turn is planned, and no wheel passes, on a reading from before a repair.
+- Unless they end the job, readings with loose spokes get a request to repair each of them. Any other spoke in that request is stuck. Which stuck spokes it has, and when, is only tested. Such a step has no adjustments, and asks for a full set.
+- A job ends for `loose_spokes` or `stuck_spokes` only on an answer to a request for repairs that reports none.
 
 **The rim has no ends**
 - The distance between any two spokes is the number of steps between them, the short way around, wherever the numbering starts. That learning and planning make the right use of it is only tested.
@@ -118,17 +158,18 @@ A wheel type may also have a first guess at what a quarter turn does. The defaul
 
 These are checked again on every change, and one that breaks them saves nothing.
 - Only a head mechanic changes wheel types. A job starts with its type's tolerances and limits, and keeps them.
-- An open job's task keeps to all that's said under Adjustments.
-- A job's task and readings change, and it gets a result, only along with one new step. That step records the task that the job had been showing, and readings that answer it.
+- An open job's task keeps to all that's said under Adjustments, and turns no stuck spoke.
+- A job starts with no stuck or repaired spokes, and they change only as its steps report.
+- A job's task and readings change, and it gets a result, only along with one new step. That step records the task that the job had been showing, and readings and lists that answer it.
 - A result matches the full set in its job's last step, and a job has as many saved steps as it has done.
 - A new result chooses between the spokes and the rim as said above. One that was stored before there was a `check_spokes` may not have.
 - A job that has ended, and a step that was saved, are never changed or removed.
 
 **Where the proofs stop**
-- They don't show that a rim is beyond saving. As far as they go, any full set that fails could end the job, and in `replace_rim` if no spoke is loose and one has room for a turn.
-- The service has to trust that the mechanic made the turns before measuring. A real turn also moves the rim a little beyond an eighth of the wheel, which is why only a full set can end a job.
+- They don't show that a rim is beyond saving. As far as they go, any full set that fails could end the job, and in `replace_rim` if no spoke is loose or stuck and one has room for a turn.
+- The service has to trust that the mechanic made the turns before measuring, and reported any repair. A real turn also moves the rim a little beyond an eighth of the wheel, which is why only a full set can end a job.
 - They assume that the store and sign-in work as documented, and they cover calls that return.
-- The age of readings and the count of steps are proved from an empty store onward. Nothing goes back to check the history that an older release saved.
+- The age of readings, the count of steps and the memory of stuck spokes are proved from an empty store onward. Nothing goes back to check the history that an older release saved.
 - They don't cover the way from a request's JSON to a job, or from a view to the reply.
 
 ## What's only checked on every change
@@ -137,11 +178,13 @@ A wheel has at most one open job.
 
 ## What's only tested
 
-- That the estimate gets near the truth, that sound wheels pass and kinked ones don't, and that a job ends. These tests use simulated wheels, with noisy gauges and different physics from the service's own model. **It hasn't been tried on a real wheel,** and a predicted tension is only as good as the estimate.
+- That the estimate gets near the truth, that sound wheels pass and kinked ones don't, and that a job ends unless its steps keep not counting as rounds. These tests use simulated wheels, with noisy gauges and different physics from the service's own model. **It hasn't been tried on a real wheel,** and a predicted tension is only as good as the estimate.
 - That a rim isn't given up for want of a safe turn while one round is predicted to pass it, and that turning a loose spoke doesn't teach that the rim hardly moves.
+- That a job learns from the turns that were made, when a step looks backward, which steps count as rounds, that a repair starts the ten rounds again, and that a reply's lists are in ascending order.
+- That a sound wheel still passes after a backward first round, or with a seized nipple that's reported.
 - That the same turns are planned, and the same is learned, across the last spoke and the first as anywhere else.
 - That the first rounds turn less, that a round stays among four neighboring spokes and has a short arc, when a full set is asked for, and when a failing rim is given up. Whole jobs are run on generated wheel types and readings.
-- That valid requests are accepted, that a saved step has the readings that were sent, and what the replies contain.
+- That valid requests are accepted, that a saved step has the readings and lists that were sent, and what the replies contain.
 - That a head mechanic can remove just the earlier ones, and that a restart doesn't bring one back.
-- That data from before `check_spokes` opens, with its results, open jobs and head mechanics.
+- That data from before `check_spokes` and reports opens, with its results, open jobs and head mechanics.
 - Who may call each route, retries, two mechanics acting at once, and that accepted readings survive crashes, power cuts and disk faults.

@@ -1,7 +1,11 @@
 # Notes
 
 ## Open questions about the spec
-None.
+- What should follow a turn in `made` that moves spokes which the step's readings leave out? The
+  ticket lets `made` name any spoke, and rule 7 forbids planning from those spokes' old readings.
+  For now the step is accepted, and the next one asks for a full set and no adjustments. The turn
+  makes a round, but only its own step's readings teach anything or count in the backward test.
+  The alternative is to refuse the step with `not_measured` until those spokes are read.
 
 ## Rules that must always hold
 1. I'm only told to make whole quarter turns, a few at a time, and none takes a spoke's predicted
@@ -24,6 +28,9 @@ None.
 13. I'm never asked to turn a spoke that I've reported stuck and haven't repaired.
 14. I'm never told to replace a rim while a spoke is stuck.
 15. After a repair, no turn is planned and no wheel passes on a reading from before it.
+16. A saved step keeps what I was asked to turn apart from what I said I turned.
+17. A job whose `made` lists name only adjusted spokes gets the same turns and result as it did
+    before they could name others.
 
 ## Other rules
 - A wheel has an even number of spokes, from 8 to 144. A gauge reads from -100 to 100 mm, and a
@@ -35,8 +42,12 @@ None.
 - Any mechanic may see, continue or cancel any job.
 - Readings can't be corrected once they're accepted, and they count as taken after all of the
   step's adjustments. After a typing mistake, cancel and start again.
-- If a step's lists have several faults, the first of `no_such_spoke`, `listed_twice`, `not_asked`
-  and `not_measured` is given. A fault in the readings themselves comes before those.
+- If a step's lists have several faults, the first of `no_such_spoke`, `listed_twice` and
+  `not_measured` is given. A fault in the readings themselves comes before those.
+- `made` may name any spoke that the wheel has, at any step. A turn that wasn't asked for counts
+  like any other, but isn't a repair. At step 1, `made` is only saved.
+- A reading from before a turn that moved its spoke is never compared with a later one. So turns
+  that come with the full set after an unmeasured turn are judged by the other spokes alone.
 - `made` counts even for a spoke that the same step reports stuck. A spoke that's already stuck may
   be reported again, and any spoke may be reported repaired.
 - A step isn't a round, and teaches nothing, if it looks backward, reports a repair or had no turn
@@ -54,8 +65,8 @@ None.
   taken to move the rim for an eighth of the wheel to each side, rounded up to a whole spoke.
 - The first two rounds turn at most half a turn, and are tried even if they aren't predicted to
   help, since little has been learned yet.
-- A full set is asked for when the wheel looks good, when no turn looks useful, and after every
-  five rounds.
+- A full set is asked for when the wheel looks good, when no turn looks useful, after every
+  five rounds, and after a turn that moved a spoke which wasn't measured.
 - Turns are chosen to leave a margin. If a full set fails and no such turn is worth making, the
   mechanic gets a round of safe turns that's predicted to pass the wheel, however narrowly. The
   search for it looks one round ahead, so some rims are given up that more rounds would just pass.

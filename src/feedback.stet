@@ -3,6 +3,7 @@ import json { Json }
 import ./estimate { QuarterTurns, Turn }
 import ./planner { Adjustment }
 import ./readings { Reading }
+import ./ring
 import ./truing { has_reading, Refusal }
 import ./wheel { all_spokes, Spoke, SpokeCount }
 
@@ -18,8 +19,8 @@ pub data Feedback {
 pub fn Feedback.has_repair(self) -> Bool { not @repaired.is_empty() }
 
 // The next three functions judge `check`, in claims and in `State.rules`. It mustn't use them.
-pub fn Feedback.is_valid(self, asked: [Adjustment], sent: [Reading], count: SpokeCount) -> Bool {
-  names_only(asked, @made, count)
+pub fn Feedback.is_valid(self, sent: [Reading], count: SpokeCount) -> Bool {
+  are_on_distinct_spokes(@made, count)
     and are_distinct_spokes(@stuck, count)
     and are_distinct_spokes(@repaired, count)
     and every _, spoke in @stuck { not @repaired.has(spoke) }
@@ -32,16 +33,14 @@ fn are_distinct_spokes(spokes: [Int], count: SpokeCount) -> Bool {
   }
 }
 
-fn names_only(asked: [Adjustment], made: [MadeTurn], count: SpokeCount) -> Bool {
+fn are_on_distinct_spokes(made: [MadeTurn], count: SpokeCount) -> Bool {
   every i, turn in made {
-    1 <= turn.spoke <= count
-      and any _, adjustment in asked { adjustment.spoke == turn.spoke }
-      and every j in 0..i { made[j].spoke != turn.spoke }
+    1 <= turn.spoke <= count and every j in 0..i { made[j].spoke != turn.spoke }
   }
 }
 
-pub fn Feedback.check(self, asked: [Adjustment], sent: [Reading], count: SpokeCount) {
-  claim succeeds == @is_valid(asked, sent, count)
+pub fn Feedback.check(self, sent: [Reading], count: SpokeCount) {
+  claim succeeds == @is_valid(sent, count)
 
   turned = @made.map(turn => turn.spoke)
   for spoke in turned + @stuck + @repaired {
@@ -50,9 +49,6 @@ pub fn Feedback.check(self, asked: [Adjustment], sent: [Reading], count: SpokeCo
 
   check_listed_once(turned)
   check_listed_once(@stuck + @repaired)
-  for spoke in turned {
-    if asked.all(adjustment => adjustment.spoke != spoke) { fail Refusal.not_asked(spoke) }
-  }
 
   // Work by hand may have moved any part of the rim.
   if not @has_repair() { return }
@@ -67,19 +63,23 @@ fn check_listed_once(spokes: [Int]) {
   }
 }
 
-// Returns what was really turned, of these adjustments. A spoke that wasn't turned is left out.
+// Returns what was really turned, asked for or not. A spoke that wasn't turned is left out.
 pub fn Feedback.turns_made(self, asked: [Adjustment]) -> List<Turn> {
-  asked
-    .map(it => Turn { spoke: it.spoke, quarter_turns: @quarters_made(it) })
-    .filter(turn => turn.quarter_turns != 0)
+  as_asked = asked
+    .filter(it => not @stuck.has(it.spoke) and @made.all(turn => turn.spoke != it.spoke))
+    .map(it => it.turn())
+  as_listed = @made.map(it => Turn { spoke: it.spoke, quarter_turns: it.quarter_turns })
+  (as_asked + as_listed).filter(turn => turn.quarter_turns != 0)
 }
 
-fn Feedback.quarters_made(self, asked: Adjustment) -> QuarterTurns {
-  if @made.first_where(turn => turn.spoke == asked.spoke) is some(turn) {
-    return turn.quarter_turns
-  }
-
-  if @stuck.has(asked.spoke) { 0 } else { asked.quarter_turns }
+// Returns the spokes that the turns in `made` moved and that weren't measured, in ascending order.
+// A step's own arc covers the turns that it asked for.
+pub fn Feedback.left_unmeasured(self, sent: [Reading], count: SpokeCount) -> List<Spoke> {
+  all_spokes(count).filter(spoke => {
+    sent.all(reading => reading.spoke != spoke) and @made.any(turn => {
+      turn.quarter_turns != 0 and ring.distance(turn.spoke, spoke, count) <= ring.reach(count)
+    })
+  })
 }
 
 // Returns the spokes that are stuck now, in ascending order.

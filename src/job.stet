@@ -62,7 +62,7 @@ pub fn Job.submit(
     == ((old @stage) is :open(was)
       and step == old @steps_done + 1
       and was.task.is_answered_by(sent, @wheel_type.spokes)
-      and feedback.is_valid(was.task.adjustments, sent, @wheel_type.spokes))
+      and feedback.is_valid(sent, @wheel_type.spokes))
 
   claim if succeeds and (old @stage) is :open(was) {
     @steps_done == step

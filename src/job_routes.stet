@@ -42,8 +42,6 @@ fn refusal_error(refusal: Refusal) -> error.Error {
       error.bad_request("spoke {spoke} has two readings", code: "measured_twice")
     :not_measured(spoke) => error.bad_request("spoke {spoke} needs a reading", code: "not_measured")
     :listed_twice(spoke) => error.bad_request("spoke {spoke} is listed twice", code: "listed_twice")
-    :not_asked(spoke) =>
-      error.bad_request("this step doesn't adjust spoke {spoke}", code: "not_asked")
   }
 }
 

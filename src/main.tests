@@ -689,6 +689,136 @@ test "when there's no turn to make, stuck spokes are to be repaired first" with 
   })
 }
 
+fn tensions_learned(job: Reply) -> (Int, Int) {
+  (job.int_at("estimate.left_spoke.tension_n"), job.int_at("estimate.right_spoke.tension_n"))
+}
+
+// One of a job's saved steps, as its adjustments and its `made`. The latter is as `made` writes it.
+fn saved_turns(client: TestClient, job: Reply, step: Int) -> (Text, Text) {
+  (steps, item) = (client.get("/jobs/{job.text_at("id")}/steps"), "items.{step - 1}")
+  (steps.json_at("{item}.adjustments"), "\"made\":{steps.json_at("{item}.made")}")
+}
+
+test "a turn on the wrong nipple is learned from, and saved as it was sent" with scenarios {
+  with_server(() => {
+    head = log_in("head")
+    (first, lists) = (demo_job(head), made([(7, 0), (5, 1)]))
+    job = report(head, first, demo_set([(5, 1080), (8, 1160), (1, 840), (2, 1160)]), lists)
+    expect tensions_learned(job) == (77, 77) and job.json_at("next.check_direction") == "false"
+    expect saved_turns(head, job, 2) == (first.json_at("next.adjustments"), lists)
+
+    start([])
+    expect saved_turns(head, job, 2) == (first.json_at("next.adjustments"), lists)
+  })
+}
+
+// A 32-spoke job at its second step, whose spokes 5 and 8 read 700 N.
+fn with_two_slack_spokes(head: TestClient) -> Reply {
+  job = answer(head, fresh_job(head, front), two_slack([]))
+  expect turns_asked(job) == [(5, 2), (8, 2)]
+  expect job.json_at("next.measure") == "[1,2,3,4,5,6,7,8,9,10,11,12]"
+  job
+}
+
+fn two_slack(tensions: [(Spoke, Newtons)]) -> List<Reading> {
+  slack: List<(Spoke, Newtons)> = [(5, 700), (8, 700)]
+  with_tensions(front, slack + tensions)
+}
+
+test "a step's only turn may be one that wasn't asked for" with scenarios {
+  with_server(() => {
+    head = log_in("head")
+    lists = made([(5, 0), (8, 0), (6, 2)])
+    turned = answer(head, with_two_slack_spokes(head), two_slack([(6, 1160)]), lists)
+    expect tensions_learned(turned) == (73, 69) and not turns_asked(turned).is_empty()
+
+    first = with_two_slack_spokes(head)
+    unturned = answer(head, first, two_slack([]), made([(5, 0), (8, 0), (6, 0)]))
+    expect unturned.json_at("estimate") == first.json_at("estimate")
+    expect unturned.json_at("next.adjustments") == first.json_at("next.adjustments")
+  })
+}
+
+test "a turn that wasn't asked for can look backward" with scenarios {
+  with_server(() => {
+    (head, lists) = (log_in("head"), made([(7, 0), (8, 0), (1, 0), (2, 0), (5, 1)]))
+    first = demo_job(head)
+    warned = report(head, first, demo_set([(5, 949)]), lists)
+    expect warned.json_at("estimate") == first.json_at("estimate")
+    expect warned.json_at("next.check_direction") == "true"
+    expect report(head, demo_job(head), demo_set([(5, 950)]), lists).json_at("next.check_direction")
+      == "false"
+  })
+}
+
+test "turning a stuck spoke is learned from, and doesn't free it" with scenarios {
+  with_server(() => {
+    head = log_in("head")
+    first = answer(head, fresh_job(head, demo), demo_set([]), `"stuck":[8,1]`)
+    expect turns_asked(first) == [(7, -1), (2, 2)]
+    job = report(head, first, turned_forward(), made([(7, 1), (8, 2), (1, -2)]))
+    plain = report(head, demo_job(head), turned_forward())
+    expect job.json_at("estimate") == plain.json_at("estimate")
+    expect job.json_at("stuck_spokes") == "[1,8]" and job.json_at("repaired_spokes") == "[]"
+    expect turns_asked(job).all(((spoke, _)) => spoke != 8 and spoke != 1)
+  })
+}
+
+test "a step with no adjustments may report a turn" with scenarios {
+  with_server(() => {
+    head = log_in("head")
+    job = answer(head, demo_job(head), perfect(demo))
+    expect repairs_asked(job) == "[]"
+    done = answer(head, job, with_tensions(demo, [(5, 1080)]), made([(5, 1)]))
+    expect done.text_at("status") == "passed"
+    expect saved_turns(head, done, 3) == ("[]", made([(5, 1)]))
+  })
+}
+
+test "turns that come with the first readings are only saved" with scenarios {
+  with_server(() => {
+    head = log_in("head")
+    (job, plain) =
+      (answer(head, fresh_job(head, demo), demo_set([]), made([(5, 2)])), demo_job(head))
+    expect job.json_at("next") == plain.json_at("next")
+    expect job.json_at("estimate") == plain.json_at("estimate")
+    expect saved_turns(head, job, 1) == ("[]", made([(5, 2)]))
+  })
+}
+
+test "a turn doesn't answer a request for repairs" with scenarios {
+  with_server(() => {
+    head = log_in("head")
+    done = answer(head, with_broken_spoke(head), with_tensions(front, [(7, 0)]), made([(7, 4)]))
+    expect ending(done) == "check_spokes loose_spokes [7]"
+    expect done.json_at("repaired_spokes") == "[]"
+  })
+}
+
+test "a turn that moves a spoke which wasn't measured is followed by a full set" with scenarios {
+  with_server(() => {
+    head = log_in("head")
+
+    // The arc is spokes 1 to 12, and a turn reaches four spokes to each side.
+    for (spoke, quarter_turns, is_stale) in [
+      (20, 1, true),
+      (20, 0, false),
+      (9, -1, true),
+      (4, 1, true),
+      (7, 1, false),
+    ] {
+      lists = made([(spoke, quarter_turns)])
+      job = answer(head, with_two_slack_spokes(head), two_slack([]), lists)
+      expect turns_asked(job).is_empty() == is_stale
+      if is_stale { expect repairs_asked(job) == "[]" }
+    }
+
+    // Readings that cover the turn save that step.
+    wider = report(head, with_two_slack_spokes(head), two_slack([])[..24], made([(20, 1)]))
+    expect not turns_asked(wider).is_empty()
+  })
+}
+
 test "lists that are refused change nothing" with scenarios {
   with_server(() => {
     head = log_in("head")
@@ -698,8 +828,7 @@ test "lists that are refused change nothing" with scenarios {
       (made([(0, 1)]), "no_such_spoke"),
       (made([(145, 1)]), "no_such_spoke"),
       (made([(7, 1), (7, 1)]), "listed_twice"),
-      (made([(3, 1)]), "not_asked"),
-      (made([(3, 0)]), "not_asked"),
+      (made([(5, 1), (5, 0)]), "listed_twice"),
       (`"stuck":[9]`, "no_such_spoke"),
       (`"stuck":[3,3]`, "listed_twice"),
       (`"repaired":[9]`, "no_such_spoke"),
@@ -719,6 +848,16 @@ test "lists that are refused change nothing" with scenarios {
 
     in_both = report(head, job, demo_set([]), `"stuck":[7],"repaired":[7]`)
     expect in_both.status() == 400 and in_both.text_at("error") == "listed_twice"
+
+    for (lists, code) in [
+      (made([(9, 1)]), "no_such_spoke"),
+      (made([(5, 1), (5, 1)]), "listed_twice"),
+    ] {
+      refused = report(head, job, demo_set([]), lists)
+      expect refused.status() == 400 and refused.text_at("error") == code
+    }
+
+    expect report(head, job, demo_set([]), `"made":[{"spoke":5,"quarter_turns":5}]`).status() == 400
 
     // A spoke that wasn't turned after all still has to be measured.
     expect report(head, job, demo_set([])[..7], made([(8, 0)])).text_at("error") == "not_measured"

@@ -164,7 +164,7 @@ pub fn goes_by_steps(was: Job?, job: Job, last_step: Step?) -> Bool {
   job.steps_done - earlier.steps_done == 1
     and step.task == told.task
     and told.task.is_answered_by(step.readings, count)
-    and step.feedback.is_valid(told.task.adjustments, step.readings, count)
+    and step.feedback.is_valid(step.readings, count)
     and match job.stage {
       :open(truing) => takes_in(told.latest, step.readings, truing.latest, count)
       :finished(_) | :canceled(_) => true

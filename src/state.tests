@@ -344,8 +344,8 @@ test "a job's readings are those of its steps" {
   expect outcome_of_step((_, latest) => latest[15].tension_n = 900) == not_by_steps
 }
 
-test "a step's turns were made on spokes that it adjusts" {
-  for (spoke, expected) in [(1, "allowed"), (16, not_by_steps)] {
+test "a step's turns were made on spokes that the wheel has" {
+  for (spoke, expected) in [(1, "allowed"), (8, "allowed"), (0, not_by_steps), (33, not_by_steps)] {
     turn = MadeTurn { spoke, quarter_turns: -1 }
     expect outcome_of_step((step, _) => step.feedback.made.push(turn)) == expected
   }

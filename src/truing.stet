@@ -27,7 +27,6 @@ pub type Refusal =
   | measured_twice(Spoke)
   | not_measured(Spoke)
   | listed_twice(Int)
-  | not_asked(Int)
 
 pub data Truing {
   task: Task,
@@ -213,7 +212,7 @@ pub fn Truing.submit(
 ) -> Verdict? {
   claim succeeds
     == ((old @task).is_answered_by(sent, wheel_type.spokes)
-      and feedback.is_valid(old @task.adjustments, sent, wheel_type.spokes))
+      and feedback.is_valid(sent, wheel_type.spokes))
 
   claim if succeeds { takes_in(old @latest, sent, @latest, wheel_type.spokes) }
   claim if succeeds and result is some(verdict) { follows_from(verdict, sent, @latest, wheel_type) }
@@ -252,10 +251,12 @@ pub fn Truing.submit(
   claim if fails { identical(self, old self) }
 
   @task.check(sent, wheel_type.spokes)
-  feedback.check(@task.adjustments, sent, wheel_type.spokes)
+  feedback.check(sent, wheel_type.spokes)
 
-  // After a repair, what the turns did can't be told from what the repair did.
-  turns = if feedback.has_repair() { List<Turn>() } else { feedback.turns_made(@task.adjustments) }
+  // The first set has nothing to be compared with. After a repair, what the turns did can't be told
+  // from what the repair did.
+  can_compare = not @latest.is_empty() and not feedback.has_repair()
+  turns = if can_compare { feedback.turns_made(@task.adjustments) } else { List<Turn>() }
   is_backward = looks_backward(turns, @latest, sent, wheel_type)
   if not is_backward { @learn(turns, sent, wheel_type) }
 
@@ -281,7 +282,8 @@ pub fn Truing.submit(
       }
     }
 
-    Answer.next(@after_arc(in_order, stuck, wheel_type))
+    stale = feedback.left_unmeasured(sent, wheel_type.spokes)
+    Answer.next(@after_arc(in_order, stale, stuck, wheel_type))
   }
 
   match answer {
@@ -420,7 +422,13 @@ fn Truing.repair_or_end(
   :finished(:check_spokes(if is_any_loose { :loose_spokes } else { :stuck_spokes }))
 }
 
-fn Truing.after_arc(self, arc: [Reading], stuck: [Spoke], wheel_type: WheelType) -> Task {
+fn Truing.after_arc(
+  self,
+  arc: [Reading],
+  stale: [Spoke],
+  stuck: [Spoke],
+  wheel_type: WheelType,
+) -> Task {
   claim are_safe(result.adjustments, @latest, wheel_type, @estimate)
   claim turns_none_of(result.adjustments, stuck) and result.asks_enough(wheel_type.spokes)
   claim are_due(result.repair, arc, stuck, wheel_type)
@@ -430,7 +438,7 @@ fn Truing.after_arc(self, arc: [Reading], stuck: [Spoke], wheel_type: WheelType)
   if not loose.is_empty() { return ask_for_repair(loose, wheel_type.spokes) }
 
   full_set = measure_all(wheel_type.spokes)
-  if meets_standard(@latest, wheel_type) { return full_set }
+  if not stale.is_empty() or meets_standard(@latest, wheel_type) { return full_set }
   if @rounds - @last_full_round >= rounds_between_full_sets { return full_set }
   plan = @useful_plan(stuck, wheel_type) else return full_set
   Task { adjustments: plan.adjustments, measure: plan.arc }

@@ -85,13 +85,14 @@ pub fn Estimate.tension_per_turn(self, side: Side, wheel_type: WheelType) -> New
 }
 
 // Corrects the estimate from a round of turns. `before` is a full set, and `sent` is what was
-// measured afterward.
+// measured afterward. The `stale` spokes had already moved, so their changes aren't this round's.
 pub fn Estimate.learn(
   edit self,
   turns: [Turn],
   before: [Reading],
   sent: [Reading],
   wheel_type: WheelType,
+  stale: [Spoke] = [],
 ) {
   count = wheel_type.spokes
   var may_have_idled = false
@@ -99,7 +100,7 @@ pub fn Estimate.learn(
     turn = turns.first_where(made => made.spoke == now.spoke) else continue
     was = before[now.spoke - 1]
     if was.is_loose(wheel_type) or now.is_loose(wheel_type) { may_have_idled = true }
-    if is_typical(turn, was, now, wheel_type) {
+    if not stale.has(now.spoke) and is_typical(turn, was, now, wheel_type) {
       own_turns = turns_by_position(turns, now.spoke, 0, count)
       @tension.observe(own_turns, F64(now.tension_n - was.tension_n), meter_noise_n)
     }
@@ -108,6 +109,7 @@ pub fn Estimate.learn(
   // The rim's movement is the sum of all the turns' effects, so one idle turn spoils it.
   if may_have_idled { return }
   for now in sent {
+    if stale.has(now.spoke) { continue }
     was = before[now.spoke - 1]
     weights = turns_by_position(turns, now.spoke, ring.reach(count), count)
     @sideways.observe(weights, F64(now.sideways_mm - was.sideways_mm), gauge_noise_mm)

@@ -55,6 +55,13 @@ test "a round that turns a loose spoke teaches nothing about the rim" {
   expect estimate.roundness == Estimate(front).roundness
 }
 
+test "a spoke whose earlier reading is stale can still spoil a round by being loose" {
+  var estimate = Estimate(front), after = perfect(front)
+  after[0].tension_n = 79
+  estimate.learn([Turn { spoke: 1, quarter_turns: -4 }], perfect(front), after, front, stale: [1])
+  expect estimate == Estimate(front)
+}
+
 test "the same is learned wherever the turns are made, at every distance" {
   wheel_type = WheelType { ..front, spokes: each(8, 10, 36, 72) }
   count = wheel_type.spokes

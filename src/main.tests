@@ -819,6 +819,29 @@ test "a turn that moves a spoke which wasn't measured is followed by a full set"
   })
 }
 
+test "what an unmeasured turn did isn't credited to the next step's turns" with scenarios {
+  with_server(() => {
+    head = log_in("head")
+    job = answer(head, with_two_slack_spokes(head), two_slack([]), made([(5, 0), (8, 0), (20, 4)]))
+    start([])
+
+    // Spoke 20 is then turned again, or some or all of the way back.
+    (quarter_turns, tension) = each((1, 1250), (-1, 1150), (-4, 1000))
+    next = answer(head, job, two_slack([(20, tension)]), made([(20, quarter_turns)]))
+    expect next.json_at("next.check_direction") == "false"
+    expect next.json_at("estimate") == job.json_at("estimate")
+  })
+}
+
+test "turns elsewhere are still learned from after an unmeasured turn" with scenarios {
+  with_server(() => {
+    head = log_in("head")
+    job = answer(head, with_two_slack_spokes(head), two_slack([]), made([(5, 0), (8, 0), (20, 4)]))
+    next = answer(head, job, two_slack([(20, 1200), (6, 1160)]), made([(6, 2)]))
+    expect tensions_learned(next) == (73, 69)
+  })
+}
+
 test "lists that are refused change nothing" with scenarios {
   with_server(() => {
     head = log_in("head")

@@ -31,6 +31,7 @@ pub type Refusal =
 pub data Truing {
   task: Task,
   latest: List<Reading> = [],  // each spoke's newest reading, or nothing before the first set
+  stale: List<Spoke> = [],     // moved since that reading, by a turn that wasn't asked for
   estimate: Estimate,
   rounds: Size = 0,  // how many steps' turns have been learned from
   last_full_round: Size = 0,
@@ -257,9 +258,10 @@ pub fn Truing.submit(
   // from what the repair did.
   can_compare = not @latest.is_empty() and not feedback.has_repair()
   turns = if can_compare { feedback.turns_made(@task.adjustments) } else { List<Turn>() }
-  is_backward = looks_backward(turns, @latest, sent, wheel_type)
+  is_backward = looks_backward(turns, @latest, @stale, sent, wheel_type)
   if not is_backward { @learn(turns, sent, wheel_type) }
 
+  @stale = feedback.left_unmeasured(sent, wheel_type.spokes)
   in_order = sent.sorted_by(reading => reading.spoke)
   proof sorts_to_full_set(sent, in_order, wheel_type.spokes)
   answer = if is_full_set(in_order, wheel_type.spokes) {
@@ -282,8 +284,7 @@ pub fn Truing.submit(
       }
     }
 
-    stale = feedback.left_unmeasured(sent, wheel_type.spokes)
-    Answer.next(@after_arc(in_order, stale, stuck, wheel_type))
+    Answer.next(@after_arc(in_order, stuck, wheel_type))
   }
 
   match answer {
@@ -312,11 +313,13 @@ proof fn sorts_to_full_set(sent: [Reading], in_order: [Reading], count: SpokeCou
 fn looks_backward(
   turns: [Turn],
   before: [Reading],
+  stale: [Spoke],
   sent: [Reading],
   wheel_type: WheelType,
 ) -> Bool {
   var agreement = 0
   for now in sent {
+    if stale.has(now.spoke) { continue }
     turn = turns.first_where(made => made.spoke == now.spoke) else continue
     agreement += turn.quarter_turns * (now.tension_n - before[now.spoke - 1].tension_n)
   }
@@ -326,7 +329,7 @@ fn looks_backward(
 
 fn Truing.learn(edit self, turns: [Turn], sent: [Reading], wheel_type: WheelType) {
   if turns.is_empty() { return }
-  @estimate.learn(turns, @latest, sent, wheel_type)
+  @estimate.learn(turns, @latest, sent, wheel_type, @stale)
   @rounds += 1
 }
 
@@ -422,13 +425,7 @@ fn Truing.repair_or_end(
   :finished(:check_spokes(if is_any_loose { :loose_spokes } else { :stuck_spokes }))
 }
 
-fn Truing.after_arc(
-  self,
-  arc: [Reading],
-  stale: [Spoke],
-  stuck: [Spoke],
-  wheel_type: WheelType,
-) -> Task {
+fn Truing.after_arc(self, arc: [Reading], stuck: [Spoke], wheel_type: WheelType) -> Task {
   claim are_safe(result.adjustments, @latest, wheel_type, @estimate)
   claim turns_none_of(result.adjustments, stuck) and result.asks_enough(wheel_type.spokes)
   claim are_due(result.repair, arc, stuck, wheel_type)
@@ -438,7 +435,7 @@ fn Truing.after_arc(
   if not loose.is_empty() { return ask_for_repair(loose, wheel_type.spokes) }
 
   full_set = measure_all(wheel_type.spokes)
-  if not stale.is_empty() or meets_standard(@latest, wheel_type) { return full_set }
+  if not @stale.is_empty() or meets_standard(@latest, wheel_type) { return full_set }
   if @rounds - @last_full_round >= rounds_between_full_sets { return full_set }
   plan = @useful_plan(stuck, wheel_type) else return full_set
   Task { adjustments: plan.adjustments, measure: plan.arc }

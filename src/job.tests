@@ -3,6 +3,7 @@ import ./bench { to_mm, Bench }
 import ./estimate { Turn }
 import ./feedback { MadeTurn }
 import ./samples { demo, front, narrow, one_slack_spoke, perfect, stamp }
+import ./wheel { side_of, Spoke }
 
 test "only readings for the current step count" {
   var job = Job("W1", "front", front, stamp)
@@ -53,11 +54,42 @@ test "a seized nipple doesn't cost a sound wheel its rim, whether or not it's sl
   expect job.stage is :finished(Report { verdict: :passed, .. })
 }
 
+test "reported turns on the wrong nipple don't cost a sound wheel its rim" {
+  seed = each(0..10)
+  var job = Job("W1", "front", front, stamp), bench = Bench(front, seed, pull: 1.0, disorder: 2.0)
+  var rng = random.new(seed)
+  while job.stage is :open(Truing { task, estimate, .. }) {
+    expect job.steps_done < 60
+    var feedback = Feedback {}
+    for at, it in task.adjustments {
+      // A turn is planned from the spoke's real tension, give or take the meter's noise.
+      per_turn = estimate.tension_per_turn(side_of(it.spoke), front)
+      planned_from = F64(it.predicted_tension_n - it.quarter_turns * per_turn)
+      expect (planned_from - bench.points[it.spoke - 1].tension_n).abs() < 75.0
+
+      wrong = rng.below(32) + 1
+      if at > 0 or job.steps_done > 12 or task.adjustments.any(other => other.spoke == wrong) {
+        bench.adjust([it])
+        continue
+      }
+
+      bench.turn(wrong, F64(it.quarter_turns))
+      feedback.made.push(MadeTurn { spoke: it.spoke, quarter_turns: 0 })
+      feedback.made.push(MadeTurn { spoke: wrong, quarter_turns: it.quarter_turns })
+    }
+
+    _ = job.submit(job.next_step(), bench.measure(task.measure), stamp, feedback)
+  }
+
+  expect job.stage is :finished(Report { verdict: :passed, .. })
+}
+
 // Anything that may be sent for this task. Most tensions stay as they were.
 fn draw_answer(
   edit rng: random.Rng,
   task: Task,
   edit wheel: List<Reading>,
+  turns_others: Bool,
 ) -> (List<Reading>, Feedback) {
   var feedback = Feedback {}
   for it in task.adjustments {
@@ -67,6 +99,11 @@ fn draw_answer(
   }
 
   for edit reading in wheel {
+    is_asked = task.adjustments.any(it => it.spoke == reading.spoke)
+    if turns_others and not is_asked and rng.below(12) == 0 {
+      feedback.made.push(MadeTurn { spoke: reading.spoke, quarter_turns: rng.below(9) - 4 })
+    }
+
     if rng.below(40) == 0 {
       reading.tension_n = [79, 80, 799, 800, 1000, 1000, 1200, 1201][rng.below(8)]
     }
@@ -85,35 +122,50 @@ fn draw_answer(
   (sent, feedback)
 }
 
-// Returns the turns that a step should learn from, and whether it looks backward.
-fn lesson(was: Truing, sent: [Reading], feedback: Feedback) -> (List<Turn>, Bool) {
-  var turns = List<Turn>(), total = 0
-  for asked in was.task.adjustments {
-    var turn = asked.turn()
-    if feedback.stuck.has(turn.spoke) { turn.quarter_turns = 0 }
-    for it in feedback.made {
-      if it.spoke == turn.spoke { turn.quarter_turns = it.quarter_turns }
-    }
-
-    now = sent.first_where(it => it.spoke == turn.spoke) else panic("it was measured")
-    total += turn.quarter_turns * (now.tension_n - was.latest[turn.spoke - 1].tension_n)
-    if turn.quarter_turns != 0 { turns.push(turn) }
+// Returns each spoke's turn, if it had one.
+fn really_turned(task: Task, feedback: Feedback, count: Int) -> List<Turn> {
+  var turns = List.filled_by(count, i => Turn { spoke: i + 1, quarter_turns: 0 })
+  for asked in task.adjustments {
+    if not feedback.stuck.has(asked.spoke) { turns[asked.spoke - 1] = asked.turn() }
   }
 
-  if not feedback.repaired.is_empty() { return ([], false) }
+  for it in feedback.made { turns[it.spoke - 1].quarter_turns = it.quarter_turns }
+  turns.filter(turn => turn.quarter_turns != 0)
+}
+
+// Returns the turns that a step should learn from, and whether it looks backward.
+fn lesson(was: Truing, stale: [Spoke], sent: [Reading], feedback: Feedback) -> (List<Turn>, Bool) {
+  if was.latest.is_empty() or not feedback.repaired.is_empty() { return ([], false) }
+  turns = really_turned(was.task, feedback, was.latest.size)
+  total = turns.filter(turn => not stale.has(turn.spoke)).sum(turn => {
+    now = sent.first_where(it => it.spoke == turn.spoke) else return 0
+    turn.quarter_turns * (now.tension_n - was.latest[turn.spoke - 1].tension_n)
+  })
+
   if total < -50 { ([], true) } else { (turns, false) }
 }
 
 // This keeps its own account of each job, by the rules as README.md words them.
 test "whatever is reported, a job heeds it" {
   (wheel_type, seed) = (each(demo, WheelType { ..narrow, spokes: 12 }), each(0..150))
+  turns_others = each(false, true)
   var rng = random.new(seed), job = Job("W1", "any", wheel_type, stamp), wheel = perfect(wheel_type)
-  var stuck = Set<Int>(), repaired = Set<Int>()
+  var stuck = Set<Int>(), repaired = Set<Int>(), stale = List<Spoke>()
   wheel[0].sideways_mm = to_mm(0.4 + 2.0 * rng.float())
   while copy job.stage is :open(was) {
     expect job.steps_done < 200
-    (sent, feedback) = draw_answer(edit rng, was.task, edit wheel)
-    _ = job.submit(job.next_step(), sent, stamp, feedback)
+    (sent, feedback) = draw_answer(edit rng, was.task, edit wheel, turns_others)
+    done = job.submit(job.next_step(), sent, stamp, feedback)
+    expect done.task == was.task and done.feedback == feedback
+
+    (count, was_stale) = (wheel_type.spokes, copy stale)
+    eighth = (count + 7) / 8
+    for turn in really_turned(was.task, feedback, count) {
+      for steps in -eighth..=eighth { stale.push((turn.spoke - 1 + steps).floor_mod(count) + 1) }
+    }
+
+    stale.retain(spoke => sent.all(it => it.spoke != spoke))
+    expect turns_others or stale.is_empty()
 
     stuck.extend(feedback.stuck)
     stuck.retain(spoke => not feedback.repaired.has(spoke))
@@ -133,10 +185,14 @@ test "whatever is reported, a job heeds it" {
         expect now.task.repair == faulty
           or (faulty.is_empty() and is_full and now.task.repair == job.stuck_spokes)
         expect now.task.repair.is_empty() or not is_last_chance
+        expect stale.all(it => now.task.adjustments.is_empty() and now.task.measure.has(it))
 
-        (turns, is_backward) = lesson(was, sent, feedback)
+        (turns, is_backward) = lesson(was, was_stale, sent, feedback)
         var estimate = copy was.estimate
-        if not turns.is_empty() { estimate.learn(turns, was.latest, sent, wheel_type) }
+        if not turns.is_empty() {
+          estimate.learn(turns, was.latest, sent, wheel_type, was_stale)
+        }
+
         expect now.estimate == estimate and now.task.check_direction == is_backward
         expect now.rounds == was.rounds + if turns.is_empty() { 0 } else { 1 }
       }

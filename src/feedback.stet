@@ -39,6 +39,22 @@ fn are_on_distinct_spokes(made: [MadeTurn], count: SpokeCount) -> Bool {
   }
 }
 
+// The next two judge `left_unmeasured` in the same way. A spoke's reading is stale if a turn in
+// `made` moved it, and it wasn't measured afterward.
+pub fn Feedback.leaves_stale(self, stale: [Spoke], sent: [Reading], count: SpokeCount) -> Bool {
+  every spoke in 1..=count {
+    stale.has(spoke) == (@moves(spoke, count) and not has_reading(sent, spoke))
+  }
+}
+
+pub fn Feedback.moves(self, spoke: Spoke, count: SpokeCount) -> Bool {
+  any _, turn in @made {
+    turn.quarter_turns != 0
+      and 1 <= turn.spoke <= count
+      and ring.distance(turn.spoke, spoke, count) <= ring.reach(count)
+  }
+}
+
 pub fn Feedback.check(self, sent: [Reading], count: SpokeCount) {
   claim succeeds == @is_valid(sent, count)
 

@@ -136,12 +136,14 @@ fn has_fair_verdict(job: Job) -> Bool {
   is_fair(report.verdict, report.readings, job.stuck_spokes, job.wheel_type, report.estimate)
 }
 
-// A task that left a turned spoke unmeasured would make the next one's predictions unsafe.
+// A task that left a turned spoke unmeasured would make the next one's predictions unsafe. So
+// would one that was planned from stale readings.
 fn has_safe_task(job: Job) -> Bool {
   :open(truing) = job.stage else return true
   are_safe(truing.task.adjustments, truing.latest, job.wheel_type, truing.estimate)
     and turns_none_of(truing.task.adjustments, job.stuck_spokes)
     and truing.task.asks_enough(job.wheel_type.spokes)
+    and (truing.stale.is_empty() or truing.task.adjustments.is_empty())
 }
 
 // A job starts with no readings. After that, its task and its readings change only along with a new
@@ -153,7 +155,8 @@ pub fn goes_by_steps(was: Job?, job: Job, last_step: Step?) -> Bool {
   :open(told) = earlier.stage else return false
   if job.steps_done == earlier.steps_done {
     return match job.stage {
-      :open(truing) => truing.task == told.task and truing.latest == told.latest
+      :open(truing) =>
+        truing.task == told.task and truing.latest == told.latest and truing.stale == told.stale
       :finished(_) => false
       :canceled(_) => true
     }
@@ -167,6 +170,7 @@ pub fn goes_by_steps(was: Job?, job: Job, last_step: Step?) -> Bool {
     and step.feedback.is_valid(step.readings, count)
     and match job.stage {
       :open(truing) => takes_in(told.latest, step.readings, truing.latest, count)
+        and step.feedback.leaves_stale(truing.stale, step.readings, count)
       :finished(_) | :canceled(_) => true
     }
 }

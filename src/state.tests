@@ -351,6 +351,40 @@ test "a step's turns were made on spokes that the wheel has" {
   }
 }
 
+// Answers the second step with a turn of spoke 20, and with no reading for spoke 16.
+fn turn_unmeasured(edit state: State) {
+  feedback = Feedback { made: [MadeTurn { spoke: 20, quarter_turns: 1 }] }
+  submit(edit state, one_slack_spoke().filter(reading => reading.spoke != 16), feedback)
+}
+
+test "a job's stale readings are those that its last step moved and didn't measure" {
+  cases: List<(List<Spoke>, Text)> = [
+    ([16], "allowed"),
+    ([], not_by_steps),
+    ([16, 17], not_by_steps),
+  ]
+  for (stale, expected) in cases {
+    expect outcome(with_adjustments(), state => {
+      turn_unmeasured(edit state)
+      edit_truing(edit state, it => it.stale = stale)
+    }) == expected
+  }
+
+  var before = with_adjustments()
+  turn_unmeasured(edit before)
+  expect outcome(before, state => edit_truing(edit state, it => it.stale.clear())) == not_by_steps
+}
+
+test "an open job asks for no turn while a reading is stale" {
+  expect outcome(with_adjustments(), state => {
+    turn_unmeasured(edit state)
+    edit_truing(edit state, it => {
+      it.estimate = Estimate(front)
+      it.task.adjustments = [Adjustment { spoke: 1, quarter_turns: 1, predicted_tension_n: 840 }]
+    })
+  }) == unsafe_task
+}
+
 test "a repair comes with a full set" {
   expect outcome_of_step((step, _) => step.feedback.repaired.push(1)) == not_by_steps
 }

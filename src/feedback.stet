@@ -81,6 +81,21 @@ fn check_listed_once(spokes: [Int]) {
 
 // Returns what was really turned, asked for or not. A spoke that wasn't turned is left out.
 pub fn Feedback.turns_made(self, asked: [Adjustment]) -> List<Turn> {
+  claim every turn in result {
+    turn.quarter_turns != 0
+      and (@lists(turn) or any it in asked { it.turn() == turn and @is_silent_on(it.spoke) })
+  }
+
+  claim every it in @made {
+    it.quarter_turns == 0 or any turn in result {
+      turn.spoke == it.spoke and turn.quarter_turns == it.quarter_turns
+    }
+  }
+
+  claim every it in asked {
+    it.quarter_turns == 0 or not @is_silent_on(it.spoke) or result.has(it.turn())
+  }
+
   as_asked = asked
     .filter(it => not @stuck.has(it.spoke) and @made.all(turn => turn.spoke != it.spoke))
     .map(it => it.turn())
@@ -88,9 +103,24 @@ pub fn Feedback.turns_made(self, asked: [Adjustment]) -> List<Turn> {
   (as_asked + as_listed).filter(turn => turn.quarter_turns != 0)
 }
 
+spec fn Feedback.lists(self, turn: Turn) -> Bool {
+  any it in @made {
+    it.spoke == turn.spoke and it.quarter_turns == turn.quarter_turns
+  }
+}
+
+spec fn Feedback.is_silent_on(self, spoke: Spoke) -> Bool {
+  not @stuck.has(spoke) and every it in @made { it.spoke != spoke }
+}
+
 // Returns the spokes that the turns in `made` moved and that weren't measured, in ascending order.
 // A step's own arc covers the turns that it asked for.
 pub fn Feedback.left_unmeasured(self, sent: [Reading], count: SpokeCount) -> List<Spoke> {
+  claim @leaves_stale(result, sent, count)
+  claim every spoke in result {
+    spoke <= count and @moves(spoke, count) and not has_reading(sent, spoke)
+  }
+
   all_spokes(count).filter(spoke => {
     sent.all(reading => reading.spoke != spoke) and @made.any(turn => {
       turn.quarter_turns != 0 and ring.distance(turn.spoke, spoke, count) <= ring.reach(count)

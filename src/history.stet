@@ -14,8 +14,8 @@ pub spec fn counts_steps(state: State) -> Bool {
   }
 }
 
-// Every open job plans from readings that were taken after their spokes were last turned, and after
-// the wheel's last repair.
+// Every open job plans from readings that were taken after their spokes were last turned, whether
+// or not that was asked for, and after the wheel's last repair.
 pub spec fn has_fresh_readings(state: State) -> Bool {
   every id: Text {
     if state.jobs.row(id) is some(job) { is_fresh(state, id, job) }
@@ -34,37 +34,43 @@ pub proof fn new_store_is_sound() {
   claim counts_steps(State {}) and has_fresh_readings(State {}) and remembers_stuck_spokes(State {})
 }
 
-// Only the first step, which turns nothing and asks for every spoke, may start without readings.
+// Only the first step, which turns nothing and asks for every spoke, may start without readings. A
+// job with stale readings asks for no turns, and so for every spoke.
 spec fn is_fresh(state: State, id: Text, job: Job) -> Bool {
   :open(truing) = job.stage else return true
   count = job.wheel_type.spokes
   truing.task.asks_enough(count)
+    and (truing.stale.is_empty() or truing.task.adjustments.is_empty())
     and if job.steps_done == 0 {
       truing.task.adjustments.is_empty()
     } else {
       every spoke in 1..=count {
         truing.latest.get(spoke - 1) is some(reading)
           and reading.spoke == spoke
-          and still_stands(state, id, job.steps_done, reading, count)
+          and still_stands(state, id, job.steps_done, reading, truing.stale.has(spoke), count)
       }
     }
 }
 
 // The reading is in one of the job's saved steps, and so was taken after that step's turns. No
 // later step has measured its spoke again, or turned it, or turned another within reach of it, or
-// reported a repair.
+// reported a repair. Only a reading that's known to be stale may have been moved by a turn in
+// `made`.
 spec fn still_stands(
   state: State,
   id: Text,
   steps_done: Size,
   reading: Reading,
+  is_stale: Bool,
   count: SpokeCount,
 ) -> Bool {
   any taken in 1..=steps_done {
     state.steps.row((id, taken)) is some(step)
       and step.readings.has(reading)
       and every later in taken + 1..=steps_done {
-        state.steps.row((id, later)) is some(next) and leaves_alone(next, reading.spoke, count)
+        state.steps.row((id, later)) is some(next)
+          and leaves_alone(next, reading.spoke, count)
+          and (is_stale or not next.feedback.moves(reading.spoke, count))
       }
   }
 }
@@ -96,6 +102,7 @@ spec fn follows_rules(before: State, after: State, id: Text) -> Bool {
   if identical(was, some(job)) { return true }
   goes_by_steps(was, job, after.steps.row((id, job.steps_done)))
     and truing.task.asks_enough(job.wheel_type.spokes)
+    and (truing.stale.is_empty() or truing.task.adjustments.is_empty())
     and match was {
       some(earlier) => earlier.wheel_type == job.wheel_type
       none => truing.task.adjustments.is_empty()
@@ -103,8 +110,8 @@ spec fn follows_rules(before: State, after: State, id: Text) -> Bool {
 }
 
 // Freshness follows from the rules alone, whatever the routes do. A step's readings cover all that
-// its turns moved, so any spoke that it didn't measure was left alone, and its reading still
-// stands.
+// its adjustments moved, so any spoke that it didn't measure was left alone or is marked as stale.
+// The step after that measures every spoke.
 pub proof fn rules_keep_readings_fresh(before: State, after: State) {
   claim if has_fresh_readings(before)
       and keeps_steps(before, after)

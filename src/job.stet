@@ -82,6 +82,8 @@ pub fn Job.submit(
       and are_safe(next.task.adjustments, next.latest, @wheel_type, next.estimate)
       and turns_none_of(next.task.adjustments, @stuck_spokes)
       and next.task.asks_enough(@wheel_type.spokes)
+      and feedback.leaves_stale(next.stale, sent, @wheel_type.spokes)
+      and (next.stale.is_empty() or next.task.adjustments.is_empty())
   }
 
   claim if succeeds and sent.size == @wheel_type.spokes and is_up_to_standard(sent, @wheel_type) {

@@ -229,6 +229,16 @@ pub fn Truing.submit(
       and @task.asks_enough(wheel_type.spokes)
   }
 
+  claim if succeeds and result is none { @stale.is_empty() or @task.adjustments.is_empty() }
+  claim if succeeds { feedback.leaves_stale(@stale, sent, wheel_type.spokes) }
+
+  // Only a turn that wasn't asked for can leave a reading stale, and so cost an extra full set.
+  claim if succeeds and (old @task).asks_enough(wheel_type.spokes) and every turn in feedback.made {
+    any asked in old @task.adjustments { asked.spoke == turn.spoke }
+  } {
+    @stale.is_empty()
+  }
+
   // In whatever order it's sent, a full set passes a good wheel, and isn't just asked for again.
   claim if succeeds and sent.size == wheel_type.spokes {
     (result is some(:passed)) == is_up_to_standard(sent, wheel_type)
@@ -241,6 +251,11 @@ pub fn Truing.submit(
   // Spokes that could be repaired end a job only once a request for repairs has brought none.
   claim if succeeds and result is some(:check_spokes(:loose_spokes | :stuck_spokes)) {
     not (old @task).repair.is_empty() and feedback.repaired.is_empty()
+  }
+
+  // The first set teaches nothing, whatever was turned before it.
+  claim if (old @latest).is_empty() {
+    identical(@estimate, old @estimate) and @rounds == old @rounds
   }
 
   // No reading from before a repair is kept, or compared with one from after it.
@@ -271,6 +286,7 @@ pub fn Truing.submit(
     }
 
     prove takes_in(old @latest, sent, @latest, wheel_type.spokes)
+    prove @stale.is_empty() by { prove @stale.is_empty() or has_reading(sent, @stale[0]) }
     prove is_up_to_standard(@latest, wheel_type) == is_up_to_standard(sent, wheel_type)
     if feedback.has_repair() { @best = none }
     @note_progress(wheel_type)
@@ -429,6 +445,7 @@ fn Truing.after_arc(self, arc: [Reading], stuck: [Spoke], wheel_type: WheelType)
   claim are_safe(result.adjustments, @latest, wheel_type, @estimate)
   claim turns_none_of(result.adjustments, stuck) and result.asks_enough(wheel_type.spokes)
   claim are_due(result.repair, arc, stuck, wheel_type)
+  claim @stale.is_empty() or result.adjustments.is_empty()
 
   // A stuck spoke's repair waits for a full set.
   loose = spokes_to_repair(arc, stuck: [], wheel_type)

@@ -95,11 +95,11 @@ pub fn Estimate.learn(
   stale: [Spoke] = [],
 ) {
   count = wheel_type.spokes
-  var may_have_idled = false
+  var may_have_idled = turns.any(turn => before[turn.spoke - 1].is_loose(wheel_type))
   for now in sent {
     turn = turns.first_where(made => made.spoke == now.spoke) else continue
     was = before[now.spoke - 1]
-    if was.is_loose(wheel_type) or now.is_loose(wheel_type) { may_have_idled = true }
+    if now.is_loose(wheel_type) { may_have_idled = true }
     if not stale.has(now.spoke) and is_typical(turn, was, now, wheel_type) {
       own_turns = turns_by_position(turns, now.spoke, 0, count)
       @tension.observe(own_turns, F64(now.tension_n - was.tension_n), meter_noise_n)

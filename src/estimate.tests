@@ -62,6 +62,13 @@ test "a spoke whose earlier reading is stale can still spoil a round by being lo
   expect estimate == Estimate(front)
 }
 
+test "a loose spoke spoils a round even if it isn't measured afterward" {
+  var estimate = Estimate(front), before = perfect(front)
+  before[0].tension_n = 79
+  estimate.learn([Turn { spoke: 1, quarter_turns: 4 }], before, perfect(front)[1..], front)
+  expect estimate == Estimate(front)
+}
+
 test "the same is learned wherever the turns are made, at every distance" {
   wheel_type = WheelType { ..front, spokes: each(8, 10, 36, 72) }
   count = wheel_type.spokes

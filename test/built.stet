@@ -31,6 +31,7 @@ pub data Reading is Json { spoke: Int, sideways_mm: Int, roundness_mm: Int, tens
 pub data Submission is Json {
   step: Int,
   readings: List<Reading>,
+  made: List<Turn> = [],
   stuck: List<Int> = [],
   repaired: List<Int> = [],
 }

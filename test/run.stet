@@ -3,7 +3,8 @@
 import exec
 import json
 import unix
-import ./built { log_in, start, Job, Next, Reading, Saved, Submission }
+import web
+import ./built { log_in, start, Job, Next, Reading, Saved, Submission, Turn }
 
 fn largest_wheel_type() -> Text {
   json.object()
@@ -26,21 +27,30 @@ fn wild_reading(spoke: Int, step: Int) -> Reading {
   }
 }
 
-fn main() {
-  var server = start("head")
-  api = log_in("head")
+// At first every spoke is stuck, and then they're all repaired.
+fn with_repairs(next: Next) -> Submission {
+  Next { step, measure, repair, .. } = next
+  stuck = if step == 1 { copy measure } else { List<Int>() }
+  readings = measure.map(spoke => wild_reading(spoke, step))
+  Submission { step, readings, stuck, repaired: repair }
+}
+
+// Every spoke gets a whole turn at every step, whatever was asked for.
+fn with_every_turn(next: Next) -> Submission {
+  Next { step, measure, .. } = next
+  made =
+    List.filled_by(144, i => Turn { spoke: i + 1, quarter_turns: if i % 3 == 0 { -4 } else { 4 } })
+  Submission { step, readings: measure.map(spoke => wild_reading(spoke, step)), made }
+}
+
+fn run_job(edit server: exec.Child, api: web.Client, answer: fn(Next) -> Submission) -> Job {
   type_id = api.post_json<Saved>("/wheel-types", largest_wheel_type()).id
   new_job = json.object().put("wheel", "é".repeat(100)).put("wheel_type_id", type_id).finish()
 
   var job = api.post_json<Job>("/jobs", new_job)
-  while job.next is some(Next { step, measure, repair, .. }) {
-    if step > 50 { panic("the job doesn't end") }
-
-    // At first every spoke is stuck, and then they're all repaired.
-    stuck = if step == 1 { copy measure } else { List<Int>() }
-    readings = measure.map(spoke => wild_reading(spoke, step))
-    sent = Submission { step, readings, stuck, repaired: repair }
-    job = api.post_json<Job>("/jobs/{job.id}/readings", json.encode(sent))
+  while job.next is some(next) {
+    if next.step > 50 { panic("the job doesn't end") }
+    job = api.post_json<Job>("/jobs/{job.id}/readings", json.encode(answer(next)))
 
     _ = exec.stop(server, :kill, 0s)
     server = start("head")
@@ -49,7 +59,16 @@ fn main() {
   }
 
   if job.status != "replace_rim" { panic("the rim wasn't condemned") }
-  if job.repaired_spokes.size != 144 { panic("a repair wasn't asked for, or was lost") }
+  job
+}
+
+fn main() {
+  var server = start("head")
+  api = log_in("head")
+  mended = run_job(edit server, api, with_repairs)
+  if mended.repaired_spokes.size != 144 { panic("a repair wasn't asked for, or was lost") }
+  turned = run_job(edit server, api, with_every_turn)
+  if not turned.repaired_spokes.is_empty() { panic("a turn was taken for a repair") }
 
   // On Windows, :term is a kill.
   stopped = exec.stop(server, :term, 10s)

@@ -74,7 +74,7 @@ Any step's readings may come with three lists. Suppose that at step 2 above, spo
 
 | List | What it says | What the job does |
 |-|-|-|
-| `made` | What was really turned, from -4 to 4 quarters. An adjustment that isn't listed counts as made as asked, or as 0 if its spoke is reported stuck | Learns from what was made. All of the step's spokes still have to be measured |
+| `made` | What was really turned, on any spoke, from -4 to 4 quarters. An adjustment that isn't listed counts as made as asked, or as 0 if its spoke is reported stuck | Learns from what was made. All of the step's spokes still have to be measured |
 | `stuck` | These nipples are seized or stripped | Turns other spokes until they're repaired. They're still measured and held to their limits, and the wheel can pass with them |
 | `repaired` | These spokes were replaced, freed or tensioned by hand before measuring, as in `"repaired": [8]`. It needs a full set | Takes them to be no longer stuck. It keeps its estimate, and the ten rounds in which the wheel has to improve start again |
 
@@ -84,8 +84,17 @@ These get 400, and nothing is saved:
 |-|-|
 | `no_such_spoke` | A list names a spoke that the wheel lacks |
 | `listed_twice` | A spoke is twice in one list, or in both `stuck` and `repaired` |
-| `not_asked` | `made` names a spoke that the step doesn't adjust |
 | `not_measured` | A repair comes without a full set |
+
+**If you turned the wrong nipple,** list both spokes. Here step 2's quarter turn for spoke 7 was made on spoke 5:
+
+```json
+{"step": 2, "readings": […], "made": [{"spoke": 7, "quarter_turns": 0}, {"spoke": 5, "quarter_turns": 1}]}
+```
+
+To report an extra touch, list just that spoke. You can do so at any step, though at step 1 it's only saved. Such a turn counts like any other, but it isn't a repair: it doesn't free a stuck spoke, or answer a request for repairs.
+
+Along with the spokes in `measure`, **measure the spoke that you turned, and those within an eighth of the wheel of it,** rounded up. Here that adds spokes 4 and 5. If you leave any out, the step is still accepted, but the next one has no adjustments and asks for a full set. Only the readings that come with a turn can teach the job what it did, or show that it went backward.
 
 **If `next.repair` lists spokes,** replace them, free them or tension them by hand, and send a full set with `repaired`. It lists each spoke whose new reading is loose and, after a full set, each stuck spoke that's outside its limits. If there are none of those and the job would be given up, it lists every stuck spoke. If your answer reports no repair and one is still called for, the job ends in `check_spokes`.
 
@@ -139,8 +148,9 @@ A wheel type may also have a first guess at what a quarter turn does. The defaul
 - A step asks for readings at each turned spoke, and at every spoke within an eighth of the wheel of one, rounded up. A step with no adjustments asks for a full set. None asks for a spoke that the wheel lacks.
 
 **Readings and results**
-- A job takes readings exactly when it's open, they name the step that it's waiting for, they cover what that step asked for, no spoke is unknown or repeated, and their lists have none of the four faults above. Which `error` a refusal gets is only tested. The measured spokes get their new readings, and the others keep theirs. That the work on them doesn't panic or run out of time is only tested.
-- Each reading that an open job plans from is the newest in its saved steps. Since it was taken, no step has turned that spoke, or one within an eighth of the wheel of it.
+- A job takes readings exactly when it's open, they name the step that it's waiting for, they cover what that step asked for, no spoke is unknown or repeated, and their lists have none of the three faults above. Which `error` a refusal gets is only tested. The measured spokes get their new readings, and the others keep theirs. That the work on them doesn't panic or run out of time is only tested.
+- Each reading that an open job plans from is the newest in its saved steps. Since it was taken, no step has asked for a turn of that spoke or reported one, or of one within an eighth of the wheel of it. While a reported turn has left any reading out of date, the job asks for no adjustments. A `made` that names only adjusted spokes never leaves one so.
+- A saved step has the task that was given and, apart from it, the lists that were sent. The turns that are taken as made are just the entries of `made` that aren't 0, and the adjustments whose spokes are in neither `made` nor `stuck`. That each counts once, and what's learned from it, is only tested. The first set leaves the estimate as it was, and isn't a round.
 - Any result comes only from one submission that has every spoke and answers the job's last step, and it records those readings. It's a pass exactly when they meet both tolerances and every tension limit. An accepted full set that meets them always passes, in whatever order it's sent.
 - A result that isn't a pass is `check_spokes` for `loose_spokes` if that set has a loose spoke. Otherwise it's `check_spokes` for `stuck_spokes` if a spoke is stuck, or else for `no_room_to_turn` if no spoke has room for a quarter turn, by the estimate that's recorded with it. Only otherwise is it `replace_rim`. Which of its two reasons that gets is only tested.
 - A job's view has its stored task while it's open, and which of the three results it got, with the stored readings, once it has one. It always has the stored `stuck_spokes` and `repaired_spokes`. The `reason` and `findings` that it shows are only tested. A step's view has its stored adjustments, `repair`, readings and lists.
@@ -159,6 +169,7 @@ A wheel type may also have a first guess at what a quarter turn does. The defaul
 These are checked again on every change, and one that breaks them saves nothing.
 - Only a head mechanic changes wheel types. A job starts with its type's tolerances and limits, and keeps them.
 - An open job's task keeps to all that's said under Adjustments, and turns no stuck spoke.
+- An open job marks as stale just the readings that its last step's `made` moved and didn't replace, and asks for no turn while it has any.
 - A job starts with no stuck or repaired spokes, and they change only as its steps report.
 - A job's task and readings change, and it gets a result, only along with one new step. That step records the task that the job had been showing, and readings and lists that answer it.
 - A result matches the full set in its job's last step, and a job has as many saved steps as it has done.
@@ -167,7 +178,7 @@ These are checked again on every change, and one that breaks them saves nothing.
 
 **Where the proofs stop**
 - They don't show that a rim is beyond saving. As far as they go, any full set that fails could end the job, and in `replace_rim` if no spoke is loose or stuck and one has room for a turn.
-- The service has to trust that the mechanic made the turns before measuring, and reported any repair. A real turn also moves the rim a little beyond an eighth of the wheel, which is why only a full set can end a job.
+- The service has to trust that the mechanic made the turns before measuring, and reported any other turn or repair. A real turn also moves the rim a little beyond an eighth of the wheel, which is why only a full set can end a job.
 - They assume that the store and sign-in work as documented, and they cover calls that return.
 - The age of readings, the count of steps and the memory of stuck spokes are proved from an empty store onward. Nothing goes back to check the history that an older release saved.
 - They don't cover the way from a request's JSON to a job, or from a view to the reply.
@@ -180,8 +191,9 @@ A wheel has at most one open job.
 
 - That the estimate gets near the truth, that sound wheels pass and kinked ones don't, and that a job ends unless its steps keep not counting as rounds. These tests use simulated wheels, with noisy gauges and different physics from the service's own model. **It hasn't been tried on a real wheel,** and a predicted tension is only as good as the estimate.
 - That a rim isn't given up for want of a safe turn while one round is predicted to pass it, and that turning a loose spoke doesn't teach that the rim hardly moves.
-- That a job learns from the turns that were made, when a step looks backward, which steps count as rounds, that a repair starts the ten rounds again, and that a reply's lists are in ascending order.
-- That a sound wheel still passes after a backward first round, or with a seized nipple that's reported.
+- That a job learns from the turns that were made, asked for or not, that it compares no stale reading with a later one, when a step looks backward, which steps count as rounds, that a repair starts the ten rounds again, and that a reply's lists are in ascending order.
+- That a sound wheel still passes after a backward first round, or with a seized nipple or turns on the wrong nipple that are reported.
+- That a job whose `made` lists name only adjusted spokes goes as it did before they could name others. The earlier cases are still tests, and 300 drawn jobs were compared once with the earlier build.
 - That the same turns are planned, and the same is learned, across the last spoke and the first as anywhere else.
 - That the first rounds turn less, that a round stays among four neighboring spokes and has a short arc, when a full set is asked for, and when a failing rim is given up. Whole jobs are run on generated wheel types and readings.
 - That valid requests are accepted, that a saved step has the readings and lists that were sent, and what the replies contain.

@@ -9,6 +9,7 @@
 //   open job.
 // - A turn is planned from a reading that's older than the spoke's last turn. `Truing.submit`
 //   claims what's asked for and what's kept, and history.stet proves it of a job's whole history.
+//   A turn that wasn't asked for may leave readings stale, and `State.rules` then allows no turns.
 // - A turn is planned, or a wheel passes, on a reading from before a repair. `State.rules` has a
 //   repair come with a full set, and history.stet covers repairs as it does turns.
 // - A job gets any result on anything but a full set taken after the last adjustment. `Job.submit`
@@ -21,7 +22,10 @@
 // - Readings are lost or counted twice, or a result changes. Each set names its step, and
 //   `State.rules` keeps steps and ended jobs as they are.
 // - A saved step differs from what the mechanic was told. `job_views.whole` claims to show the
-//   stored task, and `State.rules` has the next step record it.
+//   stored task, and `State.rules` has the next step record it. What they said they turned is in
+//   the step's `feedback`, apart from its `task`.
+// - A job that reports only turns of adjusted spokes is held up for stale readings. `Truing.submit`
+//   claims that it has none, and job.tests checks what it learns.
 // - Anyone but a head mechanic sets a tolerance or a limit, or a job's limits change.
 //   `State.rules` refuses both.
 // - A head mechanic removes themselves or a later one. `accounts.add_head_from_env` ranks each

@@ -1,0 +1,83 @@
+# Reviews
+
+## 2027-01-07, of f7de043
+
+Two bugs, both seen on the built server. In each, a sound rim ends in `replace_rim`. Both meet the
+letter of the ten-round rule in NOTES.md, and no claim covers them. They're counted as bugs since
+no owner would want a good rim scrapped, and the same wheel passes with a few safe turns.
+
+### Bug 1. A sound rear wheel is condemned, though the mechanic does just as they're told
+
+**Input.** A type with 36 spokes, tolerances of 0.5 mm, and limits of 600 to 900 N on the left and
+1000 to 1300 N on the right. The wheel is perfectly straight, with every spoke at 1000 N, as after
+tensioning it evenly. It answers turns as `Bench.turn` in src/bench.tests does, with `pull` 1 on
+every spoke and no noise. Make every adjustment, send the spokes in `measure`, and send no lists.
+
+**Right answer.** A pass, or more turns. Nothing is wrong with the rim, and the limits are six
+quarter turns wide. One whole turn looser on each left spoke and one tighter on each right spoke
+gives 880 and 1120 N with no runout, and the service passes those readings.
+
+**What it did.** Step 13 ended in `replace_rim`, for `turns_stopped_helping`. The sideways runout
+had gone from 0 to 0.595 mm, and 28 spokes were outside their limits.
+
+It isn't a one-off. Of 40 such wheels (32 or 36 spokes, four pairs of rear limits, and even tensions
+from 500 to 1000 N), 7 were condemned. The other six of those took 55 to 67 steps, and ended within
+both tolerances, with every spoke within 14 N of its limits. With the bench's noise and a `disorder`
+of 1, the type above condemned 11 wheels of 100, and a second job passed 10 of them. When each side
+started in the middle of its own limits, all 100 passed.
+
+### Bug 2. A straight rim is condemned while it's recovering from turns that were reported in `made`
+
+**Input.** The demo's type with 40 spokes. Both gauges always read 0, and a quarter turn changes its
+own spoke by exactly 50 N. Spoke 5 starts at 790 N and the rest at 950 N. At step 2, loosen every
+spoke by a whole turn in place of the adjustments, and send a full set with `made` of -4 for all 40.
+From then on, do just as asked.
+
+**Right answer.** One more round, and a pass. The rim was never out of true, every spoke answered
+every turn, and the turns that the job asked for were bringing the spokes back. The ticket invites
+this report, and README.md gives no warning of it.
+
+**What it did.** Step 14 ended in `replace_rim`, for `turns_stopped_helping`, with both runouts at 0
+and just spoke 1 outside its limits, at 750 N. One quarter turn would pass it. A second job on the
+same wheel passed at step 3.
+
+On noisy simulated wheels at about 900 N, the same one report condemned 9 of 100 with 32 spokes, and
+16 of 100 with 36. A second job passed every one. Turns on one wrong nipple here and there didn't do
+it in 3,200 jobs on 32 and 36 spokes, but did once in 40 on 144.
+
+### For the owner to decide
+
+README.md or NOTES.md names each of these gaps. Each was tried, and could hurt a user.
+
+- **A wrong nipple that isn't reported can cost a rim.** With the first round made one spoke along,
+  8 sound wheels of 100 ended in `replace_rim`. When it was reported, none did.
+- **A backward turn on a spoke that isn't measured is never pointed out.** At the demo's step 2, send
+  just the arc, with `made` of 0 for spoke 7 and 4 for spoke 5. The full set that follows has spoke 5
+  down by 200 N, and `check_direction` is false. Refusing the step, as NOTES.md's open question
+  offers, would bring that reading in with its turn.
+- **A full set that looks backward can end the job with no warning.** A last set with `made` of 2 for
+  a spoke that had fallen by 100 N got `replace_rim`, and a result has no `check_direction`.
+- **A job can end for a repair that it never asked for.** In the demo, with spoke 6 stuck at 799 N,
+  mistype spoke 3 as 0 N in the arc. `repair` is `[3]`. The corrected full set ends the job in
+  `check_spokes`, for `stuck_spokes`.
+- **Real tension can pass its limit while the prediction doesn't.** In 100 simulated jobs, a turned
+  spoke went up to 65 N over. That was 109 N on wheels that respond twice as much as their type
+  guesses, and 335 N at four times.
+- **A pass doesn't cover dish.** A rim that reads 5 mm sideways all round passes. The cure for bug 1's
+  wheel moves its rim 1.9 mm to the right, and the service wouldn't say so.
+
+Also noticed: an ordinary restart with the same `HEAD_NAME` logs "no working admin has the admin's
+name", though that head mechanic can still log in. It's the warning that's meant to show a failed
+handover.
+
+### What else was tried, with nothing found
+
+- The ticket's cases, and odd numbers, lists, field names and wheel tags.
+- About 176,000 drawn steps on extreme types and readings, with up to all 144 spokes in `made`. A
+  separate model checked passes, predictions, stale readings, stuck spokes, `check_direction` and
+  the saved steps. There was no panic, and the slowest reply took 50 ms.
+- Over 10,000 simulated sound wheels with the same limits on both sides, including reported wrong
+  nipples, extra touches and seized nipples.
+- Strangers, each role, two handovers, twelve callers at once, repeats with an idempotency key, and
+  paging through 301 steps, and through 120 jobs that were started across restarts.
+- Killing the server, and a data folder that's cut short, linked, replaced while in use or opened twice.

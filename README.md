@@ -148,18 +148,20 @@ A wheel type may also have a first guess at what a quarter turn does. The defaul
 - A step asks for readings at each turned spoke, and at every spoke within an eighth of the wheel of one, rounded up. A step with no adjustments asks for a full set. None asks for a spoke that the wheel lacks.
 
 **Readings and results**
-- A job takes readings exactly when it's open, they name the step that it's waiting for, they cover what that step asked for, no spoke is unknown or repeated, and their lists have none of the three faults above. Which `error` a refusal gets is only tested. The measured spokes get their new readings, and the others keep theirs. That the work on them doesn't panic or run out of time is only tested.
-- Each reading that an open job plans from is the newest in its saved steps. Since it was taken, no step has asked for a turn of that spoke or reported one, or of one within an eighth of the wheel of it. While a reported turn has left any reading out of date, the job asks for no adjustments. A `made` that names only adjusted spokes never leaves one so.
-- A saved step has the task that was given and, apart from it, the lists that were sent. The turns that are taken as made are just the entries of `made` that aren't 0, and the adjustments whose spokes are in neither `made` nor `stuck`. That each counts once, and what's learned from it, is only tested. The first set leaves the estimate as it was, and isn't a round.
+- A job takes readings exactly when it's open, they name the step that it's waiting for, they cover what that step asked for, no spoke is unknown or repeated, and their lists have none of the three faults under "Saying what really happened". Which `error` a refusal gets is only tested. The measured spokes get their new readings, and the others keep theirs. That the work on them doesn't panic or run out of time is only tested.
+- A job plans from each spoke's newest reading, and asks for no adjustments while any is out of date. A reading goes out of date when a later step turns that spoke, or one within an eighth of the wheel of it, and doesn't measure it again. Only a turn in `made` on a spoke that the step didn't adjust can cause that.
+- A saved step keeps what you were asked to do apart from the lists that you sent.
+- A step's turns are worked out as its entries in `made` that aren't 0, plus its adjustments whose spokes are in neither `made` nor `stuck`. That the job then uses those turns, once each, to learn, count rounds and spot a backward step is only tested.
+- The first set leaves the estimate as it was, and isn't a round.
 - Any result comes only from one submission that has every spoke and answers the job's last step, and it records those readings. It's a pass exactly when they meet both tolerances and every tension limit. An accepted full set that meets them always passes, in whatever order it's sent.
 - A result that isn't a pass is `check_spokes` for `loose_spokes` if that set has a loose spoke. Otherwise it's `check_spokes` for `stuck_spokes` if a spoke is stuck, or else for `no_room_to_turn` if no spoke has room for a quarter turn, by the estimate that's recorded with it. Only otherwise is it `replace_rim`. Which of its two reasons that gets is only tested.
-- A job's view has its stored task while it's open, and which of the three results it got, with the stored readings, once it has one. It always has the stored `stuck_spokes` and `repaired_spokes`. The `reason` and `findings` that it shows are only tested. A step's view has its stored adjustments, `repair`, readings and lists.
+- A job shows what's stored for its `status`, `next`, final readings, `stuck_spokes` and `repaired_spokes`. So does a step, for its adjustments, `repair`, readings and lists. The rest of what's shown is only tested, including the `reason`, `findings` and `estimate`, who sent what, and the list of jobs.
 
 **Stuck spokes and repairs**
 - A spoke is stuck from the step that reports it until a later one reports it repaired. No step asks for it to be turned meanwhile, and the job can't end in `replace_rim`.
 - A repair is only accepted with a full set, which replaces every earlier reading and leaves the estimate as it was. So no turn is planned, and no wheel passes, on a reading from before a repair.
 - Unless they end the job, readings with loose spokes get a request to repair each of them. Any other spoke in that request is stuck. Which stuck spokes it has, and when, is only tested. Such a step has no adjustments, and asks for a full set.
-- A job ends for `loose_spokes` or `stuck_spokes` only on an answer to a request for repairs that reports none.
+- A job ends for `loose_spokes` or `stuck_spokes` only when a request for repairs is answered with no repair. That request may have been for other spokes.
 
 **The rim has no ends**
 - The distance between any two spokes is the number of steps between them, the short way around, wherever the numbering starts. That learning and planning make the right use of it is only tested.
@@ -169,7 +171,7 @@ A wheel type may also have a first guess at what a quarter turn does. The defaul
 These are checked again on every change, and one that breaks them saves nothing.
 - Only a head mechanic changes wheel types. A job starts with its type's tolerances and limits, and keeps them.
 - An open job's task keeps to all that's said under Adjustments, and turns no stuck spoke.
-- An open job marks as stale just the readings that its last step's `made` moved and didn't replace, and asks for no turn while it has any.
+- An open job knows just which readings its last step's `made` left out of date, and asks for no turn while it has any.
 - A job starts with no stuck or repaired spokes, and they change only as its steps report.
 - A job's task and readings change, and it gets a result, only along with one new step. That step records the task that the job had been showing, and readings and lists that answer it.
 - A result matches the full set in its job's last step, and a job has as many saved steps as it has done.
@@ -177,11 +179,12 @@ These are checked again on every change, and one that breaks them saves nothing.
 - A job that has ended, and a step that was saved, are never changed or removed.
 
 **Where the proofs stop**
-- They don't show that a rim is beyond saving. As far as they go, any full set that fails could end the job, and in `replace_rim` if no spoke is loose or stuck and one has room for a turn.
+- They don't show that a rim is beyond saving. As far as they go, any full set that fails could end the job, and in `replace_rim` if no spoke is loose or stuck and one has room for a turn. **Some sound simulated rims do end that way:** see REVIEWS.md.
+- They keep a turned spoke's predicted tension within its limits. Its real tension, or a neighbor's, can still go outside them.
 - The service has to trust that the mechanic made the turns before measuring, and reported any other turn or repair. A real turn also moves the rim a little beyond an eighth of the wheel, which is why only a full set can end a job.
 - They assume that the store and sign-in work as documented, and they cover calls that return.
 - The age of readings, the count of steps and the memory of stuck spokes are proved from an empty store onward. Nothing goes back to check the history that an older release saved.
-- They don't cover the way from a request's JSON to a job, or from a view to the reply.
+- They don't cover reading a request or writing its reply. So it's only tested that the readings and lists which a job is given, and saves, are the ones that you sent.
 
 ## What's only checked on every change
 
@@ -189,14 +192,14 @@ A wheel has at most one open job.
 
 ## What's only tested
 
-- That the estimate gets near the truth, that sound wheels pass and kinked ones don't, and that a job ends unless its steps keep not counting as rounds. These tests use simulated wheels, with noisy gauges and different physics from the service's own model. **It hasn't been tried on a real wheel,** and a predicted tension is only as good as the estimate.
+- That the estimate gets near the truth, that the tests' sound wheels pass and kinked ones don't, and that a job ends unless its steps keep not counting as rounds. These tests use simulated wheels, with noisy gauges and different physics from the service's own model. **It hasn't been tried on a real wheel,** and a predicted tension is only as good as the estimate.
 - That a rim isn't given up for want of a safe turn while one round is predicted to pass it, and that turning a loose spoke doesn't teach that the rim hardly moves.
 - That a job learns from the turns that were made, asked for or not, that it compares no stale reading with a later one, when a step looks backward, which steps count as rounds, that a repair starts the ten rounds again, and that a reply's lists are in ascending order.
 - That a sound wheel still passes after a backward first round, or with a seized nipple or turns on the wrong nipple that are reported.
 - That a job whose `made` lists name only adjusted spokes goes as it did before they could name others. The earlier cases are still tests, and 300 drawn jobs were compared once with the earlier build.
 - That the same turns are planned, and the same is learned, across the last spoke and the first as anywhere else.
 - That the first rounds turn less, that a round stays among four neighboring spokes and has a short arc, when a full set is asked for, and when a failing rim is given up. Whole jobs are run on generated wheel types and readings.
-- That valid requests are accepted, that a saved step has the readings and lists that were sent, and what the replies contain.
+- That valid requests are accepted and read correctly, and what the replies contain.
 - That a head mechanic can remove just the earlier ones, and that a restart doesn't bring one back.
 - That data from before `check_spokes` and reports opens, with its results, open jobs and head mechanics.
 - Who may call each route, retries, two mechanics acting at once, and that accepted readings survive crashes, power cuts and disk faults.

@@ -81,3 +81,83 @@ handover.
 - Strangers, each role, two handovers, twelve callers at once, repeats with an idempotency key, and
   paging through 301 steps, and through 120 jobs that were started across restarts.
 - Killing the server, and a data folder that's cut short, linked, replaced while in use or opened twice.
+
+## 2027-01-07, second review, of 1675c02
+
+Two more bugs, both seen on the built server. The code hasn't changed since the first review, so its
+two are still open. Unless it says otherwise, each wheel below answers turns as `Bench.turn` in
+src/bench.tests does, with `pull` 1 and no noise. The mechanic makes every adjustment, and sends the
+spokes in `measure`.
+
+### Bug 3. After a spoke breaks and is repaired as asked, the job bends the rim and then condemns it
+
+**Input.** The demo's type with 36 spokes. Take a straight wheel at 1000 N, tighten spoke 1 by eight
+quarters, and send the first set. Step 2 asks for -2, 2, -2 and -2 on spokes 1 to 4. Once those are
+made, spoke 36 breaks: loosen it to 0 N, as `Bench.unscrew` does. Send the arc, in which it reads
+0 N and 3.131 mm sideways. `repair` is `[36]`. Bring it back to 1000 N, as `Bench.mend` does, and
+send a full set with `"repaired": [36]`. From then on, do just as asked.
+
+**Right answer.** A pass. The mechanic did all that README.md says, and the job knew of the loose
+spoke from the same readings. After the repair the sideways runout is 0.399 mm, which is within
+tolerance, and a new job on that wheel passes at step 4. Without the break, it passes at step 5.
+
+**What it did.** The reply that asked for the repair had the sideways estimate backward on both
+sides: -0.305 mm for a right spoke and 0.473 mm for a left one, where the truth is 0.1 and -0.14.
+The next ten rounds took the runout from 0.399 to 3.845 mm, and `check_direction` was never true.
+Step 15 ended in `replace_rim`, for `turns_stopped_helping`. A second job passed the wheel.
+
+With the bench's noise and a `disorder` of 1.5, a break at step 2 in a spoke of the arc that wasn't
+turned condemned 33 of 500 wheels with 32 spokes, and 41 of 500 with 36. A second job passed every
+one. None of 1,000 was condemned when the spoke that broke was a turned one, and none of 1,000 with
+32 spokes when the break came at step 3 or 4.
+
+### Bug 4. A straight rim is condemned at step 4, for spokes that each need one safe quarter turn
+
+**Input.** The demo's type with 32 spokes and a sideways tolerance of 0.2 mm. The wheel is perfectly
+straight, with the left spokes at 790 N and the right ones at 1180 N.
+
+**Right answer.** More turns, and a pass. One quarter turn on each spoke in the result's own
+`spokes_outside_limits` gives no runout and tensions of 826 and 1186 N, and the service passes those
+readings. NOTES.md allows giving up a rim "that more rounds would just pass". This one is counted as
+a bug since the rim met both tolerances in every set, and the cure leaves it perfectly true.
+
+**What it did.** It asked for a quarter turn on spoke 2, and then on spoke 12. Step 4 ended in
+`replace_rim`, for `no_safe_turn_helps`, with runouts of 0.167 and 0.032 mm and the other 14 left
+spokes still under 800 N. For that reason README.md says just "Replace the rim". It isn't the
+ten-round rule of bugs 1 and 2, since only two rounds were made.
+
+A second job passed that wheel, but doesn't always. Take 36 spokes, tolerances of 0.3 mm sideways
+and 0.5 mm for roundness, limits of 900 to 1100 N, `pull` 2, and a `quarter_turn` of twice the
+default. The wheel is straight at 1000 N, except for 890 N on spokes 1, 7, 13, 19, 25 and 31. One
+quarter turn on each of the six passes it, with a sideways runout of 0.037 mm. Two jobs in a row
+ended in `no_safe_turn_helps`.
+
+It mostly takes a tolerance that's under about two quarter turns. Of 6,000 drawn wheels and types,
+each of which would pass if its turns were undone, 121 ended this way. Their sideways tolerances were
+0.1 mm (85), 0.2 mm (24), 0.25 mm (8) and 0.3 mm (4), and none was 0.5 mm or more.
+
+### For the owner to decide
+
+- **A tension guess that's over four times too high may never be corrected.** With a guess of 250 N,
+  limits of 850 to 1150 N and spokes that gain 50 N, the estimate stayed at 250 N, and didn't fall to
+  rule 9's 63 N. Of 100 sound wheels with 32 spokes, 75 ended in `replace_rim` and 15 in
+  `no_room_to_turn`. With the bench's noise, that was 2 and 2. With a guess of 200 N, all passed.
+  Neither README.md nor NOTES.md says that a spoke which answers so little teaches nothing about
+  tension.
+
+Also noticed: `GET /jobs?status=open` ignores the unknown filter, and `?wheel=` with no tag lists
+every job. A wheel type can't be sent back to `PUT` as `GET` shows it, since `id` gets 400.
+
+### What else was tried, with nothing found
+
+- Hops, ovals, flat spots and long wobbles on 16 to 48 spokes. At tolerances of 0.3 mm and more, with
+  the default guess and `pull` 1, all 1,512 passed.
+- A seized nipple that's reported only on its third try, turns that are all cut to one quarter, and
+  two backward rounds that are reported. None of 1,600 such jobs condemned its rim.
+- Data from three earlier builds (8533c15, 098f3a5 and 8d10c22), each with 150 jobs at all stages.
+  Jobs, steps and tokens were kept, and every open job could be finished. Going back to either of
+  the two oldest builds was refused, and lost no job.
+- An idempotency key used again after a refusal, on another job, with another body and by another
+  mechanic. Null, repeated and misspelled lists, and odd names, passwords and cursors. A restart
+  after the head mechanic changed their password.
+- 20,000 jobs. Replies didn't slow down, a restart took 0.2 s, and paging gave each job once.

@@ -91,6 +91,35 @@ test "a first round that's made backward doesn't cost a sound wheel its rim" {
   expect work(edit truing, edit bench, front) == :passed
 }
 
+// Returns whether tightening a spoke is believed to pull the rim to that spoke's side, and in.
+fn knows_directions(truing: Truing, wheel_type: WheelType) -> Bool {
+  Summary { left_spoke, right_spoke } = truing.estimate.summary(wheel_type)
+  left_spoke.sideways_mm[0] < 0 < right_spoke.sideways_mm[0]
+    and left_spoke.roundness_mm[0] < 0
+    and right_spoke.roundness_mm[0] < 0
+}
+
+test "a spoke that breaks or slips in the first round doesn't cost a sound wheel its rim" {
+  (wheel_type, slips_to) = (WheelType { ..front, spokes: 36 }, each(0.0, 300.0))
+  var truing = Truing(wheel_type), bench = Bench.exact(wheel_type)
+  bench.turn(1, 8.0)
+  expect truing.submit(bench.measure_all(), wheel_type) is none
+  expect truing.task.adjustments.map(it => (it.spoke, it.quarter_turns))
+    == [(1, -2), (2, 2), (3, -2), (4, -2)]
+
+  bench.adjust(truing.task.adjustments)
+  bench.mend(36, slips_to)
+  expect truing.submit(bench.measure(truing.task.measure), wheel_type) is none
+  expect knows_directions(truing, wheel_type)
+  if slips_to == 0.0 {
+    expect truing.task.repair == [36]
+    bench.mend(36, 1000.0)
+    expect truing.submit(bench.measure_all(), wheel_type, Feedback { repaired: [36] }) is none
+  }
+
+  expect work(edit truing, edit bench, wheel_type) == :passed
+}
+
 test "a rim isn't condemned on a guess that a quarter turn is too coarse" {
   coarse = WheelType { ..front, quarter_turn: QuarterTurn { sideways_mm: 1, roundness_mm: 0.3 } }
   var truing = Truing(coarse), readings = perfect(coarse)

@@ -19,7 +19,13 @@ fn shape(waves: [F64], angle: F64) -> F64 {
 
 // `play` is how many quarter turns a loose spoke takes before it starts to pull.
 pub data Point { sideways_mm: F64, roundness_mm: F64, tension_n: F64, pull: F64, play: F64 = 0.0 }
-pub type Bench { pub points: List<Point>, rng: random.Rng, noise: F64 = 1.0 }
+
+pub type Bench {
+  pub points: List<Point>,
+  pub sideways_sign: F64 = 1.0,  // -1 if the gauge is on the other side of the rim
+  rng: random.Rng,
+  noise: F64 = 1.0,
+}
 
 // A straight wheel at 1,000 N, whose spokes are all alike and whose gauges are perfect.
 pub fn Bench.exact(wheel_type: WheelType, pull: F64 = 1.0) -> Bench {
@@ -94,7 +100,7 @@ pub fn Bench.measure(edit self, spokes: [Int]) -> List<Reading> {
     point = @points[spoke - 1]
     Reading {
       spoke,
-      sideways_mm: to_mm(point.sideways_mm + 0.015 * @noise * @rng.normal()),
+      sideways_mm: to_mm(@sideways_sign * point.sideways_mm + 0.015 * @noise * @rng.normal()),
       roundness_mm: to_mm(point.roundness_mm + 0.015 * @noise * @rng.normal()),
       tension_n: (point.tension_n + 15.0 * @noise * @rng.normal()).round().to_int_clamped(0, 10_000),
     }

@@ -120,6 +120,51 @@ test "a spoke that breaks or slips in the first round doesn't cost a sound wheel
   expect work(edit truing, edit bench, wheel_type) == :passed
 }
 
+// Does one task on the bench, and calls `mishap` between the turning and the measuring.
+fn do_step(
+  edit truing: Truing,
+  edit bench: Bench,
+  wheel_type: WheelType,
+  mishap: fn(edit Bench),
+) -> Verdict? {
+  bench.adjust(truing.task.adjustments)
+  repaired = truing.task.repair.map(spoke => Int(spoke))
+  for spoke in repaired { bench.mend(spoke, 1000.0) }
+  mishap(edit bench)
+  truing.submit(bench.measure(truing.task.measure), wheel_type, Feedback { repaired })
+}
+
+// The spoke may be a turned one, another in the arc, or one that isn't measured at all.
+test "whichever spoke goes slack, and however far, no turn is believed to work backward" {
+  (spoke, lost_n, step) = (each(1..=20), each(100.0, 200.0, 400.0, 700.0, 2000.0), each(2, 3))
+  wheel_type = WheelType { ..front, spokes: 20 }
+  var truing = Truing(wheel_type), bench = Bench(wheel_type, spoke, pull: 1.0, disorder: 1.0)
+  bench.turn(each(1, 2), 8.0)
+  for number in 1..=40 {
+    verdict = do_step(edit truing, edit bench, wheel_type, wheel => {
+      if number == step {
+        wheel.mend(spoke, max(wheel.points[spoke - 1].tension_n - lost_n, 0.0))
+      }
+    })
+
+    expect knows_directions(truing, wheel_type)
+    if verdict is some(result) {
+      expect result == :passed
+      return
+    }
+  }
+
+  panic("the job doesn't end")
+}
+
+// So the test above can't be met by never learning a direction.
+test "a wheel whose sideways gauge reads the other way around still passes" {
+  var truing = Truing(front), bench = Bench(front, each(0..10), pull: 1.0, disorder: 3.0)
+  bench.sideways_sign = -1.0
+  expect work(edit truing, edit bench, front) == :passed
+  expect truing.estimate.movement(:right, 0, 32).sideways_mm < 0.0
+}
+
 test "a rim isn't condemned on a guess that a quarter turn is too coarse" {
   coarse = WheelType { ..front, quarter_turn: QuarterTurn { sideways_mm: 1, roundness_mm: 0.3 } }
   var truing = Truing(coarse), readings = perfect(coarse)

@@ -29,8 +29,8 @@
 14. I'm never told to replace a rim while a spoke is stuck.
 15. After a repair, no turn is planned and no wheel passes on a reading from before it.
 16. A saved step keeps what I was asked to turn apart from what I said I turned.
-17. A job whose `made` lists name only adjusted spokes gets the same turns and result as it did
-    before they could name others.
+17. A spoke that breaks or goes slack by itself never teaches the job that my turns move the rim
+    the opposite way.
 
 ## Other rules
 - A wheel has an even number of spokes, from 8 to 144. A gauge reads from -100 to 100 mm, and a
@@ -66,7 +66,8 @@
 - The first two rounds turn at most half a turn, and are tried even if they aren't predicted to
   help, since little has been learned yet.
 - A full set is asked for when the wheel looks good, when no turn looks useful, after every
-  five rounds, and after a turn that moved a spoke which wasn't measured.
+  five rounds, after a turn that moved a spoke which wasn't measured, and after a round that shows
+  a slip or would reverse the estimate.
 - Turns are chosen to leave a margin. If a full set fails and no such turn is worth making, the
   mechanic gets a round of safe turns that's predicted to pass the wheel, however narrowly. The
   search for it looks one round ahead, so some rims are given up that more rounds would just pass.
@@ -83,8 +84,14 @@
   too, so an old `replace_rim` may show some.
 - Each job learns from the type's guess afresh. A reading that's far from its prediction counts for
   less.
-- A round teaches nothing about the rim's movement if it turns a spoke that's loose, before or
-  after.
+- A round teaches nothing about the rim's movement if it turns a loose spoke, or its readings show
+  one that's loose or has slipped. It still counts as a round.
+- A spoke has slipped if it loses over 120 N, or two quarter turns' worth if that's more. A spoke
+  that was loosened may also lose twice what was predicted.
+- A round that would reverse the way that a turn is believed to move the rim, on either side or
+  gauge, teaches nothing about its movement. If the next one would too, the movement is learned
+  afresh from the type's guess and that round. For that, both sides have to agree, and no spoke may
+  be under its prediction by more than 40 N, or a quarter turn's worth if that's more.
 - A canceled job shows its `stuck_spokes` and `repaired_spokes` too. A list of jobs doesn't.
 - A mechanic, other than a head, who forgets their password is removed and added again. Their
   records keep their name.

@@ -98,6 +98,8 @@ Along with the spokes in `measure`, **measure the spoke that you turned, and tho
 
 **If `next.repair` lists spokes,** replace them, free them or tension them by hand, and send a full set with `repaired`. It lists each spoke whose new reading is loose and, after a full set, each stuck spoke that's outside its limits. If there are none of those and the job would be given up, it lists every stuck spoke. If your answer reports no repair and one is still called for, the job ends in `check_spokes`.
 
+**If a spoke slips by itself,** there's nothing to report unless it's loose. When an arc shows that one has, or the rim seems to have moved the wrong way, the job learns nothing about the rim from that round, and asks for a full set.
+
 **If `next.check_direction` is true,** the last step's tensions went against its turns: the quarter turns made, times the changes in tension, add up to less than minus the type's `quarter_turn.tension_n`. Check which way tightens a nipple, and the spokes' numbers. Don't undo the turns, since the new step starts from the readings that you sent. Nothing is learned from a step that looks backward, reports a repair or had no turn made, and it doesn't count as a round.
 
 **A job's `stuck_spokes`** are those that are stuck now, and its `repaired_spokes` are all that it has had repaired. A wheel that has passed may still have `stuck_spokes`, so free or replace those nipples before it next needs truing. A new job starts with neither, so report them again if they're still stuck.
@@ -196,7 +198,7 @@ A wheel has at most one open job.
 - That a rim isn't given up for want of a safe turn while one round is predicted to pass it, and that turning a loose spoke doesn't teach that the rim hardly moves.
 - That a job learns from the turns that were made, asked for or not, that it compares no stale reading with a later one, when a step looks backward, which steps count as rounds, that a repair starts the ten rounds again, and that a reply's lists are in ascending order.
 - That a sound wheel still passes after a backward first round, or with a seized nipple or turns on the wrong nipple that are reported.
-- That a job whose `made` lists name only adjusted spokes goes as it did before they could name others. The earlier cases are still tests, and 300 drawn jobs were compared once with the earlier build.
+- That a spoke which breaks or slips doesn't teach that turns move the rim the opposite way, whether or not it's turned or measured, and that a wheel whose gauge really reads the other way still passes.
 - That the same turns are planned, and the same is learned, across the last spoke and the first as anywhere else.
 - That the first rounds turn less, that a round stays among four neighboring spokes and has a short arc, when a full set is asked for, and when a failing rim is given up. Whole jobs are run on generated wheel types and readings.
 - That valid requests are accepted and read correctly, and what the replies contain.

@@ -102,7 +102,8 @@ pub fn Bench.measure(edit self, spokes: [Int]) -> List<Reading> {
       spoke,
       sideways_mm: to_mm(@sideways_sign * point.sideways_mm + 0.015 * @noise * @rng.normal()),
       roundness_mm: to_mm(point.roundness_mm + 0.015 * @noise * @rng.normal()),
-      tension_n: (point.tension_n + 15.0 * @noise * @rng.normal()).round().to_int_clamped(0, 10_000),
+      tension_n: (point.tension_n + 15.0 * @noise * @rng.normal()).round()
+        .to_int_clamped(0, 10_000),
     }
   })
 }

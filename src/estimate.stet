@@ -15,7 +15,11 @@ pub data Turn is Json { spoke: Spoke, quarter_turns: QuarterTurns }
 
 // Each Belief has the left side's unknowns and then the right's. For the rim's movement, in mm,
 // there's one for each distance within reach. For tension, in newtons, there's just one.
-pub data Estimate { sideways: Belief, roundness: Belief, tension: Belief }
+pub data Estimate { sideways: Belief, roundness: Belief, tension: Belief, doubt: Doubt? = none }
+
+// Why the rim's last movement wasn't put down to the turns. Whatever else moved it may have reached
+// beyond the arc, so the whole wheel has to be measured again.
+pub type Doubt = spoke_slipped | moved_the_other_way
 
 // The standard deviations of the difference between two readings of the same spot.
 const gauge_noise_mm = 0.04
@@ -84,8 +88,9 @@ pub fn Estimate.tension_per_turn(self, side: Side, wheel_type: WheelType) -> New
   mean.round().to_int_clamped(least_tension_per_turn(wheel_type), 10_000)
 }
 
-// Corrects the estimate from a round of turns. `before` is a full set, and `sent` is what was
-// measured afterward. The `stale` spokes had already moved, so their changes aren't this round's.
+// Corrects the estimate from a step's turns, if it had any. `before` is a full set, and `sent` is
+// what was measured afterward. The `stale` spokes had already moved, so their changes aren't this
+// step's.
 pub fn Estimate.learn(
   edit self,
   turns: [Turn],
@@ -95,26 +100,109 @@ pub fn Estimate.learn(
   stale: [Spoke] = [],
 ) {
   count = wheel_type.spokes
-  var may_have_idled = turns.any(turn => before[turn.spoke - 1].is_loose(wheel_type))
-  for now in sent {
+  comparable = sent.filter(now => not stale.has(now.spoke))
+  has_slip = comparable.any(now => @has_slipped(turns, before[now.spoke - 1], now, wheel_type))
+  for now in comparable {
     turn = turns.first_where(made => made.spoke == now.spoke) else continue
     was = before[now.spoke - 1]
-    if now.is_loose(wheel_type) { may_have_idled = true }
-    if not stale.has(now.spoke) and is_typical(turn, was, now, wheel_type) {
+    if is_typical(turn, was, now, wheel_type) {
       own_turns = turns_by_position(turns, now.spoke, 0, count)
       @tension.observe(own_turns, F64(now.tension_n - was.tension_n), meter_noise_n)
     }
   }
 
-  // The rim's movement is the sum of all the turns' effects, so one idle turn spoils it.
-  if may_have_idled { return }
-  for now in sent {
-    if stale.has(now.spoke) { continue }
+  // The rim's movement is the sum of all the spokes' effects, so one slip or idle turn spoils it.
+  has_loose = sent.any(now => now.is_loose(wheel_type))
+    or turns.any(turn => before[turn.spoke - 1].is_loose(wheel_type))
+
+  if has_slip {
+    @doubt = :spoke_slipped
+  } else if not has_loose and not turns.is_empty() {
+    @learn_movement(turns, before, comparable, wheel_type)
+  }
+}
+
+fn quarters_on(spoke: Spoke, turns: [Turn]) -> Int {
+  turns.sum(turn => if turn.spoke == spoke { turn.quarter_turns } else { 0 })
+}
+
+// Returns whether a spoke has lost more tension than the meter's noise, its neighbors' turns and
+// its own loosening explain, even if turns do twice as much as is believed.
+fn Estimate.has_slipped(
+  self,
+  turns: [Turn],
+  was: Reading,
+  now: Reading,
+  wheel_type: WheelType,
+) -> Bool {
+  most_per_turn = 2 * @tension_per_turn(side_of(now.spoke), wheel_type)
+  least = was.tension_n + min(quarters_on(now.spoke, turns), 0) * most_per_turn
+  F64(least - now.tension_n) > max(3.0 * meter_noise_n, F64(most_per_turn))
+}
+
+// A much stricter test, which an ordinary round sometimes fails.
+fn Estimate.has_held(
+  self,
+  turns: [Turn],
+  was: Reading,
+  now: Reading,
+  wheel_type: WheelType,
+) -> Bool {
+  per_turn = @tension_per_turn(side_of(now.spoke), wheel_type)
+  predicted = was.tension_n + quarters_on(now.spoke, turns) * per_turn
+  F64(predicted - now.tension_n) <= max(meter_noise_n, F64(per_turn))
+}
+
+// A slip goes unnoticed if it's small, or its spoke wasn't measured. So one round never reverses
+// the way that a turn is believed to move the rim. But a gauge may really read the other way, or an
+// earlier lesson may have been wrong. So if the next round would reverse it too, from fresh
+// readings and with every spoke holding, the estimate starts afresh from that round.
+fn Estimate.learn_movement(
+  edit self,
+  turns: [Turn],
+  before: [Reading],
+  after: [Reading],
+  wheel_type: WheelType,
+) {
+  count = wheel_type.spokes
+  corrected = @corrected_by(turns, before, after, count)
+  if Side.all.all(side => corrected.direction(side, count) == @direction(side, count)) {
+    self = corrected
+    return
+  }
+
+  guess = Estimate { ..Estimate(wheel_type), tension: @tension }
+  afresh = guess.corrected_by(turns, before, after, count)
+  is_confirmed = @doubt is some(:moved_the_other_way)
+    and after.all(now => @has_held(turns, before[now.spoke - 1], now, wheel_type))
+    and afresh.direction(:left, count) == afresh.direction(:right, count)
+
+  if is_confirmed { self = afresh } else { @doubt = :moved_the_other_way }
+}
+
+fn Estimate.corrected_by(
+  self,
+  turns: [Turn],
+  before: [Reading],
+  after: [Reading],
+  count: SpokeCount,
+) -> Estimate {
+  var corrected = Estimate { ..self, doubt: none }
+  for now in after {
     was = before[now.spoke - 1]
     weights = turns_by_position(turns, now.spoke, ring.reach(count), count)
-    @sideways.observe(weights, F64(now.sideways_mm - was.sideways_mm), gauge_noise_mm)
-    @roundness.observe(weights, F64(now.roundness_mm - was.roundness_mm), gauge_noise_mm)
+    corrected.sideways.observe(weights, F64(now.sideways_mm - was.sideways_mm), gauge_noise_mm)
+    corrected.roundness.observe(weights, F64(now.roundness_mm - was.roundness_mm), gauge_noise_mm)
   }
+
+  corrected
+}
+
+// Returns whether tightening a spoke reads as pulling the rim toward that spoke's own side, and
+// whether as pulling it in. On a real wheel, that's the same for both sides.
+fn Estimate.direction(self, side: Side, count: SpokeCount) -> (Bool, Bool) {
+  Movement { sideways_mm, roundness_mm } = @movement(side, 0, count)
+  ((sideways_mm > 0.0) == (side is :right), roundness_mm < 0.0)
 }
 
 // Returns false for a spoke that was slack, or that hardly answered its turn, as when its nipple is

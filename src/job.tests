@@ -1,6 +1,6 @@
 import random
 import ./bench { to_mm, Bench }
-import ./estimate { Turn }
+import ./estimate { Estimate, Turn }
 import ./feedback { MadeTurn }
 import ./samples { demo, front, narrow, one_slack_spoke, perfect, stamp }
 import ./wheel { side_of, Spoke }
@@ -189,11 +189,13 @@ test "whatever is reported, a job heeds it" {
 
         (turns, is_backward) = lesson(was, was_stale, sent, feedback)
         var estimate = copy was.estimate
-        if not turns.is_empty() {
+        if not was.latest.is_empty() and feedback.repaired.is_empty() and not is_backward {
           estimate.learn(turns, was.latest, sent, wheel_type, was_stale)
         }
 
         expect now.estimate == estimate and now.task.check_direction == is_backward
+        expect not turns.is_empty()
+          or Estimate { ..estimate, doubt: was.estimate.doubt } == was.estimate
         expect now.rounds == was.rounds + if turns.is_empty() { 0 } else { 1 }
       }
       :finished(report) => match report.verdict {

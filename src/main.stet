@@ -24,8 +24,9 @@
 // - A saved step differs from what the mechanic was told. `job_views.whole` claims to show the
 //   stored task, and `State.rules` has the next step record it. What they said they turned is in
 //   the step's `feedback`, apart from its `task`.
-// - A job that reports only turns of adjusted spokes is held up for stale readings. `Truing.submit`
-//   claims that it has none, and job.tests checks what it learns.
+// - A spoke that goes slack teaches that turns work backward. `Estimate.learn` takes no movement
+//   from a round that shows a slip, and no reversal from just one round. truing.tests slips each
+//   spoke in turn.
 // - Anyone but a head mechanic sets a tolerance or a limit, or a job's limits change.
 //   `State.rules` refuses both.
 // - A head mechanic removes themselves or a later one. `accounts.add_head_from_env` ranks each

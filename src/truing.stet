@@ -274,7 +274,7 @@ pub fn Truing.submit(
   can_compare = not @latest.is_empty() and not feedback.has_repair()
   turns = if can_compare { feedback.turns_made(@task.adjustments) } else { List<Turn>() }
   is_backward = looks_backward(turns, @latest, @stale, sent, wheel_type)
-  if not is_backward { @learn(turns, sent, wheel_type) }
+  if can_compare and not is_backward { @learn(turns, sent, wheel_type) }
 
   @stale = feedback.left_unmeasured(sent, wheel_type.spokes)
   in_order = sent.sorted_by(reading => reading.spoke)
@@ -344,9 +344,8 @@ fn looks_backward(
 }
 
 fn Truing.learn(edit self, turns: [Turn], sent: [Reading], wheel_type: WheelType) {
-  if turns.is_empty() { return }
   @estimate.learn(turns, @latest, sent, wheel_type, @stale)
-  @rounds += 1
+  if not turns.is_empty() { @rounds += 1 }
 }
 
 fn Truing.note_progress(edit self, wheel_type: WheelType) {
@@ -452,7 +451,8 @@ fn Truing.after_arc(self, arc: [Reading], stuck: [Spoke], wheel_type: WheelType)
   if not loose.is_empty() { return ask_for_repair(loose, wheel_type.spokes) }
 
   full_set = measure_all(wheel_type.spokes)
-  if not @stale.is_empty() or meets_standard(@latest, wheel_type) { return full_set }
+  if not @stale.is_empty() or @estimate.doubt is not none { return full_set }
+  if meets_standard(@latest, wheel_type) { return full_set }
   if @rounds - @last_full_round >= rounds_between_full_sets { return full_set }
   plan = @useful_plan(stuck, wheel_type) else return full_set
   Task { adjustments: plan.adjustments, measure: plan.arc }

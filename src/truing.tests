@@ -157,7 +157,34 @@ test "whichever spoke goes slack, and however far, no turn is believed to work b
   panic("the job doesn't end")
 }
 
-// So the test above can't be met by never learning a direction.
+test "a spoke that slips at every round is never taken for turns that work backward" {
+  (spoke, lost_n) = (each(1..=32), each(50.0, 100.0, 150.0, 400.0))
+  var truing = Truing(front), bench = Bench(front, spoke, pull: 1.0, disorder: 1.0)
+  bench.turn(1, each(4.0, 8.0))
+  while truing.rounds < 6 {
+    is_round = not truing.task.adjustments.is_empty()
+    verdict = do_step(edit truing, edit bench, front, wheel => {
+      if is_round {
+        wheel.mend(spoke, max(wheel.points[spoke - 1].tension_n - lost_n, 0.0))
+      }
+    })
+
+    expect knows_directions(truing, front)
+    if verdict is not none { return }
+  }
+}
+
+test "a round in which a spoke loses over 120 N teaches no movement, and gets a full set" {
+  (tension, has_slipped) = each((880, false), (879, true))
+  var truing = Truing(front)
+  expect truing.submit(with_tensions(front, [(5, 600)]), front) is none
+  after = with_tensions(front, [(5, 700), (9, tension)])
+  expect truing.submit(truing.task.measure.map(spoke => after[spoke - 1]), front) is none
+  expect (truing.estimate.sideways == Estimate(front).sideways) == has_slipped
+  expect (truing.task == measure_all(32)) == has_slipped and truing.rounds == 1
+}
+
+// So the tests above can't be met by never learning a direction.
 test "a wheel whose sideways gauge reads the other way around still passes" {
   var truing = Truing(front), bench = Bench(front, each(0..10), pull: 1.0, disorder: 3.0)
   bench.sideways_sign = -1.0

@@ -199,6 +199,36 @@ test "a rim isn't condemned on a guess that a quarter turn is too coarse" {
   expect truing.submit(readings, coarse) is none and not truing.task.adjustments.is_empty()
 }
 
+// Gives the left and the right spokes these tensions, without moving the rim.
+fn set_tensions(edit bench: Bench, left_n: F64, right_n: F64) {
+  for at in 0..bench.points.size {
+    bench.points[at].tension_n = if at % 2 == 0 { right_n } else { left_n }
+  }
+}
+
+test "a straight rim with a tight tolerance isn't replaced for one side's slack spokes" {
+  tight = WheelType { ..front, sideways_tolerance_mm: 0.2 }
+  var truing = Truing(tight), bench = Bench.exact(tight)
+  set_tensions(edit bench, 790.0, 1180.0)
+  expect work(edit truing, edit bench, tight) == :passed
+}
+
+test "a straight rim that turns move a long way isn't replaced for six slack spokes" {
+  limits = Limits { min: 900, max: 1100 }
+  coarse = WheelType {
+    ..front,
+    spokes: 36,
+    sideways_tolerance_mm: 0.3,
+    left_tension_n: limits,
+    right_tension_n: limits,
+    quarter_turn: QuarterTurn { sideways_mm: 0.24, roundness_mm: 0.06, tension_n: 100 },
+  }
+
+  var truing = Truing(coarse), bench = Bench.exact(coarse, pull: 2.0)
+  for spoke in [1, 7, 13, 19, 25, 31] { bench.points[spoke - 1].tension_n = 890.0 }
+  expect work(edit truing, edit bench, coarse) == :passed
+}
+
 // A wheel that's waiting for its one slack spoke to be tightened.
 fn with_slack_spoke(spoke: Spoke) -> Truing {
   var truing = Truing(front), readings = perfect(front)

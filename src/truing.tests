@@ -19,8 +19,21 @@ fn work(edit truing: Truing, edit bench: Bench, wheel_type: WheelType) -> Verdic
     diary.note(readings, wheel_type)
     if truing.submit(readings, wheel_type, Feedback { repaired }) is some(verdict) {
       expect readings.size == wheel_type.spokes
+      expect_nothing_left_to_try(verdict, truing, wheel_type)
       return verdict
     }
+  }
+}
+
+// A spoke that's outside its limits has to be turned before the wheel can pass. So while one safely
+// can be, it's never true that no safe turn helps.
+fn expect_nothing_left_to_try(verdict: Verdict, truing: Truing, wheel_type: WheelType) {
+  if verdict is not :replace_rim(:no_safe_turn_helps) { return }
+  for Reading { spoke, tension_n, .. } in truing.latest {
+    limits = wheel_type.limits(spoke)
+    per_turn = truing.estimate.tension_per_turn(side_of(spoke), wheel_type)
+    expect tension_n >= limits.min or tension_n + per_turn > limits.max
+    expect tension_n <= limits.max or tension_n - per_turn < limits.min
   }
 }
 
@@ -213,20 +226,28 @@ test "a straight rim with a tight tolerance isn't replaced for one side's slack 
   expect work(edit truing, edit bench, tight) == :passed
 }
 
-test "a straight rim that turns move a long way isn't replaced for six slack spokes" {
-  limits = Limits { min: 900, max: 1100 }
-  coarse = WheelType {
-    ..front,
-    spokes: 36,
-    sideways_tolerance_mm: 0.3,
-    left_tension_n: limits,
-    right_tension_n: limits,
-    quarter_turn: QuarterTurn { sideways_mm: 0.24, roundness_mm: 0.06, tension_n: 100 },
-  }
+// A quarter turn does twice as much as usual, and uses up most of the sideways tolerance.
+const coarse_and_tight = WheelType {
+  ..front,
+  spokes: 36,
+  sideways_tolerance_mm: 0.3,
+  left_tension_n: Limits { min: 900, max: 1100 },
+  right_tension_n: Limits { min: 900, max: 1100 },
+  quarter_turn: QuarterTurn { sideways_mm: 0.24, roundness_mm: 0.06, tension_n: 100 },
+}
 
-  var truing = Truing(coarse), bench = Bench.exact(coarse, pull: 2.0)
+test "a straight rim that turns move a long way isn't replaced for six slack spokes" {
+  var truing = Truing(coarse_and_tight), bench = Bench.exact(coarse_and_tight, pull: 2.0)
   for spoke in [1, 7, 13, 19, 25, 31] { bench.points[spoke - 1].tension_n = 890.0 }
-  expect work(edit truing, edit bench, coarse) == :passed
+  expect work(edit truing, edit bench, coarse_and_tight) == :passed
+}
+
+test "a straight rim passes, whichever evenly spaced spokes are just outside their limits" {
+  wheel_type = WheelType { ..coarse_and_tight, spokes: each(24, 36, 48) }
+  (first, apart, tension_n) = (each(0, 1), each(2, 3, 4, 6), each(890.0, 1110.0))
+  var truing = Truing(wheel_type), bench = Bench.exact(wheel_type, pull: 2.0)
+  for at in first..wheel_type.spokes by apart { bench.points[at].tension_n = tension_n }
+  expect work(edit truing, edit bench, wheel_type) == :passed
 }
 
 // A wheel that's waiting for its one slack spoke to be tightened.
@@ -400,7 +421,10 @@ test "any wheel type and any readings lead to a verdict, by tasks that keep the 
 
     // This panics if the estimate has run away, and the job could then never be shown or saved.
     _ = truing.estimate.summary(wheel_type)
-    if verdict is not none { return }
+    if verdict is some(result) {
+      return expect_nothing_left_to_try(result, truing, wheel_type)
+    }
+
     if diary.was_backward { backward_steps += 1 }
     expect diary.rounds <= 200 and backward_steps <= 20 + spokes
   }

@@ -24,7 +24,7 @@ data Candidate {
   tension: Newtons,
   limits: Limits,
   per_turn: NewtonsPerTurn,
-  is_stuck: Bool,
+  is_left_alone: Bool,
 }
 
 fn Candidate.new(
@@ -32,10 +32,10 @@ fn Candidate.new(
   tension: Newtons,
   wheel_type: WheelType,
   estimate: Estimate,
-  is_stuck: Bool,
+  is_left_alone: Bool,
 ) -> Candidate {
   per_turn = estimate.tension_per_turn(side_of(spoke), wheel_type)
-  Candidate { spoke, tension, limits: wheel_type.limits(spoke), per_turn, is_stuck }
+  Candidate { spoke, tension, limits: wheel_type.limits(spoke), per_turn, is_left_alone }
 }
 
 fn Candidate.tension_after(self, turns: QuarterTurns) -> Int { @tension + turns * @per_turn }
@@ -43,7 +43,7 @@ fn Candidate.tension_after(self, turns: QuarterTurns) -> Int { @tension + turns 
 // Tightening never ends above the maximum, and loosening never below the minimum. So a spoke that's
 // already outside its limits can only be turned toward them.
 fn Candidate.is_safe(self, turns: QuarterTurns) -> Bool {
-  if @is_stuck { return turns == 0 }
+  if @is_left_alone { return turns == 0 }
   if turns > 0 { return @tension_after(turns) <= @limits.max }
   turns == 0 or @tension_after(turns) >= @limits.min
 }
@@ -51,7 +51,8 @@ fn Candidate.is_safe(self, turns: QuarterTurns) -> Bool {
 // Returns whether any spoke has room for a quarter turn, one way or the other.
 pub fn can_turn_any(readings: [Reading], wheel_type: WheelType, estimate: Estimate) -> Bool {
   readings.any(reading => {
-    candidate = Candidate(reading.spoke, reading.tension_n, wheel_type, estimate, is_stuck: false)
+    candidate =
+      Candidate(reading.spoke, reading.tension_n, wheel_type, estimate, is_left_alone: false)
     candidate.is_safe(1) or candidate.is_safe(-1)
   })
 }
@@ -77,7 +78,7 @@ fn Spot.after(self, turns: Turns) -> (F64, F64) {
 fn Run.new(
   first: Spoke,
   readings: [Reading],
-  stuck: [Spoke],
+  left_alone: [Spoke],
   wheel_type: WheelType,
   estimate: Estimate,
 ) -> Run {
@@ -89,7 +90,7 @@ fn Run.new(
   claim every it in result.candidates {
     it.spoke <= readings.size
       and it.tension == readings[it.spoke - 1].tension_n
-      and it.is_stuck == stuck.has(it.spoke)
+      and it.is_left_alone == left_alone.has(it.spoke)
       and it.limits == wheel_type.limits(it.spoke)
       and it.per_turn == estimate.tension_per_turn(side_of(it.spoke), wheel_type)
   }
@@ -97,7 +98,7 @@ fn Run.new(
   count = wheel_type.spokes
   candidates = List.filled_by(run_size, steps => {
     spoke = ring.step(first, steps, count)
-    Candidate(spoke, readings[spoke - 1].tension_n, wheel_type, estimate, stuck.has(spoke))
+    Candidate(spoke, readings[spoke - 1].tension_n, wheel_type, estimate, left_alone.has(spoke))
   })
 
   arc = ring.arc_around(first, candidates[run_size - 1].spoke, count)
@@ -213,7 +214,7 @@ fn Run.would_pass(self, turns: Turns, rest: Runouts, wheel_type: WheelType) -> B
   claim if result { @is_safe(turns) }
 
   for i, candidate in @candidates {
-    if candidate.is_stuck and turns[i] != 0 { return false }
+    if candidate.is_left_alone and turns[i] != 0 { return false }
     if not candidate.limits.allow(candidate.tension_after(turns[i])) { return false }
   }
 
@@ -380,11 +381,12 @@ fn arc_to_measure(adjustments: [Adjustment], count: SpokeCount) -> List<Spoke> {
 // The lowest cost leaves a margin all around, so a wheel may fail there and yet be able to pass.
 pub type Aim = lower_cost | pass_now
 
-// Returns the best safe turns that it finds, of at most `most` quarters each. It returns none if no
-// spoke can safely be turned, or for `:pass_now`, if no such turns are predicted to pass the wheel.
+// Returns the best safe turns that it finds, of at most `most` quarters each, on spokes that aren't
+// `left_alone`. It returns none if none of those can safely be turned, or for `:pass_now`, if no
+// such turns are predicted to pass the wheel.
 pub fn plan(
   readings: [Reading],
-  stuck: [Spoke],
+  left_alone: [Spoke],
   wheel_type: WheelType,
   estimate: Estimate,
   most: QuarterTurns,
@@ -392,7 +394,7 @@ pub fn plan(
 ) -> Plan? {
   require is_full_set(readings, wheel_type.spokes)
   claim if result is some(found) { are_safe(found.adjustments, readings, wheel_type, estimate) }
-  claim if result is some(found) { turns_none_of(found.adjustments, stuck) }
+  claim if result is some(found) { turns_none_of(found.adjustments, left_alone) }
   claim if result is some(found) {
     not found.adjustments.is_empty() and covers(found.arc, found.adjustments, wheel_type.spokes)
   }
@@ -400,7 +402,7 @@ pub fn plan(
   target = Target(readings, wheel_type)
   var best: Plan? = none
   for first in 1..=wheel_type.spokes {
-    run = Run(first, readings, stuck, wheel_type, estimate)
+    run = Run(first, readings, left_alone, wheel_type, estimate)
     chosen = match aim {
       :lower_cost => run.best_turns(target, most)
       :pass_now => run.passing_turns(readings, wheel_type, target, most)

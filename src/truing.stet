@@ -389,9 +389,10 @@ fn Truing.after_full_set(
     return @give_up(:turns_stopped_helping, feedback, stuck, wheel_type)
   }
 
-  // A narrow pass is a last resort, but it's better than a new rim.
+  // A narrow pass, or a round that makes the wheel worse for now, is still better than a new rim.
   plan = @useful_plan(stuck, wheel_type)
     else planner.plan(@latest, stuck, wheel_type, @estimate, @most_quarters(), :pass_now)
+    else @tension_plan(stuck, wheel_type)
     else return @give_up(:no_safe_turn_helps, feedback, stuck, wheel_type)
 
   :next(Task { adjustments: plan.adjustments, measure: plan.arc })
@@ -467,4 +468,11 @@ fn Truing.most_quarters(self) -> QuarterTurns {
 fn Truing.useful_plan(self, stuck: [Spoke], wheel_type: WheelType) -> Plan? {
   plan = try planner.plan(@latest, stuck, wheel_type, @estimate, @most_quarters())
   if @is_trial() or plan.gain >= least_useful_gain { plan } else { none }
+}
+
+// Turns only spokes that are outside their limits, whatever that does to the rim. They all have to
+// be turned sooner or later, and one round's wobble is often undone by the others'.
+fn Truing.tension_plan(self, stuck: [Spoke], wheel_type: WheelType) -> Plan? {
+  within = @latest.filter(it => wheel_type.limits(it.spoke).allow(it.tension_n)).map(it => it.spoke)
+  planner.plan(@latest, stuck + within, wheel_type, @estimate, @most_quarters())
 }

@@ -1,6 +1,7 @@
 import random
 import ./bench { to_mm, Bench }
 import ./estimate { Turn }
+import ./feedback { MadeTurn }
 import ./samples { front, narrow, perfect, rear, with_tensions, wobbly }
 import ./wheel { side_of, Limits, QuarterTurn, Side, Tolerance }
 
@@ -248,6 +249,29 @@ test "a straight rim passes, whichever evenly spaced spokes are just outside the
   var truing = Truing(wheel_type), bench = Bench.exact(wheel_type, pull: 2.0)
   for at in first..wheel_type.spokes by apart { bench.points[at].tension_n = tension_n }
   expect work(edit truing, edit bench, wheel_type) == :passed
+}
+
+fn turns_on_all(count: SpokeCount, quarter_turns: QuarterTurns) -> Feedback {
+  Feedback { made: all_spokes(count).map(spoke => MadeTurn { spoke, quarter_turns }) }
+}
+
+test "a straight rim isn't replaced while its spokes come back from all being loosened" {
+  wheel_type = WheelType { ..front, spokes: 40 }
+  var truing = Truing(wheel_type), readings = perfect(wheel_type)
+  for edit it in readings {
+    it.tension_n = if it.spoke == 5 { 790 } else { 950 }
+  }
+
+  expect truing.submit(readings, wheel_type) is none
+
+  for edit it in readings { it.tension_n -= 200 }
+  var verdict = truing.submit(readings, wheel_type, turns_on_all(40, -4))
+  while verdict is none {
+    for it in truing.task.adjustments { readings[it.spoke - 1].tension_n += 50 * it.quarter_turns }
+    verdict = truing.submit(truing.task.measure.map(spoke => readings[spoke - 1]), wheel_type)
+  }
+
+  expect verdict == :passed
 }
 
 // A wheel that's waiting for its one slack spoke to be tightened.

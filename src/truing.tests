@@ -274,6 +274,65 @@ test "a straight rim isn't replaced while its spokes come back from all being lo
   expect verdict == :passed
 }
 
+test "a sound wheel passes, whenever it's set back, and whether or not that's reported" {
+  (quarters, is_reported, seed) = (each(-4, 4), each(true, false), each(0..2))
+  setbacks: List<Int> = each([2], [3], [2, 12], [2, 17])
+  wheel_type = WheelType { ..front, spokes: 48 }
+  var truing = Truing(wheel_type), bench = Bench(wheel_type, seed, pull: 1.0, disorder: 0.0)
+  start_n = 1000.0 + 25.0 * F64(quarters)
+  set_tensions(edit bench, start_n, start_n)
+  for spoke in [5, 20, 35] { bench.turn(spoke, F64(quarters)) }
+
+  for step in 1..=setbacks[setbacks.size - 1] {
+    if not setbacks.has(step) {
+      expect do_step(edit truing, edit bench, wheel_type, _ => {}) is none
+      continue
+    }
+
+    for spoke in 1..=48 { bench.turn(spoke, F64(quarters)) }
+    feedback = turns_on_all(48, if is_reported { quarters } else { 0 })
+    expect truing.submit(bench.measure_all(), wheel_type, feedback) is none
+  }
+
+  expect work(edit truing, edit bench, wheel_type) == :passed
+}
+
+// Returns how many steps it takes to be told to replace the rim.
+fn steps_to_condemn(take bench: Bench, mishap: fn(edit Bench)) -> Int {
+  var truing = Truing(front)
+  for step in 1..=200 {
+    verdict = do_step(edit truing, edit bench, front, mishap) else continue
+    expect verdict is :replace_rim(_)
+    return step
+  }
+
+  panic("the job doesn't end")
+}
+
+test "a bent rim is still given up in good time" {
+  var bench = Bench.exact(front)
+  for (spoke, mm) in [(32, 2.0), (1, 4.0), (2, 2.0)] { bench.points[spoke - 1].sideways_mm = mm }
+  expect steps_to_condemn(bench, _ => {}) <= 34
+}
+
+test "a rim that no turn changes is given up after ten rounds" {
+  var bench = Bench.exact(front, pull: 0.0)
+  bench.points[0].sideways_mm = 3.0
+  expect steps_to_condemn(bench, _ => {}) == 13
+}
+
+test "a job ends even if its wheel is set back over and over" {
+  var bench = Bench.exact(front), steps = 0
+  bench.points[0].sideways_mm = 1.0
+  between = each(1, 2, 5, 11, 14)
+  taken = steps_to_condemn(bench, wheel => {
+    steps += 1
+    if steps % between == 0 { set_tensions(edit wheel, 700.0, 700.0) }
+  })
+
+  expect taken <= 60
+}
+
 // A wheel that's waiting for its one slack spoke to be tightened.
 fn with_slack_spoke(spoke: Spoke) -> Truing {
   var truing = Truing(front), readings = perfect(front)

@@ -31,6 +31,7 @@
 16. A saved step keeps what I was asked to turn apart from what I said I turned.
 17. A spoke that breaks or goes slack by itself never teaches the job that my turns move the rim
     the opposite way.
+18. A rim that safe turns can't straighten is given up, and a job whose rounds get nowhere ends.
 
 ## Other rules
 - A wheel has an even number of spokes, from 8 to 144. A gauge reads from -100 to 100 mm, and a
@@ -80,6 +81,8 @@
 - The turns have stopped helping when ten rounds haven't improved the wheel's score by 5%. On a
   wheel of over 32 spokes, the share is smaller in proportion. A repair starts the ten rounds
   again, but not the first two, which turn less.
+- If a full set in those ten rounds scored over 10% worse than the best, the job starts afresh from
+  the wheel as it is, and isn't given up. It does so at most twice between repairs.
 - Results from before `check_spokes` keep their status and reason. Their findings list loose spokes
   too, so an old `replace_rim` may show some.
 - Each job learns from the type's guess afresh. A reading that's far from its prediction counts for

@@ -27,6 +27,8 @@
 // - A spoke that goes slack teaches that turns work backward. `Estimate.learn` takes no movement
 //   from a round that shows a slip, and no reversal from just one round. truing.tests slips each
 //   spoke in turn.
+// - A job goes on forever. progress.stet gives it ten rounds to improve, and only two fresh starts.
+//   truing.tests runs bent rims, generated readings and endless setbacks to their ends.
 // - Anyone but a head mechanic sets a tolerance or a limit, or a job's limits change.
 //   `State.rules` refuses both.
 // - A head mechanic removes themselves or a later one. `accounts.add_head_from_env` ranks each

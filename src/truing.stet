@@ -4,8 +4,8 @@ import json { Json }
 import ./estimate { Estimate, QuarterTurns, Summary, Turn }
 import ./feedback { Feedback }
 import ./planner { are_safe, covers, turns_none_of, Adjustment, Plan }
+import ./progress { Milestone }
 import ./readings { is_full_set, is_up_to_standard, meets_standard, Reading }
-import ./score
 import ./wheel { all_spokes, Spoke, SpokeCount, WheelType }
 
 // What the mechanic is to do next: make these adjustments or repairs, if any, and then measure
@@ -38,9 +38,6 @@ pub data Truing {
   best: Milestone? = none,
 }
 
-// The last full set that was clearly better than those before it, or that followed a repair.
-pub data Milestone { round: Size, cost: F64 }
-
 // A turn moves the rim a little outside its arc too, so older readings slowly go out of date.
 const rounds_between_full_sets = 5
 
@@ -49,13 +46,6 @@ const rounds_between_full_sets = 5
 const trial_rounds = 2
 
 const least_useful_gain = 0.5
-
-// A wheel is given up once its cost hasn't clearly fallen for this many rounds.
-const patience = 10
-
-// The share by which it has to fall. That's 5%, or less on a wheel of over 32 spokes, since a round
-// reaches less of it.
-fn clear_progress(count: SpokeCount) -> F64 { 0.05 * 32.0 / F64(max(count, 32)) }
 
 // The next seven functions judge `Truing.submit`, in claims and in `State.rules`. It mustn't use
 // them to do its work, or one mistake would be in both.
@@ -350,10 +340,8 @@ fn Truing.learn(edit self, turns: [Turn], sent: [Reading], wheel_type: WheelType
 
 fn Truing.note_progress(edit self, wheel_type: WheelType) {
   @last_full_round = @rounds
-  cost = score.total_cost(@latest, wheel_type)
-  needed = clear_progress(wheel_type.spokes)
-  if @best is some(best) and cost >= best.cost * (1.0 - needed) { return }
-  @best = Milestone { round: @rounds, cost }
+  now = Milestone(@rounds, @latest, wheel_type)
+  @best = if @best is some(best) { best.after(now, wheel_type.spokes) } else { now }
 }
 
 // Only a full set can end the work, whatever the verdict.
@@ -385,7 +373,7 @@ fn Truing.after_full_set(
   if meets_standard(@latest, wheel_type) { return :finished(:passed) }
   faulty = spokes_to_repair(@latest, stuck, wheel_type)
   if not faulty.is_empty() { return @repair_or_end(faulty, feedback, wheel_type) }
-  if @best is some(best) and @rounds - best.round >= patience {
+  if @best is some(best) and best.has_run_out(@rounds) {
     return @give_up(:turns_stopped_helping, feedback, stuck, wheel_type)
   }
 

@@ -2,6 +2,7 @@ import random
 import ./bench { to_mm, Bench }
 import ./estimate { Turn }
 import ./feedback { MadeTurn }
+import ./progress { patience }
 import ./samples { front, narrow, perfect, rear, with_tensions, wobbly }
 import ./wheel { side_of, Limits, QuarterTurn, Side, Tolerance }
 
@@ -330,7 +331,8 @@ test "a job ends even if its wheel is set back over and over" {
     if steps % between == 0 { set_tensions(edit wheel, 700.0, 700.0) }
   })
 
-  expect taken <= 60
+  // Each of its three starts may take as long as a bent rim's job.
+  expect taken <= 3 * 34
 }
 
 // A wheel that's waiting for its one slack spoke to be tightened.
@@ -547,7 +549,7 @@ test "room for a turn is judged by what has been learned, however the job is giv
   expect truing.task.adjustments.map(it => it.turn()) == [Turn { spoke: 5, quarter_turns: 1 }]
 
   // It's given up either for want of a safe turn, or because the turns have stopped helping.
-  truing.best = Milestone { round: 0, cost: 0.0 }
+  truing.best = Milestone { round: 0, cost: 0.0, fresh_starts: 2 }
   truing.rounds = each(0, patience)
   expect truing.submit(wobbly(narrow, [(5, 1020)]), narrow) == :check_spokes(:no_room_to_turn)
 }

@@ -252,6 +252,18 @@ test "a straight rim passes, whichever evenly spaced spokes are just outside the
   expect work(edit truing, edit bench, wheel_type) == :passed
 }
 
+const dished = WheelType {
+  ..front,
+  spokes: 36,
+  left_tension_n: Limits { min: 600, max: 900 },
+  right_tension_n: Limits { min: 1000, max: 1300 },
+}
+
+test "a straight rear wheel that's evenly tensioned passes" {
+  var truing = Truing(dished), bench = Bench.exact(dished)
+  expect work(edit truing, edit bench, dished) == :passed
+}
+
 fn turns_on_all(count: SpokeCount, quarter_turns: QuarterTurns) -> Feedback {
   Feedback { made: all_spokes(count).map(spoke => MadeTurn { spoke, quarter_turns }) }
 }

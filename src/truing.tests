@@ -7,12 +7,17 @@ import ./samples { front, narrow, perfect, rear, with_tensions, wobbly }
 import ./wheel { side_of, Limits, QuarterTurn, Side, Tolerance }
 
 // Does each task on the bench, as a mechanic would, and returns the verdict. Repairs are rough.
-fn work(edit truing: Truing, edit bench: Bench, wheel_type: WheelType) -> Verdict {
+fn work(
+  edit truing: Truing,
+  edit bench: Bench,
+  wheel_type: WheelType,
+  most_rounds: Int = 60,
+) -> Verdict {
   var diary = Diary { rounds: truing.rounds }
   diary.note(truing.latest, wheel_type)
   diary.was_backward = truing.task.check_direction
   loop {
-    expect truing.rounds <= 60
+    expect truing.rounds <= most_rounds
     diary.do_task(truing.task, wheel_type)
     bench.adjust(truing.task.adjustments)
     repaired = truing.task.repair.map(spoke => Int(spoke))
@@ -262,6 +267,39 @@ const dished = WheelType {
 test "a straight rear wheel that's evenly tensioned passes" {
   var truing = Truing(dished), bench = Bench.exact(dished)
   expect work(edit truing, edit bench, dished) == :passed
+}
+
+test "a straight rear wheel passes from any even tension, with or without noise" {
+  (left_min, right_min, width) = each((600, 1000, 300), (500, 1100, 300), (700, 1100, 200))
+  wheel_type = WheelType {
+    ..front,
+    spokes: each(32, 36),
+    left_tension_n: Limits { min: left_min, max: left_min + width },
+    right_tension_n: Limits { min: right_min, max: right_min + width },
+  }
+
+  (tension_n, is_noisy) = (each(500, 700, 850, 1000, 1200), each(false, true))
+  var bench = if is_noisy {
+    Bench(wheel_type, seed: tension_n, pull: 1.0, disorder: 0.0)
+  } else {
+    Bench.exact(wheel_type)
+  }
+
+  var truing = Truing(wheel_type)
+  set_tensions(edit bench, F64(tension_n), F64(tension_n))
+  expect work(edit truing, edit bench, wheel_type, most_rounds: 100) == :passed
+}
+
+test "patience with awkward wheels doesn't slow down ordinary ones" {
+  (disorder, usual_rounds) = each((1.5, 124), (3.0, 312))
+  var rounds = 0
+  for seed in 0..40 {
+    var truing = Truing(front), bench = Bench(front, seed, pull: 1.0, disorder)
+    expect work(edit truing, edit bench, front) == :passed
+    rounds += truing.rounds
+  }
+
+  expect rounds <= usual_rounds + usual_rounds / 10
 }
 
 fn turns_on_all(count: SpokeCount, quarter_turns: QuarterTurns) -> Feedback {

@@ -78,9 +78,10 @@
   one only after a full set.
 - If a request for a repair is answered with none, and would be made again, the job ends in
   `check_spokes`, even if it would be for other spokes. Reporting any repair prevents that.
-- The turns have stopped helping when ten rounds haven't improved the wheel's score by 5%. On a
-  wheel of over 32 spokes, the share is smaller in proportion. A repair starts the ten rounds
-  again, but not the first two, which turn less.
+- The turns have stopped helping when ten rounds have improved neither the wheel's best score by 5%,
+  nor the least total by which its spokes have been outside their limits. On a wheel of over 32
+  spokes, the share is smaller in proportion. A repair starts the ten rounds again, but not the
+  first two, which turn less.
 - If a full set in those ten rounds scored over 10% worse than the best, the job starts afresh from
   the wheel as it is, and isn't given up. It does so at most twice between repairs.
 - Results from before `check_spokes` keep their status and reason. Their findings list loose spokes

@@ -15,20 +15,39 @@ fn clear_progress(count: SpokeCount) -> F64 { 0.05 * 32.0 / F64(max(count, 32)) 
 const setback = 0.1
 const most_fresh_starts = 2
 
-// The last full set that was clearly better than those before it, or from which the job started
-// afresh.
-pub data Milestone { round: Size, cost: F64, was_set_back: Bool = false, fresh_starts: Size = 0 }
+// The round at which the wheel last clearly improved, or the job started afresh, and the figures to
+// beat. Moving many spokes into their limits bends the rim on the way, and the cost may then stand
+// still for a long time. So it's progress to beat either figure.
+pub data Milestone {
+  round: Size,
+  cost: F64,
+  newtons_outside: F64 = F64.infinity(),  // how far the spokes are outside their limits, in all
+  was_set_back: Bool = false,
+  fresh_starts: Size = 0,
+}
 
 pub fn Milestone.new(round: Size, readings: [Reading], wheel_type: WheelType) -> Milestone {
-  Milestone { round, cost: score.total_cost(readings, wheel_type) }
+  newtons_outside = readings.sum(it => {
+    limits = wheel_type.limits(it.spoke)
+    F64(max(max(limits.min - it.tension_n, it.tension_n - limits.max), 0))
+  })
+
+  Milestone { round, cost: score.total_cost(readings, wheel_type), newtons_outside }
 }
 
 pub fn Milestone.has_run_out(self, round: Size) -> Bool { round - @round >= patience }
 
 // Returns the milestone to beat after the full set that `now` was made from.
 pub fn Milestone.after(self, now: Milestone, count: SpokeCount) -> Milestone {
-  if now.cost < @cost * (1.0 - clear_progress(count)) {
-    return Milestone { ..now, fresh_starts: @fresh_starts }
+  share_left = 1.0 - clear_progress(count)
+  if now.cost < @cost * share_left or now.newtons_outside < @newtons_outside * share_left {
+    return Milestone {
+      round: now.round,
+      cost: min(@cost, now.cost),
+      newtons_outside: min(@newtons_outside, now.newtons_outside),
+      was_set_back: false,
+      fresh_starts: @fresh_starts,
+    }
   }
 
   was_set_back = @was_set_back or now.cost > @cost * (1.0 + setback)

@@ -599,7 +599,7 @@ test "room for a turn is judged by what has been learned, however the job is giv
   expect truing.task.adjustments.map(it => it.turn()) == [Turn { spoke: 5, quarter_turns: 1 }]
 
   // It's given up either for want of a safe turn, or because the turns have stopped helping.
-  truing.best = Milestone { round: 0, cost: 0.0, fresh_starts: 2 }
+  truing.best = Milestone { round: 0, cost: 0.0, newtons_outside: 0.0, fresh_starts: 2 }
   truing.rounds = each(0, patience)
   expect truing.submit(wobbly(narrow, [(5, 1020)]), narrow) == :check_spokes(:no_room_to_turn)
 }

@@ -278,7 +278,7 @@ test "a straight rear wheel passes from any even tension, with or without noise"
     right_tension_n: Limits { min: right_min, max: right_min + width },
   }
 
-  (tension_n, is_noisy) = (each(500, 700, 850, 1000, 1200), each(false, true))
+  (tension_n, is_noisy) = (50 * each(10..=24), each(false, true))
   var bench = if is_noisy {
     Bench(wheel_type, seed: tension_n, pull: 1.0, disorder: 0.0)
   } else {

@@ -72,6 +72,7 @@
 - Turns are chosen to leave a margin. If a full set fails and no such turn is worth making, the
   mechanic gets a round of safe turns that's predicted to pass the wheel, however narrowly. Failing
   that, they get one that turns just spokes which are outside their limits, even if it bends the rim.
+- After a job's tenth round, that last kind of round comes first while the rim meets both tolerances.
 - A job is given up when a full set fails, and either there's no such round or the turns have
   stopped helping. If a spoke is stuck, its repair is asked for first.
 - A loose reading gets a request for a repair at once. A stuck spoke that's outside its limits gets

@@ -33,6 +33,11 @@ pub data Findings is Json {
   loose_spokes: List<Spoke>,
 }
 
+pub fn Findings.is_straight(self, wheel_type: WheelType) -> Bool {
+  @sideways_runout_mm <= wheel_type.sideways_tolerance_mm
+    and @roundness_runout_mm <= wheel_type.roundness_tolerance_mm
+}
+
 fn runout(offsets: [Offset]) -> Mm {
   require not offsets.is_empty()
   claim every a in offsets {
@@ -79,7 +84,5 @@ pub fn meets_standard(readings: [Reading], wheel_type: WheelType) -> Bool {
   claim result == is_up_to_standard(readings, wheel_type)
 
   found = findings(readings, wheel_type)
-  found.sideways_runout_mm <= wheel_type.sideways_tolerance_mm
-    and found.roundness_runout_mm <= wheel_type.roundness_tolerance_mm
-    and found.spokes_outside_limits.is_empty()
+  found.is_straight(wheel_type) and found.spokes_outside_limits.is_empty()
 }

@@ -5,7 +5,7 @@ import ./estimate { Estimate, QuarterTurns, Summary, Turn }
 import ./feedback { Feedback }
 import ./planner { are_safe, covers, turns_none_of, Adjustment, Plan }
 import ./progress { Milestone }
-import ./readings { is_full_set, is_up_to_standard, meets_standard, Reading }
+import ./readings { findings, is_full_set, is_up_to_standard, meets_standard, Reading }
 import ./wheel { all_spokes, Spoke, SpokeCount, WheelType }
 
 // What the mechanic is to do next: make these adjustments or repairs, if any, and then measure
@@ -46,6 +46,11 @@ const rounds_between_full_sets = 5
 const trial_rounds = 2
 
 const least_useful_gain = 0.5
+
+// Most wheels pass within this many rounds. After that, a straight rim only has its faulty tensions
+// put right. Otherwise the turns that keep it straight can go on pushing neighboring spokes out of
+// their limits, which isn't predicted.
+const usual_rounds = 10
 
 // The next seven functions judge `Truing.submit`, in claims and in `State.rules`. It mustn't use
 // them to do its work, or one mistake would be in both.
@@ -454,6 +459,10 @@ fn Truing.most_quarters(self) -> QuarterTurns {
 }
 
 fn Truing.useful_plan(self, stuck: [Spoke], wheel_type: WheelType) -> Plan? {
+  if @rounds >= usual_rounds and findings(@latest, wheel_type).is_straight(wheel_type) {
+    if @tension_plan(stuck, wheel_type) is some(found) { return found }
+  }
+
   plan = try planner.plan(@latest, stuck, wheel_type, @estimate, @most_quarters())
   if @is_trial() or plan.gain >= least_useful_gain { plan } else { none }
 }

@@ -291,7 +291,7 @@ test "a straight rear wheel passes from any even tension, with or without noise"
 }
 
 test "patience with awkward wheels doesn't slow down ordinary ones" {
-  (disorder, usual_rounds) = each((1.5, 124), (3.0, 312))
+  (disorder, rounds_before) = each((1.5, 124), (3.0, 312))
   var rounds = 0
   for seed in 0..40 {
     var truing = Truing(front), bench = Bench(front, seed, pull: 1.0, disorder)
@@ -299,7 +299,7 @@ test "patience with awkward wheels doesn't slow down ordinary ones" {
     rounds += truing.rounds
   }
 
-  expect rounds <= usual_rounds + usual_rounds / 10
+  expect rounds <= rounds_before + rounds_before / 10
 }
 
 fn turns_on_all(count: SpokeCount, quarter_turns: QuarterTurns) -> Feedback {

@@ -302,6 +302,31 @@ test "patience with awkward wheels doesn't slow down ordinary ones" {
   expect rounds <= rounds_before + rounds_before / 10
 }
 
+const overestimated = WheelType {
+  ..front,
+  left_tension_n: Limits { min: 850, max: 1150 },
+  right_tension_n: Limits { min: 850, max: 1150 },
+  quarter_turn: QuarterTurn { tension_n: 250 },
+}
+
+test "a tension guess that's five times too high is corrected, unless the nipples are stripped" {
+  var truing = Truing(overestimated), bench = Bench.exact(overestimated)
+  bench.turn(1, 3.0)
+  bench.turn(2, -3.0)
+  expect truing.submit(bench.measure_all(), overestimated) is none
+
+  (turns, are_stripped) = (copy truing.task.adjustments, each(false, true))
+  if not are_stripped { bench.adjust(turns) }
+  expect truing.submit(bench.measure(truing.task.measure), overestimated) is none
+  learned = Side.all.map(side => truing.estimate.tension_per_turn(side, overestimated))
+  if are_stripped {
+    expect learned == [250, 250]
+  } else {
+    expect turns.all(it => 63 <= learned[Int(side_of(it.spoke))] <= 125)
+    expect work(edit truing, edit bench, overestimated) == :passed
+  }
+}
+
 fn turns_on_all(count: SpokeCount, quarter_turns: QuarterTurns) -> Feedback {
   Feedback { made: all_spokes(count).map(spoke => MadeTurn { spoke, quarter_turns }) }
 }

@@ -1,4 +1,5 @@
-import ./samples { front, perfect }
+import ./samples { front, perfect, with_tensions }
+import ./wheel { QuarterTurn }
 
 fn is_near(value: F64, expected: F64) -> Bool { (value - expected).abs() < 0.01 }
 
@@ -42,6 +43,38 @@ test "a slack spoke or a stripped nipple doesn't teach that turns add little ten
   }
 
   expect estimate.tension_per_turn(:right, front) == 50
+}
+
+// Returns the tension estimate after one turn of a taut spoke, which answers by `per_quarter`.
+fn tension_learned(guess: NewtonsPerTurn, quarter_turns: QuarterTurns, per_quarter: Int) -> Int {
+  wheel_type = WheelType { ..front, quarter_turn: QuarterTurn { tension_n: guess } }
+  before = with_tensions(wheel_type, [(1, 5000)])
+  after = with_tensions(wheel_type, [(1, 5000 + quarter_turns * per_quarter)])
+  var estimate = Estimate(wheel_type)
+  estimate.learn([Turn { spoke: 1, quarter_turns }], before, after, wheel_type)
+  estimate.tension_per_turn(:right, wheel_type)
+}
+
+type Answer = Int where 25 <= it <= 1000
+
+test "whatever the guess, a taut spoke's answer corrects it and a stripped nipple doesn't" (
+  guess: NewtonsPerTurn,
+  answer: Answer,
+) {
+  for quarter_turns in [-4, -1, 1, 2] {
+    learned = tension_learned(guess, quarter_turns, answer)
+    expect 4 * learned >= guess
+
+    // A smaller difference may be lost in the rounding.
+    if answer >= guess + 10 { expect guess < learned <= answer }
+    if answer <= guess - 10 { expect answer <= learned < guess }
+    expect tension_learned(guess, quarter_turns, per_quarter: 0) == guess
+  }
+}
+
+test "the least answer that counts is 25 N a quarter, or a quarter of a lower guess" {
+  (guess, least) = each((50, 13), (100, 25), (101, 25), (250, 25), (10_000, 25))
+  expect tension_learned(guess, 2, least) < guess and tension_learned(guess, 2, least - 1) == guess
 }
 
 test "a round that turns a loose spoke teaches nothing about the rim" {

@@ -327,6 +327,13 @@ test "a tension guess that's five times too high is corrected, unless the nipple
   }
 }
 
+test "a sound wheel passes, though its type's tension guess is far too high" {
+  var truing = Truing(overestimated), bench = Bench.exact(overestimated)
+  var rng = random.new(each(0..30))
+  for spoke in 1..=32 { bench.turn(spoke, 1.5 * rng.normal()) }
+  expect work(edit truing, edit bench, overestimated) == :passed
+}
+
 fn turns_on_all(count: SpokeCount, quarter_turns: QuarterTurns) -> Feedback {
   Feedback { made: all_spokes(count).map(spoke => MadeTurn { spoke, quarter_turns }) }
 }

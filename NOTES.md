@@ -89,6 +89,8 @@
   too, so an old `replace_rim` may show some.
 - Each job learns from the type's guess afresh. A reading that's far from its prediction counts for
   less.
+- A turned spoke corrects the tension estimate if it has at least half of its least tension, before
+  and after, and answers each quarter turn by 25 N, or by a quarter of the guess if that's less.
 - A round teaches nothing about the rim's movement if it turns a loose spoke, or its readings show
   one that's loose or has slipped. It still counts as a round.
 - A spoke has slipped if it loses over 120 N, or two quarter turns' worth if that's more. A spoke

@@ -25,6 +25,10 @@ pub type Doubt = spoke_slipped | moved_the_other_way
 const gauge_noise_mm = 0.04
 const meter_noise_n = 40.0
 
+// A spoke whose tension changes by this much for each quarter turn has answered it, whatever the
+// type guesses.
+const clear_answer_n = 25
+
 // How wrong a first guess may be, as a share of it: for the whole wheel, for one side, and in the
 // shape of the bend.
 const wheel_doubt = 0.6
@@ -59,8 +63,15 @@ pub fn Estimate.new(wheel_type: WheelType) -> Estimate {
   Estimate {
     sideways: first_belief(-F64(guess.sideways_mm), F64(guess.sideways_mm), reach),
     roundness: first_belief(-F64(guess.roundness_mm), -F64(guess.roundness_mm), reach),
-    tension: first_belief(F64(guess.tension_n), F64(guess.tension_n), 0),
+    tension: first_tension_belief(guess.tension_n),
   }
+}
+
+// A very low guess is doubted by more than its share, or the meter's noise would outweigh any
+// answer.
+fn first_tension_belief(guess: NewtonsPerTurn) -> Belief {
+  doubted = F64(max(guess, clear_answer_n))
+  Belief { ..first_belief(doubted, doubted, 0), means: [F64(guess), F64(guess)] }
 }
 
 fn position(side: Side, distance: Size, reach: Size) -> Int { Int(side) * (reach + 1) + distance }
@@ -210,7 +221,8 @@ fn Estimate.direction(self, side: Side, count: SpokeCount) -> (Bool, Bool) {
 fn is_typical(turn: Turn, before: Reading, after: Reading, wheel_type: WheelType) -> Bool {
   is_taut = 2 * min(before.tension_n, after.tension_n) >= wheel_type.limits(turn.spoke).min
   answer = (after.tension_n - before.tension_n) * turn.quarter_turns.sign()
-  is_taut and answer >= least_tension_per_turn(wheel_type) * turn.quarter_turns.abs()
+  least = min(least_tension_per_turn(wheel_type), clear_answer_n)
+  is_taut and answer >= least * turn.quarter_turns.abs()
 }
 
 // Adds up the quarter turns that were made on each side, at each distance from this spoke.

@@ -1,11 +1,7 @@
 # Notes
 
 ## Open questions about the spec
-- What should follow a turn in `made` that moves spokes which the step's readings leave out? The
-  ticket lets `made` name any spoke, and rule 7 forbids planning from those spokes' old readings.
-  For now the step is accepted, and the next one asks for a full set and no adjustments. The turn
-  makes a round, but only its own step's readings teach anything or count in the backward test.
-  The alternative is to refuse the step with `not_measured` until those spokes are read.
+None.
 
 ## Rules that must always hold
 1. I'm only told to make whole quarter turns, a few at a time, and none takes a spoke's predicted
@@ -47,6 +43,7 @@
   `not_measured` is given. A fault in the readings themselves comes before those.
 - `made` may name any spoke that the wheel has, at any step. A turn that wasn't asked for counts
   like any other, but isn't a repair. At step 1, `made` is only saved.
+- A turn in `made` that moves spokes which weren't measured still makes a round.
 - A reading from before a turn that moved its spoke is never compared with a later one. So turns
   that come with the full set after an unmeasured turn are judged by the other spokes alone.
 - `made` counts even for a spoke that the same step reports stuck. A spoke that's already stuck may
@@ -71,20 +68,15 @@
   a slip or would reverse the estimate.
 - Turns are chosen to leave a margin. If a full set fails and no such turn is worth making, the
   mechanic gets a round of safe turns that's predicted to pass the wheel, however narrowly. Failing
-  that, they get one that turns just spokes which are outside their limits, even if it bends the rim.
-- After a job's tenth round, that last kind of round comes first while the rim meets both tolerances.
-- A job is given up when a full set fails, and either there's no such round or the turns have
-  stopped helping. If a spoke is stuck, its repair is asked for first.
+  that, they get one that turns just spokes which are outside their limits. After a job's tenth
+  round, that last kind comes first whenever the rim meets both tolerances.
 - A loose reading gets a request for a repair at once. A stuck spoke that's outside its limits gets
   one only after a full set.
 - If a request for a repair is answered with none, and would be made again, the job ends in
   `check_spokes`, even if it would be for other spokes. Reporting any repair prevents that.
-- The turns have stopped helping when ten rounds have improved neither the wheel's best score by 5%,
-  nor the least total by which its spokes have been outside their limits. On a wheel of over 32
-  spokes, the share is smaller in proportion. A repair starts the ten rounds again, but not the
-  first two, which turn less.
-- If a full set in those ten rounds scored over 10% worse than the best, the job starts afresh from
-  the wheel as it is, and isn't given up. It does so at most twice between repairs.
+- On a wheel of over 32 spokes, the 5% that makes a new best is smaller in proportion. A repair
+  starts the ten rounds again, but not the first two, which turn less. Nor does a fresh start, which
+  keeps the estimate.
 - Results from before `check_spokes` keep their status and reason. Their findings list loose spokes
   too, so an old `replace_rim` may show some.
 - Each job learns from the type's guess afresh. A reading that's far from its prediction counts for

@@ -115,12 +115,36 @@ Its `result` has a `reason`. The full set that ends the job decides, and the fir
 | `check_spokes` | `loose_spokes` | A spoke reads under a tenth of the least tension allowed on its side, and a request for repairs brought none | Look at each spoke in `findings.loose_spokes`. Replace a broken spoke or a stripped nipple, or bring a newly laced wheel up to tension by hand. Then start a new job |
 | `check_spokes` | `stuck_spokes` | A stuck spoke is outside its limits, or the other spokes can't straighten the wheel, and a request for repairs brought none | Free or replace the nipples in the job's `stuck_spokes`. Then start a new job |
 | `check_spokes` | `no_room_to_turn` | By the job's estimate, no spoke can safely be given a quarter turn either way | Check the tension readings, and have the head mechanic check the type's limits and its `quarter_turn`. If they're right, the wheel needs finer turns, by hand. Then start a new job |
-| `replace_rim` | `turns_stopped_helping` | Ten rounds haven't clearly improved the wheel | Make sure that the nipples turn, starting with any in `findings.spokes_outside_limits`. If they do, replace the rim |
-| `replace_rim` | `no_safe_turn_helps` | Some spoke can be turned, but no safe round is predicted to be worth making, or to pass the wheel | Replace the rim |
+| `replace_rim` | `turns_stopped_helping` | Ten rounds haven't clearly improved the wheel | See "Before you scrap a rim", below |
+| `replace_rim` | `no_safe_turn_helps` | Some spoke can be turned, but no safe round is predicted to be worth making or to pass the wheel, and none would bring a spoke toward its limits | The same |
 
 Every result's `findings` has both runouts, `spokes_outside_limits` and `loose_spokes`. The lists are in ascending order, and may be empty.
 
-Readings can't always tell a bad spoke from a bad rim. A badly flattened rim can leave a spoke loose, so `check_spokes` doesn't mean that the rim is sound. Tight limits can still end in `replace_rim`, if even one spoke has room for a turn.
+Readings can't always tell a bad spoke from a bad rim. A badly flattened rim can leave a spoke loose, so `check_spokes` doesn't mean that the rim is sound.
+
+### When a job gives up
+
+A job gives up on a full set that fails, if **ten rounds have brought no new best, or there's no safe turn left to try.**
+
+- A new best is a wheel that's 5% better overall, or whose spokes are 5% less far outside their limits. On a wheel of over 32 spokes, a smaller gain counts.
+- If the wheel got over 10% worse during those rounds, for whatever reason, the job starts afresh from where the wheel is. It does that at most twice, unless there's a repair.
+- While a spoke that's outside its limits can safely be turned toward them, there's a turn left to try. It may bend a straight rim for a while, until the other spokes have had theirs.
+
+**These sound wheels can still be condemned:**
+
+- One whose tolerance is under about two quarter turns' movement, mostly if its spokes are also near their limits. With noisy gauges, a 0.2 mm tolerance and every left spoke 10 N slack, 17 simulated wheels of 100 were.
+- One that needs most of its spokes retensioned, and ends with them all close to a limit. That was 1 of 300 simulated rear wheels with 36 spokes, but it's common with 72 or more.
+- One whose limits are hardly wider than a quarter turn, by the job's estimate. That never falls under a quarter of the type's guess.
+- One with a seized or stripped nipple that wasn't reported, or with readings that keep being wrong.
+- One that's set back again after both fresh starts.
+
+### Before you scrap a rim
+
+1. Look at the result's `findings`. If both runouts are within tolerance, or the rim was straight earlier in the job, it's probably sound.
+2. Make sure that the nipples turn and hold, starting with those in `spokes_outside_limits`, and that the gauges haven't moved.
+3. Bring those spokes well inside their limits by hand. If it's a whole side, give each of its spokes the same turn.
+4. Have the head mechanic compare the type's `quarter_turn` with the job's `estimate`, and with its tolerances and limits.
+5. Start a new job. If that's given up too, with the rim out of true at the same place, replace the rim.
 
 ## Routes
 
@@ -181,7 +205,7 @@ These are checked again on every change, and one that breaks them saves nothing.
 - A job that has ended, and a step that was saved, are never changed or removed.
 
 **Where the proofs stop**
-- They don't show that a rim is beyond saving. As far as they go, any full set that fails could end the job, and in `replace_rim` if no spoke is loose or stuck and one has room for a turn. **Some sound simulated rims do end that way:** see REVIEWS.md.
+- They don't show that a rim is beyond saving. As far as they go, any full set that fails could end the job, and in `replace_rim` if no spoke is loose or stuck and one has room for a turn. **Some sound simulated rims do end that way:** see "When a job gives up".
 - They keep a turned spoke's predicted tension within its limits. Its real tension, or a neighbor's, can still go outside them.
 - The service has to trust that the mechanic made the turns before measuring, and reported any other turn or repair. A real turn also moves the rim a little beyond an eighth of the wheel, which is why only a full set can end a job.
 - They assume that the store and sign-in work as documented, and they cover calls that return.
@@ -195,7 +219,9 @@ A wheel has at most one open job.
 ## What's only tested
 
 - That the estimate gets near the truth, that the tests' sound wheels pass and kinked ones don't, and that a job ends unless its steps keep not counting as rounds. These tests use simulated wheels, with noisy gauges and different physics from the service's own model. **It hasn't been tried on a real wheel,** and a predicted tension is only as good as the estimate.
-- That a rim isn't given up for want of a safe turn while one round is predicted to pass it, and that turning a loose spoke doesn't teach that the rim hardly moves.
+- That the tension estimate is corrected whatever the guess, but not by a stripped nipple whose tension stays the same.
+- That straight wheels pass though many spokes are outside their limits, that a wheel passes after every spoke is loosened or tightened, and that ordinary wheels take few rounds.
+- That a rim isn't given up for want of a safe turn while one round is predicted to pass it or a spoke can be turned toward its limits, and that turning a loose spoke doesn't teach that the rim hardly moves.
 - That a job learns from the turns that were made, asked for or not, that it compares no stale reading with a later one, when a step looks backward, which steps count as rounds, that a repair starts the ten rounds again, and that a reply's lists are in ascending order.
 - That a sound wheel still passes after a backward first round, or with a seized nipple or turns on the wrong nipple that are reported.
 - That a spoke which breaks or slips doesn't teach that turns move the rim the opposite way, whether or not it's turned or measured, and that a wheel whose gauge really reads the other way still passes.

@@ -1,7 +1,8 @@
 // A workshop service that tells mechanics which spokes to turn to straighten a wheel.
 //
 // The work is done without ports. truing.stet decides what follows each set of readings, using
-// estimate.stet to learn the wheel and planner.stet to choose turns. job.stet is what's stored.
+// estimate.stet to learn the wheel, planner.stet to choose turns, and progress.stet to tell
+// when they've stopped helping. job.stet is what's stored.
 //
 // What must never happen, and what stops it:
 // - A turn takes a spoke's predicted tension outside its limits, or is predicted from too low an

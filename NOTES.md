@@ -62,7 +62,8 @@ None.
 - A round's adjustments are among four neighboring spokes, and are at most one turn each. A turn is
   taken to move the rim for an eighth of the wheel to each side, rounded up to a whole spoke.
 - The first two rounds turn at most half a turn, and are tried even if they aren't predicted to
-  help, since little has been learned yet.
+  help, since little has been learned yet. A round is also tried after a slip, or after one that
+  would have reversed the estimate.
 - A full set is asked for when the wheel looks good, when no turn looks useful, after every
   five rounds, after a turn that moved a spoke which wasn't measured, and after a round that shows
   a slip or would reverse the estimate.

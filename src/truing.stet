@@ -464,7 +464,8 @@ fn Truing.useful_plan(self, stuck: [Spoke], wheel_type: WheelType) -> Plan? {
   }
 
   plan = try planner.plan(@latest, stuck, wheel_type, @estimate, @most_quarters())
-  if @is_trial() or plan.gain >= least_useful_gain { plan } else { none }
+  is_unsure = @is_trial() or @estimate.doubt is not none
+  if is_unsure or plan.gain >= least_useful_gain { plan } else { none }
 }
 
 // Turns only spokes that are outside their limits, whatever that does to the rim. They all have to

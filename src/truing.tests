@@ -219,6 +219,21 @@ test "a rim isn't condemned on a guess that a quarter turn is too coarse" {
   expect truing.submit(readings, coarse) is none and not truing.task.adjustments.is_empty()
 }
 
+test "nor is it condemned on that guess because slips spoiled the first two rounds" {
+  coarse = WheelType { ..front, quarter_turn: QuarterTurn { sideways_mm: 3, roundness_mm: 1 } }
+  var truing = Truing(coarse), bench = Bench.exact(coarse)
+  bench.turn(1, 3.0)
+  bench.turn(2, -3.0)
+  expect truing.submit(bench.measure_all(), coarse) is none
+  for spoke in [16, 19] {
+    bench.adjust(truing.task.adjustments)
+    bench.turn(spoke, -3.0)
+    expect truing.submit(bench.measure_all(), coarse) is none
+  }
+
+  expect work(edit truing, edit bench, coarse) == :passed
+}
+
 // Gives the left and the right spokes these tensions, without moving the rim.
 fn set_tensions(edit bench: Bench, left_n: F64, right_n: F64) {
   for at in 0..bench.points.size {

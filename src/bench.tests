@@ -20,22 +20,40 @@ fn shape(waves: [F64], angle: F64) -> F64 {
 // `play` is how many quarter turns a loose spoke takes before it starts to pull.
 pub data Point { sideways_mm: F64, roundness_mm: F64, tension_n: F64, pull: F64, play: F64 = 0.0 }
 
+// The newtons that a quarter turn adds to the spokes that are one, two and three away, for each 50
+// that it adds to its own.
+pub type Neighbors = [F64; 3]
+
+pub const stiff_rim: Neighbors = [3.0, -7.0, 0.0]
+pub const elastic_rim: Neighbors = [-8.0, -24.0, 12.0]
+
 pub type Bench {
   pub points: List<Point>,
   pub sideways_sign: F64 = 1.0,  // -1 if the gauge is on the other side of the rim
+  neighbors: Neighbors,
   rng: random.Rng,
   noise: F64 = 1.0,
 }
 
 // A straight wheel at 1,000 N, whose spokes are all alike and whose gauges are perfect.
-pub fn Bench.exact(wheel_type: WheelType, pull: F64 = 1.0) -> Bench {
+pub fn Bench.exact(
+  wheel_type: WheelType,
+  pull: F64 = 1.0,
+  neighbors: Neighbors = stiff_rim,
+) -> Bench {
   point = Point { sideways_mm: 0.0, roundness_mm: 0.0, tension_n: 1000.0, pull }
-  Bench { points: List.filled(wheel_type.spokes, point), rng: random.new(0), noise: 0.0 }
+  Bench { points: List.filled(wheel_type.spokes, point), neighbors, rng: random.new(0), noise: 0.0 }
 }
 
 // A wheel that was straight until each spoke was turned at random, by about `disorder` quarters.
 // Its spokes pull `pull` times as hard as the default guess.
-pub fn Bench.new(wheel_type: WheelType, seed: Int, pull: F64, disorder: F64) -> Bench {
+pub fn Bench.new(
+  wheel_type: WheelType,
+  seed: Int,
+  pull: F64,
+  disorder: F64,
+  neighbors: Neighbors = stiff_rim,
+) -> Bench {
   var rng = random.new(seed)
   points = List.filled_by(wheel_type.spokes, i => {
     limits = wheel_type.limits(i + 1)
@@ -47,7 +65,7 @@ pub fn Bench.new(wheel_type: WheelType, seed: Int, pull: F64, disorder: F64) -> 
     }
   })
 
-  var bench = Bench { points, rng }
+  var bench = Bench { points, neighbors, rng }
   for spoke in 1..=wheel_type.spokes {
     quarters = disorder * bench.rng.normal()
     bench.turn(spoke, quarters)
@@ -69,7 +87,8 @@ pub fn Bench.turn(edit self, spoke: Int, quarters: F64) {
     @points[at].roundness_mm -= amount * 0.03 * shape(roundness_waves, angle)
   }
 
-  for (steps, newtons) in [(-2, -7.0), (-1, 3.0), (0, 50.0), (1, 3.0), (2, -7.0)] {
+  for steps in -3..=3 {
+    newtons = if steps == 0 { 50.0 } else { @neighbors[steps.abs() - 1] }
     @points[(spoke - 1 + steps).floor_mod(count)].tension_n += amount * newtons
   }
 }
@@ -89,6 +108,16 @@ pub fn Bench.mend(edit self, spoke: Int, tension_n: F64) {
 
 pub fn Bench.adjust(edit self, adjustments: [Adjustment]) {
   for adjustment in adjustments { @turn(adjustment.spoke, F64(adjustment.quarter_turns)) }
+}
+
+pub fn Bench.runout_mm(self) -> F64 {
+  var low = F64.infinity(), high = -F64.infinity()
+  for point in @points {
+    low = min(low, point.sideways_mm)
+    high = max(high, point.sideways_mm)
+  }
+
+  high - low
 }
 
 pub fn to_mm(mm: F64) -> Mm {

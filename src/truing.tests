@@ -1,5 +1,5 @@
 import random
-import ./bench { to_mm, Bench }
+import ./bench { elastic_rim, to_mm, Bench }
 import ./estimate { Turn }
 import ./feedback { MadeTurn }
 import ./progress { patience }
@@ -232,6 +232,64 @@ test "nor is it condemned on that guess because slips spoiled the first two roun
   }
 
   expect work(edit truing, edit bench, coarse) == :passed
+}
+
+const front_36 = WheelType { ..front, spokes: 36 }
+
+// The runouts are the rim's own, sideways, whatever the gauge reads.
+data Outcome { verdict: Verdict, steps: Int, first_runout_mm: F64, worst_runout_mm: F64 }
+
+fn Outcome.is_unharmed(self) -> Bool {
+  @verdict is :passed and @worst_runout_mm - @first_runout_mm <= 4.0
+}
+
+// Does a new job from start to finish. At the `skipped` step, nothing is turned or reported.
+fn outcome_of(
+  edit truing: Truing,
+  take start: Bench,
+  wheel_type: WheelType,
+  skipped: Int? = none,
+) -> Outcome {
+  var bench = start, worst_runout_mm = 0.0
+  first_runout_mm = bench.runout_mm()
+  for steps in 1..=200 {
+    ending = if skipped == steps {
+      truing.submit(bench.measure(truing.task.measure), wheel_type)
+    } else {
+      do_step(edit truing, edit bench, wheel_type, _ => {})
+    }
+
+    worst_runout_mm = max(worst_runout_mm, bench.runout_mm())
+    verdict = ending else continue
+    return Outcome { verdict, steps, first_runout_mm, worst_runout_mm }
+  }
+
+  panic("the job doesn't end")
+}
+
+// Returns how the jobs go on 100 noisy wheels with elastic rims.
+fn noisy_outcomes(wheel_type: WheelType, pull: F64) -> List<Outcome> {
+  List.filled_by(100, seed => {
+    var truing = Truing(wheel_type)
+    bench = Bench(wheel_type, seed, pull, disorder: 1.5 / pull, neighbors: elastic_rim)
+    outcome_of(edit truing, bench, wheel_type)
+  })
+}
+
+test "ordinary elastic rims all pass, most of them within seven steps" {
+  outcomes = noisy_outcomes(front_36, pull: 1.0)
+  expect outcomes.all(it => it.is_unharmed()) and outcomes.count(it => it.steps <= 7) > 50
+}
+
+test "an elastic rim passes, though its first round is skipped and that isn't reported" {
+  var truing = Truing(front_36), bench = Bench.exact(front_36, neighbors: elastic_rim)
+  for (spoke, quarters) in each([(1, 6.0), (7, 4.0)], [(1, 4.0), (5, -6.0)]) {
+    bench.turn(spoke, quarters)
+  }
+
+  outcome = outcome_of(edit truing, bench, front_36, skipped: 2)
+  expect outcome.verdict == :passed and outcome.steps <= 25
+  expect 0.7 < truing.estimate.movement(:right, 0, 36).sideways_mm / 0.1 < 1.3
 }
 
 // Gives the left and the right spokes these tensions, without moving the rim.

@@ -1,5 +1,6 @@
+import ./bench { Bench }
 import ./samples { front, perfect, with_tensions }
-import ./wheel { QuarterTurn }
+import ./wheel { MmPerTurn, QuarterTurn }
 
 fn is_near(value: F64, expected: F64) -> Bool { (value - expected).abs() < 0.01 }
 
@@ -135,4 +136,79 @@ test "a turn is never believed to add less than a quarter of the guess" {
     expect estimate.tension_per_turn(:left, front) == believed
     expect estimate.tension_per_turn(:right, front) == 60
   }
+}
+
+// Says that these turns were made, when the bench got this share of them, and learns from a full
+// set.
+fn Estimate.do_round(
+  edit self,
+  edit bench: Bench,
+  turns: [Turn],
+  wheel_type: WheelType,
+  share: F64 = 1.0,
+) {
+  before = bench.measure_all()
+  for turn in turns { bench.turn(turn.spoke, share * F64(turn.quarter_turns)) }
+  @learn(turns, before, bench.measure_all(), wheel_type)
+}
+
+fn undone(turns: [Turn]) -> List<Turn> {
+  turns.map(turn => Turn { ..turn, quarter_turns: -turn.quarter_turns })
+}
+
+type Quarters = Int where 1 <= it <= 4
+
+// On the smallest wheels, one spoke's turn can be too little to tell from a gauge's noise.
+type Pulls = List<Quarters> where 2 <= it.size <= 4
+
+// A wheel of any size with any guess, and any round that pulls its rim to one side.
+data Trial { spokes: SpokeCount, guess_mm: MmPerTurn, pulls: Pulls }
+
+fn Trial.wheel_type(self) -> WheelType {
+  WheelType { ..front, spokes: @spokes, quarter_turn: QuarterTurn { sideways_mm: @guess_mm } }
+}
+
+fn Trial.turns(self) -> List<Turn> {
+  List.filled_by(@pulls.size, i => {
+    Turn { spoke: i + 1, quarter_turns: if i % 2 == 0 { @pulls[i] } else { -@pulls[i] } }
+  })
+}
+
+// Makes the round and undoes it, three times over. The estimate then has to predict how far it
+// moves the rim.
+fn Trial.expect_learned(self, take start: Estimate, take wheel: Bench) {
+  var estimate = start, bench = wheel
+  turns = @turns()
+  for _ in 0..3 {
+    estimate.do_round(edit bench, turns, @wheel_type())
+    estimate.do_round(edit bench, undone(turns), @wheel_type())
+  }
+
+  for turn in turns { bench.turn(turn.spoke, F64(turn.quarter_turns)) }
+  var along = 0.0, size = 0.0
+  for now in bench.measure_all() {
+    predicted_mm = turns.sum(turn => {
+      distance = ring.distance(turn.spoke, now.spoke, @spokes)
+      F64(turn.quarter_turns)
+        * estimate.movement(side_of(turn.spoke), distance, @spokes).sideways_mm
+    })
+
+    along += predicted_mm * F64(now.sideways_mm)
+    size += predicted_mm * predicted_mm
+  }
+
+  expect 0.7 < along / size < 1.4
+}
+
+test "rounds correct the estimate, whatever the guess and however earlier rounds misled it" (
+  trial: Trial,
+) {
+  (misleading_rounds, share_made) = each((0, 1.0), (1, 0.0), (8, 0.0), (8, 0.3), (8, 2.0))
+  var estimate = Estimate(trial.wheel_type())
+  for _ in 0..misleading_rounds {
+    var bench = Bench.exact(trial.wheel_type())
+    estimate.do_round(edit bench, trial.turns(), trial.wheel_type(), share_made)
+  }
+
+  trial.expect_learned(estimate, Bench.exact(trial.wheel_type()))
 }

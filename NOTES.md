@@ -28,6 +28,8 @@ None.
 17. A spoke that breaks or goes slack by itself never teaches the job that my turns move the rim
     the opposite way.
 18. A rim that safe turns can't straighten is given up, and a job whose rounds get nowhere ends.
+19. When no spoke goes slack by itself, and round after round shows the rim moving otherwise than
+    predicted, the estimate is corrected.
 
 ## Other rules
 - A wheel has an even number of spokes, from 8 to 144. A gauge reads from -100 to 100 mm, and a
@@ -88,9 +90,14 @@ None.
   one that's loose or has slipped. It still counts as a round.
 - A spoke has slipped if it loses over 120 N, or two quarter turns' worth if that's more. A spoke
   that was loosened may also lose twice what was predicted.
-- A round that would reverse the way that a turn is believed to move the rim, on either side or
-  gauge, teaches nothing about its movement. If the next one would too, the movement is learned
-  afresh from the type's guess and that round. For that, both sides have to agree, and no spoke may
+- Each gauge is learned by itself. A round corrects the estimate, unless that would reverse the way
+  that a turn is believed to move the rim, on either side.
+- If the rim moves over 30% more or less than predicted, that round alone gives a rival estimate.
+  The rival takes over once a later round is that far out too, and is dropped when it does no better
+  than the estimate. In both rounds, it has to miss by under half as much as the estimate, and as a
+  rim that doesn't move. But where a correction would reverse the estimate and the rival wouldn't,
+  it need only beat that rim.
+- A rival that reverses the estimate has to have both sides agree. In its two rounds, no spoke may
   be under its prediction by more than 40 N, or a quarter turn's worth if that's more.
 - A canceled job shows its `stuck_spokes` and `repaired_spokes` too. A list of jobs doesn't.
 - A mechanic, other than a head, who forgets their password is removed and added again. Their

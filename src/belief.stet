@@ -10,7 +10,7 @@ pub data Belief {
 // the gauge or the keyboard. The further off it is, the less it counts.
 const believable_miss = 3.0
 
-fn dot(a: [F64], b: [F64]) -> F64 {
+pub fn dot(a: [F64], b: [F64]) -> F64 {
   var total = 0.0
   for i, x in a { total += x * b[i] }
   total
@@ -27,5 +27,13 @@ pub fn Belief.observe(edit self, weights: [F64], measured: F64, noise: F64) {
   for i, share in shares {
     @means[i] += share * miss / variance
     for j, other in shares { @covariance[i][j] -= share * other / variance }
+  }
+}
+
+// Returns the same belief about unknowns that are `factor` times as large.
+pub fn Belief.scaled(self, factor: F64) -> Belief {
+  Belief {
+    means: @means.map(mean => mean * factor),
+    covariance: @covariance.map(row => row.map(it => it * factor * factor)),
   }
 }

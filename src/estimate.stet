@@ -4,6 +4,7 @@
 // the distance from it. The sides are learned apart, since a rear wheel's differ.
 import json { Json }
 import ./belief { Belief }
+import ./lesson { Change, Lesson, Slip }
 import ./readings { Reading }
 import ./ring
 import ./wheel { side_of, Mm, NewtonsPerTurn, Side, Spoke, SpokeCount, WheelType }
@@ -15,14 +16,20 @@ pub data Turn is Json { spoke: Spoke, quarter_turns: QuarterTurns }
 
 // Each Belief has the left side's unknowns and then the right's. For the rim's movement, in mm,
 // there's one for each distance within reach. For tension, in newtons, there's just one.
-pub data Estimate { sideways: Belief, roundness: Belief, tension: Belief, doubt: Doubt? = none }
+pub data Estimate {
+  sideways: Belief,
+  roundness: Belief,
+  tension: Belief,
+  doubt: Doubt? = none,
+  sideways_rival: Belief? = none,  // lesson.stet says what these are for
+  roundness_rival: Belief? = none,
+}
 
 // Why the rim's last movement wasn't put down to the turns. Whatever else moved it may have reached
 // beyond the arc, so the whole wheel has to be measured again.
 pub type Doubt = spoke_slipped | moved_the_other_way
 
-// The standard deviations of the difference between two readings of the same spot.
-const gauge_noise_mm = 0.04
+// The standard deviation of the difference between two readings of the same spoke's tension.
 const meter_noise_n = 40.0
 
 // A spoke whose tension changes by this much for each quarter turn has answered it, whatever the
@@ -129,7 +136,7 @@ pub fn Estimate.learn(
   if has_slip {
     @doubt = :spoke_slipped
   } else if not has_loose and not turns.is_empty() {
-    @learn_movement(turns, before, comparable, wheel_type)
+    @learn_movement(Round { turns, before, after: comparable, count }, wheel_type)
   }
 }
 
@@ -164,56 +171,44 @@ fn Estimate.has_held(
   F64(predicted - now.tension_n) <= max(meter_noise_n, F64(per_turn))
 }
 
-// A slip goes unnoticed if it's small, or its spoke wasn't measured. So one round never reverses
-// the way that a turn is believed to move the rim. But a gauge may really read the other way, or an
-// earlier lesson may have been wrong. So if the next round would reverse it too, from fresh
-// readings and with every spoke holding, the estimate starts afresh from that round.
-fn Estimate.learn_movement(
-  edit self,
-  turns: [Turn],
-  before: [Reading],
-  after: [Reading],
-  wheel_type: WheelType,
-) {
-  count = wheel_type.spokes
-  corrected = @corrected_by(turns, before, after, count)
-  if Side.all.all(side => corrected.direction(side, count) == @direction(side, count)) {
-    self = corrected
-    return
-  }
+// `before` is a full set, and `after` has the readings that can be compared with it.
+data Round { turns: [Turn], before: [Reading], after: [Reading], count: SpokeCount }
 
-  guess = Estimate { ..Estimate(wheel_type), tension: @tension }
-  afresh = guess.corrected_by(turns, before, after, count)
-  is_confirmed = @doubt is some(:moved_the_other_way)
-    and after.all(now => @has_held(turns, before[now.spoke - 1], now, wheel_type))
-    and afresh.direction(:left, count) == afresh.direction(:right, count)
-
-  if is_confirmed { self = afresh } else { @doubt = :moved_the_other_way }
+// A slip goes unnoticed if the turns might explain it, or its spoke wasn't measured. So one round
+// never reverses the way that a turn is believed to move the rim. But a gauge may really read the
+// other way, and a later round can show that, if every spoke holds in both.
+fn Estimate.learn_movement(edit self, round: Round, wheel_type: WheelType) {
+  guess = Estimate(wheel_type)
+  sideways = @lesson(round, guess.sideways, wheel_type, it => it.sideways_mm)
+  roundness = @lesson(round, guess.roundness, wheel_type, it => it.roundness_mm)
+  may_reverse = @doubt is some(:moved_the_other_way)
+  doubts_sideways = sideways.teach(edit @sideways, edit @sideways_rival, may_reverse)
+  doubts_roundness = roundness.teach(edit @roundness, edit @roundness_rival, may_reverse)
+  @doubt = if doubts_sideways or doubts_roundness { :moved_the_other_way } else { none }
 }
 
-fn Estimate.corrected_by(
+fn Estimate.lesson(
   self,
-  turns: [Turn],
-  before: [Reading],
-  after: [Reading],
-  count: SpokeCount,
-) -> Estimate {
-  var corrected = Estimate { ..self, doubt: none }
-  for now in after {
-    was = before[now.spoke - 1]
-    weights = turns_by_position(turns, now.spoke, ring.reach(count), count)
-    corrected.sideways.observe(weights, F64(now.sideways_mm - was.sideways_mm), gauge_noise_mm)
-    corrected.roundness.observe(weights, F64(now.roundness_mm - was.roundness_mm), gauge_noise_mm)
-  }
+  round: Round,
+  guess: Belief,
+  wheel_type: WheelType,
+  gauge: fn(Reading) -> Mm,
+) -> Lesson {
+  have_held =
+    round.after.all(now => @has_held(round.turns, round.before[now.spoke - 1], now, wheel_type))
 
-  corrected
+  slip: Slip = if have_held { :ruled_out } else { :possible }
+  Lesson { changes: round.changes(round.turns, gauge), guess, slip }
 }
 
-// Returns whether tightening a spoke reads as pulling the rim toward that spoke's own side, and
-// whether as pulling it in. On a real wheel, that's the same for both sides.
-fn Estimate.direction(self, side: Side, count: SpokeCount) -> (Bool, Bool) {
-  Movement { sideways_mm, roundness_mm } = @movement(side, 0, count)
-  ((sideways_mm > 0.0) == (side is :right), roundness_mm < 0.0)
+// Returns how far this gauge moved at each spoke that these turns reach.
+fn Round.changes(self, turns: [Turn], gauge: fn(Reading) -> Mm) -> List<Change> {
+  @after
+    .map(now => Change {
+      weights: turns_by_position(turns, now.spoke, ring.reach(@count), @count),
+      mm: F64(gauge(now) - gauge(@before[now.spoke - 1])),
+    })
+    .filter(change => change.weights.any(quarters => quarters != 0.0))
 }
 
 // Returns false for a spoke that was slack, or that hardly answered its turn, as when its nipple is

@@ -174,12 +174,23 @@ fn Trial.turns(self) -> List<Turn> {
   })
 }
 
+// Returns the estimate after this many rounds, of whose turns only this share was made.
+fn Trial.misled(self, rounds: Int, share_made: F64) -> Estimate {
+  var estimate = Estimate(@wheel_type())
+  for _ in 0..rounds {
+    var bench = Bench.exact(@wheel_type())
+    estimate.do_round(edit bench, @turns(), @wheel_type(), share_made)
+  }
+
+  estimate
+}
+
 // Makes the round and undoes it, three times over. The estimate then has to predict how far it
-// moves the rim.
+// moves the rim. A small wheel's round is seen at fewer spokes, so it gets longer.
 fn Trial.expect_learned(self, take start: Estimate, take wheel: Bench) {
   var estimate = start, bench = wheel
   turns = @turns()
-  for _ in 0..3 {
+  for _ in 0..if @spokes < 12 { 16 } else { 3 } {
     estimate.do_round(edit bench, turns, @wheel_type())
     estimate.do_round(edit bench, undone(turns), @wheel_type())
   }
@@ -204,11 +215,10 @@ test "rounds correct the estimate, whatever the guess and however earlier rounds
   trial: Trial,
 ) {
   (misleading_rounds, share_made) = each((0, 1.0), (1, 0.0), (8, 0.0), (8, 0.3), (8, 2.0))
-  var estimate = Estimate(trial.wheel_type())
-  for _ in 0..misleading_rounds {
-    var bench = Bench.exact(trial.wheel_type())
-    estimate.do_round(edit bench, trial.turns(), trial.wheel_type(), share_made)
-  }
+  trial.expect_learned(trial.misled(misleading_rounds, share_made), Bench.exact(trial.wheel_type()))
+}
 
-  trial.expect_learned(estimate, Bench.exact(trial.wheel_type()))
+test "an estimate that has drifted to the brink of reversing one side is still corrected" {
+  trial = Trial { spokes: 10, guess_mm: each(0.626, 0.743), pulls: [1, 1, 1] }
+  trial.expect_learned(trial.misled(8, 0.3), Bench.exact(trial.wheel_type()))
 }

@@ -29,7 +29,9 @@ pub data Limits is Json { min: Newtons, max: Newtons }
 
 pub fn Limits.allow(self, tension: Int) -> Bool { @min <= tension <= @max }
 
-pub type MmPerTurn = Mm where 0 < it <= 5
+pub const most_mm_per_turn: Mm = 5
+
+pub type MmPerTurn = Mm where 0 < it <= most_mm_per_turn
 pub type NewtonsPerTurn = Int where 1 <= it <= 10_000
 
 // What tightening a spoke by a quarter turn is expected to do at that spoke, before anything has

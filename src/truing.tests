@@ -292,6 +292,23 @@ test "an elastic rim passes, though its first round is skipped and that isn't re
   expect 0.7 < truing.estimate.movement(:right, 0, 36).sideways_mm / 0.1 < 1.3
 }
 
+const low_guess = WheelType {
+  ..front_36,
+  quarter_turn: QuarterTurn { sideways_mm: 0.04, roundness_mm: 0.01, tension_n: 25 },
+}
+
+test "an elastic rim passes, though a turn does five times as much as its type guesses" {
+  var truing = Truing(low_guess), bench = Bench.exact(low_guess, pull: 2.0, neighbors: elastic_rim)
+  bench.turn(1, 4.0)
+  outcome = outcome_of(edit truing, bench, low_guess)
+  expect outcome.verdict == :passed and outcome.steps <= 15
+  expect 0.7 < truing.estimate.movement(:right, 0, 36).sideways_mm / 0.2 < 1.3
+}
+
+test "noisy elastic rims pass unharmed, though their type's guess is that low" {
+  expect noisy_outcomes(low_guess, pull: 2.0).count(it => it.is_unharmed()) >= 95
+}
+
 // Gives the left and the right spokes these tensions, without moving the rim.
 fn set_tensions(edit bench: Bench, left_n: F64, right_n: F64) {
   for at in 0..bench.points.size {

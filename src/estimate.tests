@@ -1,4 +1,4 @@
-import ./bench { Bench }
+import ./bench { Bench, Neighbors }
 import ./samples { front, perfect, with_tensions }
 import ./wheel { MmPerTurn, QuarterTurn }
 
@@ -221,4 +221,22 @@ test "rounds correct the estimate, whatever the guess and however earlier rounds
 test "an estimate that has drifted to the brink of reversing one side is still corrected" {
   trial = Trial { spokes: 10, guess_mm: each(0.626, 0.743), pulls: [1, 1, 1] }
   trial.expect_learned(trial.misled(8, 0.3), Bench.exact(trial.wheel_type()))
+}
+
+// A quarter turn may take up to half as much from a spoke nearby as it adds to its own.
+type Coupling = Int where -25 <= it <= 25
+
+// The spokes are tight enough that no round leaves one loose.
+fn Trial.bench(self, couplings: [Coupling; 3], pull: F64) -> Bench {
+  neighbors: Neighbors = [F64(couplings[0]), F64(couplings[1]), F64(couplings[2])]
+  var bench = Bench.exact(@wheel_type(), pull, neighbors)
+  for edit point in bench.points { point.tension_n = 2000.0 }
+  bench
+}
+
+test "rounds correct the estimate, whatever turns do to their neighbors' tensions" (
+  trial: Trial,
+  couplings: [Coupling; 3],
+) {
+  trial.expect_learned(Estimate(trial.wheel_type()), trial.bench(couplings, pull: each(1.0, 2.0)))
 }

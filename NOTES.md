@@ -87,9 +87,14 @@ None.
 - A turned spoke corrects the tension estimate if it has at least half of its least tension, before
   and after, and answers each quarter turn by 25 N, or by a quarter of the guess if that's less.
 - A round teaches nothing about the rim's movement if it turns a loose spoke, or its readings show
-  one that's loose or has slipped. It still counts as a round.
+  one. It still counts as a round.
 - A spoke has slipped if it loses over 120 N, or two quarter turns' worth if that's more. A spoke
-  that was loosened may also lose twice what was predicted.
+  that was loosened may also lose twice what was predicted. But it hasn't slipped if it loses no more
+  than a quarter turn's worth for each quarter that it was loosened, or that a spoke nearby was
+  turned either way. Nearby is within an eighth of the wheel, or three spokes if that's more. A
+  turn's worth is by the estimate, as the round's other spokes correct it.
+- A round that shows a slip doesn't correct the estimate of the rim's movement. It counts only for a
+  rival that doesn't reverse it.
 - Each gauge is learned by itself. A round corrects the estimate, unless that would reverse the way
   that a turn is believed to move the rim, on either side.
 - If the rim moves over 30% more or less than predicted, that round alone gives a rival estimate.

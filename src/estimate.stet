@@ -36,6 +36,9 @@ const meter_noise_n = 40.0
 // type guesses.
 const clear_answer_n = 25
 
+// However few spokes a wheel has, a turn may change the tension of those that are this far away.
+const elastic_reach = 3
+
 // How wrong a first guess may be, as a share of it: for the whole wheel, for one side, and in the
 // shape of the bend.
 const wheel_doubt = 0.6
@@ -102,7 +105,11 @@ fn least_tension_per_turn(wheel_type: WheelType) -> NewtonsPerTurn {
 pub fn Estimate.tension_per_turn(self, side: Side, wheel_type: WheelType) -> NewtonsPerTurn {
   claim 4 * result >= wheel_type.quarter_turn.tension_n
 
-  mean = @tension.means[position(side, 0, 0)]
+  believed_per_turn(@tension, side, wheel_type)
+}
+
+fn believed_per_turn(tension: Belief, side: Side, wheel_type: WheelType) -> NewtonsPerTurn {
+  mean = tension.means[position(side, 0, 0)]
   mean.round().to_int_clamped(least_tension_per_turn(wheel_type), 10_000)
 }
 
@@ -119,43 +126,70 @@ pub fn Estimate.learn(
 ) {
   count = wheel_type.spokes
   comparable = sent.filter(now => not stale.has(now.spoke))
-  has_slip = comparable.any(now => @has_slipped(turns, before[now.spoke - 1], now, wheel_type))
-  for now in comparable {
-    turn = turns.first_where(made => made.spoke == now.spoke) else continue
-    was = before[now.spoke - 1]
-    if is_typical(turn, was, now, wheel_type) {
-      own_turns = turns_by_position(turns, now.spoke, 0, count)
-      @tension.observe(own_turns, F64(now.tension_n - was.tension_n), meter_noise_n)
-    }
-  }
 
-  // The rim's movement is the sum of all the spokes' effects, so one slip or idle turn spoils it.
+  // The other spokes' answers show what a turn really does, but a spoke's own can't excuse it.
+  has_slip = comparable.any(now => {
+    by_others = @tension_after(turns, before, comparable.filter(it => it != now), wheel_type)
+    per_turn = believed_per_turn(by_others, side_of(now.spoke), wheel_type)
+    has_slipped(turns, before[now.spoke - 1], now, per_turn, count)
+  })
+
+  @tension = @tension_after(turns, before, comparable, wheel_type)
+
+  // The rim's movement is the sum of all the spokes' effects, so one idle turn spoils it.
   has_loose = sent.any(now => now.is_loose(wheel_type))
     or turns.any(turn => before[turn.spoke - 1].is_loose(wheel_type))
 
-  if has_slip {
-    @doubt = :spoke_slipped
-  } else if not has_loose and not turns.is_empty() {
-    @learn_movement(Round { turns, before, after: comparable, count }, wheel_type)
+  if not has_loose and not turns.is_empty() {
+    @learn_movement(Round { turns, before, after: comparable, count, has_slip }, wheel_type)
   }
+
+  if has_slip { @doubt = :spoke_slipped }
+}
+
+fn Estimate.tension_after(
+  self,
+  turns: [Turn],
+  before: [Reading],
+  after: [Reading],
+  wheel_type: WheelType,
+) -> Belief {
+  var tension = copy @tension
+  for now in after {
+    turn = turns.first_where(made => made.spoke == now.spoke) else continue
+    was = before[now.spoke - 1]
+    if is_typical(turn, was, now, wheel_type) {
+      own_turns = turns_by_position(turns, now.spoke, 0, wheel_type.spokes)
+      tension.observe(own_turns, F64(now.tension_n - was.tension_n), meter_noise_n)
+    }
+  }
+
+  tension
 }
 
 fn quarters_on(spoke: Spoke, turns: [Turn]) -> Int {
   turns.sum(turn => if turn.spoke == spoke { turn.quarter_turns } else { 0 })
 }
 
-// Returns whether a spoke has lost more tension than the meter's noise, its neighbors' turns and
-// its own loosening explain, even if turns do twice as much as is believed.
-fn Estimate.has_slipped(
-  self,
+// Returns whether a spoke has lost more tension than the turns explain. On an elastic rim, a turn
+// either way on a spoke nearby may take as much from this one as loosening it would. And whatever
+// the rim, the meter is noisy, and its own loosening may do twice as much as is believed.
+fn has_slipped(
   turns: [Turn],
   was: Reading,
   now: Reading,
-  wheel_type: WheelType,
+  per_turn: NewtonsPerTurn,
+  count: SpokeCount,
 ) -> Bool {
-  most_per_turn = 2 * @tension_per_turn(side_of(now.spoke), wheel_type)
-  least = was.tension_n + min(quarters_on(now.spoke, turns), 0) * most_per_turn
-  F64(least - now.tension_n) > max(3.0 * meter_noise_n, F64(most_per_turn))
+  reach = max(ring.reach(count), elastic_reach)
+  quarters_nearby = turns
+    .filter(turn => 0 < ring.distance(turn.spoke, now.spoke, count) <= reach)
+    .sum(turn => turn.quarter_turns.abs())
+
+  loosened = max(-quarters_on(now.spoke, turns), 0)
+  lost_n = was.tension_n - now.tension_n
+  lost_n > (loosened + quarters_nearby) * per_turn
+    and F64(lost_n - 2 * loosened * per_turn) > max(3.0 * meter_noise_n, F64(2 * per_turn))
 }
 
 // A much stricter test, which an ordinary round sometimes fails.
@@ -172,7 +206,7 @@ fn Estimate.has_held(
 }
 
 // `before` is a full set, and `after` has the readings that can be compared with it.
-data Round { turns: [Turn], before: [Reading], after: [Reading], count: SpokeCount }
+data Round { turns: [Turn], before: [Reading], after: [Reading], count: SpokeCount, has_slip: Bool }
 
 // A slip goes unnoticed if the turns might explain it, or its spoke wasn't measured. So one round
 // never reverses the way that a turn is believed to move the rim. But a gauge may really read the
@@ -197,7 +231,7 @@ fn Estimate.lesson(
   have_held =
     round.after.all(now => @has_held(round.turns, round.before[now.spoke - 1], now, wheel_type))
 
-  slip: Slip = if have_held { :ruled_out } else { :possible }
+  slip: Slip = if round.has_slip { :seen } else if have_held { :ruled_out } else { :possible }
   Lesson { changes: round.changes(round.turns, gauge), guess, slip }
 }
 

@@ -103,6 +103,26 @@ test "a loose spoke spoils a round even if it isn't measured afterward" {
   expect estimate == Estimate(front)
 }
 
+test "a spoke has slipped once it loses more than the turns on it and near it explain" {
+  (turned, most_lost_n) = each(
+    ([(14, 4)], 120),
+    ([(13, 2)], 120),
+    ([(13, 4)], 200),
+    ([(8, -3), (10, 3)], 300),
+    ([(9, -2)], 320),
+    ([(9, -2), (8, 4), (10, 4)], 500),
+  )
+
+  turns = turned.map(((spoke, quarter_turns)) => Turn { spoke, quarter_turns })
+  for lost_n in [most_lost_n, most_lost_n + 1] {
+    var estimate = Estimate(front), after = perfect(front)
+    for turn in turns { after[turn.spoke - 1].tension_n += 50 * turn.quarter_turns }
+    after[8].tension_n = 1000 - lost_n
+    estimate.learn(turns, perfect(front), after, front)
+    expect (estimate.doubt is some(:spoke_slipped)) == (lost_n > most_lost_n)
+  }
+}
+
 test "the same is learned wherever the turns are made, at every distance" {
   wheel_type = WheelType { ..front, spokes: each(8, 10, 36, 72) }
   count = wheel_type.spokes
@@ -239,4 +259,15 @@ test "rounds correct the estimate, whatever turns do to their neighbors' tension
   couplings: [Coupling; 3],
 ) {
   trial.expect_learned(Estimate(trial.wheel_type()), trial.bench(couplings, pull: each(1.0, 2.0)))
+}
+
+test "rounds correct the estimate even on a rim where every one of them looks like a slip" {
+  trial = Trial { spokes: 36, guess_mm: each(0.04, 1), pulls: [4, 4] }
+  var estimate = Estimate(trial.wheel_type())
+  var bench = Bench.exact(trial.wheel_type(), neighbors: [-20.0, -80.0, 80.0])
+  trial.expect_learned(copy estimate, copy bench)
+  for turns in [trial.turns(), undone(trial.turns())] {
+    estimate.do_round(edit bench, turns, trial.wheel_type())
+    expect estimate.doubt == :spoke_slipped
+  }
 }

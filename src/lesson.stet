@@ -19,7 +19,7 @@ fn agreement(belief: Belief, changes: [Change]) -> F64 {
 }
 
 // Whether a spoke that went slack by itself is what moved the rim this way.
-pub type Slip = ruled_out | possible
+pub type Slip = ruled_out | possible | seen
 
 // `guess` is the wheel type's.
 pub data Lesson { changes: List<Change>, guess: Belief, slip: Slip }
@@ -37,9 +37,12 @@ pub fn Lesson.teach(self, edit belief: Belief, edit rival: Belief?, may_reverse:
 
   if @afresh() is some(other) and @clearly_favors(other, belief) { rival = other }
 
-  corrected = @correct(belief)
-  if not is_same_way(corrected, belief) { return true }
-  belief = corrected
+  if @slip is not :seen {
+    corrected = @correct(belief)
+    if not is_same_way(corrected, belief) { return true }
+    belief = corrected
+  }
+
   rival is some(other) and not is_same_way(other, belief)
 }
 

@@ -194,11 +194,11 @@ test "a spoke that slips at every round is never taken for turns that work backw
   }
 }
 
-test "a round in which a spoke loses over 120 N teaches no movement, and gets a full set" {
+test "losing over 120 N at the end of an arc leaves the estimate alone, and gets a full set" {
   (tension, has_slipped) = each((880, false), (879, true))
   var truing = Truing(front)
   expect truing.submit(with_tensions(front, [(5, 600)]), front) is none
-  after = with_tensions(front, [(5, 700), (9, tension)])
+  after = with_tensions(front, [(5, 700), (10, tension)])
   expect truing.submit(truing.task.measure.map(spoke => after[spoke - 1]), front) is none
   expect (truing.estimate.sideways == Estimate(front).sideways) == has_slipped
   expect (truing.task == measure_all(32)) == has_slipped and truing.rounds == 1

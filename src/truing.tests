@@ -1,5 +1,5 @@
 import random
-import ./bench { elastic_rim, to_mm, Bench }
+import ./bench { elastic_rim, to_mm, Bench, Neighbors }
 import ./estimate { Turn }
 import ./feedback { MadeTurn }
 import ./progress { patience }
@@ -268,10 +268,11 @@ fn outcome_of(
 }
 
 // Returns how the jobs go on 100 noisy wheels with elastic rims.
-fn noisy_outcomes(wheel_type: WheelType, pull: F64) -> List<Outcome> {
+fn noisy_outcomes(wheel_type: WheelType, pull: F64, sideways_sign: F64 = 1.0) -> List<Outcome> {
   List.filled_by(100, seed => {
     var truing = Truing(wheel_type)
-    bench = Bench(wheel_type, seed, pull, disorder: 1.5 / pull, neighbors: elastic_rim)
+    var bench = Bench(wheel_type, seed, pull, disorder: 1.5 / pull, neighbors: elastic_rim)
+    bench.sideways_sign = sideways_sign
     outcome_of(edit truing, bench, wheel_type)
   })
 }
@@ -307,6 +308,44 @@ test "an elastic rim passes, though a turn does five times as much as its type g
 
 test "noisy elastic rims pass unharmed, though their type's guess is that low" {
   expect noisy_outcomes(low_guess, pull: 2.0).count(it => it.is_unharmed()) >= 95
+}
+
+// Only the spokes that are two away lose tension to a turn, but they lose half of what it adds.
+const lopsided_rim: Neighbors = [3.0, -25.0, 0.0]
+
+test "an elastic rim passes unharmed, though its sideways gauge reads the other way" {
+  (neighbors, first_quarters, second_quarters) =
+    each((elastic_rim, 8.0, 0.0), (elastic_rim, 3.0, -3.0), (lopsided_rim, 8.0, 0.0))
+
+  var truing = Truing(front_36), bench = Bench.exact(front_36, pull: 1.0, neighbors)
+  bench.sideways_sign = -1.0
+  bench.turn(1, first_quarters)
+  bench.turn(2, second_quarters)
+  outcome = outcome_of(edit truing, bench, front_36)
+  expect outcome.verdict == :passed and outcome.steps <= 20 and outcome.worst_runout_mm <= 4.0
+}
+
+test "noisy elastic rims pass unharmed, though their sideways gauges read the other way" {
+  outcomes = noisy_outcomes(front_36, pull: 1.0, sideways_sign: -1.0)
+  expect outcomes.count(it => it.is_unharmed()) >= 95
+}
+
+test "whichever spoke of an elastic rim goes slack, no turn is believed to work backward" {
+  (spoke, slips_to) = (each(1..=36), each(0.0, 300.0))
+  var truing = Truing(front_36), bench = Bench.exact(front_36, neighbors: elastic_rim)
+  bench.turn(1, 8.0)
+  for step in 1..=40 {
+    ending = do_step(edit truing, edit bench, front_36, wheel => {
+      if step == 2 { wheel.mend(spoke, slips_to) }
+    })
+
+    expect knows_directions(truing, front_36)
+    verdict = ending else continue
+    expect verdict == :passed
+    return
+  }
+
+  panic("the job doesn't end")
 }
 
 // Gives the left and the right spokes these tensions, without moving the rim.

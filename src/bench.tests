@@ -30,6 +30,7 @@ pub const elastic_rim: Neighbors = [-8.0, -24.0, 12.0]
 pub type Bench {
   pub points: List<Point>,
   pub sideways_sign: F64 = 1.0,  // -1 if the gauge is on the other side of the rim
+  pub roundness_sign: F64 = 1.0,
   neighbors: Neighbors,
   rng: random.Rng,
   noise: F64 = 1.0,
@@ -130,7 +131,7 @@ pub fn Bench.measure(edit self, spokes: [Int]) -> List<Reading> {
     Reading {
       spoke,
       sideways_mm: to_mm(@sideways_sign * point.sideways_mm + 0.015 * @noise * @rng.normal()),
-      roundness_mm: to_mm(point.roundness_mm + 0.015 * @noise * @rng.normal()),
+      roundness_mm: to_mm(@roundness_sign * point.roundness_mm + 0.015 * @noise * @rng.normal()),
       tension_n: (point.tension_n + 15.0 * @noise * @rng.normal()).round()
         .to_int_clamped(0, 10_000),
     }

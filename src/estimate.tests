@@ -1,4 +1,4 @@
-import ./bench { Bench, Neighbors }
+import ./bench { elastic_rim, stiff_rim, Bench, Neighbors }
 import ./samples { front, perfect, with_tensions }
 import ./wheel { MmPerTurn, QuarterTurn }
 
@@ -270,4 +270,12 @@ test "rounds correct the estimate even on a rim where every one of them looks li
     estimate.do_round(edit bench, turns, trial.wheel_type())
     expect estimate.doubt == :spoke_slipped
   }
+}
+
+test "rounds teach that a gauge reads the other way, on a stiff rim or an elastic one" (
+  trial: Trial,
+) {
+  var bench = Bench.exact(trial.wheel_type(), neighbors: each(stiff_rim, elastic_rim))
+  bench.sideways_sign = -1.0
+  trial.expect_learned(Estimate(trial.wheel_type()), bench)
 }

@@ -1,5 +1,5 @@
 import random
-import ./bench { elastic_rim, to_mm, Bench, Neighbors }
+import ./bench { elastic_rim, stiff_rim, to_mm, Bench, Neighbors }
 import ./estimate { Turn }
 import ./feedback { MadeTurn }
 import ./progress { patience }
@@ -328,6 +328,17 @@ test "an elastic rim passes unharmed, though its sideways gauge reads the other 
 test "noisy elastic rims pass unharmed, though their sideways gauges read the other way" {
   outcomes = noisy_outcomes(front_36, pull: 1.0, sideways_sign: -1.0)
   expect outcomes.count(it => it.is_unharmed()) >= 95
+}
+
+test "whichever way its gauges read, any size and kind of sound wheel passes unharmed" {
+  wheel_type = WheelType { ..front, spokes: each(12, 20, 28, 36, 48) }
+  (neighbors, seed) = (each(stiff_rim, elastic_rim, lopsided_rim), each(0..5))
+  var truing = Truing(wheel_type)
+  var bench = Bench(wheel_type, seed, pull: 1.0, disorder: 2.5, neighbors)
+  bench.sideways_sign = each(1.0, -1.0)
+  bench.roundness_sign = each(1.0, -1.0)
+  outcome = outcome_of(edit truing, bench, wheel_type)
+  expect outcome.is_unharmed() and outcome.steps <= 40
 }
 
 test "whichever spoke of an elastic rim goes slack, no turn is believed to work backward" {

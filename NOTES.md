@@ -64,11 +64,11 @@ None.
 - A round's adjustments are among four neighboring spokes, and are at most one turn each. A turn is
   taken to move the rim for an eighth of the wheel to each side, rounded up to a whole spoke.
 - The first two rounds turn at most half a turn, and are tried even if they aren't predicted to
-  help, since little has been learned yet. A round is also tried after a slip, or after one that
-  would have reversed the estimate.
+  help, since little has been learned yet. A round is also tried after a slip, or while the rim
+  seems to move the other way.
 - A full set is asked for when the wheel looks good, when no turn looks useful, after every
   five rounds, after a turn that moved a spoke which wasn't measured, and after a round that shows
-  a slip or would reverse the estimate.
+  a slip, would reverse the estimate, or leaves a rival that would.
 - Turns are chosen to leave a margin. If a full set fails and no such turn is worth making, the
   mechanic gets a round of safe turns that's predicted to pass the wheel, however narrowly. Failing
   that, they get one that turns just spokes which are outside their limits. After a job's tenth
@@ -102,8 +102,9 @@ None.
   than the estimate. In both rounds, it has to miss by under half as much as the estimate, and as a
   rim that doesn't move. But where a correction would reverse the estimate and the rival wouldn't,
   it need only beat that rim.
-- A rival that reverses the estimate has to have both sides agree. In its two rounds, no spoke may
-  be under its prediction by more than 40 N, or a quarter turn's worth if that's more.
+- A rival reverses the estimate only for both sides together, and only if a full set has shown no slip
+  after each round but its last. Neither of its two rounds may have turns that cancel out to a third
+  of their total effect, or a spoke whose lost tension could undo half of their effect.
 - A canceled job shows its `stuck_spokes` and `repaired_spokes` too. A list of jobs doesn't.
 - A mechanic, other than a head, who forgets their password is removed and added again. Their
   records keep their name.

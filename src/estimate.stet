@@ -4,7 +4,7 @@
 // the distance from it. The sides are learned apart, since a rear wheel's differ.
 import json { Json }
 import ./belief { Belief }
-import ./lesson { Change, Lesson, Slip }
+import ./lesson { agreement, Change, Lesson, Slip }
 import ./readings { Reading }
 import ./ring
 import ./wheel { side_of, Mm, NewtonsPerTurn, Side, Spoke, SpokeCount, WheelType }
@@ -27,7 +27,10 @@ pub data Estimate {
 
 // Why the rim's last movement wasn't put down to the turns. Whatever else moved it may have reached
 // beyond the arc, so the whole wheel has to be measured again.
-pub type Doubt = spoke_slipped | moved_the_other_way
+pub type Doubt =
+  | spoke_slipped
+  | moved_the_other_way
+  | moved_the_other_way_with_no_slip  // and a full set has shown none since
 
 // The standard deviation of the difference between two readings of the same spoke's tension.
 const meter_noise_n = 40.0
@@ -141,10 +144,14 @@ pub fn Estimate.learn(
     or turns.any(turn => before[turn.spoke - 1].is_loose(wheel_type))
 
   if not has_loose and not turns.is_empty() {
-    @learn_movement(Round { turns, before, after: comparable, count, has_slip }, wheel_type)
+    @learn_movement(Round { turns, before, after: comparable, has_slip, wheel_type })
   }
 
-  if has_slip { @doubt = :spoke_slipped }
+  if has_slip {
+    @doubt = :spoke_slipped
+  } else if comparable.size == count and @doubt is some(:moved_the_other_way) {
+    @doubt = :moved_the_other_way_with_no_slip
+  }
 }
 
 fn Estimate.tension_after(
@@ -192,54 +199,71 @@ fn has_slipped(
     and F64(lost_n - 2 * loosened * per_turn) > max(3.0 * meter_noise_n, F64(2 * per_turn))
 }
 
-// A much stricter test, which an ordinary round sometimes fails.
-fn Estimate.has_held(
-  self,
-  turns: [Turn],
-  was: Reading,
-  now: Reading,
-  wheel_type: WheelType,
-) -> Bool {
-  per_turn = @tension_per_turn(side_of(now.spoke), wheel_type)
-  predicted = was.tension_n + quarters_on(now.spoke, turns) * per_turn
-  F64(predicted - now.tension_n) <= max(meter_noise_n, F64(per_turn))
+// Returns how many quarter turns' worth of tension a spoke has lost, apart from its own turn. One
+// that slips as it's loosened inflates the estimate, so it's judged by the guess or the other
+// side's estimate if that's less.
+fn Estimate.quarters_lost(self, round: Round, now: Reading) -> F64 {
+  quarters = quarters_on(now.spoke, round.turns)
+  per_turn = if quarters < 0 {
+    min(min(@tension.means[0], @tension.means[1]), F64(round.wheel_type.quarter_turn.tension_n))
+  } else {
+    @tension.means[position(side_of(now.spoke), 0, 0)]
+  }
+
+  F64(quarters) - F64(now.tension_n - round.before[now.spoke - 1].tension_n) / per_turn
+}
+
+// Returns whether some spoke has lost enough tension, slip or no slip, to undo half of what the
+// turns would do to the rim. Then it may be why the rim moved the other way.
+fn Estimate.may_hide_slip(self, round: Round, guess: Belief, gauge: fn(Reading) -> Mm) -> Bool {
+  of_turns = agreement(guess, round.changes(round.turns, gauge))
+  round.after.any(now => {
+    lost = @quarters_lost(round, now)
+    quarter = [Turn { spoke: now.spoke, quarter_turns: 1 }]
+    lost > 0.0 and lost * agreement(guess, round.changes(quarter, gauge)) / of_turns >= 0.5
+  })
 }
 
 // `before` is a full set, and `after` has the readings that can be compared with it.
-data Round { turns: [Turn], before: [Reading], after: [Reading], count: SpokeCount, has_slip: Bool }
+data Round {
+  turns: [Turn],
+  before: [Reading],
+  after: [Reading],
+  has_slip: Bool,
+  wheel_type: WheelType,
+}
 
 // A slip goes unnoticed if the turns might explain it, or its spoke wasn't measured. So one round
 // never reverses the way that a turn is believed to move the rim. But a gauge may really read the
-// other way, and a later round can show that, if every spoke holds in both.
-fn Estimate.learn_movement(edit self, round: Round, wheel_type: WheelType) {
-  guess = Estimate(wheel_type)
-  sideways = @lesson(round, guess.sideways, wheel_type, it => it.sideways_mm)
-  roundness = @lesson(round, guess.roundness, wheel_type, it => it.roundness_mm)
-  may_reverse = @doubt is some(:moved_the_other_way)
+// other way. A later round can show that, once a full set has shown no slip.
+fn Estimate.learn_movement(edit self, round: Round) {
+  guess = Estimate(round.wheel_type)
+  sideways = @lesson(round, guess.sideways, it => it.sideways_mm)
+  roundness = @lesson(round, guess.roundness, it => it.roundness_mm)
+  may_reverse = @doubt is some(:moved_the_other_way_with_no_slip)
   doubts_sideways = sideways.teach(edit @sideways, edit @sideways_rival, may_reverse)
   doubts_roundness = roundness.teach(edit @roundness, edit @roundness_rival, may_reverse)
   @doubt = if doubts_sideways or doubts_roundness { :moved_the_other_way } else { none }
 }
 
-fn Estimate.lesson(
-  self,
-  round: Round,
-  guess: Belief,
-  wheel_type: WheelType,
-  gauge: fn(Reading) -> Mm,
-) -> Lesson {
-  have_held =
-    round.after.all(now => @has_held(round.turns, round.before[now.spoke - 1], now, wheel_type))
+fn Estimate.lesson(self, round: Round, guess: Belief, gauge: fn(Reading) -> Mm) -> Lesson {
+  slip: Slip = if round.has_slip {
+    :seen
+  } else if @may_hide_slip(round, guess, gauge) {
+    :possible
+  } else {
+    :ruled_out
+  }
 
-  slip: Slip = if round.has_slip { :seen } else if have_held { :ruled_out } else { :possible }
   Lesson { changes: round.changes(round.turns, gauge), guess, slip }
 }
 
 // Returns how far this gauge moved at each spoke that these turns reach.
 fn Round.changes(self, turns: [Turn], gauge: fn(Reading) -> Mm) -> List<Change> {
+  count = @wheel_type.spokes
   @after
     .map(now => Change {
-      weights: turns_by_position(turns, now.spoke, ring.reach(@count), @count),
+      weights: turns_by_position(turns, now.spoke, ring.reach(count), count),
       mm: F64(gauge(now) - gauge(@before[now.spoke - 1])),
     })
     .filter(change => change.weights.any(quarters => quarters != 0.0))

@@ -279,3 +279,59 @@ test "rounds teach that a gauge reads the other way, on a stiff rim or an elasti
   bench.sideways_sign = -1.0
   trial.expect_learned(Estimate(trial.wheel_type()), bench)
 }
+
+type Loss = Int where 1 <= it <= 1000
+type SpokeOf36 = Spoke where it <= 36
+
+// Any turns on the first four of 36 spokes, and any spoke that loses tension by itself meanwhile.
+data Mishap { quarters: [QuarterTurns; 4], spoke: SpokeOf36, lost_n: Loss }
+
+// Makes the turns in each of three rounds, and has the spoke slip in these. Each round is measured
+// on its arc, and then all around.
+fn Mishap.expect_no_reversal(self, slipping_rounds: [Int], neighbors: Neighbors) {
+  wheel_type = WheelType { ..front, spokes: 36 }
+  turns = List
+    .filled_by(4, i => Turn { spoke: i + 1, quarter_turns: @quarters[i] })
+    .filter(turn => turn.quarter_turns != 0)
+
+  var estimate = Estimate(wheel_type), bench = Bench.exact(wheel_type, pull: 1.0, neighbors)
+  for edit point in bench.points { point.tension_n = 5000.0 }
+  for round in 1..=3 {
+    var latest = bench.measure_all()
+    for turn in turns { bench.turn(turn.spoke, F64(turn.quarter_turns)) }
+    if slipping_rounds.has(round) { bench.turn(@spoke, -F64(@lost_n) / 50.0) }
+    all = bench.measure_all()
+    arc = all.filter(now => turns.any(turn => ring.distance(turn.spoke, now.spoke, 36) <= 5))
+    estimate.learn(turns, latest, arc, wheel_type)
+    for now in arc { latest[now.spoke - 1] = now }
+    estimate.learn([], latest, all, wheel_type)
+
+    (left, right) = (estimate.movement(:left, 0, 36), estimate.movement(:right, 0, 36))
+    expect left.sideways_mm < 0.0 < right.sideways_mm
+    expect left.roundness_mm < 0.0 and right.roundness_mm < 0.0
+  }
+}
+
+test "no slip reverses the estimate, whatever is turned" (mishap: Mishap) {
+  mishap.expect_no_reversal([each(1..=3)], each(stiff_rim, elastic_rim))
+}
+
+// README.md says how this can rarely fool the job on an elastic rim.
+test "on a stiff rim, nor does the same slip in every round" (mishap: Mishap) {
+  mishap.expect_no_reversal([1, 2, 3], stiff_rim)
+}
+
+test "a repeated slip can't hide among the turns beside it, or behind its own loosening" {
+  (mishap, neighbors) = each(
+    (Mishap { quarters: [0, 4, 4, -1], spoke: 36, lost_n: 307 }, stiff_rim),
+    (Mishap { quarters: [-2, 0, 2, 1], spoke: 36, lost_n: 52 }, elastic_rim),
+    (Mishap { quarters: [-3, -2, -1, 1], spoke: 2, lost_n: 113 }, stiff_rim),
+    (Mishap { quarters: [-2, -1, -1, 1], spoke: 2, lost_n: 220 }, elastic_rim),
+  )
+
+  mishap.expect_no_reversal([1, 2, 3], neighbors)
+}
+
+test "turns that nearly cancel out don't reverse the estimate, though one side pulls harder" {
+  Mishap { quarters: [0, -1, -2, -1], spoke: 18, lost_n: 298 }.expect_no_reversal([1], stiff_rim)
+}

@@ -14,7 +14,7 @@ const gauge_noise_mm = 0.04
 pub data Change { weights: List<F64>, mm: F64 }
 
 // Returns how far the rim went along with the belief, or against it if that's negative.
-fn agreement(belief: Belief, changes: [Change]) -> F64 {
+pub fn agreement(belief: Belief, changes: [Change]) -> F64 {
   changes.sum(change => dot(belief.means, change.weights) * change.mm)
 }
 
@@ -71,10 +71,19 @@ fn Lesson.clearly_favors(self, rival: Belief, belief: Belief) -> Bool {
   if 0.7 < @best_scale(belief) < 1.3 { return false }
   still_miss = @miss(belief.scaled(0.0))
   is_far_better = 2.0 * @miss(rival) < min(@miss(belief), still_miss)
-  if not is_same_way(rival, belief) { return is_far_better and @slip is :ruled_out }
+  if not is_same_way(rival, belief) {
+    return is_far_better and @slip is :ruled_out and not @turns_cancel_out()
+  }
 
   // A belief that can't be corrected without reversing it would otherwise stay as it is for good.
   is_far_better or (@miss(rival) < still_miss and not is_same_way(@correct(belief), belief))
+}
+
+// Turns that mostly cancel out may move the rim either way, by which side happens to pull harder.
+fn Lesson.turns_cancel_out(self) -> Bool {
+  sizes = @guess.means.map(mm => mm.abs())
+  net = @changes.sum(change => dot(@guess.means, change.weights).abs())
+  3.0 * net <= @changes.sum(change => dot(sizes, change.weights.map(quarters => quarters.abs())))
 }
 
 // Returns how many times as far the rim moved as the belief predicts.

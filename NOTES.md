@@ -1,7 +1,10 @@
 # Notes
 
 ## Open questions about the spec
-None.
+- Rules 17 and 19 clash where readings can't tell slips from a reversed gauge. Rule 17 is given the
+  benefit of the doubt, but slips that hide beside the turns in two rounds running can still, rarely,
+  reverse the estimate. README.md has the cases, under "How a job learns". Is that acceptable, or
+  should a mechanic have to confirm a reversed gauge?
 
 ## Rules that must always hold
 1. I'm only told to make whole quarter turns, a few at a time, and none takes a spoke's predicted

@@ -98,13 +98,30 @@ Along with the spokes in `measure`, **measure the spoke that you turned, and tho
 
 **If `next.repair` lists spokes,** replace them, free them or tension them by hand, and send a full set with `repaired`. It lists each spoke whose new reading is loose and, after a full set, each stuck spoke that's outside its limits. If there are none of those and the job would be given up, it lists every stuck spoke. If your answer reports no repair and one is still called for, the job ends in `check_spokes`.
 
-**If a spoke slips by itself,** there's nothing to report unless it's loose. When an arc shows that one has, or the rim seems to have moved the wrong way, the job learns nothing about the rim from that round, and asks for a full set.
+**If a spoke slips by itself,** there's nothing to report unless it's loose. When an arc shows that one has, or the rim seems to have moved the wrong way, the job asks for a full set. See "How a job learns", below.
 
 **If `next.check_direction` is true,** the last step's tensions went against its turns: the quarter turns made, times the changes in tension, add up to less than minus the type's `quarter_turn.tension_n`. Check which way tightens a nipple, and the spokes' numbers. Don't undo the turns, since the new step starts from the readings that you sent. Nothing is learned from a step that looks backward, reports a repair or had no turn made, and it doesn't count as a round.
 
 **A job's `stuck_spokes`** are those that are stuck now, and its `repaired_spokes` are all that it has had repaired. A wheel that has passed may still have `stuck_spokes`, so free or replace those nipples before it next needs truing. A new job starts with neither, so report them again if they're still stuck.
 
 The service only knows what it's told. **Trouble that isn't reported can still end in `replace_rim`,** such as a seized nipple on a spoke that isn't loose. **`check_direction` can be wrong either way:** a misread tension or a spoke that breaks can set it off, and a small backward turn, or one among several correct ones, can be missed.
+
+## How a job learns
+
+- **Each round corrects the estimate a little,** unless it shows a slip, has a loose spoke, or would reverse the way that turns are believed to move the rim.
+- **A spoke has slipped** if it loses over 120 N, and more than the turns explain. Each quarter turn within an eighth of the wheel, either way, may take a quarter turn's worth from it. NOTES.md has the exact limits.
+- **Two rounds can replace the estimate.** If the rim moves over 30% more or less than predicted, that round alone gives a second estimate. It takes over if it predicts a later round much better. That puts right a poor guess or a skipped round, even if every round looks like a slip.
+- **Reversing it takes more,** as when a gauge reads the other way. Neither round may have turns that mostly cancel out, or a spoke that lost enough tension to be the cause, and a full set between them has to show no slip. So expect the rim to get worse for two or three rounds, by up to a few millimeters, before it gets better.
+
+**What those rules can't tell apart:**
+
+- A slip beside large turns, from what those turns do to an elastic rim. Such a round is learned from, and later ones have to put that right. One slip never reverses the estimate.
+- A reversed gauge, from slips that come in round after round, each hidden by the turns beside it. With the same slip in three rounds running, that reversed the estimate on about 1 simulated elastic rim in 20,000, and 1 in 800 if the type's `tension_n` was four times too high. It did on no stiff one.
+- A slip, from a rim on which a turn takes about as much tension from other spokes as it adds to its own. A reversed gauge may never be learned on such a rim. **If the rim gets worse round after round, cancel the job** and check the gauge.
+- A round that was skipped or half made, and not reported, from a rim that hardly moves. Only later rounds show which it was.
+- Small turns, or ones that mostly cancel out, from a gauge's noise. They're learned from slowly, above all on a wheel of 8 or 10 spokes.
+
+A guess that's far too low makes a reversed gauge cost more, since the first turns are too large. With one that was five times too low, 3 to 7 simulated wheels of 100 were bent by over 4 mm before they passed.
 
 ## When a wheel doesn't pass
 
@@ -129,6 +146,8 @@ A job gives up on a full set that fails, if **ten rounds have brought no new bes
 - A new best is a wheel that's 5% better overall, or whose spokes are 5% less far outside their limits. On a wheel of over 32 spokes, a smaller gain counts.
 - If the wheel got over 10% worse during those rounds, for whatever reason, the job starts afresh from where the wheel is. It does that at most twice, unless there's a repair.
 - While a spoke that's outside its limits can safely be turned toward them, there's a turn left to try. It may bend a straight rim for a while, until the other spokes have had theirs.
+
+**Giving up can take a long time,** since each small gain starts the ten rounds again. On simulated wheels with noisy gauges, a sharp 3 mm kink took about 25 steps, and 43 at worst. A smooth 3 mm bend took a median of 82 steps, and 142 at worst, and other shapes up to about 150. Most sound wheels pass within 20. You needn't see a job through: if the runout has stopped falling, you can end it with `POST /jobs/:id/cancel`, which records no result.
 
 **These sound wheels can still be condemned:**
 
@@ -224,7 +243,8 @@ A wheel has at most one open job.
 - That a rim isn't given up for want of a safe turn while one round is predicted to pass it or a spoke can be turned toward its limits, and that turning a loose spoke doesn't teach that the rim hardly moves.
 - That a job learns from the turns that were made, asked for or not, that it compares no stale reading with a later one, when a step looks backward, which steps count as rounds, that a repair starts the ten rounds again, and that a reply's lists are in ascending order.
 - That a sound wheel still passes after a backward first round, or with a seized nipple or turns on the wrong nipple that are reported.
-- That a spoke which breaks or slips doesn't teach that turns move the rim the opposite way, whether or not it's turned or measured, and that a wheel whose gauge really reads the other way still passes.
+- That rounds correct an estimate which they keep contradicting, whatever the guess, however earlier rounds misled it, and whatever turns do to their neighbors' tensions. And that an elastic rim passes after a skipped round, or with a low guess.
+- That a spoke which breaks or slips doesn't teach that turns move the rim the opposite way, whether or not it's turned or measured, and that a wheel whose gauges really read the other way passes without being badly bent. "How a job learns" has the exceptions.
 - That the same turns are planned, and the same is learned, across the last spoke and the first as anywhere else.
 - That the first rounds turn less, that a round stays among four neighboring spokes and has a short arc, when a full set is asked for, and when a failing rim is given up. Whole jobs are run on generated wheel types and readings.
 - That valid requests are accepted and read correctly, and what the replies contain.

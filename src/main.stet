@@ -1,8 +1,8 @@
 // A workshop service that tells mechanics which spokes to turn to straighten a wheel.
 //
 // The work is done without ports. truing.stet decides what follows each set of readings, using
-// estimate.stet to learn the wheel, planner.stet to choose turns, and progress.stet to tell
-// when they've stopped helping. job.stet is what's stored.
+// estimate.stet and lesson.stet to learn the wheel, planner.stet to choose turns, and progress.stet
+// to tell when they've stopped helping. job.stet is what's stored.
 //
 // What must never happen, and what stops it:
 // - A turn takes a spoke's predicted tension outside its limits, or is predicted from too low an
@@ -25,9 +25,11 @@
 // - A saved step differs from what the mechanic was told. `job_views.whole` claims to show the
 //   stored task, and `State.rules` has the next step record it. What they said they turned is in
 //   the step's `feedback`, apart from its `task`.
-// - A spoke that goes slack teaches that turns work backward. `Estimate.learn` takes no movement
-//   from a round that shows a slip, and no reversal from just one round. truing.tests slips each
-//   spoke in turn.
+// - A spoke that goes slack teaches that turns work backward. `Lesson.teach` takes no reversal
+//   from just one round, or from one that a slip could explain. truing.tests slips each spoke in
+//   turn, and estimate.tests draws slips and the turns around them.
+// - A job keeps an estimate that round after round contradicts. `Lesson.teach` lets a rival replace
+//   it. estimate.tests draws wheels, guesses, rims and misleading rounds.
 // - A job goes on forever. progress.stet gives it ten rounds to improve, and only two fresh starts.
 //   truing.tests runs bent rims, generated readings and endless setbacks to their ends.
 // - Anyone but a head mechanic sets a tolerance or a limit, or a job's limits change.

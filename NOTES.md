@@ -2,9 +2,9 @@
 
 ## Open questions about the spec
 - Rules 17 and 19 clash where readings can't tell slips from a reversed gauge. Rule 17 is given the
-  benefit of the doubt, but slips that hide beside the turns in two rounds running can still, rarely,
-  reverse the estimate. README.md has the cases, under "How a job learns". Is that acceptable, or
-  should a mechanic have to confirm a reversed gauge?
+  benefit of the doubt, but slips that hide beside the turns in two rounds running can still,
+  rarely, reverse the estimate. README.md has the cases, under "How a job learns". Is that
+  acceptable, or should a mechanic have to confirm a reversed gauge?
 
 ## Rules that must always hold
 1. I'm only told to make whole quarter turns, a few at a time, and none takes a spoke's predicted
@@ -92,8 +92,8 @@
 - A round teaches nothing about the rim's movement if it turns a loose spoke, or its readings show
   one. It still counts as a round.
 - A spoke has slipped if it loses over 120 N, or two quarter turns' worth if that's more. A spoke
-  that was loosened may also lose twice what was predicted. But it hasn't slipped if it loses no more
-  than a quarter turn's worth for each quarter that it was loosened, or that a spoke nearby was
+  that was loosened may also lose twice what was predicted. But it hasn't slipped if it loses no
+  more than a quarter turn's worth for each quarter that it was loosened, or that a spoke nearby was
   turned either way. Nearby is within an eighth of the wheel, or three spokes if that's more. A
   turn's worth is by the estimate, as the round's other spokes correct it.
 - A round that shows a slip doesn't correct the estimate of the rim's movement. It counts only for a
@@ -105,9 +105,9 @@
   than the estimate. In both rounds, it has to miss by under half as much as the estimate, and as a
   rim that doesn't move. But where a correction would reverse the estimate and the rival wouldn't,
   it need only beat that rim.
-- A rival reverses the estimate only for both sides together, and only if a full set has shown no slip
-  after each round but its last. Neither of its two rounds may have turns that cancel out to a third
-  of their total effect, or a spoke whose lost tension could undo half of their effect.
+- A rival reverses the estimate only for both sides together, and only if a full set has shown no
+  slip after each round but its last. Neither of its two rounds may have turns that cancel out to a
+  third of their total effect, or a spoke whose lost tension could undo half of their effect.
 - A canceled job shows its `stuck_spokes` and `repaired_spokes` too. A list of jobs doesn't.
 - A mechanic, other than a head, who forgets their password is removed and added again. Their
   records keep their name.

@@ -1,38 +1,31 @@
 # Notes
 
-## Open questions about the spec
-- Rules 17 and 19 clash where readings can't tell slips from a reversed gauge. Rule 17 is given the
-  benefit of the doubt, but slips that hide beside the turns in two rounds running can still,
-  rarely, reverse the estimate. README.md has the cases, under "How a job learns". Is that
-  acceptable, or should a mechanic have to confirm a reversed gauge?
-
 ## Rules that must always hold
+These are in a mechanic's words. The top of src/main.stet says what enforces each.
+
 1. I'm only told to make whole quarter turns, a few at a time, and none takes a spoke's predicted
-   tension outside its limits.
-2. A wheel passes only on a full set of readings, taken after its final adjustment, that meets
-   every tolerance and tension limit.
+   tension outside its limits. A turn is never believed to add less than a quarter of the tension
+   that its wheel type guesses.
+2. A job gets a result, of any kind, only on a full set of readings taken after its final
+   adjustment. It's a pass exactly when that set meets every tolerance and tension limit.
 3. The last spoke and the first are neighbors, like any other two.
-4. I'm never told to replace a rim on part of a set of readings, or on a set that should pass.
-5. Readings that were accepted are never lost or counted twice, and a result never changes.
-6. Only a head mechanic sets wheel types, tolerances and tension limits. A job is held to its
-   type's, as they were when it started.
-7. I'm asked to measure every spoke that my turns move, and no turn is planned from a reading that
-   was taken before its spoke was last turned.
-8. A saved step shows what I was told to do, and the readings that I sent.
-9. A turn is never believed to add less than a quarter of the tension that its wheel type guesses.
-10. I'm never newly told to replace a rim on a set that has a loose spoke, or in which no spoke has
-    room for a quarter turn.
-11. `check_spokes` comes only from a full set that fails, taken after the final adjustment.
-12. No head mechanic can remove themselves or a later one.
-13. I'm never asked to turn a spoke that I've reported stuck and haven't repaired.
-14. I'm never told to replace a rim while a spoke is stuck.
-15. After a repair, no turn is planned and no wheel passes on a reading from before it.
-16. A saved step keeps what I was asked to turn apart from what I said I turned.
-17. A spoke that breaks or goes slack by itself never teaches the job that my turns move the rim
-    the opposite way.
-18. A rim that safe turns can't straighten is given up, and a job whose rounds get nowhere ends.
-19. When no spoke goes slack by itself, and round after round shows the rim moving otherwise than
-    predicted, the estimate is corrected.
+4. I'm asked to measure every spoke that my turns move. No turn is planned, and no wheel passes, on
+   a reading from before its spoke was last turned, or from before a repair.
+5. I'm never asked to turn a spoke that I've reported stuck and haven't repaired.
+6. I'm never newly told to replace a rim while a spoke is loose or stuck, or while no spoke has room
+   for a quarter turn.
+7. A rim that safe turns can't straighten is given up, and a job whose rounds get nowhere ends.
+8. A spoke that breaks or goes slack by itself never teaches the job that my turns move the rim the
+   opposite way. The one accepted limit is slips that hide beside the turns in round after round,
+   which README.md states under "How a job learns".
+9. When no spoke goes slack by itself, and round after round shows the rim moving otherwise than
+   predicted, the estimate is corrected.
+10. Readings that were accepted are never lost or counted twice, and a result never changes.
+11. A saved step shows what I was told to do, apart from the readings that I sent and what I said I
+    turned.
+12. Only a head mechanic sets wheel types, tolerances and tension limits. A job is held to its
+    type's, as they were when it started.
+13. No head mechanic can remove themselves or a later one.
 
 ## Other rules
 - A wheel has an even number of spokes, from 8 to 144. A gauge reads from -100 to 100 mm, and a

@@ -4,38 +4,34 @@
 // estimate.stet and lesson.stet to learn the wheel, planner.stet to choose turns, and progress.stet
 // to tell when they've stopped helping. job.stet is what's stored.
 //
-// What must never happen, and what stops it:
-// - A turn takes a spoke's predicted tension outside its limits, or is predicted from too low an
-//   estimate. `planner.are_safe` is claimed of every task, and `State.rules` requires it of every
-//   open job.
-// - A turn is planned from a reading that's older than the spoke's last turn. `Truing.submit`
-//   claims what's asked for and what's kept, and history.stet proves it of a job's whole history.
-//   A turn that wasn't asked for may leave readings stale, and `State.rules` then allows no turns.
-// - A turn is planned, or a wheel passes, on a reading from before a repair. `State.rules` has a
-//   repair come with a full set, and history.stet covers repairs as it does turns.
-// - A job gets any result on anything but a full set taken after the last adjustment. `Job.submit`
-//   claims that, and `State.rules` checks each result again.
-// - A rim is condemned while a spoke is loose or stuck, or while none has room for a turn.
-//   `truing.is_fair` is claimed of every verdict, and `State.rules` requires it of every new one.
-// - A spoke that was reported stuck is to be turned. `planner.turns_none_of` is claimed of every
-//   task, and `State.rules` requires it. history.stet proves that no such report is forgotten.
-// - The rim is treated as having two ends. All counting around it goes through ring.stet.
-// - Readings are lost or counted twice, or a result changes. Each set names its step, and
-//   `State.rules` keeps steps and ended jobs as they are.
-// - A saved step differs from what the mechanic was told. `job_views.whole` claims to show the
-//   stored task, and `State.rules` has the next step record it. What they said they turned is in
-//   the step's `feedback`, apart from its `task`.
-// - A spoke that goes slack teaches that turns work backward. `Lesson.teach` takes no reversal
-//   from just one round, or from one that a slip could explain. truing.tests slips each spoke in
-//   turn, and estimate.tests draws slips and the turns around them.
-// - A job keeps an estimate that round after round contradicts. `Lesson.teach` lets a rival replace
-//   it. estimate.tests draws wheels, guesses, rims and misleading rounds.
-// - A job goes on forever. progress.stet gives it ten rounds to improve, and only two fresh starts.
-//   truing.tests runs bent rims, generated readings and endless setbacks to their ends.
-// - Anyone but a head mechanic sets a tolerance or a limit, or a job's limits change.
-//   `State.rules` refuses both.
-// - A head mechanic removes themselves or a later one. `accounts.add_head_from_env` ranks each
-//   above the earlier ones, and package.stet leaves routes no way around the ranks.
+// What enforces each of the rules that must always hold, by its number in NOTES.md:
+//  1. Turns are safe. `planner.are_safe` is claimed of every task, and `State.rules` requires it of
+//     every open job.
+//  2. A result rests on a last full set. `Job.submit` claims that, and `State.rules` checks each
+//     result again.
+//  3. The rim has no ends. All counting around it goes through ring.stet.
+//  4. Readings are fresh. `Truing.submit` claims what's asked for and what's kept, and history.stet
+//     proves it of a job's whole history. `State.rules` has a repair come with a full set, and
+//     allows no turns while one that wasn't asked for has left a reading stale.
+//  5. Stuck spokes aren't turned. `planner.turns_none_of` is claimed of every task, and
+//     `State.rules` requires it. history.stet proves that no report of one is forgotten.
+//  6. A rim isn't blamed for its spokes. `truing.is_fair` is claimed of every verdict, and
+//     `State.rules` requires it of every new one.
+//  7. Jobs end. progress.stet gives each ten rounds to improve, and only two fresh starts.
+//     truing.tests runs bent rims, generated readings and endless setbacks to their ends.
+//  8. A slip reverses nothing. `Lesson.teach` takes no reversal from just one round, or from one
+//     that a slip could explain. truing.tests slips each spoke in turn, and estimate.tests draws
+//     slips and the turns around them.
+//  9. A wrong estimate is corrected. lesson.stet lets a rival replace it. estimate.tests draws
+//     wheels, guesses, rims and misleading rounds.
+// 10. Readings and results are kept. Each set names its step, and `State.rules` keeps steps and
+//     ended jobs as they are.
+// 11. A saved step is true. `job_views.whole` claims to show the stored task, and `State.rules` has
+//     the next step record it. What the mechanic said is in the step's `feedback`.
+// 12. Limits are the head mechanic's. `State.rules` refuses anyone else's change to a type, and any
+//     change to a job's limits.
+// 13. Head mechanics are ranked. `accounts.add_head_from_env` puts each above the earlier ones, and
+//     package.stet leaves routes no way around the ranks.
 
 import cores
 import settings

@@ -5,12 +5,12 @@ import tasks
 import server/access_test { Customer }
 import server/request_search
 import server/scenarios { Reply, TestClient, anonymous, as_user, power_loss, start }
-import ./bench { Bench }
+import ./bench { elastic_rim, Bench }
 import ./feedback { MadeTurn }
 import ./planner { Adjustment }
 import ./readings { Reading }
 import ./samples { demo, demo_set, front, narrow, one_slack_spoke, perfect, with_tensions, wobbly }
-import ./wheel { Limits, Newtons, Spoke, WheelType }
+import ./wheel { Limits, Mm, Newtons, Spoke, WheelType }
 
 fn with_server(scenario: fn()) {
   scenarios.run(main, settings: ["HEAD_NAME=head", "HEAD_PASSWORD=head password"], scenario)
@@ -1036,6 +1036,128 @@ test "whatever fails, accepted readings are kept and a retry doesn't count twice
     expect submit(head, id, 1, one_slack_spoke()).status() == if was_saved { 409 } else { 200 }
     expect head.get("/jobs/{id}").int_at("next.step") == 2
     expect head.get("/jobs/{id}/steps").int_at("items.size") == 1
+  })
+}
+
+test "logging out ends just that session" with scenarios {
+  with_server(() => {
+    (first, second) = (hire(log_in("head"), "ann"), log_in("ann"))
+    expect first.post("/logout", "").status() == 204
+    expect first.get("/jobs").status() == 401 and second.get("/jobs").status() == 200
+  })
+}
+
+test "a former head mechanic's name can go to a mechanic, who isn't made a head" with scenarios {
+  with_server(() => {
+    head_id = id_of("head")
+    start_as("head2")
+    head2 = log_in("head2")
+    expect head2.delete("/mechanics/{head_id}").status() == 204
+    added = head2.post("/mechanics", `{"name":"head","password":"head password"}`)
+    expect added.status() == 201 and added.int_at("role") == 0
+
+    start_as("head")
+    expect try_log_in("head").status() == 200
+    expect log_in("head").post("/wheel-types", json.encode(front)).status() == 403
+  })
+}
+
+fn ids_in(page: Reply) -> List<Text> {
+  List.filled_by(page.int_at("items.size"), i => page.text_at("items.{i}.id"))
+}
+
+// Returns the names of the members of a JSON object, in order.
+fn fields(object: Str) -> List<Text> { json.decode<Map<Text, json.RawJson>>(object).keys() }
+
+test "a list comes in pages of 50, or of any `limit` from 1 to 200" with scenarios {
+  with_server(() => {
+    head = log_in("head")
+    added = List.filled_by(51, _ => add_front(head))
+    first = head.get("/wheel-types")
+    second = head.get("/wheel-types?from={first.text_at("next")}")
+    expect ids_in(first).size == 50 and ids_in(second).size == 1
+    expect fields(second.body) == ["items"]
+
+    whole = head.get("/wheel-types?limit=200")
+    expect ids_in(whole) == ids_in(first) + ids_in(second) and fields(whole.body) == ["items"]
+    expect ids_in(whole).sorted() == added.sorted()
+    for limit in [0, 201] {
+      expect head.get("/wheel-types?limit={limit}").status() == 400
+    }
+  })
+}
+
+test "of several faults, the readings' come first, and then an unknown spoke" with scenarios {
+  with_server(() => {
+    head = log_in("head")
+    (job, arc) = (demo_job(head), demo_set([]).filter(it => it.spoke is not 4 | 5))
+    for (sent, lists, code) in [
+      (arc, `"stuck":[3,3],"repaired":[9]`, "no_such_spoke"),
+      (arc, `"stuck":[3,3],"repaired":[7]`, "listed_twice"),
+      (arc + [arc[0]], `"stuck":[9]`, "measured_twice"),
+    ] {
+      refused = report(head, job, sent, lists)
+      expect refused.status() == 400 and refused.text_at("error") == code
+    }
+
+    expect head.get("/jobs/{job.text_at("id")}").body == job.body
+  })
+}
+
+test "a full set that looks backward can pass the wheel, and teaches nothing" with scenarios {
+  with_server(() => {
+    head = log_in("head")
+    job = demo_job(head)
+    done = report(head, job, with_tensions(demo, [(7, 920), (8, 840), (1, 1160), (2, 840)]))
+    expect done.text_at("status") == "passed"
+    expect done.json_at("estimate") == job.json_at("estimate")
+  })
+}
+
+// Does a job on an elastic rim whose sideways gauge reads the other way, and returns each reply.
+fn learn_reversed_gauge(head: TestClient, before_each_step: fn()) -> List<Reply> {
+  wheel_type = WheelType { ..front, spokes: 36 }
+  var bench = Bench.exact(wheel_type, neighbors: elastic_rim), job = fresh_job(head, wheel_type)
+  bench.sideways_sign = -1.0
+  bench.turn(1, 8.0)
+  List.filled_by(6, _ => {
+    before_each_step()
+    bench.adjust(json.decode<List<Adjustment>>(job.json_at("next.adjustments")))
+    job = answer(head, job, bench.measure_all())
+    copy job
+  })
+}
+
+// test/upgrade_while_learning.stet does the same job across an upgrade.
+test "a restart in the middle of learning changes nothing" with scenarios {
+  with_server(() => {
+    head = log_in("head")
+    steady = learn_reversed_gauge(head, () => {})
+    restarted = learn_reversed_gauge(head, () => start([]))
+    for at, reply in steady {
+      step = at + 1
+      learned_mm = json.decode<Mm>(reply.json_at("estimate.right_spoke.sideways_mm.0"))
+      expect if step <= 3 { learned_mm == 0.12 } else { learned_mm < 0 }
+      expect reply.text_at("status") == if step < 6 { "open" } else { "passed" }
+
+      for field in ["status", "estimate", if step < 6 { "next" } else { "result" }] {
+        expect restarted[at].json_at(field) == reply.json_at(field)
+      }
+    }
+  })
+}
+
+test "a canceled job shows its stuck and repaired spokes, and no more work" with scenarios {
+  with_server(() => {
+    head = log_in("head")
+    id = answer(head, fresh_job(head, demo), demo_set([]), `"stuck":[8]`).text_at("id")
+    canceled = head.post("/jobs/{id}/cancel", "")
+    expect canceled.text_at("status") == "canceled"
+    expect canceled.text_at("ended.mechanic_name") == "head"
+    expect canceled.json_at("stuck_spokes") == "[8]" and canceled.json_at("repaired_spokes") == "[]"
+    expect fields(canceled.body).all(name => name is not "next" | "estimate" | "result")
+    expect head.get("/jobs/{id}").body == canceled.body
+    expect fields(head.get("/jobs").json_at("items.0")) == ["id", "wheel", "status", "started"]
   })
 }
 

@@ -1,15 +1,16 @@
 import ./bench { elastic_rim, stiff_rim, Bench, Neighbors }
+import ./round { QuarterTurns }
 import ./samples { front, perfect, with_tensions }
-import ./wheel { MmPerTurn, QuarterTurn }
+import ./wheel { MmPerTurn, QuarterTurn, Spoke, SpokeCount }
 
 fn is_near(value: F64, expected: F64) -> Bool { (value - expected).abs() < 0.01 }
 
 test "at first, a spoke is expected to pull the rim to its own side and in" {
   estimate = Estimate(front)
-  expect estimate.movement(:right, 0, 32) == Movement { sideways_mm: 0.12, roundness_mm: -0.03 }
-  expect estimate.movement(:left, 0, 32) == Movement { sideways_mm: -0.12, roundness_mm: -0.03 }
-  expect 0.0 < estimate.movement(:right, 4, 32).sideways_mm < 0.02
-  expect estimate.movement(:right, 5, 32).sideways_mm == 0.0
+  expect estimate.movement(:right, 0) == Movement { sideways_mm: 0.12, roundness_mm: -0.03 }
+  expect estimate.movement(:left, 0) == Movement { sideways_mm: -0.12, roundness_mm: -0.03 }
+  expect 0.0 < estimate.movement(:right, 4).sideways_mm < 0.02
+  expect estimate.movement(:right, 5).sideways_mm == 0.0
   expect estimate.tension_per_turn(:left, front) == 50
   expect estimate.summary(front).left_spoke.sideways_mm == [-0.12, -0.111, -0.085, -0.049, -0.016]
 }
@@ -25,12 +26,12 @@ test "the size and the shape of a bend are learned, across the last spoke and th
   })
 
   for _ in 0..3 {
-    estimate.learn([Turn { spoke: 1, quarter_turns: 4 }], perfect(front), sent, front)
+    estimate.learn(Round([Turn { spoke: 1, quarter_turns: 4 }], perfect(front), sent, front))
   }
 
-  expect is_near(estimate.movement(:right, 0, 32).sideways_mm, 0.2)
-  expect is_near(estimate.movement(:right, 4, 32).sideways_mm, 0.08)
-  expect is_near(estimate.movement(:right, 0, 32).roundness_mm, 0.0)
+  expect is_near(estimate.movement(:right, 0).sideways_mm, 0.2)
+  expect is_near(estimate.movement(:right, 4).sideways_mm, 0.08)
+  expect is_near(estimate.movement(:right, 0).roundness_mm, 0.0)
   expect 78 <= estimate.tension_per_turn(:right, front) <= 80
 }
 
@@ -40,7 +41,7 @@ test "a slack spoke or a stripped nipple doesn't teach that turns add little ten
   before[0].tension_n = from
   after = Reading { ..before[0], tension_n: to }
   for _ in 0..9 {
-    estimate.learn([Turn { spoke: 1, quarter_turns: 4 }], before, [after], front)
+    estimate.learn(Round([Turn { spoke: 1, quarter_turns: 4 }], before, [after], front))
   }
 
   expect estimate.tension_per_turn(:right, front) == 50
@@ -52,7 +53,7 @@ fn tension_learned(guess: NewtonsPerTurn, quarter_turns: QuarterTurns, per_quart
   before = with_tensions(wheel_type, [(1, 5000)])
   after = with_tensions(wheel_type, [(1, 5000 + quarter_turns * per_quarter)])
   var estimate = Estimate(wheel_type)
-  estimate.learn([Turn { spoke: 1, quarter_turns }], before, after, wheel_type)
+  estimate.learn(Round([Turn { spoke: 1, quarter_turns }], before, after, wheel_type))
   estimate.tension_per_turn(:right, wheel_type)
 }
 
@@ -84,7 +85,7 @@ test "a round that turns a loose spoke teaches nothing about the rim" {
   before[0].tension_n = from
   after[0].tension_n = to
   turns = [Turn { spoke: 1, quarter_turns }, Turn { spoke: 2, quarter_turns: 1 }]
-  estimate.learn(turns, before, after, front)
+  estimate.learn(Round(turns, before, after, front))
   expect estimate.sideways == Estimate(front).sideways
   expect estimate.roundness == Estimate(front).roundness
 }
@@ -92,14 +93,16 @@ test "a round that turns a loose spoke teaches nothing about the rim" {
 test "a spoke whose earlier reading is stale can still spoil a round by being loose" {
   var estimate = Estimate(front), after = perfect(front)
   after[0].tension_n = 79
-  estimate.learn([Turn { spoke: 1, quarter_turns: -4 }], perfect(front), after, front, stale: [1])
+  estimate.learn(
+    Round([Turn { spoke: 1, quarter_turns: -4 }], perfect(front), after, front, stale: [1])
+  )
   expect estimate == Estimate(front)
 }
 
 test "a loose spoke spoils a round even if it isn't measured afterward" {
   var estimate = Estimate(front), before = perfect(front)
   before[0].tension_n = 79
-  estimate.learn([Turn { spoke: 1, quarter_turns: 4 }], before, perfect(front)[1..], front)
+  estimate.learn(Round([Turn { spoke: 1, quarter_turns: 4 }], before, perfect(front)[1..], front))
   expect estimate == Estimate(front)
 }
 
@@ -118,7 +121,7 @@ test "a spoke has slipped once it loses more than the turns on it and near it ex
     var estimate = Estimate(front), after = perfect(front)
     for turn in turns { after[turn.spoke - 1].tension_n += 50 * turn.quarter_turns }
     after[8].tension_n = 1000 - lost_n
-    estimate.learn(turns, perfect(front), after, front)
+    estimate.learn(Round(turns, perfect(front), after, front))
     expect (estimate.doubt is some(:spoke_slipped)) == (lost_n > most_lost_n)
   }
 }
@@ -145,7 +148,7 @@ fn learned_around(spoke: Spoke, wheel_type: WheelType) -> Estimate {
   })
 
   var estimate = Estimate(wheel_type)
-  estimate.learn(turns, before, sent, wheel_type)
+  estimate.learn(Round(turns, before, sent, wheel_type))
   estimate
 }
 
@@ -169,7 +172,7 @@ fn Estimate.do_round(
 ) {
   before = bench.measure_all()
   for turn in turns { bench.turn(turn.spoke, share * F64(turn.quarter_turns)) }
-  @learn(turns, before, bench.measure_all(), wheel_type)
+  @learn(Round(turns, before, bench.measure_all(), wheel_type))
 }
 
 fn undone(turns: [Turn]) -> List<Turn> {
@@ -220,8 +223,7 @@ fn Trial.expect_learned(self, take start: Estimate, take wheel: Bench) {
   for now in bench.measure_all() {
     predicted_mm = turns.sum(turn => {
       distance = ring.distance(turn.spoke, now.spoke, @spokes)
-      F64(turn.quarter_turns)
-        * estimate.movement(side_of(turn.spoke), distance, @spokes).sideways_mm
+      F64(turn.quarter_turns) * estimate.movement(side_of(turn.spoke), distance).sideways_mm
     })
 
     along += predicted_mm * F64(now.sideways_mm)
@@ -302,11 +304,11 @@ fn Mishap.expect_no_reversal(self, slipping_rounds: [Int], neighbors: Neighbors)
     if slipping_rounds.has(round) { bench.turn(@spoke, -F64(@lost_n) / 50.0) }
     all = bench.measure_all()
     arc = all.filter(now => turns.any(turn => ring.distance(turn.spoke, now.spoke, 36) <= 5))
-    estimate.learn(turns, latest, arc, wheel_type)
+    estimate.learn(Round(turns, latest, arc, wheel_type))
     for now in arc { latest[now.spoke - 1] = now }
-    estimate.learn([], latest, all, wheel_type)
+    estimate.learn(Round([], latest, all, wheel_type))
 
-    (left, right) = (estimate.movement(:left, 0, 36), estimate.movement(:right, 0, 36))
+    (left, right) = (estimate.movement(:left, 0), estimate.movement(:right, 0))
     expect left.sideways_mm < 0.0 < right.sideways_mm
     expect left.roundness_mm < 0.0 and right.roundness_mm < 0.0
   }

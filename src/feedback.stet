@@ -1,9 +1,9 @@
 // What a mechanic reports along with a step's readings: what really happened at the stand.
 import json { Json }
-import ./estimate { QuarterTurns, Turn }
 import ./planner { Adjustment }
 import ./readings { Reading }
 import ./ring
+import ./round { QuarterTurns, Turn }
 import ./truing { has_reading, Refusal }
 import ./wheel { all_spokes, Spoke, SpokeCount }
 

@@ -1,7 +1,8 @@
 import random
 import ./bench { to_mm, Bench }
-import ./estimate { Estimate, Turn }
+import ./estimate { Estimate }
 import ./feedback { MadeTurn }
+import ./round { Round, Turn }
 import ./samples { demo, front, narrow, one_slack_spoke, perfect, stamp }
 import ./wheel { side_of, Spoke }
 
@@ -190,7 +191,7 @@ test "whatever is reported, a job heeds it" {
         (turns, is_backward) = lesson(was, was_stale, sent, feedback)
         var estimate = copy was.estimate
         if not was.latest.is_empty() and feedback.repaired.is_empty() and not is_backward {
-          estimate.learn(turns, was.latest, sent, wheel_type, was_stale)
+          estimate.learn(Round(turns, was.latest, sent, wheel_type, was_stale))
         }
 
         expect now.estimate == estimate and now.task.check_direction == is_backward

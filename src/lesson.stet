@@ -4,19 +4,11 @@
 // of something wrong can hardly be corrected like that. So a round that it fails to explain also
 // gives a rival, learned from that round alone, which takes its place if it predicts a later one.
 import ./belief { dot, Belief }
-import ./wheel { most_mm_per_turn }
+import ./response { agreement, per_turn, Change }
+import ./wheel { most_mm_per_turn, Side }
 
 // The standard deviation of the difference between two readings of the same spot.
 const gauge_noise_mm = 0.04
-
-// How far the rim moved at one spoke that the turns reach. `weights` has the quarter turns for each
-// of a Belief's unknowns.
-pub data Change { weights: List<F64>, mm: F64 }
-
-// Returns how far the rim went along with the belief, or against it if that's negative.
-pub fn agreement(belief: Belief, changes: [Change]) -> F64 {
-  changes.sum(change => dot(belief.means, change.weights) * change.mm)
-}
 
 // Whether a spoke that went slack by itself is what moved the rim this way.
 pub type Slip = ruled_out | possible | seen
@@ -98,5 +90,5 @@ fn Lesson.miss(self, belief: Belief) -> F64 {
 
 // Returns whether both have a turn move the rim the same way at its own spoke, on each side.
 fn is_same_way(a: Belief, b: Belief) -> Bool {
-  [0, a.means.size / 2].all(at => (a.means[at] > 0.0) == (b.means[at] > 0.0))
+  Side.all.all(side => (per_turn(a, side) > 0.0) == (per_turn(b, side) > 0.0))
 }

@@ -1,9 +1,10 @@
 // Chooses the next few turns. It tries each run of neighboring spokes, so that the mechanic has
 // just one arc to measure afterward.
 import json { Json }
-import ./estimate { Estimate, Movement, QuarterTurns, Turn }
+import ./estimate { Estimate, Movement }
 import ./readings { is_full_set, Reading }
 import ./ring
+import ./round { QuarterTurns, Turn }
 import ./score { tension_cost, Target }
 import ./wheel {
   side_of, Limits, Newtons, NewtonsPerTurn, Side, Spoke, SpokeCount, Tolerance, WheelType,
@@ -107,7 +108,7 @@ fn Run.new(
     sideways_mm: F64(readings[spoke - 1].sideways_mm),
     roundness_mm: F64(readings[spoke - 1].roundness_mm),
     movements: candidates.map(turned => {
-      estimate.movement(side_of(turned.spoke), ring.distance(turned.spoke, spoke, count), count)
+      estimate.movement(side_of(turned.spoke), ring.distance(turned.spoke, spoke, count))
     }),
   })
 

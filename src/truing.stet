@@ -1,11 +1,12 @@
 // The course of straightening one wheel: each set of readings is answered with adjustments, a
 // request for repairs or for a full set, or a result.
 import json { Json }
-import ./estimate { Estimate, QuarterTurns, Summary, Turn }
+import ./estimate { Estimate, Summary }
 import ./feedback { Feedback }
 import ./planner { are_safe, covers, turns_none_of, Adjustment, Plan }
 import ./progress { Milestone }
 import ./readings { findings, is_full_set, is_up_to_standard, meets_standard, Reading }
+import ./round { QuarterTurns, Round }
 import ./wheel { all_spokes, Spoke, SpokeCount, WheelType }
 
 // What the mechanic is to do next: make these adjustments or repairs, if any, and then measure
@@ -266,10 +267,16 @@ pub fn Truing.submit(
 
   // The first set has nothing to be compared with. After a repair, what the turns did can't be told
   // from what the repair did.
-  can_compare = not @latest.is_empty() and not feedback.has_repair()
-  turns = if can_compare { feedback.turns_made(@task.adjustments) } else { List<Turn>() }
-  is_backward = looks_backward(turns, @latest, @stale, sent, wheel_type)
-  if can_compare and not is_backward { @learn(turns, sent, wheel_type) }
+  var is_backward = false
+  if not @latest.is_empty() and not feedback.has_repair() {
+    turns = feedback.turns_made(@task.adjustments)
+    round = Round(turns, @latest, sent, wheel_type, @stale)
+    is_backward = round.looks_backward()
+    if not is_backward {
+      @estimate.learn(round)
+      if not turns.is_empty() { @rounds += 1 }
+    }
+  }
 
   @stale = feedback.left_unmeasured(sent, wheel_type.spokes)
   in_order = sent.sorted_by(reading => reading.spoke)
@@ -317,30 +324,6 @@ proof fn sorts_to_full_set(sent: [Reading], in_order: [Reading], count: SpokeCou
 
   prove in_order.size == sent.size
   prove every i in 1..in_order.size { in_order[i - 1].spoke < in_order[i].spoke }
-}
-
-// Returns whether the tensions went against the turns, by more than one quarter turn's worth in
-// all. `before` is a full set, unless nothing was turned.
-fn looks_backward(
-  turns: [Turn],
-  before: [Reading],
-  stale: [Spoke],
-  sent: [Reading],
-  wheel_type: WheelType,
-) -> Bool {
-  var agreement = 0
-  for now in sent {
-    if stale.has(now.spoke) { continue }
-    turn = turns.first_where(made => made.spoke == now.spoke) else continue
-    agreement += turn.quarter_turns * (now.tension_n - before[now.spoke - 1].tension_n)
-  }
-
-  agreement < -wheel_type.quarter_turn.tension_n
-}
-
-fn Truing.learn(edit self, turns: [Turn], sent: [Reading], wheel_type: WheelType) {
-  @estimate.learn(turns, @latest, sent, wheel_type, @stale)
-  if not turns.is_empty() { @rounds += 1 }
 }
 
 fn Truing.note_progress(edit self, wheel_type: WheelType) {

@@ -1,8 +1,8 @@
 import random
 import ./bench { elastic_rim, stiff_rim, to_mm, Bench, Neighbors }
-import ./estimate { Turn }
 import ./feedback { MadeTurn }
 import ./progress { patience }
+import ./round { Turn }
 import ./samples { front, narrow, perfect, rear, with_tensions, wobbly }
 import ./wheel { side_of, Limits, QuarterTurn, Side, Tolerance }
 
@@ -50,7 +50,7 @@ test "a sound wheel is straightened, though it responds less or more than was gu
   expect work(edit truing, edit bench, wheel_type) == :passed
   expect truing.rounds <= 20
 
-  learned_mm = truing.estimate.movement(:right, 0, wheel_type.spokes).sideways_mm
+  learned_mm = truing.estimate.movement(:right, 0).sideways_mm
   expect 0.7 < learned_mm / (0.1 * pull) < 1.3
   expect 0.7 < F64(truing.estimate.tension_per_turn(:right, wheel_type)) / (50.0 * pull) < 1.3
 }
@@ -66,7 +66,7 @@ test "taking up a loose spoke's play doesn't teach that turns hardly move the ri
   var truing = Truing(front), bench = Bench(front, seed: 1, pull: 1.0, disorder: 1.0)
   bench.unscrew(9, play: 16.0)
   expect work(edit truing, edit bench, front) == :passed
-  expect 0.7 < truing.estimate.movement(:right, 0, 32).sideways_mm / 0.1 < 1.3
+  expect 0.7 < truing.estimate.movement(:right, 0).sideways_mm / 0.1 < 1.3
 }
 
 test "whichever spokes are loose, a sound wheel passes, and its own response is learned" {
@@ -78,7 +78,7 @@ test "whichever spokes are loose, a sound wheel passes, and its own response is 
   expect work(edit truing, edit bench, front) == :passed
 
   for (side, sideways_mm) in [(Side.left, -0.14), (Side.right, 0.1)] {
-    learned = truing.estimate.movement(side, 0, 32)
+    learned = truing.estimate.movement(side, 0)
     expect 0.7 < learned.sideways_mm / (sideways_mm * pull) < 1.3
     expect 0.7 < learned.roundness_mm / (-0.03 * pull) < 1.3
     expect 0.7 < F64(truing.estimate.tension_per_turn(side, front)) / (50.0 * pull) < 1.3
@@ -209,7 +209,7 @@ test "a wheel whose sideways gauge reads the other way around still passes" {
   var truing = Truing(front), bench = Bench(front, each(0..10), pull: 1.0, disorder: 3.0)
   bench.sideways_sign = -1.0
   expect work(edit truing, edit bench, front) == :passed
-  expect truing.estimate.movement(:right, 0, 32).sideways_mm < 0.0
+  expect truing.estimate.movement(:right, 0).sideways_mm < 0.0
 }
 
 test "a rim isn't condemned on a guess that a quarter turn is too coarse" {
@@ -290,7 +290,7 @@ test "an elastic rim passes, though its first round is skipped and that isn't re
 
   outcome = outcome_of(edit truing, bench, front_36, skipped: 2)
   expect outcome.verdict == :passed and outcome.steps <= 25
-  expect 0.7 < truing.estimate.movement(:right, 0, 36).sideways_mm / 0.1 < 1.3
+  expect 0.7 < truing.estimate.movement(:right, 0).sideways_mm / 0.1 < 1.3
 }
 
 const low_guess = WheelType {
@@ -303,7 +303,7 @@ test "an elastic rim passes, though a turn does five times as much as its type g
   bench.turn(1, 4.0)
   outcome = outcome_of(edit truing, bench, low_guess)
   expect outcome.verdict == :passed and outcome.steps <= 15
-  expect 0.7 < truing.estimate.movement(:right, 0, 36).sideways_mm / 0.2 < 1.3
+  expect 0.7 < truing.estimate.movement(:right, 0).sideways_mm / 0.2 < 1.3
 }
 
 test "noisy elastic rims pass unharmed, though their type's guess is that low" {
@@ -797,7 +797,7 @@ fn after_turns(
     var tension_n: Int = reading.tension_n
     for Turn { spoke, quarter_turns } in turns {
       apart = (spoke - reading.spoke).abs()
-      movement = estimate.movement(side_of(spoke), min(apart, count - apart), count)
+      movement = estimate.movement(side_of(spoke), min(apart, count - apart))
       sideways_mm += F64(quarter_turns) * movement.sideways_mm
       roundness_mm += F64(quarter_turns) * movement.roundness_mm
       if apart == 0 {

@@ -1,7 +1,8 @@
 import ./bench { elastic_rim, stiff_rim, Bench, Neighbors }
-import ./round { QuarterTurns }
+import ./readings { Reading }
+import ./round { QuarterTurns, Turn }
 import ./samples { front, perfect, with_tensions }
-import ./wheel { MmPerTurn, QuarterTurn, Spoke, SpokeCount }
+import ./wheel { side_of, MmPerTurn, QuarterTurn, Spoke, SpokeCount }
 
 fn is_near(value: F64, expected: F64) -> Bool { (value - expected).abs() < 0.01 }
 
@@ -304,9 +305,9 @@ fn Mishap.expect_no_reversal(self, slipping_rounds: [Int], neighbors: Neighbors)
     if slipping_rounds.has(round) { bench.turn(@spoke, -F64(@lost_n) / 50.0) }
     all = bench.measure_all()
     arc = all.filter(now => turns.any(turn => ring.distance(turn.spoke, now.spoke, 36) <= 5))
-    estimate.learn(Round(turns, latest, arc, wheel_type))
+    if not turns.is_empty() { estimate.learn(Round(turns, latest, arc, wheel_type)) }
     for now in arc { latest[now.spoke - 1] = now }
-    estimate.learn(Round([], latest, all, wheel_type))
+    estimate.look_for_slip(Round([], latest, all, wheel_type))
 
     (left, right) = (estimate.movement(:left, 0), estimate.movement(:right, 0))
     expect left.sideways_mm < 0.0 < right.sideways_mm
@@ -319,7 +320,7 @@ test "no slip reverses the estimate, whatever is turned" (mishap: Mishap) {
 }
 
 // README.md says how this can rarely fool the job on an elastic rim.
-test "on a stiff rim, nor does the same slip in every round" (mishap: Mishap) {
+test "on a stiff rim, the same slip in every round doesn't reverse the estimate" (mishap: Mishap) {
   mishap.expect_no_reversal([1, 2, 3], stiff_rim)
 }
 

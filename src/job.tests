@@ -191,7 +191,8 @@ test "whatever is reported, a job heeds it" {
         (turns, is_backward) = lesson(was, was_stale, sent, feedback)
         var estimate = copy was.estimate
         if not was.latest.is_empty() and feedback.repaired.is_empty() and not is_backward {
-          estimate.learn(Round(turns, was.latest, sent, wheel_type, was_stale))
+          round = Round(turns, was.latest, sent, wheel_type, was_stale)
+          if turns.is_empty() { estimate.look_for_slip(round) } else { estimate.learn(round) }
         }
 
         expect now.estimate == estimate and now.task.check_direction == is_backward

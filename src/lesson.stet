@@ -3,92 +3,94 @@
 // Each round corrects the belief a little, and leaves it surer. But a belief that has become sure
 // of something wrong can hardly be corrected like that. So a round that it fails to explain also
 // gives a rival, learned from that round alone, which takes its place if it predicts a later one.
+// Only a rival can reverse a belief, and slips.stet decides when it may.
 import ./belief { dot, Belief }
-import ./response { agreement, per_turn, Change }
+import ./response { agreement, per_turn, Motion }
+import ./slips { Direction, Trust }
 import ./wheel { most_mm_per_turn, Side }
 
 // The standard deviation of the difference between two readings of the same spot.
 const gauge_noise_mm = 0.04
 
-// Whether a spoke that went slack by itself is what moved the rim this way.
-pub type Slip = ruled_out | possible | seen
+// A belief needs no rival while the rim moves between these many times as far as it predicts.
+const least_fair_scale = 0.7
+const most_fair_scale = 1.3
 
-// `guess` is the wheel type's.
-pub data Lesson { changes: List<Change>, guess: Belief, slip: Slip }
+// A rival is far better if the belief misses by over this many times as much.
+const far_better_ratio = 2.0
 
-// Returns true if the rim seems to move the other way from what's believed. Only a rival can
-// reverse a belief, and one that would is dropped unless `may_reverse`.
-pub fn Lesson.teach(self, edit belief: Belief, edit rival: Belief?, may_reverse: Bool) -> Bool {
-  if rival.take() is some(other) and (may_reverse or is_same_way(other, belief)) {
-    if @clearly_favors(other, belief) {
-      belief = other
-    } else if @miss(other) < @miss(belief) {
-      rival = other
-    }
-  }
+pub data Lesson { motion: Motion, trust: Trust }
 
-  if @afresh() is some(other) and @clearly_favors(other, belief) { rival = other }
-
-  if @slip is not :seen {
-    corrected = @correct(belief)
-    if not is_same_way(corrected, belief) { return true }
-    belief = corrected
-  }
-
-  rival is some(other) and not is_same_way(other, belief)
+pub fn Lesson.teach(self, edit belief: Belief, edit rival: Belief?) -> Direction {
+  @try_rival(edit belief, edit rival)
+  if @new_rival(belief) is some(other) { rival = other }
+  direction = @correct(edit belief)
+  if rival is some(other) and reverses(other, belief) { :the_other_way } else { direction }
 }
 
-fn Lesson.correct(self, belief: Belief) -> Belief {
-  var corrected = copy belief
-  for change in @changes { corrected.observe(change.weights, change.mm, gauge_noise_mm) }
-  corrected
+// An earlier round's rival takes over, waits for another round, or is dropped.
+fn Lesson.try_rival(self, edit belief: Belief, edit rival: Belief?) {
+  other = rival.take() else return
+  if reverses(other, belief) and not @trust.may_keep_reversal { return }
+  if @clearly_favors(other, belief) {
+    belief = other
+  } else if @miss(other) < @miss(belief) {
+    rival = other
+  }
 }
 
-// Returns what this round would teach by itself. It starts from the guess at whatever size and sign
-// fit best, since the guess may be too far out to be corrected.
-fn Lesson.afresh(self) -> Belief? {
-  start = @guess.scaled(@best_scale(@guess))
+// Returns what this round would teach by itself, if that's clearly better than the belief. It
+// starts from the guess at whatever size and sign fit best, since the guess may be too far out to
+// be corrected.
+fn Lesson.new_rival(self, belief: Belief) -> Belief? {
+  start = @motion.guess.scaled(@best_scale(@motion.guess))
 
   // Turns that cancel out may fit any size, or none.
   if not start.means.all(mm => mm.abs() <= F64(most_mm_per_turn)) { return none }
 
   // The round counts twice, so that the guess's shape gives way to the rim's.
-  learned = @correct(@correct(start))
-  if is_same_way(learned, start) { learned } else { none }
+  learned = @corrected(@corrected(start))
+  if not reverses(learned, start) and @clearly_favors(learned, belief) { learned } else { none }
 }
 
-// Returns whether the belief is well out, and the rival misses by under half as much. It has to
-// beat a rim that doesn't move too, or mere noise could favor it.
+// Corrects the belief, unless the round isn't trusted to or that would reverse it.
+fn Lesson.correct(self, edit belief: Belief) -> Direction {
+  if not @trust.may_correct { return :unknown }
+  corrected = @corrected(belief)
+  if reverses(corrected, belief) { return :the_other_way }
+  belief = corrected
+  :as_believed
+}
+
+fn Lesson.corrected(self, belief: Belief) -> Belief {
+  var learned = copy belief
+  for change in @motion.changes { learned.observe(change.weights, change.mm, gauge_noise_mm) }
+  learned
+}
+
+// Returns whether the belief is well out, and the rival is far better. It has to beat a rim that
+// doesn't move too, or mere noise could favor it.
 fn Lesson.clearly_favors(self, rival: Belief, belief: Belief) -> Bool {
-  if 0.7 < @best_scale(belief) < 1.3 { return false }
+  if least_fair_scale < @best_scale(belief) < most_fair_scale { return false }
   still_miss = @miss(belief.scaled(0.0))
-  is_far_better = 2.0 * @miss(rival) < min(@miss(belief), still_miss)
-  if not is_same_way(rival, belief) {
-    return is_far_better and @slip is :ruled_out and not @turns_cancel_out()
-  }
+  is_far_better = far_better_ratio * @miss(rival) < min(@miss(belief), still_miss)
+  if reverses(rival, belief) { return is_far_better and @trust.may_favor_reversal }
 
   // A belief that can't be corrected without reversing it would otherwise stay as it is for good.
-  is_far_better or (@miss(rival) < still_miss and not is_same_way(@correct(belief), belief))
-}
-
-// Turns that mostly cancel out may move the rim either way, by which side happens to pull harder.
-fn Lesson.turns_cancel_out(self) -> Bool {
-  sizes = @guess.means.map(mm => mm.abs())
-  net = @changes.sum(change => dot(@guess.means, change.weights).abs())
-  3.0 * net <= @changes.sum(change => dot(sizes, change.weights.map(quarters => quarters.abs())))
+  is_far_better or (@miss(rival) < still_miss and reverses(@corrected(belief), belief))
 }
 
 // Returns how many times as far the rim moved as the belief predicts.
 fn Lesson.best_scale(self, belief: Belief) -> F64 {
-  predicted = @changes.map(change => dot(belief.means, change.weights))
-  agreement(belief, @changes) / dot(predicted, predicted)
+  predicted = @motion.changes.map(change => dot(belief.means, change.weights))
+  agreement(belief, @motion.changes) / dot(predicted, predicted)
 }
 
 fn Lesson.miss(self, belief: Belief) -> F64 {
-  @changes.sum(change => (change.mm - dot(belief.means, change.weights)).powi(2)).sqrt()
+  @motion.changes.sum(change => (change.mm - dot(belief.means, change.weights)).powi(2)).sqrt()
 }
 
-// Returns whether both have a turn move the rim the same way at its own spoke, on each side.
-fn is_same_way(a: Belief, b: Belief) -> Bool {
-  Side.all.all(side => (per_turn(a, side) > 0.0) == (per_turn(b, side) > 0.0))
+// Returns whether the two have a turn move the rim opposite ways at its own spoke, on either side.
+fn reverses(a: Belief, b: Belief) -> Bool {
+  Side.all.any(side => (per_turn(a, side) > 0.0) != (per_turn(b, side) > 0.0))
 }

@@ -7,7 +7,7 @@ import ./belief { dot, Belief }
 import ./readings { Reading }
 import ./ring
 import ./round { Round, Turn }
-import ./wheel { side_of, Mm, Side, Spoke, SpokeCount }
+import ./wheel { side_of, Mm, QuarterTurn, Side, Spoke, SpokeCount, WheelType }
 
 // The left side's unknowns come first, and then the right's. Each side has one for each distance
 // from 0 to `reach`.
@@ -60,19 +60,46 @@ pub fn turns_by_position(turns: [Turn], spoke: Spoke, reach: Size, count: SpokeC
   totals
 }
 
+pub type Gauge = sideways | roundness
+
+fn Gauge.read(self, reading: Reading) -> Mm {
+  match self {
+    :sideways => reading.sideways_mm
+    :roundness => reading.roundness_mm
+  }
+}
+
+// Tightening a spoke pulls the rim toward its own flange, and in toward the hub.
+pub fn Gauge.guess(self, wheel_type: WheelType) -> Belief {
+  QuarterTurn { sideways_mm, roundness_mm, .. } = wheel_type.quarter_turn
+  reach = ring.reach(wheel_type.spokes)
+  match self {
+    :sideways => first_belief(-F64(sideways_mm), F64(sideways_mm), reach)
+    :roundness => first_belief(-F64(roundness_mm), -F64(roundness_mm), reach)
+  }
+}
+
 // How far the rim moved at one spoke. `weights` has the quarter turns for each of a Belief's
 // unknowns.
 pub data Change { weights: List<F64>, mm: F64 }
 
 // Returns how far a gauge moved in this round, at each spoke that these turns reach.
-pub fn changes_near(turns: [Turn], round: Round, gauge: fn(Reading) -> Mm) -> List<Change> {
+pub fn changes_near(turns: [Turn], round: Round, gauge: Gauge) -> List<Change> {
   count = round.wheel_type.spokes
   round.after
     .map(now => Change {
       weights: turns_by_position(turns, now.spoke, ring.reach(count), count),
-      mm: F64(gauge(now) - gauge(round.before[now.spoke - 1])),
+      mm: F64(gauge.read(now) - gauge.read(round.before[now.spoke - 1])),
     })
     .filter(change => change.weights.any(quarters => quarters != 0.0))
+}
+
+// What one gauge showed of a round's turns, along with the wheel type's guess for that gauge.
+pub data Motion { gauge: Gauge, changes: List<Change>, guess: Belief }
+
+pub fn Motion.new(round: Round, gauge: Gauge) -> Motion {
+  changes = changes_near(round.turns, round, gauge)
+  Motion { gauge, changes, guess: gauge.guess(round.wheel_type) }
 }
 
 // Returns how far the rim went along with the belief, or against it if that's negative.

@@ -272,9 +272,11 @@ pub fn Truing.submit(
     turns = feedback.turns_made(@task.adjustments)
     round = Round(turns, @latest, sent, wheel_type, @stale)
     is_backward = round.looks_backward()
-    if not is_backward {
+    if turns.is_empty() {
+      @estimate.look_for_slip(round)
+    } else if not is_backward {
       @estimate.learn(round)
-      if not turns.is_empty() { @rounds += 1 }
+      @rounds += 1
     }
   }
 

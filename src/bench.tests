@@ -3,7 +3,7 @@
 // respond quite alike, and the gauges are noisy.
 import math { tau }
 import random
-import ./planner { Adjustment }
+import ./task { Adjustment }
 import ./readings { Reading }
 import ./wheel { Mm, WheelType }
 

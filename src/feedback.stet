@@ -1,10 +1,11 @@
 // What a mechanic reports along with a step's readings: what really happened at the stand.
 import json { Json }
-import ./planner { Adjustment }
+import ./judges { has_reading }
 import ./readings { Reading }
+import ./refusal { Refusal }
 import ./ring
 import ./round { QuarterTurns, Turn }
-import ./truing { has_reading, Refusal }
+import ./task { Adjustment }
 import ./wheel { all_spokes, Spoke, SpokeCount }
 
 // The spokes here are plain Ints, so that any number that the wheel lacks gets the same refusal.
@@ -18,7 +19,7 @@ pub data Feedback {
 
 pub fn Feedback.has_repair(self) -> Bool { not @repaired.is_empty() }
 
-// The next three functions judge `check`, in claims and in `State.rules`. It mustn't use them.
+// This judges `check`, in claims and in `State.rules`, so `check` mustn't use it or its helpers.
 pub fn Feedback.is_valid(self, sent: [Reading], count: SpokeCount) -> Bool {
   are_on_distinct_spokes(@made, count)
     and are_distinct_spokes(@stuck, count)
@@ -39,8 +40,8 @@ fn are_on_distinct_spokes(made: [MadeTurn], count: SpokeCount) -> Bool {
   }
 }
 
-// The next two judge `left_unmeasured` in the same way. A spoke's reading is stale if a turn in
-// `made` moved it, and it wasn't measured afterward.
+// A spoke's reading is stale if a turn in `made` moved it, and it wasn't measured afterward. This
+// judges `left_unmeasured`, which mustn't use it or `moves`.
 pub fn Feedback.leaves_stale(self, stale: [Spoke], sent: [Reading], count: SpokeCount) -> Bool {
   every spoke in 1..=count {
     stale.has(spoke) == (@moves(spoke, count) and not has_reading(sent, spoke))

@@ -1,10 +1,10 @@
 // What's true of a job's whole history, where `State.rules` looks at one change at a time. Nothing
 // here runs: a new store is proved to start out this way, and each change to keep it so.
 import ./job { Job, Step }
+import ./judges { asks_enough, has_reading }
 import ./readings { Reading }
 import ./ring
 import ./state { goes_by_steps, heeds_steps, State }
-import ./truing { has_reading }
 import ./wheel { Spoke, SpokeCount }
 
 // Every job has as many saved steps as it has done, and there are no others.
@@ -39,7 +39,7 @@ pub proof fn new_store_is_sound() {
 spec fn is_fresh(state: State, id: Text, job: Job) -> Bool {
   :open(truing) = job.stage else return true
   count = job.wheel_type.spokes
-  truing.task.asks_enough(count)
+  asks_enough(truing.task, count)
     and (truing.stale.is_empty() or truing.task.adjustments.is_empty())
     and if job.steps_done == 0 {
       truing.task.adjustments.is_empty()
@@ -101,7 +101,7 @@ spec fn follows_rules(before: State, after: State, id: Text) -> Bool {
   was = before.jobs.row(id)
   if identical(was, some(job)) { return true }
   goes_by_steps(was, job, after.steps.row((id, job.steps_done)))
-    and truing.task.asks_enough(job.wheel_type.spokes)
+    and asks_enough(truing.task, job.wheel_type.spokes)
     and (truing.stale.is_empty() or truing.task.adjustments.is_empty())
     and match was {
       some(earlier) => earlier.wheel_type == job.wheel_type

@@ -2,9 +2,12 @@
 import json { Json }
 import ./estimate { Summary }
 import ./feedback { Feedback }
-import ./planner { are_safe, turns_none_of }
+import ./judges {
+  are_safe, asks_enough, follows_from, is_answered_by, is_fair, takes_in, turns_none_of,
+}
 import ./readings { is_up_to_standard, Reading }
-import ./truing { follows_from, is_fair, takes_in, Task, Truing, Verdict }
+import ./task { Task, Verdict }
+import ./truing { Truing }
 import ./wheel { Name, Spoke, WheelType }
 
 // Who did something, and when. It has the name too, since records outlast accounts.
@@ -61,7 +64,7 @@ pub fn Job.submit(
   claim succeeds
     == ((old @stage) is :open(was)
       and step == old @steps_done + 1
-      and was.task.is_answered_by(sent, @wheel_type.spokes)
+      and is_answered_by(was.task, sent, @wheel_type.spokes)
       and feedback.is_valid(sent, @wheel_type.spokes))
 
   claim if succeeds and (old @stage) is :open(was) {
@@ -81,7 +84,7 @@ pub fn Job.submit(
     takes_in(was.latest, sent, next.latest, @wheel_type.spokes)
       and are_safe(next.task.adjustments, next.latest, @wheel_type, next.estimate)
       and turns_none_of(next.task.adjustments, @stuck_spokes)
-      and next.task.asks_enough(@wheel_type.spokes)
+      and asks_enough(next.task, @wheel_type.spokes)
       and feedback.leaves_stale(next.stale, sent, @wheel_type.spokes)
       and (next.stale.is_empty() or next.task.adjustments.is_empty())
   }

@@ -9,8 +9,8 @@ import ./job { Conflict, Job, Stamp }
 import ./job_views { JobLine, JobView, StepView }
 import ./paging { Page, Wanted }
 import ./readings { Reading }
+import ./refusal { Refusal }
 import ./state { database, wheel_key }
-import ./truing { Refusal }
 import ./wheel { Name }
 
 pub fn add_routes(edit router: http.Router<Text>) {

@@ -3,9 +3,8 @@ import json { Json }
 import ./estimate { Summary }
 import ./feedback { MadeTurn }
 import ./job { Job, Report, Stamp, Step }
-import ./planner { Adjustment }
 import ./readings { findings, Findings, Reading }
-import ./truing { Verdict }
+import ./task { Adjustment, Verdict }
 import ./wheel { Spoke, WheelType }
 
 type Status = open | passed | replace_rim | check_spokes | canceled

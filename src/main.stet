@@ -5,7 +5,7 @@
 // to tell when they've stopped helping. job.stet is what's stored.
 //
 // What enforces each of the rules that must always hold, by its number in NOTES.md:
-//  1. Turns are safe. `planner.are_safe` is claimed of every task, and `State.rules` requires it of
+//  1. Turns are safe. `judges.are_safe` is claimed of every task, and `State.rules` requires it of
 //     every open job.
 //  2. A result rests on a last full set. `Job.submit` claims that, and `State.rules` checks each
 //     result again.
@@ -13,9 +13,9 @@
 //  4. Readings are fresh. `Truing.submit` claims what's asked for and what's kept, and history.stet
 //     proves it of a job's whole history. `State.rules` has a repair come with a full set, and
 //     allows no turns while one that wasn't asked for has left a reading stale.
-//  5. Stuck spokes aren't turned. `planner.turns_none_of` is claimed of every task, and
+//  5. Stuck spokes aren't turned. `judges.turns_none_of` is claimed of every task, and
 //     `State.rules` requires it. history.stet proves that no report of one is forgotten.
-//  6. A rim isn't blamed for its spokes. `truing.is_fair` is claimed of every verdict, and
+//  6. A rim isn't blamed for its spokes. `judges.is_fair` is claimed of every verdict, and
 //     `State.rules` requires it of every new one.
 //  7. Jobs end. progress.stet gives each ten rounds to improve, and only two fresh starts.
 //     truing.tests runs bent rims, generated readings and endless setbacks to their ends.

@@ -7,7 +7,7 @@ import server/request_search
 import server/scenarios { Reply, TestClient, anonymous, as_user, power_loss, start }
 import ./bench { elastic_rim, Bench }
 import ./feedback { MadeTurn }
-import ./planner { Adjustment }
+import ./task { Adjustment }
 import ./readings { Reading }
 import ./samples { demo, demo_set, front, narrow, one_slack_spoke, perfect, with_tensions, wobbly }
 import ./wheel { Limits, Mm, Newtons, Spoke, WheelType }

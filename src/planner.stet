@@ -1,20 +1,15 @@
 // Chooses the next few turns. It tries each run of neighboring spokes, so that the mechanic has
 // just one arc to measure afterward.
-import json { Json }
 import ./estimate { Estimate, Movement }
+import ./judges { are_safe, covers, turns_none_of }
 import ./readings { is_full_set, Reading }
 import ./ring
-import ./round { QuarterTurns, Turn }
+import ./round { QuarterTurns }
 import ./score { tension_cost, Target }
-import ./wheel {
-  side_of, Limits, Newtons, NewtonsPerTurn, Side, Spoke, SpokeCount, Tolerance, WheelType,
-}
+import ./task { Adjustment }
+import ./wheel { side_of, Limits, Newtons, NewtonsPerTurn, Spoke, SpokeCount, Tolerance, WheelType }
 
 const run_size = 4
-
-pub data Adjustment is Json { spoke: Spoke, quarter_turns: QuarterTurns, predicted_tension_n: Int }
-
-pub fn Adjustment.turn(self) -> Turn { Turn { spoke: @spoke, quarter_turns: @quarter_turns } }
 
 // `gain` is how much the adjustments are predicted to lower the wheel's cost, and may be negative.
 pub data Plan { adjustments: List<Adjustment>, arc: List<Spoke>, gain: F64 }
@@ -304,60 +299,6 @@ fn Run.adjustments(self, turns: Turns) -> List<Adjustment> {
   }
 
   adjustments
-}
-
-// What a mechanic is promised about any adjustments: there are just a few, each is for a different
-// spoke, and each is harmless. This judges the planner, in claims and in `State.rules`, so the
-// planner mustn't use it, or `covers`, to make its choices.
-pub fn are_safe(
-  adjustments: [Adjustment],
-  readings: [Reading],
-  wheel_type: WheelType,
-  estimate: Estimate,
-) -> Bool {
-  adjustments.size <= 4
-    and every i in 0..adjustments.size {
-      every j in 0..i { adjustments[i].spoke != adjustments[j].spoke }
-    }
-    and every _, made in adjustments { is_harmless(made, readings, wheel_type, estimate) }
-}
-
-// A spoke that's within its limits is predicted to stay within them. One that isn't moves toward
-// them, and not out the other side. However low the estimate has fallen, the prediction allows for
-// at least a quarter of the type's guess.
-fn is_harmless(
-  adjustment: Adjustment,
-  readings: [Reading],
-  wheel_type: WheelType,
-  estimate: Estimate,
-) -> Bool {
-  Adjustment { spoke, quarter_turns, predicted_tension_n } = adjustment
-  reading = readings.get(spoke - 1) else return false
-  side: Side = if spoke % 2 == 1 { :right } else { :left }
-  limits = if side is :right { wheel_type.right_tension_n } else { wheel_type.left_tension_n }
-  per_turn = estimate.tension_per_turn(side, wheel_type)
-  reading.spoke == spoke
-    and quarter_turns != 0
-    and 4 * per_turn >= wheel_type.quarter_turn.tension_n
-    and predicted_tension_n == reading.tension_n + quarter_turns * per_turn
-    and min(limits.min, reading.tension_n)
-      <= predicted_tension_n
-      <= max(limits.max, reading.tension_n)
-}
-
-// Like `are_safe`, this judges the planner.
-pub fn turns_none_of(adjustments: [Adjustment], stuck: [Spoke]) -> Bool {
-  every _, made in adjustments { not stuck.has(made.spoke) }
-}
-
-// Returns whether `measure` has each turned spoke and every other that its turn is taken to move,
-// and no spoke that the wheel lacks.
-pub fn covers(measure: [Spoke], adjustments: [Adjustment], count: SpokeCount) -> Bool {
-  every _, spoke in measure { spoke <= count } and every _, made in adjustments {
-    made.spoke <= count and every spoke in 1..=count {
-      ring.distance(made.spoke, spoke, count) > ring.reach(count) or measure.has(spoke)
-    }
-  }
 }
 
 // The adjustments go around the rim in order, among the four spokes from `first` on.

@@ -8,9 +8,8 @@ import ./history {
   rules_remember_stuck_spokes,
 }
 import ./job { heeds, Job, Step }
-import ./planner { are_safe, turns_none_of }
+import ./judges { are_safe, asks_enough, is_answered_by, is_fair, takes_in, turns_none_of }
 import ./readings { is_full_set, meets_standard }
-import ./truing { is_fair, takes_in }
 import ./wheel { WheelType }
 
 // The first head mechanic's role. Later ones have higher roles, and other mechanics have role 0.
@@ -142,7 +141,7 @@ fn has_safe_task(job: Job) -> Bool {
   :open(truing) = job.stage else return true
   are_safe(truing.task.adjustments, truing.latest, job.wheel_type, truing.estimate)
     and turns_none_of(truing.task.adjustments, job.stuck_spokes)
-    and truing.task.asks_enough(job.wheel_type.spokes)
+    and asks_enough(truing.task, job.wheel_type.spokes)
     and (truing.stale.is_empty() or truing.task.adjustments.is_empty())
 }
 
@@ -166,7 +165,7 @@ pub fn goes_by_steps(was: Job?, job: Job, last_step: Step?) -> Bool {
   count = job.wheel_type.spokes
   job.steps_done - earlier.steps_done == 1
     and step.task == told.task
-    and told.task.is_answered_by(step.readings, count)
+    and is_answered_by(told.task, step.readings, count)
     and step.feedback.is_valid(step.readings, count)
     and match job.stage {
       :open(truing) => takes_in(told.latest, step.readings, truing.latest, count)

@@ -3,10 +3,10 @@
 import ./estimate { Estimate }
 import ./feedback { Feedback, MadeTurn }
 import ./job { Report }
-import ./planner { Adjustment }
 import ./readings { Reading }
 import ./samples { front, one_slack_spoke, perfect, stamp, with_tensions, wobbly }
-import ./truing { Task, Truing, Verdict }
+import ./task { Adjustment, Task, Verdict }
+import ./truing { Truing }
 import ./wheel { Limits, QuarterTurn, Spoke }
 
 // Returns the name of the rule that stops an ordinary mechanic from making this edit, or "allowed".

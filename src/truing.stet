@@ -1,33 +1,20 @@
 // The course of straightening one wheel: each set of readings is answered with adjustments, a
 // request for repairs or for a full set, or a result.
-import json { Json }
-import ./estimate { Estimate, Summary }
+import ./estimate { Estimate }
 import ./feedback { Feedback }
-import ./planner { are_safe, covers, turns_none_of, Adjustment, Plan }
+import ./judges {
+  are_due, are_safe, asks_enough, follows_from, has_reading, is_answered_by, is_fair, takes_in,
+  turns_none_of,
+}
+import ./planner { Plan }
 import ./progress { Milestone }
 import ./readings { findings, is_full_set, is_up_to_standard, meets_standard, Reading }
+import ./refusal { check_readings }
 import ./round { QuarterTurns, Round }
+import ./task { Reason, Task, Verdict }
 import ./wheel { all_spokes, Spoke, SpokeCount, WheelType }
 
-// What the mechanic is to do next: make these adjustments or repairs, if any, and then measure
-// these spokes.
-pub data Task is Json {
-  adjustments: List<Adjustment>,
-  measure: List<Spoke>,
-  repair: List<Spoke> = [],
-  check_direction: Bool = false,  // the last step's turns look as if they were made backward
-}
-
-pub type Reason = no_safe_turn_helps | turns_stopped_helping
-pub type SpokeFault = loose_spokes | no_room_to_turn | stuck_spokes
-pub type Verdict = passed | replace_rim(Reason) | check_spokes(SpokeFault)
-pub type Answer = next(Task) | finished(Verdict)
-
-pub type Refusal =
-  | no_such_spoke(Int)
-  | measured_twice(Spoke)
-  | not_measured(Spoke)
-  | listed_twice(Int)
+type Answer = next(Task) | finished(Verdict)
 
 pub data Truing {
   task: Task,
@@ -53,82 +40,8 @@ const least_useful_gain = 0.5
 // their limits, which isn't predicted.
 const usual_rounds = 10
 
-// The next seven functions judge `Truing.submit`, in claims and in `State.rules`. It mustn't use
-// them to do its work, or one mistake would be in both.
-
-// A task asks for every spoke that its turns move. With no turns, it asks for the whole wheel,
-// and one that asks for repairs has no turns.
-pub fn Task.asks_enough(self, count: SpokeCount) -> Bool {
-  covers(@measure, @adjustments, count)
-    and (not @adjustments.is_empty() or every spoke in 1..=count { @measure.has(spoke) })
-    and (@repair.is_empty() or @adjustments.is_empty())
-}
-
-// An answer has one reading for each spoke that was asked for, and may have one for any other.
-pub fn Task.is_answered_by(self, sent: [Reading], count: SpokeCount) -> Bool {
-  every _, spoke in @measure { has_reading(sent, spoke) } and every i in 0..sent.size {
-    sent[i].spoke <= count and every j in 0..i { sent[i].spoke != sent[j].spoke }
-  }
-}
-
-pub fn has_reading(readings: [Reading], spoke: Spoke) -> Bool {
-  any _, reading in readings { reading.spoke == spoke }
-}
-
-// The spokes that were measured have their new readings, and the others keep their old ones.
-pub fn takes_in(before: [Reading], sent: [Reading], after: [Reading], count: SpokeCount) -> Bool {
-  every _, reading in sent { after.get(reading.spoke - 1) == some(reading) }
-    and every spoke in 1..=count {
-      has_reading(sent, spoke) or after.get(spoke - 1) == before.get(spoke - 1)
-    }
-}
-
-// A wheel that fails is put down to its rim only if no spoke is loose or stuck, and some spoke has
-// room for a quarter turn by the estimate that's recorded with the verdict.
-pub fn is_fair(
-  verdict: Verdict,
-  readings: [Reading],
-  stuck: [Spoke],
-  wheel_type: WheelType,
-  estimate: Summary,
-) -> Bool {
-  match verdict {
-    :passed => true
-    :check_spokes(:loose_spokes) => has_loose_spoke(readings, wheel_type)
-    :check_spokes(:stuck_spokes) =>
-      not stuck.is_empty() and not has_loose_spoke(readings, wheel_type)
-    :check_spokes(:no_room_to_turn) => stuck.is_empty()
-      and not has_loose_spoke(readings, wheel_type)
-      and not has_room(readings, wheel_type, estimate)
-    :replace_rim(_) => stuck.is_empty()
-      and not has_loose_spoke(readings, wheel_type)
-      and has_room(readings, wheel_type, estimate)
-  }
-}
-
-fn has_loose_spoke(readings: [Reading], wheel_type: WheelType) -> Bool {
-  any _, it in readings {
-    limits = if it.spoke % 2 == 1 { wheel_type.right_tension_n } else { wheel_type.left_tension_n }
-    10 * it.tension_n < limits.min
-  }
-}
-
-// Some spoke could take a quarter turn, one way or the other, without passing the limit ahead of
-// it.
-fn has_room(readings: [Reading], wheel_type: WheelType, estimate: Summary) -> Bool {
-  any _, it in readings {
-    (limits, per_turn) = if it.spoke % 2 == 1 {
-      (wheel_type.right_tension_n, estimate.right_spoke.tension_n)
-    } else {
-      (wheel_type.left_tension_n, estimate.left_spoke.tension_n)
-    }
-
-    limits.max - it.tension_n >= per_turn or it.tension_n - limits.min >= per_turn
-  }
-}
-
 fn measure_all(count: SpokeCount) -> Task {
-  claim result.adjustments.is_empty() and result.asks_enough(count)
+  claim result.adjustments.is_empty() and asks_enough(result, count)
 
   Task { adjustments: [], measure: all_spokes(count) }
 }
@@ -139,62 +52,9 @@ fn ask_for_repair(spokes: [Spoke], count: SpokeCount) -> Task {
 
 pub fn Truing.new(wheel_type: WheelType) -> Truing {
   claim result.latest.is_empty() and result.task.adjustments.is_empty()
-  claim result.task.asks_enough(wheel_type.spokes)
+  claim asks_enough(result.task, wheel_type.spokes)
 
   Truing { task: measure_all(wheel_type.spokes), estimate: Estimate(wheel_type) }
-}
-
-// Readings may cover more spokes than the task asked for, but not fewer.
-fn Task.check(self, sent: [Reading], count: SpokeCount) {
-  claim succeeds == @is_answered_by(sent, count)
-
-  var measured = Set<Spoke>()
-  for at, reading in sent {
-    invariant every i in 0..at { measured.has(sent[i].spoke) and sent[i].spoke <= count }
-    invariant every spoke in measured {
-      any i in 0..at { sent[i].spoke == spoke }
-    }
-
-    if reading.spoke > count { fail Refusal.no_such_spoke(reading.spoke) }
-    if measured.has(reading.spoke) { fail Refusal.measured_twice(reading.spoke) }
-    measured.add(reading.spoke)
-  }
-
-  for spoke in @measure {
-    if not measured.has(spoke) { fail Refusal.not_measured(spoke) }
-  }
-}
-
-// A verdict rests on readings that were sent together and cover every spoke, and it's a pass just
-// when they're up to standard. They're the ones that are recorded.
-pub spec fn follows_from(
-  verdict: Verdict,
-  sent: [Reading],
-  recorded: [Reading],
-  wheel_type: WheelType,
-) -> Bool {
-  is_permutation(recorded, sent)
-    and recorded.size == wheel_type.spokes
-    and every i in 0..recorded.size { recorded[i].spoke == i + 1 }
-    and (verdict is :passed) == is_up_to_standard(sent, wheel_type)
-}
-
-// The repairs include every spoke that reads loose, and any other is stuck.
-spec fn are_due(
-  repairs: [Spoke],
-  readings: [Reading],
-  stuck: [Spoke],
-  wheel_type: WheelType,
-) -> Bool {
-  every it in readings { not reads_loose(it, wheel_type) or repairs.has(it.spoke) }
-    and every spoke in repairs {
-      stuck.has(spoke) or any it in readings { it.spoke == spoke and reads_loose(it, wheel_type) }
-    }
-}
-
-spec fn reads_loose(it: Reading, wheel_type: WheelType) -> Bool {
-  limits = if it.spoke % 2 == 1 { wheel_type.right_tension_n } else { wheel_type.left_tension_n }
-  10 * it.tension_n < limits.min
 }
 
 // Takes the readings that were made after the current task's adjustments, in any order. Returns the
@@ -208,7 +68,7 @@ pub fn Truing.submit(
   stuck: [Spoke] = [],
 ) -> Verdict? {
   claim succeeds
-    == ((old @task).is_answered_by(sent, wheel_type.spokes)
+    == (is_answered_by(old @task, sent, wheel_type.spokes)
       and feedback.is_valid(sent, wheel_type.spokes))
 
   claim if succeeds { takes_in(old @latest, sent, @latest, wheel_type.spokes) }
@@ -222,14 +82,14 @@ pub fn Truing.submit(
   claim if succeeds and result is none {
     are_safe(@task.adjustments, @latest, wheel_type, @estimate)
       and turns_none_of(@task.adjustments, stuck)
-      and @task.asks_enough(wheel_type.spokes)
+      and asks_enough(@task, wheel_type.spokes)
   }
 
   claim if succeeds and result is none { @stale.is_empty() or @task.adjustments.is_empty() }
   claim if succeeds { feedback.leaves_stale(@stale, sent, wheel_type.spokes) }
 
   // Only a turn that wasn't asked for can leave a reading stale, and so cost an extra full set.
-  claim if succeeds and (old @task).asks_enough(wheel_type.spokes) and every turn in feedback.made {
+  claim if succeeds and asks_enough(old @task, wheel_type.spokes) and every turn in feedback.made {
     any asked in old @task.adjustments { asked.spoke == turn.spoke }
   } {
     @stale.is_empty()
@@ -262,7 +122,7 @@ pub fn Truing.submit(
 
   claim if fails { identical(self, old self) }
 
-  @task.check(sent, wheel_type.spokes)
+  check_readings(@task, sent, wheel_type.spokes)
   feedback.check(sent, wheel_type.spokes)
 
   // The first set has nothing to be compared with. After a repair, what the turns did can't be told
@@ -345,7 +205,7 @@ fn Truing.after_full_set(
   claim if result is :next(task) {
     are_safe(task.adjustments, @latest, wheel_type, @estimate)
       and turns_none_of(task.adjustments, stuck)
-      and task.asks_enough(wheel_type.spokes)
+      and asks_enough(task, wheel_type.spokes)
       and are_due(task.repair, @latest, stuck, wheel_type)
       and not (task.adjustments.is_empty() and task.repair.is_empty())
   }
@@ -421,7 +281,7 @@ fn Truing.repair_or_end(
 
 fn Truing.after_arc(self, arc: [Reading], stuck: [Spoke], wheel_type: WheelType) -> Task {
   claim are_safe(result.adjustments, @latest, wheel_type, @estimate)
-  claim turns_none_of(result.adjustments, stuck) and result.asks_enough(wheel_type.spokes)
+  claim turns_none_of(result.adjustments, stuck) and asks_enough(result, wheel_type.spokes)
   claim are_due(result.repair, arc, stuck, wheel_type)
   claim @stale.is_empty() or result.adjustments.is_empty()
 

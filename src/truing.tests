@@ -1,9 +1,11 @@
 import random
 import ./bench { elastic_rim, stiff_rim, to_mm, Bench, Neighbors }
+import ./estimate { Summary }
 import ./feedback { MadeTurn }
 import ./progress { patience }
 import ./round { Turn }
 import ./samples { front, narrow, perfect, rear, with_tensions, wobbly }
+import ./task { Adjustment }
 import ./wheel { side_of, Limits, QuarterTurn, Side, Tolerance }
 
 // Does each task on the bench, as a mechanic would, and returns the verdict. Repairs are rough.

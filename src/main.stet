@@ -1,8 +1,9 @@
 // A workshop service that tells mechanics which spokes to turn to straighten a wheel.
 //
-// The work is done without ports. truing.stet decides what follows each set of readings, using
-// estimate.stet and lesson.stet to learn the wheel, planner.stet to choose turns, and progress.stet
-// to tell when they've stopped helping. job.stet is what's stored.
+// The work is done without ports. truing.stet decides what follows each set of readings. It learns
+// the wheel by estimate.stet, with slips.stet to say which rounds to trust. It chooses turns by
+// strategy.stet and planner.stet, and tells when they've stopped helping by progress.stet.
+// judges.stet says what's right, apart from all of those. job.stet is what's stored.
 //
 // What enforces each of the rules that must always hold, by its number in NOTES.md:
 //  1. Turns are safe. `judges.are_safe` is claimed of every task, and `State.rules` requires it of

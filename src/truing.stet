@@ -6,11 +6,12 @@ import ./judges {
   are_due, are_safe, asks_enough, follows_from, has_reading, is_answered_by, is_fair, takes_in,
   turns_none_of,
 }
-import ./planner { Plan }
+import ./planner
 import ./progress { Milestone }
-import ./readings { findings, is_full_set, is_up_to_standard, meets_standard, Reading }
+import ./readings { is_full_set, is_up_to_standard, meets_standard, Reading }
 import ./refusal { check_readings }
-import ./round { QuarterTurns, Round }
+import ./round { Round }
+import ./strategy
 import ./task { Reason, Task, Verdict }
 import ./wheel { all_spokes, Spoke, SpokeCount, WheelType }
 
@@ -28,17 +29,6 @@ pub data Truing {
 
 // A turn moves the rim a little outside its arc too, so older readings slowly go out of date.
 const rounds_between_full_sets = 5
-
-// The first rounds rest on a guess. So they turn less, and are tried even if the guess says that
-// they won't help, rather than condemn a rim from which nothing has been learned.
-const trial_rounds = 2
-
-const least_useful_gain = 0.5
-
-// Most wheels pass within this many rounds. After that, a straight rim only has its faulty tensions
-// put right. Otherwise the turns that keep it straight can go on pushing neighboring spokes out of
-// their limits, which isn't predicted.
-const usual_rounds = 10
 
 fn measure_all(count: SpokeCount) -> Task {
   claim result.adjustments.is_empty() and asks_enough(result, count)
@@ -227,10 +217,7 @@ fn Truing.after_full_set(
     return @give_up(:turns_stopped_helping, feedback, stuck, wheel_type)
   }
 
-  // A narrow pass, or a round that makes the wheel worse for now, is still better than a new rim.
-  plan = @useful_plan(stuck, wheel_type)
-    else planner.plan(@latest, stuck, wheel_type, @estimate, @most_quarters(), :pass_now)
-    else @tension_plan(stuck, wheel_type)
+  plan = strategy.next_plan(:full_set, @latest, stuck, wheel_type, @estimate, @rounds)
     else return @give_up(:no_safe_turn_helps, feedback, stuck, wheel_type)
 
   :next(Task { adjustments: plan.adjustments, measure: plan.arc })
@@ -293,29 +280,8 @@ fn Truing.after_arc(self, arc: [Reading], stuck: [Spoke], wheel_type: WheelType)
   if not @stale.is_empty() or @estimate.doubt is not none { return full_set }
   if meets_standard(@latest, wheel_type) { return full_set }
   if @rounds - @last_full_round >= rounds_between_full_sets { return full_set }
-  plan = @useful_plan(stuck, wheel_type) else return full_set
+  plan =
+    strategy.next_plan(:arc, @latest, stuck, wheel_type, @estimate, @rounds) else return full_set
+
   Task { adjustments: plan.adjustments, measure: plan.arc }
-}
-
-fn Truing.is_trial(self) -> Bool { @rounds < trial_rounds }
-
-fn Truing.most_quarters(self) -> QuarterTurns {
-  if @is_trial() { 2 } else { 4 }
-}
-
-fn Truing.useful_plan(self, stuck: [Spoke], wheel_type: WheelType) -> Plan? {
-  if @rounds >= usual_rounds and findings(@latest, wheel_type).is_straight(wheel_type) {
-    if @tension_plan(stuck, wheel_type) is some(found) { return found }
-  }
-
-  plan = try planner.plan(@latest, stuck, wheel_type, @estimate, @most_quarters())
-  is_unsure = @is_trial() or @estimate.doubt is not none
-  if is_unsure or plan.gain >= least_useful_gain { plan } else { none }
-}
-
-// Turns only spokes that are outside their limits, whatever that does to the rim. They all have to
-// be turned sooner or later, and one round's wobble is often undone by the others'.
-fn Truing.tension_plan(self, stuck: [Spoke], wheel_type: WheelType) -> Plan? {
-  within = @latest.filter(it => wheel_type.limits(it.spoke).allow(it.tension_n)).map(it => it.spoke)
-  planner.plan(@latest, stuck + within, wheel_type, @estimate, @most_quarters())
 }

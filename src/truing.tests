@@ -3,7 +3,7 @@ import ./bench { elastic_rim, stiff_rim, to_mm, Bench, Neighbors }
 import ./estimate { Summary }
 import ./feedback { MadeTurn }
 import ./progress { patience }
-import ./round { Turn }
+import ./round { QuarterTurns, Turn }
 import ./samples { front, narrow, perfect, rear, with_tensions, wobbly }
 import ./task { Adjustment }
 import ./wheel { side_of, Limits, QuarterTurn, Side, Tolerance }

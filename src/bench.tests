@@ -5,7 +5,8 @@ import math { tau }
 import random
 import ./task { Adjustment }
 import ./readings { Reading }
-import ./wheel { Mm, WheelType }
+import ./test_wheels { to_mm, TestWheel }
+import ./wheel { Spoke, WheelType }
 
 // How much of a spoke's pull goes into each wave around the rim, from none to nine crests.
 const sideways_waves = [0.5, 1.0, 1.5, 0.9, 0.35, 0.15, 0.07, 0.04, 0.02, 0.01]
@@ -27,10 +28,20 @@ pub type Neighbors = [F64; 3]
 pub const stiff_rim: Neighbors = [3.0, -7.0, 0.0]
 pub const elastic_rim: Neighbors = [-8.0, -24.0, 12.0]
 
+// Only the spokes that are two away lose tension to a turn, but they lose half of what it adds.
+pub const lopsided_rim: Neighbors = [3.0, -25.0, 0.0]
+
+// A careful repair leaves a spoke in the middle of a front wheel's limits. A rough one leaves it
+// under them, so that the job has to go on and tighten it.
+const careful_repair_n = 1000.0
+pub const rough_repair_n = 700.0
+
 pub type Bench {
   pub points: List<Point>,
   pub sideways_sign: F64 = 1.0,  // -1 if the gauge is on the other side of the rim
   pub roundness_sign: F64 = 1.0,
+  pub repairs_to_n: F64 = careful_repair_n,
+  pub readonly runouts_mm: List<F64> = [],  // the rim's own, sideways, each time it was measured
   neighbors: Neighbors,
   rng: random.Rng,
   noise: F64 = 1.0,
@@ -107,11 +118,7 @@ pub fn Bench.mend(edit self, spoke: Int, tension_n: F64) {
   @turn(spoke, point.play + (tension_n - point.tension_n) / (50.0 * point.pull))
 }
 
-pub fn Bench.adjust(edit self, adjustments: [Adjustment]) {
-  for adjustment in adjustments { @turn(adjustment.spoke, F64(adjustment.quarter_turns)) }
-}
-
-pub fn Bench.runout_mm(self) -> F64 {
+fn Bench.runout_mm(self) -> F64 {
   var low = F64.infinity(), high = -F64.infinity()
   for point in @points {
     low = min(low, point.sideways_mm)
@@ -121,21 +128,41 @@ pub fn Bench.runout_mm(self) -> F64 {
   high - low
 }
 
-pub fn to_mm(mm: F64) -> Mm {
-  Mm.from_float(mm, :half_even) else panic("it's off the gauge")
+// Has a spoke lose this much tension by itself, or all that it has.
+pub fn Bench.slip(edit self, spoke: Int, lost_n: F64) {
+  @mend(spoke, max(@points[spoke - 1].tension_n - lost_n, 0.0))
 }
 
-pub fn Bench.measure(edit self, spokes: [Int]) -> List<Reading> {
-  spokes.map(spoke => {
-    point = @points[spoke - 1]
-    Reading {
-      spoke,
-      sideways_mm: to_mm(@sideways_sign * point.sideways_mm + 0.015 * @noise * @rng.normal()),
-      roundness_mm: to_mm(@roundness_sign * point.roundness_mm + 0.015 * @noise * @rng.normal()),
-      tension_n: (point.tension_n + 15.0 * @noise * @rng.normal()).round()
-        .to_int_clamped(0, 10_000),
-    }
-  })
+// Gives the left and the right spokes these tensions, without moving the rim.
+pub fn Bench.set_tensions(edit self, left_n: F64, right_n: F64) {
+  for at in 0..@points.size {
+    @points[at].tension_n = if at % 2 == 0 { right_n } else { left_n }
+  }
+}
+
+pub Bench is TestWheel {
+  fn adjust(edit self, adjustments: [Adjustment]) {
+    for adjustment in adjustments { @turn(adjustment.spoke, F64(adjustment.quarter_turns)) }
+  }
+
+  fn repair(edit self, spokes: [Spoke]) -> List<Int> {
+    for spoke in spokes { @mend(spoke, @repairs_to_n) }
+    spokes.map(spoke => Int(spoke))
+  }
+
+  fn measure(edit self, spokes: [Int]) -> List<Reading> {
+    @runouts_mm.push(@runout_mm())
+    spokes.map(spoke => {
+      point = @points[spoke - 1]
+      Reading {
+        spoke,
+        sideways_mm: to_mm(@sideways_sign * point.sideways_mm + 0.015 * @noise * @rng.normal()),
+        roundness_mm: to_mm(@roundness_sign * point.roundness_mm + 0.015 * @noise * @rng.normal()),
+        tension_n: (point.tension_n + 15.0 * @noise * @rng.normal()).round()
+          .to_int_clamped(0, 10_000),
+      }
+    })
+  }
 }
 
 pub fn Bench.measure_all(edit self) -> List<Reading> {

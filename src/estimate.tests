@@ -1,7 +1,7 @@
 import ./bench { elastic_rim, stiff_rim, Bench, Neighbors }
 import ./readings { Reading }
 import ./round { QuarterTurns, Turn }
-import ./samples { front, perfect, with_tensions }
+import ./samples { front, front_36, perfect, with_tensions }
 import ./wheel { side_of, MmPerTurn, QuarterTurn, Spoke, SpokeCount }
 
 fn is_near(value: F64, expected: F64) -> Bool { (value - expected).abs() < 0.01 }
@@ -292,12 +292,11 @@ data Mishap { quarters: [QuarterTurns; 4], spoke: SpokeOf36, lost_n: Loss }
 // Makes the turns in each of three rounds, and has the spoke slip in these. Each round is measured
 // on its arc, and then all around.
 fn Mishap.expect_no_reversal(self, slipping_rounds: [Int], neighbors: Neighbors) {
-  wheel_type = WheelType { ..front, spokes: 36 }
   turns = List
     .filled_by(4, i => Turn { spoke: i + 1, quarter_turns: @quarters[i] })
     .filter(turn => turn.quarter_turns != 0)
 
-  var estimate = Estimate(wheel_type), bench = Bench.exact(wheel_type, pull: 1.0, neighbors)
+  var estimate = Estimate(front_36), bench = Bench.exact(front_36, pull: 1.0, neighbors)
   for edit point in bench.points { point.tension_n = 5000.0 }
   for round in 1..=3 {
     var latest = bench.measure_all()
@@ -305,9 +304,9 @@ fn Mishap.expect_no_reversal(self, slipping_rounds: [Int], neighbors: Neighbors)
     if slipping_rounds.has(round) { bench.turn(@spoke, -F64(@lost_n) / 50.0) }
     all = bench.measure_all()
     arc = all.filter(now => turns.any(turn => ring.distance(turn.spoke, now.spoke, 36) <= 5))
-    if not turns.is_empty() { estimate.learn(Round(turns, latest, arc, wheel_type)) }
+    if not turns.is_empty() { estimate.learn(Round(turns, latest, arc, front_36)) }
     for now in arc { latest[now.spoke - 1] = now }
-    estimate.look_for_slip(Round([], latest, all, wheel_type))
+    estimate.look_for_slip(Round([], latest, all, front_36))
 
     (left, right) = (estimate.movement(:left, 0), estimate.movement(:right, 0))
     expect left.sideways_mm < 0.0 < right.sideways_mm

@@ -1,9 +1,10 @@
 import random
-import ./bench { to_mm, Bench }
+import ./bench { Bench }
 import ./estimate { Estimate }
 import ./feedback { MadeTurn }
 import ./round { Round, Turn }
 import ./samples { demo, front, narrow, one_slack_spoke, perfect, stamp }
+import ./test_wheels { to_mm }
 import ./wheel { side_of, Spoke }
 
 test "only readings for the current step count" {

@@ -9,7 +9,9 @@ import ./bench { elastic_rim, Bench }
 import ./feedback { MadeTurn }
 import ./task { Adjustment }
 import ./readings { Reading }
-import ./samples { demo, demo_set, front, narrow, one_slack_spoke, perfect, with_tensions, wobbly }
+import ./samples {
+  demo, demo_set, front, front_36, narrow, one_slack_spoke, perfect, with_tensions, wobbly,
+}
 import ./wheel { Limits, Mm, Newtons, Spoke, WheelType }
 
 fn with_server(scenario: fn()) {
@@ -345,13 +347,15 @@ test "a spoke is loose under a tenth of its own side's least tension" with scena
     expect ending(outcome(head, front, with_tensions(front, [(7, 79)])))
       == "check_spokes loose_spokes [7]"
 
-    dished = WheelType { ..front, left_tension_n: Limits { min: 500, max: 1200 } }
+    low_left_limit = WheelType { ..front, left_tension_n: Limits { min: 500, max: 1200 } }
     for (spoke, tension, expected) in [
       (8, 49, "check_spokes loose_spokes [8]"),
       (8, 50, "replace_rim turns_stopped_helping []"),
       (7, 50, "check_spokes loose_spokes [7]"),
     ] {
-      expect ending(outcome(head, dished, with_tensions(dished, [(spoke, tension)]))) == expected
+      expect ending(outcome(head, low_left_limit, with_tensions(low_left_limit, [
+        (spoke, tension),
+      ]))) == expected
     }
   })
 }
@@ -924,7 +928,7 @@ test "a job keeps the limits that it started with" with scenarios {
 test "when two mechanics answer the same step, only one set counts" with scenarios {
   with_server(() => {
     head = log_in("head")
-    small = head.post("/wheel-types", json.encode(WheelType { ..front, spokes: 8 })).text_at("id")
+    small = head.post("/wheel-types", json.encode(demo)).text_at("id")
     (id, clients) = (start_job(head, "W1", small).text_at("id"), [head, hire(head, "ann")])
     statuses = simulate(only: [], () => {
       tasks.map_index(2, i => submit(clients[i], id, 1, one_slack_spoke()[..8]).status())
@@ -1116,8 +1120,7 @@ test "a full set that looks backward can pass the wheel, and teaches nothing" wi
 
 // Does a job on an elastic rim whose sideways gauge reads the other way, and returns each reply.
 fn learn_reversed_gauge(head: TestClient, before_each_step: fn()) -> List<Reply> {
-  wheel_type = WheelType { ..front, spokes: 36 }
-  var bench = Bench.exact(wheel_type, neighbors: elastic_rim), job = fresh_job(head, wheel_type)
+  var bench = Bench.exact(front_36, neighbors: elastic_rim), job = fresh_job(head, front_36)
   bench.sideways_sign = -1.0
   bench.turn(1, 8.0)
   List.filled_by(6, _ => {

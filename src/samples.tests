@@ -1,7 +1,7 @@
 // Values that several files' tests use.
 import ./job { Stamp }
 import ./readings { Reading }
-import ./wheel { Limits, Newtons, Spoke, WheelType }
+import ./wheel { Limits, Newtons, QuarterTurn, Spoke, WheelType }
 
 pub const front = WheelType {
   name: "Front",
@@ -12,6 +12,11 @@ pub const front = WheelType {
   right_tension_n: Limits { min: 800, max: 1200 },
 }
 
+pub const front_36 = WheelType { ..front, spokes: 36 }
+
+// The type in README.md's example.
+pub const demo = WheelType { ..front, name: "Demo", spokes: 8 }
+
 pub const rear = WheelType {
   name: "Rear",
   spokes: 36,
@@ -21,11 +26,41 @@ pub const rear = WheelType {
   right_tension_n: Limits { min: 1000, max: 1400 },
 }
 
+// No one tension suits both of its sides, and 1,000 N only just suits the right.
+pub const dished = WheelType {
+  ..front_36,
+  left_tension_n: Limits { min: 600, max: 900 },
+  right_tension_n: Limits { min: 1000, max: 1300 },
+}
+
 // A spoke in the middle of these limits has no room for a quarter turn.
 pub const narrow = WheelType {
   ..front,
   left_tension_n: Limits { min: 970, max: 1030 },
   right_tension_n: Limits { min: 970, max: 1030 },
+}
+
+// A quarter turn does twice as much as usual, and uses up most of the sideways tolerance.
+pub const coarse_and_tight = WheelType {
+  ..front_36,
+  sideways_tolerance_mm: 0.3,
+  left_tension_n: Limits { min: 900, max: 1100 },
+  right_tension_n: Limits { min: 900, max: 1100 },
+  quarter_turn: QuarterTurn { sideways_mm: 0.24, roundness_mm: 0.06, tension_n: 100 },
+}
+
+// Its guess is about a fifth of what a turn does on a Bench whose `pull` is 2.
+pub const low_guess = WheelType {
+  ..front_36,
+  quarter_turn: QuarterTurn { sideways_mm: 0.04, roundness_mm: 0.01, tension_n: 25 },
+}
+
+// Its guess is five times the tension that a turn adds on a Bench, and nearly fills its limits.
+pub const high_tension_guess = WheelType {
+  ..front,
+  left_tension_n: Limits { min: 850, max: 1150 },
+  right_tension_n: Limits { min: 850, max: 1150 },
+  quarter_turn: QuarterTurn { tension_n: 250 },
 }
 
 // A full set from a straight wheel, with each tension in the middle of its limits.
@@ -63,8 +98,6 @@ pub fn wobbly(wheel_type: WheelType, tensions: [(Spoke, Newtons)]) -> List<Readi
   readings[0].sideways_mm = 0.6
   readings
 }
-
-pub const demo = WheelType { ..front, name: "Demo", spokes: 8 }
 
 // The first full set of README.md's example, with these spokes' tensions changed.
 pub fn demo_set(tensions: [(Spoke, Newtons)]) -> List<Reading> {

@@ -19,10 +19,11 @@
 //  6. A rim isn't blamed for its spokes. `judges.is_fair` is claimed of every verdict, and
 //     `State.rules` requires it of every new one.
 //  7. Jobs end. progress.stet gives each ten rounds to improve, and only two fresh starts.
-//     truing.tests runs bent rims, generated readings and endless setbacks to their ends.
+//     verdicts.tests runs bent rims and endless setbacks to their ends, and truing.tests does
+//     that for generated readings.
 //  8. A slip reverses nothing. slips.stet allows no reversal from just one round, or from one that
-//     a slip could explain. truing.tests slips each spoke in turn, and estimate.tests draws slips
-//     and the turns around them.
+//     a slip could explain. learning.tests slips each spoke in turn, and estimate.tests draws
+//     slips and the turns around them.
 //  9. A wrong estimate is corrected. lesson.stet lets a rival replace it. estimate.tests draws
 //     wheels, guesses, rims and misleading rounds.
 // 10. Readings and results are kept. Each set names its step, and `State.rules` keeps steps and

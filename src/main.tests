@@ -12,7 +12,8 @@ import ./readings { Reading }
 import ./samples {
   demo, demo_set, front, front_36, narrow, one_slack_spoke, perfect, with_tensions, wobbly,
 }
-import ./wheel { Limits, Mm, Newtons, Spoke, WheelType }
+import ./test_wheels { unchanging, TestWheel }
+import ./wheel { all_spokes, Limits, Mm, Newtons, Spoke, WheelType }
 
 fn with_server(scenario: fn()) {
   scenarios.run(main, settings: ["HEAD_NAME=head", "HEAD_PASSWORD=head password"], scenario)
@@ -61,11 +62,11 @@ fn is_outranked(reply: Reply) -> Bool {
 test "a new head mechanic removes the one who has left" with scenarios {
   with_server(() => {
     (head, head_id) = (log_in("head"), id_of("head"))
-    job_id = new_job(head)
+    job = new_job(head, front)
     start_as("head2")
     (head2, head2_id) = (log_in("head2"), id_of("head2"))
-    expect head.put("/wheel-types/{add_front(head2)}", json.encode(narrow)).status() == 200
-    expect head2.put("/wheel-types/{add_front(head)}", json.encode(narrow)).status() == 200
+    expect head.put("/wheel-types/{add_type(head2, front)}", json.encode(narrow)).status() == 200
+    expect head2.put("/wheel-types/{add_type(head, front)}", json.encode(narrow)).status() == 200
     expect is_outranked(head.delete("/mechanics/{head2_id}"))
     expect is_outranked(head2.delete("/mechanics/{head2_id}"))
 
@@ -76,7 +77,7 @@ test "a new head mechanic removes the one who has left" with scenarios {
       expect head.get("/wheel-types").status() == 401 and try_log_in(name).status() == 401
     }
 
-    expect head2.get("/jobs/{job_id}").text_at("started.mechanic_name") == "head"
+    expect reread(head2, job).text_at("started.mechanic_name") == "head"
     start_as("head3")
     expect log_in("head3").delete("/mechanics/{head2_id}").status() == 204
   })
@@ -169,7 +170,7 @@ test "every mechanic reads wheel types, and only the head mechanic changes them"
   with_server(() => {
     head = log_in("head")
     ann = hire(head, "ann")
-    id = head.post("/wheel-types", json.encode(front)).text_at("id")
+    id = add_type(head, front)
     renamed = json.encode(front).replace("Front", "Cargo")
     expect ann.post("/wheel-types", renamed).status() == 403
     expect ann.put("/wheel-types/{id}", renamed).status() == 403
@@ -182,8 +183,9 @@ test "every mechanic reads wheel types, and only the head mechanic changes them"
   })
 }
 
-fn add_front(head: TestClient) -> Text {
-  head.post("/wheel-types", json.encode(front)).text_at("id")
+// Returns the new type's id.
+fn add_type(head: TestClient, wheel_type: WheelType) -> Text {
+  head.post("/wheel-types", json.encode(wheel_type)).text_at("id")
 }
 
 fn start_job(client: TestClient, wheel: Str, wheel_type_id: Str) -> Reply {
@@ -193,77 +195,117 @@ fn start_job(client: TestClient, wheel: Str, wheel_type_id: Str) -> Reply {
   )
 }
 
-// Returns the id of a new job on a front wheel.
-fn new_job(head: TestClient) -> Text { start_job(head, "W1", add_front(head)).text_at("id") }
-
-fn submit(client: TestClient, id: Str, step: Int, sent: List<Reading>) -> Reply {
-  client.post("/jobs/{id}/readings", json.object().put("step", step).put("readings", sent).finish())
+// Starts a job on a new type and a new wheel. From here on, a job is any reply that shows it.
+fn new_job(head: TestClient, wheel_type: WheelType) -> Reply {
+  type_id = add_type(head, wheel_type)
+  start_job(head, wheel: type_id, type_id)
 }
 
-// Does what each reply says, and returns the last one.
-fn follow_job(client: TestClient, id: Str, take bench: Bench) -> Reply {
-  var reply = client.get("/jobs/{id}")
-  while reply.text_at("status") == "open" {
-    bench.adjust(json.decode<List<Adjustment>>(reply.json_at("next.adjustments")))
-    sent = bench.measure(json.decode<List<Int>>(reply.json_at("next.measure")))
-    reply = submit(client, id, reply.int_at("next.step"), sent)
+fn path_of(job: Reply) -> Text { "/jobs/{job.text_at("id")}" }
+fn reread(client: TestClient, job: Reply) -> Reply { client.get(path_of(job)) }
+fn saved_steps(client: TestClient, job: Reply) -> Reply { client.get("{path_of(job)}/steps") }
+fn cancel(client: TestClient, job: Reply) -> Reply { client.post("{path_of(job)}/cancel", "") }
+
+fn adjustments_asked(job: Reply) -> List<Adjustment> {
+  json.decode<List<Adjustment>>(job.json_at("next.adjustments"))
+}
+
+fn spokes_asked(job: Reply) -> List<Spoke> {
+  json.try_decode<List<Spoke>>(job.json_at("next.measure")) else panic("it isn't a list of spokes")
+}
+
+// Answers the step that `job` shows. Of these readings, it sends the ones that the step asks for,
+// along with any `lists`, such as `"stuck":[8]`. A test may name other `spokes`, or another `step`.
+fn answer(
+  client: TestClient,
+  job: Reply,
+  readings: [Reading],
+  lists: Str = "",
+  spokes: List<Spoke>? = none,
+  step: Int? = none,
+) -> Reply {
+  sent = (spokes else spokes_asked(job)).map(spoke => {
+    readings.first_where(it => it.spoke == spoke) else panic("the test has no such reading")
+  })
+
+  number = step else job.int_at("next.step")
+  rest = if lists.is_empty() { "" } else { ",{lists}" }
+  body = "\{\"step\":{number},\"readings\":{json.encode(sent)}{rest}}"
+  client.post("{path_of(job)}/readings", body)
+}
+
+// Makes a step's adjustments on this wheel, and returns the readings that it asks for.
+fn turn_and_measure(job: Reply, edit wheel: any TestWheel) -> List<Reading> {
+  wheel.adjust(adjustments_asked(job))
+  wheel.measure(spokes_asked(job).map(spoke => Int(spoke)))
+}
+
+// Does each step on this wheel, and returns the last reply. It makes no repairs, so it either goes
+// on without them or stops when they're asked for.
+fn follow(
+  client: TestClient,
+  take job: Reply,
+  take wheel: any TestWheel,
+  stops_for_repairs: Bool = false,
+) -> Reply {
+  while job.text_at("status") == "open" {
+    if stops_for_repairs and job.json_at("next.repair") != "[]" { break }
+    job = answer(client, job, turn_and_measure(job, edit wheel))
   }
 
-  reply
+  job
 }
 
 test "a mechanic straightens a wheel, and its pass record outlasts their account" with scenarios {
   with_server(() => {
     head = log_in("head")
-    id = new_job(head)
-    done = follow_job(hire(head, "ann"), id, Bench(front, seed: 1, pull: 1.5, disorder: 2.0))
+    job = new_job(head, front)
+    done = follow(hire(head, "ann"), job, Bench(front, seed: 1, pull: 1.5, disorder: 2.0))
     expect done.text_at("status") == "passed" and done.text_at("ended.mechanic_name") == "ann"
     expect done.int_at("result.readings.size") == 32
     expect done.int_at("result.findings.spokes_outside_limits.size") == 0
 
-    steps = head.get("/jobs/{id}/steps")
+    steps = saved_steps(head, job)
     expect steps.int_at("items.1.adjustments.size") > 0
       and steps.int_at("items.1.readings.size") < 32
     last = steps.int_at("items.size") - 1
     expect steps.json_at("items.{last}.readings") == done.json_at("result.readings")
 
     expect head.delete("/mechanics/{done.text_at("ended.mechanic_id")}").status() == 204
-    expect head.get("/jobs/{id}").body == done.body
-    expect submit(head, id, last + 2, perfect(front)).text_at("error") == "job_ended"
-    expect head.post("/jobs/{id}/cancel", "").text_at("error") == "job_ended"
+    expect reread(head, job).body == done.body
+    expect answer(head, job, perfect(front), step: last + 2).text_at("error") == "job_ended"
+    expect cancel(head, job).text_at("error") == "job_ended"
   })
 }
 
 test "a job's saved steps are what the mechanic was told, and what they sent" with scenarios {
   with_server(() => {
     head = log_in("head")
-    id = new_job(head)
-    var bench = Bench(front, seed: 2, pull: 1.0, disorder: 2.0), reply = head.get("/jobs/{id}")
-    while reply.text_at("status") == "open" {
-      (step, told) = (reply.int_at("next.step"), reply.json_at("next.adjustments"))
-      bench.adjust(json.decode<List<Adjustment>>(told))
-      sent = bench.measure(json.decode<List<Int>>(reply.json_at("next.measure"))).reversed()
-      reply = submit(head, id, step, sent)
+    var bench = Bench(front, seed: 2, pull: 1.0, disorder: 2.0), job = new_job(head, front)
+    while job.text_at("status") == "open" {
+      (step, told) = (job.int_at("next.step"), job.json_at("next.adjustments"))
+      sent = turn_and_measure(job, edit bench).reversed()
+      job = answer(head, job, sent, spokes: sent.map(it => it.spoke))
 
-      (steps, last) = (head.get("/jobs/{id}/steps"), "items.{step - 1}")
+      (steps, last) = (saved_steps(head, job), "items.{step - 1}")
       expect steps.int_at("items.size") == step and steps.int_at("{last}.step") == step
       expect steps.json_at("{last}.adjustments") == told
       expect json.decode<List<Reading>>(steps.json_at("{last}.readings")) == sent
-      expect head.get("/jobs/{id}").body == reply.body
+      expect reread(head, job).body == job.body
     }
 
-    expect reply.text_at("status") == "passed"
+    expect job.text_at("status") == "passed"
   })
 }
 
 test "readings that repeat an idempotency key get the first reply, and count once" with scenarios {
   with_server(() => {
     head = log_in("head")
-    (id, retrying) = (new_job(head), head.with_header("idempotency-key", "step-1"))
-    first = submit(retrying, id, 1, one_slack_spoke())
-    again = submit(retrying, id, 1, one_slack_spoke())
+    (job, retrying) = (new_job(head, front), head.with_header("idempotency-key", "step-1"))
+    first = answer(retrying, job, one_slack_spoke())
+    again = answer(retrying, job, one_slack_spoke())
     expect first.status() == 200 and again.status() == 200 and again.body == first.body
-    expect head.get("/jobs/{id}/steps").int_at("items.size") == 1
+    expect saved_steps(head, job).int_at("items.size") == 1
   })
 }
 
@@ -272,30 +314,19 @@ test "a kinked rim ends with a recommendation to replace it" with scenarios {
     head = log_in("head")
     var bench = Bench(front, seed: 1, pull: 1.0, disorder: 1.0)
     bench.points[9].sideways_mm += 5.0
-    done = follow_job(head, new_job(head), bench)
+    done = follow(head, new_job(head, front), bench)
     expect done.text_at("status") == "replace_rim"
     expect done.text_at("result.reason") == "turns_stopped_helping"
   })
 }
 
-// Answers each step from the same full set, whatever is turned, and returns the last reply.
-fn follow_unchanging(client: TestClient, id: Str, readings: [Reading]) -> Reply {
-  var reply = client.get("/jobs/{id}")
-  while reply.text_at("status") == "open" {
-    asked = json.decode<List<Int>>(reply.json_at("next.measure"))
-    reply = submit(client, id, reply.int_at("next.step"), asked.map(spoke => readings[spoke - 1]))
-  }
-
-  reply
-}
-
 test "a broken spoke ends the job in check_spokes, and the mended wheel passes" with scenarios {
   with_server(() => {
     head = log_in("head")
-    type_id = add_front(head)
-    id = start_job(head, "W1", type_id).text_at("id")
+    type_id = add_type(head, front)
+    job = start_job(head, "W1", type_id)
     readings = with_tensions(front, [(7, 0)])
-    done = follow_unchanging(hire(head, "ann"), id, readings)
+    done = follow(hire(head, "ann"), job, unchanging(readings))
     expect done.text_at("status") == "check_spokes"
     expect done.text_at("result.reason") == "loose_spokes"
     expect done.json_at("result.findings.loose_spokes") == "[7]"
@@ -305,31 +336,22 @@ test "a broken spoke ends the job in check_spokes, and the mended wheel passes" 
     expect json.decode<List<Reading>>(done.json_at("result.readings")) == readings
     expect done.text_at("ended.mechanic_name") == "ann"
 
-    steps = head.get("/jobs/{id}/steps")
+    steps = saved_steps(head, job)
     step_count = steps.int_at("items.size")
     expect step_count == 2 and steps.json_at("items.1.adjustments") == "[]"
     expect steps.json_at("items.0.repair") == "[]" and steps.json_at("items.1.repair") == "[7]"
-    for refused in [
-      submit(head, id, step_count + 1, perfect(front)),
-      head.post("/jobs/{id}/cancel", ""),
-    ] {
+    for refused in [answer(head, job, perfect(front), step: step_count + 1), cancel(head, job)] {
       expect refused.status() == 409 and refused.text_at("error") == "job_ended"
     }
 
     start([])
-    expect head.get("/jobs/{id}").body == done.body
+    expect reread(head, job).body == done.body
     expect head.get("/jobs").text_at("items.0.status") == "check_spokes"
 
-    mended = submit(head, start_job(head, "W1", type_id).text_at("id"), 1, perfect(front))
+    mended = answer(head, start_job(head, "W1", type_id), perfect(front))
     expect mended.text_at("status") == "passed"
     expect mended.json_at("result.findings.loose_spokes") == "[]"
   })
-}
-
-// Runs a job on a new type and a new wheel, whose readings never change.
-fn outcome(head: TestClient, wheel_type: WheelType, readings: [Reading]) -> Reply {
-  type_id = head.post("/wheel-types", json.encode(wheel_type)).text_at("id")
-  follow_unchanging(head, start_job(head, type_id, type_id).text_at("id"), readings)
 }
 
 // A result's status, reason and loose spokes.
@@ -341,21 +363,18 @@ fn ending(done: Reply) -> Text {
 test "a spoke is loose under a tenth of its own side's least tension" with scenarios {
   with_server(() => {
     head = log_in("head")
-    slack = outcome(head, front, with_tensions(front, [(7, 80)]))
-    expect ending(slack) == "replace_rim turns_stopped_helping []"
-    expect slack.json_at("result.findings.spokes_outside_limits") == "[7]"
-    expect ending(outcome(head, front, with_tensions(front, [(7, 79)])))
-      == "check_spokes loose_spokes [7]"
-
     low_left_limit = WheelType { ..front, left_tension_n: Limits { min: 500, max: 1200 } }
-    for (spoke, tension, expected) in [
-      (8, 49, "check_spokes loose_spokes [8]"),
-      (8, 50, "replace_rim turns_stopped_helping []"),
-      (7, 50, "check_spokes loose_spokes [7]"),
+    for (wheel_type, spoke, tension, expected) in [
+      (front, 7, 80, "replace_rim turns_stopped_helping []"),
+      (front, 7, 79, "check_spokes loose_spokes [7]"),
+      (low_left_limit, 8, 49, "check_spokes loose_spokes [8]"),
+      (low_left_limit, 8, 50, "replace_rim turns_stopped_helping []"),
+      (low_left_limit, 7, 50, "check_spokes loose_spokes [7]"),
     ] {
-      expect ending(outcome(head, low_left_limit, with_tensions(low_left_limit, [
-        (spoke, tension),
-      ]))) == expected
+      readings = with_tensions(wheel_type, [(spoke, tension)])
+      done = follow(head, new_job(head, wheel_type), unchanging(readings))
+      expect ending(done) == expected
+      expect done.json_at("result.findings.spokes_outside_limits") == "[{spoke}]"
     }
   })
 }
@@ -363,11 +382,12 @@ test "a spoke is loose under a tenth of its own side's least tension" with scena
 test "every loose spoke is listed, in ascending order" with scenarios {
   with_server(() => {
     head = log_in("head")
-    expect ending(outcome(head, front, with_tensions(front, [(32, 0), (1, 0)])))
+    two_loose = with_tensions(front, [(32, 0), (1, 0)])
+    expect ending(follow(head, new_job(head, front), unchanging(two_loose)))
       == "check_spokes loose_spokes [1,32]"
 
     newly_laced = perfect(front).map(reading => Reading { ..reading, tension_n: 0 })
-    expect ending(outcome(head, front, newly_laced))
+    expect ending(follow(head, new_job(head, front), unchanging(newly_laced)))
       == "check_spokes loose_spokes {json.encode(List.filled_by(32, i => i + 1))}"
   })
 }
@@ -377,10 +397,11 @@ test "even a badly bent rim isn't condemned while a spoke is loose" with scenari
     head = log_in("head")
     var readings = perfect(front)
     readings[0].sideways_mm = 3
-    expect ending(outcome(head, front, readings)) == "replace_rim turns_stopped_helping []"
+    expect ending(follow(head, new_job(head, front), unchanging(readings)))
+      == "replace_rim turns_stopped_helping []"
 
     readings[6].tension_n = 0
-    done = outcome(head, front, readings)
+    done = follow(head, new_job(head, front), unchanging(readings))
     expect ending(done) == "check_spokes loose_spokes [7]"
     expect done.json_at("result.findings.sideways_runout_mm") == "3.000"
   })
@@ -389,20 +410,19 @@ test "even a badly bent rim isn't condemned while a spoke is loose" with scenari
 test "limits that leave no room for a turn end the job in check_spokes" with scenarios {
   with_server(() => {
     head = log_in("head")
-    type_id = head.post("/wheel-types", json.encode(narrow)).text_at("id")
+    type_id = add_type(head, narrow)
     for tension in [1000, 981] {
-      id = start_job(head, "W1", type_id).text_at("id")
-      expect ending(submit(head, id, 1, wobbly(narrow, [(5, tension)])))
+      job = start_job(head, "W1", type_id)
+      expect ending(answer(head, job, wobbly(narrow, [(5, tension)])))
         == "check_spokes no_room_to_turn []"
     }
 
-    just_room =
-      submit(head, start_job(head, "W2", type_id).text_at("id"), 1, wobbly(narrow, [(5, 980)]))
+    just_room = answer(head, start_job(head, "W2", type_id), wobbly(narrow, [(5, 980)]))
     expect just_room.text_at("status") == "open"
     expect just_room.json_at("next.adjustments")
       == `[{"spoke":5,"quarter_turns":1,"predicted_tension_n":1030}]`
 
-    straight = submit(head, start_job(head, "W3", type_id).text_at("id"), 1, perfect(narrow))
+    straight = answer(head, start_job(head, "W3", type_id), perfect(narrow))
     expect straight.text_at("status") == "passed"
   })
 }
@@ -410,36 +430,18 @@ test "limits that leave no room for a turn end the job in check_spokes" with sce
 test "readings that are refused change nothing" with scenarios {
   with_server(() => {
     head = log_in("head")
-    (id, all) = (new_job(head), perfect(front))
-    before = head.get("/jobs/{id}").body
-    expect submit(head, "missing", 1, all).status() == 404
-    expect submit(head, id, 2, all).text_at("error") == "wrong_step"
-    expect submit(head, id, 1, all[..31]).text_at("message") == "spoke 32 needs a reading"
-    expect submit(head, id, 1, all + all).text_at("error") == "measured_twice"
-    expect submit(head, id, 1, [Reading { ..all[0], spoke: 33 }]).text_at("error")
-      == "no_such_spoke"
-    expect head.get("/jobs/{id}").body == before
-    expect head.get("/jobs/{id}/steps").int_at("items.size") == 0
+    (job, readings, all) = (new_job(head, front), perfect(front_36), all_spokes(32))
+    body = json.object().put("step", 1).put("readings", perfect(front)).finish()
+    expect head.post("/jobs/missing/readings", body).status() == 404
+    expect answer(head, job, readings, step: 2).text_at("error") == "wrong_step"
+    expect answer(head, job, readings, spokes: all[..31]).text_at("message")
+      == "spoke 32 needs a reading"
+
+    expect answer(head, job, readings, spokes: all + all).text_at("error") == "measured_twice"
+    expect answer(head, job, readings, spokes: [33]).text_at("error") == "no_such_spoke"
+    expect reread(head, job).body == job.body
+    expect saved_steps(head, job).int_at("items.size") == 0
   })
-}
-
-// Starts a job on a new type and a new wheel.
-fn fresh_job(head: TestClient, wheel_type: WheelType) -> Reply {
-  type_id = head.post("/wheel-types", json.encode(wheel_type)).text_at("id")
-  start_job(head, type_id, type_id)
-}
-
-// Sends these readings for the job's next step, along with `lists`, such as `"stuck":[8]`.
-fn report(client: TestClient, job: Reply, sent: List<Reading>, lists: Str = "") -> Reply {
-  rest = if lists.is_empty() { "" } else { ",{lists}" }
-  body = "\{\"step\":{job.int_at("next.step")},\"readings\":{json.encode(sent)}{rest}}"
-  client.post("/jobs/{job.text_at("id")}/readings", body)
-}
-
-// The same, with just those readings of a full set that the step asks for.
-fn answer(client: TestClient, job: Reply, all: [Reading], lists: Str = "") -> Reply {
-  asked = json.decode<List<Int>>(job.json_at("next.measure"))
-  report(client, job, asked.map(spoke => all[spoke - 1]), lists)
 }
 
 fn made(turns: [(Int, Int)]) -> Text {
@@ -448,13 +450,12 @@ fn made(turns: [(Int, Int)]) -> Text {
 }
 
 fn turns_asked(job: Reply) -> List<(Int, Int)> {
-  json.decode<List<Adjustment>>(job.json_at("next.adjustments"))
-    .map(it => (it.spoke, it.quarter_turns))
+  adjustments_asked(job).map(it => (it.spoke, it.quarter_turns))
 }
 
 // The job in README.md's example, at its second step.
 fn demo_job(head: TestClient) -> Reply {
-  job = answer(head, fresh_job(head, demo), demo_set([]))
+  job = answer(head, new_job(head, demo), demo_set([]))
   expect turns_asked(job) == [(7, 1), (8, 2), (1, -2), (2, 2)]
   job
 }
@@ -473,7 +474,7 @@ test "a job learns from the turns that were really made" with scenarios {
     reversed = answer(head, demo_job(head), turned_backward(), opposite)
     expect reversed.json_at("estimate") == as_asked.json_at("estimate")
     expect reversed.json_at("next.check_direction") == "false"
-    steps = head.get("/jobs/{reversed.text_at("id")}/steps")
+    steps = saved_steps(head, reversed)
     expect steps.json_at("items.0.made") == "[]" and steps.contains(opposite)
 
     // The adjustments that aren't listed were made as asked.
@@ -505,7 +506,7 @@ test "a step that looks backward teaches nothing, and the mechanic is warned" wi
     expect warned.json_at("next.check_direction") == "true"
 
     start([])
-    expect head.get("/jobs/{first.text_at("id")}").body == warned.body
+    expect reread(head, first).body == warned.body
     expect answer(head, warned, turned_backward()).json_at("next.check_direction") == "false"
   })
 }
@@ -532,23 +533,22 @@ test "a step with a repair is recorded, and teaches nothing" with scenarios {
   with_server(() => {
     head = log_in("head")
     first = demo_job(head)
-    id = first.text_at("id")
     expect first.json_at("repaired_spokes") == "[]"
-    mended = report(head, first, demo_set([]), `"repaired":[7,3]`)
+    mended = answer(head, first, demo_set([]), `"repaired":[7,3]`, spokes: all_spokes(8))
     expect mended.json_at("estimate") == first.json_at("estimate")
     expect mended.json_at("repaired_spokes") == "[3,7]"
 
-    steps = head.get("/jobs/{id}/steps")
+    steps = saved_steps(head, first)
     expect steps.json_at("items.1.adjustments") == first.json_at("next.adjustments")
     expect steps.json_at("items.1.repaired") == "[7,3]" and steps.json_at("items.1.made") == "[]"
     expect steps.json_at("items.1.stuck") == "[]"
     expect steps.json_at("items.0.repaired") == "[]" and steps.json_at("items.1.repair") == "[]"
 
     // Nor does it look backward.
-    again = report(head, mended, turned_backward(), `"repaired":[7,1]`)
+    again = answer(head, mended, turned_backward(), `"repaired":[7,1]`, spokes: all_spokes(8))
     expect again.json_at("next.check_direction") == "false"
     expect again.json_at("estimate") == first.json_at("estimate")
-    expect head.post("/jobs/{id}/cancel", "").json_at("repaired_spokes") == "[1,3,7]"
+    expect cancel(head, first).json_at("repaired_spokes") == "[1,3,7]"
   })
 }
 
@@ -560,7 +560,7 @@ fn repairs_asked(job: Reply) -> Text {
 }
 
 fn with_broken_spoke(head: TestClient) -> Reply {
-  job = answer(head, fresh_job(head, front), with_tensions(front, [(7, 0)]))
+  job = answer(head, new_job(head, front), with_tensions(front, [(7, 0)]))
   expect repairs_asked(job) == "[7]"
   job
 }
@@ -595,16 +595,15 @@ test "loose spokes in an arc are to be repaired, in ascending order" with scenar
 test "a job turns other spokes than the stuck ones, and can pass with them" with scenarios {
   with_server(() => {
     head = log_in("head")
-    job = answer(head, fresh_job(head, demo), demo_set([]), `"stuck":[8,1]`)
-    id = job.text_at("id")
+    job = answer(head, new_job(head, demo), demo_set([]), `"stuck":[8,1]`)
     expect not turns_asked(job).is_empty()
     expect turns_asked(job).all(((spoke, _)) => spoke != 8 and spoke != 1)
     expect job.json_at("next.repair") == "[]" and job.json_at("stuck_spokes") == "[1,8]"
-    expect head.get("/jobs/{id}/steps").json_at("items.0.stuck") == "[8,1]"
+    expect saved_steps(head, job).json_at("items.0.stuck") == "[8,1]"
     start([])
-    expect head.get("/jobs/{id}").body == job.body
+    expect reread(head, job).body == job.body
 
-    done = report(head, job, perfect(demo))
+    done = answer(head, job, perfect(demo), spokes: all_spokes(8))
     expect done.text_at("status") == "passed" and done.json_at("stuck_spokes") == "[1,8]"
     again = start_job(head, job.text_at("wheel"), job.text_at("wheel_type_id"))
     expect again.json_at("stuck_spokes") == "[]" and again.json_at("repaired_spokes") == "[]"
@@ -623,7 +622,7 @@ test "a spoke that's reported stuck wasn't turned, unless `made` says so" with s
     seized_later = answer(head, demo_job(head), turned_forward(), "{stuck},{made([(8, 2)])}")
     as_asked = answer(head, demo_job(head), turned_forward())
     expect seized_later.json_at("estimate") == as_asked.json_at("estimate")
-    canceled = head.post("/jobs/{seized_later.text_at("id")}/cancel", "")
+    canceled = cancel(head, seized_later)
     expect canceled.json_at("stuck_spokes") == "[8]"
   })
 }
@@ -631,7 +630,7 @@ test "a spoke that's reported stuck wasn't turned, unless `made` says so" with s
 test "a stuck spoke that's outside its limits is to be repaired" with scenarios {
   with_server(() => {
     (head, stuck) = (log_in("head"), `"stuck":[7]`)
-    within = answer(head, fresh_job(head, front), with_tensions(front, [(7, 800)]), stuck)
+    within = answer(head, new_job(head, front), with_tensions(front, [(7, 800)]), stuck)
     expect within.text_at("status") == "passed"
 
     for (readings, repairs, expected) in [
@@ -639,7 +638,7 @@ test "a stuck spoke that's outside its limits is to be repaired" with scenarios 
       (with_tensions(front, [(7, 1201)]), "[7]", "check_spokes stuck_spokes []"),
       (with_tensions(front, [(7, 799), (20, 0)]), "[7,20]", "check_spokes loose_spokes [20]"),
     ] {
-      job = answer(head, fresh_job(head, front), readings, stuck)
+      job = answer(head, new_job(head, front), readings, stuck)
       expect repairs_asked(job) == repairs
       expect ending(answer(head, job, readings)) == expected
     }
@@ -650,24 +649,20 @@ test "a stuck spoke that's outside its limits is to be repaired" with scenarios 
   })
 }
 
-// Answers from the same full set until the job ends or asks for a repair. Returns that reply, and
-// how many rounds it took.
-fn run_rounds(client: TestClient, take job: Reply, readings: [Reading]) -> (Reply, Int) {
-  var rounds = 0
-  while job.text_at("status") == "open" and job.json_at("next.repair") == "[]" {
-    if not turns_asked(job).is_empty() { rounds += 1 }
-    job = answer(client, job, readings)
-  }
-
-  (job, rounds)
+// Returns how many of a job's saved steps had adjustments.
+fn rounds_asked(client: TestClient, job: Reply) -> Int {
+  steps = saved_steps(client, job)
+  List
+    .filled_by(steps.int_at("items.size"), i => steps.json_at("items.{i}.adjustments"))
+    .count(adjustments => adjustments != "[]")
 }
 
 test "when the turns stop helping, stuck spokes are to be repaired first" with scenarios {
   with_server(() => {
     (head, readings) = (log_in("head"), with_tensions(front, [(7, 80)]))
-    first = answer(head, fresh_job(head, front), readings, `"stuck":[20]`)
-    (job, rounds) = run_rounds(head, first, readings)
-    expect rounds == 10 and repairs_asked(job) == "[20]"
+    first = answer(head, new_job(head, front), readings, `"stuck":[20]`)
+    job = follow(head, first, unchanging(readings), stops_for_repairs: true)
+    expect rounds_asked(head, job) == 10 and repairs_asked(job) == "[20]"
 
     if each(true, false) {
       expect ending(answer(head, job, readings)) == "check_spokes stuck_spokes []"
@@ -676,8 +671,8 @@ test "when the turns stop helping, stuck spokes are to be repaired first" with s
 
     freed = answer(head, job, readings, `"repaired":[20]`)
     expect freed.json_at("stuck_spokes") == "[]"
-    (done, more_rounds) = run_rounds(head, freed, readings)
-    expect more_rounds == 10 and ending(done) == "replace_rim turns_stopped_helping []"
+    done = follow(head, freed, unchanging(readings), stops_for_repairs: true)
+    expect rounds_asked(head, done) == 20 and ending(done) == "replace_rim turns_stopped_helping []"
   })
 }
 
@@ -686,7 +681,7 @@ test "when there's no turn to make, stuck spokes are to be repaired first" with 
     head = log_in("head")
     for (wheel_type, stuck) in [(narrow, "[5,20]"), (demo, "[1,2,3,4,5,6,7,8]")] {
       readings = wobbly(wheel_type, [])
-      job = answer(head, fresh_job(head, wheel_type), readings, "\"stuck\":{stuck}")
+      job = answer(head, new_job(head, wheel_type), readings, "\"stuck\":{stuck}")
       expect repairs_asked(job) == stuck
       expect ending(answer(head, job, readings)) == "check_spokes stuck_spokes []"
     }
@@ -699,7 +694,7 @@ fn tensions_learned(job: Reply) -> (Int, Int) {
 
 // One of a job's saved steps, as its adjustments and its `made`. The latter is as `made` writes it.
 fn saved_turns(client: TestClient, job: Reply, step: Int) -> (Text, Text) {
-  (steps, item) = (client.get("/jobs/{job.text_at("id")}/steps"), "items.{step - 1}")
+  (steps, item) = (saved_steps(client, job), "items.{step - 1}")
   (steps.json_at("{item}.adjustments"), "\"made\":{steps.json_at("{item}.made")}")
 }
 
@@ -707,7 +702,13 @@ test "a turn on the wrong nipple is learned from, and saved as it was sent" with
   with_server(() => {
     head = log_in("head")
     (first, lists) = (demo_job(head), made([(7, 0), (5, 1)]))
-    job = report(head, first, demo_set([(5, 1080), (8, 1160), (1, 840), (2, 1160)]), lists)
+    job = answer(
+      head,
+      first,
+      demo_set([(5, 1080), (8, 1160), (1, 840), (2, 1160)]),
+      lists,
+      spokes: all_spokes(8),
+    )
     expect tensions_learned(job) == (77, 77) and job.json_at("next.check_direction") == "false"
     expect saved_turns(head, job, 2) == (first.json_at("next.adjustments"), lists)
 
@@ -718,7 +719,7 @@ test "a turn on the wrong nipple is learned from, and saved as it was sent" with
 
 // A 32-spoke job at its second step, whose spokes 5 and 8 read 700 N.
 fn with_two_slack_spokes(head: TestClient) -> Reply {
-  job = answer(head, fresh_job(head, front), two_slack([]))
+  job = answer(head, new_job(head, front), two_slack([]))
   expect turns_asked(job) == [(5, 2), (8, 2)]
   expect job.json_at("next.measure") == "[1,2,3,4,5,6,7,8,9,10,11,12]"
   job
@@ -747,10 +748,11 @@ test "a turn that wasn't asked for can look backward" with scenarios {
   with_server(() => {
     (head, lists) = (log_in("head"), made([(7, 0), (8, 0), (1, 0), (2, 0), (5, 1)]))
     first = demo_job(head)
-    warned = report(head, first, demo_set([(5, 949)]), lists)
+    warned = answer(head, first, demo_set([(5, 949)]), lists, spokes: all_spokes(8))
     expect warned.json_at("estimate") == first.json_at("estimate")
     expect warned.json_at("next.check_direction") == "true"
-    expect report(head, demo_job(head), demo_set([(5, 950)]), lists).json_at("next.check_direction")
+    expect answer(head, demo_job(head), demo_set([(5, 950)]), lists, spokes: all_spokes(8))
+        .json_at("next.check_direction")
       == "false"
   })
 }
@@ -758,10 +760,16 @@ test "a turn that wasn't asked for can look backward" with scenarios {
 test "turning a stuck spoke is learned from, and doesn't free it" with scenarios {
   with_server(() => {
     head = log_in("head")
-    first = answer(head, fresh_job(head, demo), demo_set([]), `"stuck":[8,1]`)
+    first = answer(head, new_job(head, demo), demo_set([]), `"stuck":[8,1]`)
     expect turns_asked(first) == [(7, -1), (2, 2)]
-    job = report(head, first, turned_forward(), made([(7, 1), (8, 2), (1, -2)]))
-    plain = report(head, demo_job(head), turned_forward())
+    job = answer(
+      head,
+      first,
+      turned_forward(),
+      made([(7, 1), (8, 2), (1, -2)]),
+      spokes: all_spokes(8),
+    )
+    plain = answer(head, demo_job(head), turned_forward(), spokes: all_spokes(8))
     expect job.json_at("estimate") == plain.json_at("estimate")
     expect job.json_at("stuck_spokes") == "[1,8]" and job.json_at("repaired_spokes") == "[]"
     expect turns_asked(job).all(((spoke, _)) => spoke != 8 and spoke != 1)
@@ -782,8 +790,7 @@ test "a step with no adjustments may report a turn" with scenarios {
 test "turns that come with the first readings are only saved" with scenarios {
   with_server(() => {
     head = log_in("head")
-    (job, plain) =
-      (answer(head, fresh_job(head, demo), demo_set([]), made([(5, 2)])), demo_job(head))
+    (job, plain) = (answer(head, new_job(head, demo), demo_set([]), made([(5, 2)])), demo_job(head))
     expect job.json_at("next") == plain.json_at("next")
     expect job.json_at("estimate") == plain.json_at("estimate")
     expect saved_turns(head, job, 1) == ("[]", made([(5, 2)]))
@@ -818,7 +825,13 @@ test "a turn that moves a spoke which wasn't measured is followed by a full set"
     }
 
     // Readings that cover the turn save that step.
-    wider = report(head, with_two_slack_spokes(head), two_slack([])[..24], made([(20, 1)]))
+    wider = answer(
+      head,
+      with_two_slack_spokes(head),
+      two_slack([]),
+      made([(20, 1)]),
+      spokes: all_spokes(24),
+    )
     expect not turns_asked(wider).is_empty()
   })
 }
@@ -846,96 +859,88 @@ test "turns elsewhere are still learned from after an unmeasured turn" with scen
   })
 }
 
-test "lists that are refused change nothing" with scenarios {
+test "lists that are refused change nothing, with an arc or with a full set" with scenarios {
   with_server(() => {
     head = log_in("head")
     job = demo_job(head)
+    spokes = each(spokes_asked(job), all_spokes(8))
     for (lists, code) in [
       (made([(9, 1)]), "no_such_spoke"),
       (made([(0, 1)]), "no_such_spoke"),
       (made([(145, 1)]), "no_such_spoke"),
       (made([(7, 1), (7, 1)]), "listed_twice"),
+      (made([(5, 1), (5, 1)]), "listed_twice"),
       (made([(5, 1), (5, 0)]), "listed_twice"),
       (`"stuck":[9]`, "no_such_spoke"),
       (`"stuck":[3,3]`, "listed_twice"),
       (`"repaired":[9]`, "no_such_spoke"),
       (`"repaired":[7,7]`, "listed_twice"),
-      (`"repaired":[7]`, "not_measured"),
+      (`"stuck":[7],"repaired":[7]`, "listed_twice"),
     ] {
-      refused = answer(head, job, demo_set([]), lists)
-      expect refused.status() == 400 and refused.text_at("error") == code
+      expect is_refused(answer(head, job, demo_set([]), lists, spokes), code)
     }
 
-    for too_far in [
-      `"made":[{"spoke":7,"quarter_turns":5}]`,
-      `"made":[{"spoke":7,"quarter_turns":-5}]`,
-    ] {
-      expect answer(head, job, demo_set([]), too_far).status() == 400
+    for (spoke, quarter_turns) in [(7, 5), (7, -5), (5, 5)] {
+      too_far = "\"made\":[\{\"spoke\":{spoke},\"quarter_turns\":{quarter_turns}}]"
+      expect answer(head, job, demo_set([]), too_far, spokes).status() == 400
     }
 
-    in_both = report(head, job, demo_set([]), `"stuck":[7],"repaired":[7]`)
-    expect in_both.status() == 400 and in_both.text_at("error") == "listed_twice"
+    // A repair needs a full set, and a spoke that wasn't turned after all still has to be measured.
+    expect is_refused(answer(head, job, demo_set([]), `"repaired":[7]`), "not_measured")
+    all_but_8 = answer(head, job, demo_set([]), made([(8, 0)]), spokes: all_spokes(8)[..7])
+    expect is_refused(all_but_8, "not_measured")
 
-    for (lists, code) in [
-      (made([(9, 1)]), "no_such_spoke"),
-      (made([(5, 1), (5, 1)]), "listed_twice"),
-    ] {
-      refused = report(head, job, demo_set([]), lists)
-      expect refused.status() == 400 and refused.text_at("error") == code
-    }
-
-    expect report(head, job, demo_set([]), `"made":[{"spoke":5,"quarter_turns":5}]`).status() == 400
-
-    // A spoke that wasn't turned after all still has to be measured.
-    expect report(head, job, demo_set([])[..7], made([(8, 0)])).text_at("error") == "not_measured"
-
-    expect head.get("/jobs/{job.text_at("id")}").body == job.body
-    expect head.get("/jobs/{job.text_at("id")}/steps").int_at("items.size") == 1
+    expect reread(head, job).body == job.body
+    expect saved_steps(head, job).int_at("items.size") == 1
   })
+}
+
+fn is_refused(reply: Reply, code: Str) -> Bool {
+  reply.status() == 400 and reply.text_at("error") == code
 }
 
 test "a wheel has one open job at a time, and its jobs are listed newest first" with scenarios {
   with_server(() => {
     head = log_in("head")
-    type_id = add_front(head)
+    type_id = add_type(head, front)
     expect start_job(head, "W1", "missing").text_at("error") == "no_such_wheel_type"
-    first = start_job(head, "W1", type_id).text_at("id")
+    first = start_job(head, "W1", type_id)
     expect start_job(head, " w1", type_id).text_at("error") == "wheel_in_use"
-    expect head.post("/jobs/{first}/cancel", "").text_at("status") == "canceled"
+    expect cancel(head, first).text_at("status") == "canceled"
     second = start_job(head, "W1", type_id).text_at("id")
     expect start_job(head, "W2", type_id).status() == 201
 
     expect head.get("/jobs").text_at("items.0.wheel") == "W2"
     page = head.get("/jobs?wheel=w1&limit=1")
     expect page.text_at("items.0.id") == second
-    expect head.get("/jobs?wheel=w1&from={page.text_at("next")}").text_at("items.0.id") == first
+    expect head.get("/jobs?wheel=w1&from={page.text_at("next")}").text_at("items.0.id")
+      == first.text_at("id")
   })
 }
 
 test "a job keeps the limits that it started with" with scenarios {
   with_server(() => {
     head = log_in("head")
-    type_id = add_front(head)
-    earlier = start_job(head, "W1", type_id).text_at("id")
+    type_id = add_type(head, front)
+    earlier = start_job(head, "W1", type_id)
     expect head.put("/wheel-types/{type_id}", json.encode(front).replace("800", "700")).status()
       == 200
-    later = start_job(head, "W2", type_id).text_at("id")
-    expect submit(head, earlier, 1, one_slack_spoke()).text_at("status") == "open"
-    expect submit(head, later, 1, one_slack_spoke()).text_at("status") == "passed"
+    later = start_job(head, "W2", type_id)
+    expect answer(head, earlier, one_slack_spoke()).text_at("status") == "open"
+    expect answer(head, later, one_slack_spoke()).text_at("status") == "passed"
   })
 }
 
 test "when two mechanics answer the same step, only one set counts" with scenarios {
   with_server(() => {
     head = log_in("head")
-    small = head.post("/wheel-types", json.encode(demo)).text_at("id")
-    (id, clients) = (start_job(head, "W1", small).text_at("id"), [head, hire(head, "ann")])
+    (job, clients) = (new_job(head, demo), [head, hire(head, "ann")])
     statuses = simulate(only: [], () => {
-      tasks.map_index(2, i => submit(clients[i], id, 1, one_slack_spoke()[..8]).status())
+      tasks.map_index(2, i => answer(clients[i], job, one_slack_spoke()).status())
     })
 
     expect statuses.has(200) and statuses.has(409)
-    expect head.get("/jobs/{id}").int_at("next.step") == 2
+    expect reread(head, job).int_at("next.step") == 2
   })
 }
 
@@ -949,7 +954,7 @@ test "when two mechanics report on the same step, only the accepted report count
 
     winner = if replies[0].status() == 200 { 0 } else { 1 }
     expect replies[1 - winner].text_at("error") == "wrong_step"
-    saved = head.get("/jobs/{job.text_at("id")}")
+    saved = reread(head, job)
     expect saved.body == replies[winner].body and saved.json_at("stuck_spokes") == "[{7 + winner}]"
   })
 }
@@ -957,7 +962,7 @@ test "when two mechanics report on the same step, only the accepted report count
 test "when two mechanics start on the same wheel, only one gets a job" with scenarios {
   with_server(() => {
     head = log_in("head")
-    (type_id, clients) = (add_front(head), [head, hire(head, "ann")])
+    (type_id, clients) = (add_type(head, front), [head, hire(head, "ann")])
     statuses = simulate(only: [], () => {
       tasks.map_index(2, i => start_job(clients[i], "W1", type_id).status())
     })
@@ -969,29 +974,29 @@ test "when two mechanics start on the same wheel, only one gets a job" with scen
 test "a job that's canceled as it passes ends just one way" with scenarios {
   with_server(() => {
     head = log_in("head")
-    (id, ann) = (new_job(head), hire(head, "ann"))
+    (job, ann) = (new_job(head, front), hire(head, "ann"))
     replies = simulate(only: [], () => tasks.map_index(2, i => {
-      if i == 0 { submit(ann, id, 1, perfect(front)) } else { head.post("/jobs/{id}/cancel", "") }
+      if i == 0 { answer(ann, job, perfect(front)) } else { cancel(head, job) }
     }))
 
-    job = head.get("/jobs/{id}")
-    has_passed = job.text_at("status") == "passed"
+    saved = reread(head, job)
+    has_passed = saved.text_at("status") == "passed"
     (winner, loser) = if has_passed { (0, 1) } else { (1, 0) }
-    expect replies[winner].body == job.body and replies[loser].text_at("error") == "job_ended"
-    expect head.get("/jobs/{id}/steps").int_at("items.size") == if has_passed { 1 } else { 0 }
+    expect replies[winner].body == saved.body and replies[loser].text_at("error") == "job_ended"
+    expect saved_steps(head, job).int_at("items.size") == if has_passed { 1 } else { 0 }
   })
 }
 
 test "a mechanic who's removed while they send readings is either heard or refused" with scenarios {
   with_server(() => {
     head = log_in("head")
-    (id, ann_id) = (new_job(head), add_mechanic(head, "ann"))
+    (job, ann_id) = (new_job(head, front), add_mechanic(head, "ann"))
     ann = log_in("ann")
     replies = simulate(only: [], () => tasks.map_index(2, i => {
-      if i == 0 { submit(ann, id, 1, perfect(front)) } else { head.delete("/mechanics/{ann_id}") }
+      if i == 0 { answer(ann, job, perfect(front)) } else { head.delete("/mechanics/{ann_id}") }
     }))
 
-    has_passed = head.get("/jobs/{id}").text_at("status") == "passed"
+    has_passed = reread(head, job).text_at("status") == "passed"
     expect replies[1].status() == 204
     expect if has_passed { replies[0].status() == 200 } else { replies[0].status() is 401 | 403 }
   })
@@ -1018,13 +1023,13 @@ test "when two head mechanics remove each other, only the earlier one goes" with
 test "what has been learned outlasts a power cut" with scenarios {
   with_server(() => {
     head = log_in("head")
-    id = new_job(head)
-    first = submit(head, id, 1, one_slack_spoke())
-    second = submit(head, id, 2, one_slack_spoke())
+    job = new_job(head, front)
+    first = answer(head, job, one_slack_spoke())
+    second = answer(head, first, one_slack_spoke(), spokes: all_spokes(32))
     expect second.json_at("estimate") != first.json_at("estimate")
     power_loss()
     start([])
-    expect head.get("/jobs/{id}").body == second.body
+    expect reread(head, job).body == second.body
   })
 }
 
@@ -1032,14 +1037,14 @@ test "what has been learned outlasts a power cut" with scenarios {
 test "whatever fails, accepted readings are kept and a retry doesn't count twice" with scenarios {
   with_server(() => {
     head = log_in("head")
-    id = new_job(head)
-    reply = simulate(() => submit(head, id, 1, one_slack_spoke()))
-    if reply.end is :status(200) { expect head.get("/jobs/{id}").body == reply.body }
+    job = new_job(head, front)
+    reply = simulate(() => answer(head, job, one_slack_spoke()))
+    if reply.end is :status(200) { expect reread(head, job).body == reply.body }
 
-    was_saved = head.get("/jobs/{id}").int_at("next.step") == 2
-    expect submit(head, id, 1, one_slack_spoke()).status() == if was_saved { 409 } else { 200 }
-    expect head.get("/jobs/{id}").int_at("next.step") == 2
-    expect head.get("/jobs/{id}/steps").int_at("items.size") == 1
+    was_saved = reread(head, job).int_at("next.step") == 2
+    expect answer(head, job, one_slack_spoke()).status() == if was_saved { 409 } else { 200 }
+    expect reread(head, job).int_at("next.step") == 2
+    expect saved_steps(head, job).int_at("items.size") == 1
   })
 }
 
@@ -1076,7 +1081,7 @@ fn fields(object: Str) -> List<Text> { json.decode<Map<Text, json.RawJson>>(obje
 test "a list comes in pages of 50, or of any `limit` from 1 to 200" with scenarios {
   with_server(() => {
     head = log_in("head")
-    added = List.filled_by(51, _ => add_front(head))
+    added = List.filled_by(51, _ => add_type(head, front))
     first = head.get("/wheel-types")
     second = head.get("/wheel-types?from={first.text_at("next")}")
     expect ids_in(first).size == 50 and ids_in(second).size == 1
@@ -1094,17 +1099,17 @@ test "a list comes in pages of 50, or of any `limit` from 1 to 200" with scenari
 test "of several faults, the readings' come first, and then an unknown spoke" with scenarios {
   with_server(() => {
     head = log_in("head")
-    (job, arc) = (demo_job(head), demo_set([]).filter(it => it.spoke is not 4 | 5))
-    for (sent, lists, code) in [
+    job = demo_job(head)
+    arc = spokes_asked(job)
+    for (spokes, lists, code) in [
       (arc, `"stuck":[3,3],"repaired":[9]`, "no_such_spoke"),
       (arc, `"stuck":[3,3],"repaired":[7]`, "listed_twice"),
       (arc + [arc[0]], `"stuck":[9]`, "measured_twice"),
     ] {
-      refused = report(head, job, sent, lists)
-      expect refused.status() == 400 and refused.text_at("error") == code
+      expect is_refused(answer(head, job, demo_set([]), lists, spokes), code)
     }
 
-    expect head.get("/jobs/{job.text_at("id")}").body == job.body
+    expect reread(head, job).body == job.body
   })
 }
 
@@ -1112,7 +1117,12 @@ test "a full set that looks backward can pass the wheel, and teaches nothing" wi
   with_server(() => {
     head = log_in("head")
     job = demo_job(head)
-    done = report(head, job, with_tensions(demo, [(7, 920), (8, 840), (1, 1160), (2, 840)]))
+    done = answer(
+      head,
+      job,
+      with_tensions(demo, [(7, 920), (8, 840), (1, 1160), (2, 840)]),
+      spokes: all_spokes(8),
+    )
     expect done.text_at("status") == "passed"
     expect done.json_at("estimate") == job.json_at("estimate")
   })
@@ -1120,13 +1130,12 @@ test "a full set that looks backward can pass the wheel, and teaches nothing" wi
 
 // Does a job on an elastic rim whose sideways gauge reads the other way, and returns each reply.
 fn learn_reversed_gauge(head: TestClient, before_each_step: fn()) -> List<Reply> {
-  var bench = Bench.exact(front_36, neighbors: elastic_rim), job = fresh_job(head, front_36)
+  var bench = Bench.exact(front_36, neighbors: elastic_rim), job = new_job(head, front_36)
   bench.sideways_sign = -1.0
   bench.turn(1, 8.0)
   List.filled_by(6, _ => {
     before_each_step()
-    bench.adjust(json.decode<List<Adjustment>>(job.json_at("next.adjustments")))
-    job = answer(head, job, bench.measure_all())
+    job = answer(head, job, turn_and_measure(job, edit bench))
     copy job
   })
 }
@@ -1153,13 +1162,13 @@ test "a restart in the middle of learning changes nothing" with scenarios {
 test "a canceled job shows its stuck and repaired spokes, and no more work" with scenarios {
   with_server(() => {
     head = log_in("head")
-    id = answer(head, fresh_job(head, demo), demo_set([]), `"stuck":[8]`).text_at("id")
-    canceled = head.post("/jobs/{id}/cancel", "")
+    job = answer(head, new_job(head, demo), demo_set([]), `"stuck":[8]`)
+    canceled = cancel(head, job)
     expect canceled.text_at("status") == "canceled"
     expect canceled.text_at("ended.mechanic_name") == "head"
     expect canceled.json_at("stuck_spokes") == "[8]" and canceled.json_at("repaired_spokes") == "[]"
     expect fields(canceled.body).all(name => name is not "next" | "estimate" | "result")
-    expect head.get("/jobs/{id}").body == canceled.body
+    expect reread(head, job).body == canceled.body
     expect fields(head.get("/jobs").json_at("items.0")) == ["id", "wheel", "status", "started"]
   })
 }
@@ -1176,12 +1185,12 @@ fn set_up_workshop(name: Str) -> Customer {
   _ = head.delete("/mechanics/{gone_id}")
 
   small = WheelType { ..front, name, spokes: 8 }
-  type_id = head.post("/wheel-types", json.encode(small)).text_at("id")
+  type_id = add_type(head, small)
   _ = head.put("/wheel-types/{type_id}", json.encode(small))
-  ids = List.filled_by(4, i => start_job(mechanic, "{name} {i}", type_id).text_at("id"))
-  _ = submit(mechanic, ids[0], 1, perfect(small))
-  _ = submit(mechanic, ids[1], 1, one_slack_spoke()[..8])
-  _ = mechanic.post("/jobs/{ids[2]}/cancel", "")
+  jobs = List.filled_by(4, i => start_job(mechanic, "{name} {i}", type_id))
+  _ = answer(mechanic, jobs[0], perfect(small))
+  _ = answer(mechanic, jobs[1], one_slack_spoke())
+  _ = cancel(mechanic, jobs[2])
 
   Customer {
     people: [head, mechanic],

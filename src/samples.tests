@@ -107,3 +107,8 @@ pub fn demo_set(tensions: [(Spoke, Newtons)]) -> List<Reading> {
   readings[7].sideways_mm = 0.3
   readings
 }
+
+// The demo wheel after its second step's turns, made as asked or backward. A quarter turn adds 80
+// N.
+pub fn turned_forward() -> List<Reading> { demo_set([(7, 1080), (8, 1160), (1, 840), (2, 1160)]) }
+pub fn turned_backward() -> List<Reading> { demo_set([(7, 920), (8, 840), (1, 1160), (2, 840)]) }

@@ -147,7 +147,7 @@ fn lesson(was: Truing, stale: [Spoke], sent: [Reading], feedback: Feedback) -> (
   if total < -50 { ([], true) } else { (turns, false) }
 }
 
-// This keeps its own account of each job, by the rules as README.md words them.
+// This keeps its own account of each job, by the rules as README.md and NOTES.md word them.
 test "whatever is reported, a job heeds it" {
   (wheel_type, seed) = (each(demo, WheelType { ..narrow, spokes: 12 }), each(0..150))
   turns_others = each(false, true)
